@@ -1,0 +1,141 @@
+// A day of measured currents, and which of its minutes are unknown.
+import ./day { Minute, minutes_in_day }
+
+// However sparse the readings are, the current is never guessed across more minutes than this.
+pub const longest_bridge = 60
+
+// Millimeters a second along the tide's axis. The sign gives the direction.
+pub type Speed = Int where -5000 <= it <= 5000
+
+// Centimeters below the surface.
+pub type Depth = Int where 0 <= it <= 100_000
+
+// There's a speed for each depth, which is none if it's missing.
+pub data Reading { minute: Minute, speeds: List<Speed?> }
+
+// The minutes from `from` up to, but not including, `to`.
+pub data Period { from: Int, to: Int }
+
+pub type Currents {
+  pub readonly depths: List<Depth>,
+  pub readonly readings: List<Reading>,
+  // Readings that are more minutes apart than this have one missing between them.
+  pub readonly bridge: Int,
+  // The speed at each depth, for each minute of the day that's known.
+  profiles: List<List<Int>?>,
+}
+  claim @bridge <= 60 and @profiles.size == minutes_in_day
+  claim every minute in 0..minutes_in_day {
+    (@profiles[minute] is not none) == is_measured(@readings, @bridge, minute)
+  }
+
+// A minute is measured if it's between two neighboring readings that are close together, and that
+// both have a speed at every depth.
+pub spec fn is_measured(readings: [Reading], bridge: Int, minute: Int) -> Bool {
+  any i in 1..readings.size {
+    readings[i - 1].minute <= minute < readings[i].minute
+      and readings[i].minute - readings[i - 1].minute <= bridge
+      and (every speed in readings[i - 1].speeds { speed is not none })
+      and (every speed in readings[i].speeds { speed is not none })
+  }
+}
+
+// The depths run downward, and the readings are in order of time.
+pub fn Currents.new(take depths: List<Depth>, take readings: List<Reading>) -> Currents {
+  claim result.readings == readings
+
+  // Half an interval of leeway allows for a logger whose clock wanders.
+  bridge = min(usual_interval(readings) * 3 / 2, longest_bridge)
+  profiles = List.filled_by(minutes_in_day, minute => profile_at(readings, bridge, minute))
+  Currents { depths, readings, bridge, profiles }
+}
+
+// The median number of minutes from one reading to the next.
+fn usual_interval(readings: [Reading]) -> Int {
+  if readings.size < 2 { return 0 }
+  intervals = List.filled_by(readings.size - 1, i => readings[i + 1].minute - readings[i].minute)
+  intervals.sorted()[(intervals.size - 1) / 2]
+}
+
+fn Reading.is_complete(self) -> Bool { @speeds.all(speed => speed is not none) }
+
+fn profile_at(readings: [Reading], bridge: Int, minute: Int) -> List<Int>? {
+  claim (result is not none) == is_measured(readings, bridge, minute)
+
+  for i in 1..readings.size {
+    before = readings[i - 1]
+    after = readings[i]
+    if before.minute <= minute < after.minute and after.minute - before.minute <= bridge {
+      if before.is_complete() and after.is_complete() { return blend(before, after, minute) }
+    }
+  }
+
+  none
+}
+
+fn blend(before: Reading, after: Reading, minute: Int) -> List<Int> {
+  List.filled_by(before.speeds.size, i => {
+    from = before.speeds[i] else panic("the reading is complete")
+    to = after.speeds[i] else panic("the reading is complete")
+    interpolate(from, to, minute - before.minute, after.minute - before.minute)
+  })
+}
+
+fn interpolate(from: Int, to: Int, part: Int, whole: Int) -> Int {
+  from + (to - from) * part / whole
+}
+
+pub fn Currents.is_known(self, minute: Int) -> Bool {
+  claim result == is_measured(@readings, @bridge, minute)
+
+  0 <= minute < minutes_in_day and @profiles[minute] is not none
+}
+
+pub fn Currents.covers(self, period: Period) -> Bool {
+  claim result == every minute in period.from..period.to { is_measured(@readings, @bridge, minute) }
+
+  for minute in period.from..period.to {
+    if not @is_known(minute) { return false }
+  }
+
+  true
+}
+
+// Above the top sensor and below the bottom one, the water moves as it does at that sensor.
+pub fn Currents.speed_at(self, minute: Int, depth: Int) -> Int? {
+  if minute < 0 or minute >= minutes_in_day { return none }
+  some(speeds) = @profiles[minute] else return none
+  below = @depths.find_where(sensor => sensor >= depth) else return speeds.last()
+  if below == 0 { return speeds[0] }
+  above = below - 1
+  interpolate(speeds[above], speeds[below], depth - @depths[above], @depths[below] - @depths[above])
+}
+
+// How fast the top `meters` of water run on average, whichever way. It's none if any of the period
+// is unknown.
+pub fn Currents.mean_speed(self, period: Period, meters: Int) -> Int? {
+  var total = 0
+  for minute in period.from..period.to {
+    for meter in 0..meters { total += (try @speed_at(minute, meter * 100 + 50)).abs() }
+  }
+
+  total / ((period.to - period.from) * meters)
+}
+
+pub fn Currents.unknown_periods(self) -> List<Period> {
+  var periods = List<Period>()
+  for minute in 0..minutes_in_day {
+    if @is_known(minute) { continue }
+    if periods.last()?.to == minute {
+      periods[periods.size - 1].to += 1
+    } else {
+      periods.push(Period { from: minute, to: minute + 1 })
+    }
+  }
+
+  periods
+}
+
+pub fn Currents.peak_speed(self) -> Int {
+  @readings.flat_map(reading => reading.speeds.filter_map(speed => speed?.abs())).max() else 0
+}
