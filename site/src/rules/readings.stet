@@ -1,0 +1,134 @@
+// Reads a pasted table of currents, which has a column of times and then one for each depth.
+import csv
+import ./currents { Currents, Depth, Reading, Speed }
+import ./day { Minute, minutes_in_day }
+
+pub table Unit | label: Str | millimeters_a_second: F64 {
+  centimeters  | "cm/s"     | 10.0
+  meters       | "m/s"      | 1000.0
+  knots        | "knots"    | 514.4
+}
+
+pub data Unreadable { line: Int, reason: Text }
+
+const missing_marks: List<Text> = ["", "-", "--", "?", "na", "n/a", "#n/a", "nan", "null"]
+
+// Loggers write a number such as -999 or 9999 when they have no reading.
+const smallest_filler = 999.0
+
+data Row { line: Int, cells: List<Text> }
+data Column { position: Int, depth: Depth }
+
+pub fn parse(text: Str, unit: Unit) -> Currents fails Unreadable {
+  rows = split_rows(text)
+  if rows.size < 3 {
+    fail Unreadable { line: 1, reason: "Give a row of depths, and at least two rows of readings." }
+  }
+
+  columns = read_header(rows[0])
+  minutes = read_times(rows[1..])
+  var readings = List<Reading>()
+  for i, row in rows[1..] {
+    readings.push(Reading { minute: minutes[i], speeds: read_speeds(row, columns, unit) })
+  }
+
+  Currents(columns.map(column => column.depth), readings.sorted_by(reading => reading.minute))
+}
+
+fn Row.problem(self, reason: Str) -> Unreadable { Unreadable { line: @line, reason } }
+
+// Blank cells at the end of a row are dropped, and so is a row that has nothing else.
+fn split_rows(text: Str) -> List<Row> {
+  var reader = csv.reader(text, csv.guess_separator(text)), rows = List<Row>()
+  loop {
+    has_row = reader.next() catch e {
+      fail Unreadable { line: e.line, reason: "This row has a stray quote or line break." }
+    }
+
+    if not has_row { return rows }
+    last = reader.row.find_last_where(cell => not cell.is_blank()) else continue
+    rows.push(Row { line: reader.line, cells: reader.row[..=last].map(cell => Text(cell.trim())) })
+  }
+}
+
+// Returns the columns from the shallowest down.
+fn read_header(row: Row) -> List<Column> {
+  if row.cells.size < 2 or day.parse_minute(split_stamp(row.cells[0]).1) is not none {
+    fail row.problem("The first row has to name the depths, as in “time, 2 m, 5 m, 10 m”.")
+  }
+
+  var columns = List<Column>()
+  for position in 1..row.cells.size {
+    heading = row.cells[position]
+    depth = read_depth(heading) else fail row.problem("“{heading}” isn't a depth, such as “5 m”.")
+    if columns.any(column => column.depth == depth) {
+      fail row.problem("“{heading}” repeats a depth. Keep one column of speeds for each.")
+    }
+
+    columns.push(Column { position, depth })
+  }
+
+  columns.sorted_by(column => column.depth)
+}
+
+// The heading has to hold just one number, which is in meters.
+fn read_depth(heading: Str) -> Depth? {
+  first = try heading.bytes.find_where(c => c.is_digit())
+  last = try heading.bytes.find_last_where(c => c.is_digit())
+  meters = try read_number(heading[first..=last])
+  Depth.of(try (meters * 100.0).round().to_int())
+}
+
+fn read_number(text: Str) -> F64? { text.replace(",", ".").replace("−", "-").to_float() }
+
+// Splits a stamp such as 2027-01-08T06:30 into its date, which may be blank, and its time.
+fn split_stamp(stamp: Str) -> (Str, Str) {
+  plain = stamp.strip_suffix("Z") else stamp
+  gap = plain.bytes.find_last_where(c => c is ' ' | 'T') else return ("", plain)
+  (plain[..gap].trim(), plain[gap + 1..])
+}
+
+fn read_times(rows: [Row]) -> List<Minute> {
+  (first_date, _) = split_stamp(rows[0].cells[0])
+  var minutes = List<Minute>()
+  for i, row in rows {
+    (date, time) = split_stamp(row.cells[0])
+    var minute =
+      day.parse_minute(time) else fail row.problem("“{row.cells[0]}” isn't a time, such as 06:30.")
+
+    // A log that runs forward often ends with the next day's midnight.
+    if minute == 0 and i == rows.size - 1 and minutes[0] < minutes[i - 1] {
+      minute = minutes_in_day
+    } else if date != first_date {
+      fail row.problem("This row is from another day. Paste one day at a time.")
+    }
+
+    if minutes.has(minute) {
+      fail row.problem("There's already a reading for {day.minute_text(minute)}.")
+    }
+
+    minutes.push(minute)
+  }
+
+  minutes
+}
+
+fn read_speeds(row: Row, columns: [Column], unit: Unit) -> List<Speed?> {
+  if row.cells.size > columns.size + 1 {
+    fail row.problem("This row has more speeds than there are depths.")
+  }
+
+  columns.map(column => read_speed(row, column.position, unit))
+}
+
+fn read_speed(row: Row, position: Int, unit: Unit) -> Speed? {
+  cell = try row.cells.get(position)
+  if missing_marks.has(cell.lower_ascii()) { return none }
+  number = read_number(cell) else fail row.problem("“{cell}” isn't a speed.")
+  if number.abs() >= smallest_filler { return none }
+  millimeters = (number * unit.millimeters_a_second).round().to_int()
+    else fail row.problem("“{cell}” isn't a speed.")
+  speed = Speed.of(millimeters)
+    else fail row.problem("{cell} {unit.label} is too fast for a current. Is that the right unit?")
+  speed
+}

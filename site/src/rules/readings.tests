@@ -1,0 +1,62 @@
+fn speeds_in(text: Str, unit: Unit = :centimeters) -> List<List<Speed?>> {
+  parse(text, unit).readings.map(reading => reading.speeds)
+}
+
+fn minutes_in(text: Str) -> List<Minute> {
+  parse(text, :centimeters).readings.map(reading => reading.minute)
+}
+
+fn problem_with(text: Str, unit: Unit = :centimeters) -> Text {
+  _ = parse(text, unit) catch e { return "{e.line}: {e.reason}" }
+  "none"
+}
+
+test "commas, tabs and semicolons all separate cells" {
+  text = each(
+    "time, 2 m, 7.5 m\n06:00, 12.5, -3\n06:10, 0, 4\n",
+    "Time\tspeed_2m\tspeed_7.5m\r\n6:00\t12.5\t−3\r\n\t\t\r\n6:10\t0\t+4",
+    "tid;2;7,5;\n06:00:00;12,5;-3;\n06:10:00;0;4;",
+  )
+  expect parse(text, :centimeters).depths == [200, 750]
+  expect minutes_in(text) == [360, 370]
+  expect speeds_in(text) == [[125, -30], [0, 40]]
+}
+
+test "speeds are converted from their unit" {
+  expect speeds_in("t,2\n0:00,0.25\n0:10,1", unit: :meters) == [[250], [1000]]
+  expect speeds_in("t,2\n0:00,0.5\n0:10,-1", unit: :knots) == [[257], [-514]]
+}
+
+test "depths and times may come in any order" {
+  expect speeds_in("t,10,2\n0:20,5,6\n0:10,3,4\n0:00,1,2") == [[20, 10], [40, 30], [60, 50]]
+}
+
+test "a missing speed is never read as still water" {
+  mark = each("", " ", "-", "NaN", "N/A", "-999", "9999.0")
+  expect speeds_in("t,2,5\n0:00,{mark},1\n0:10,1") == [[none, 10], [10, none]]
+}
+
+test "times may have a date, and the log may end at the next midnight" {
+  text = "t,2\n2027-01-08T23:40:00Z,1\n2027-01-08 23:50,1\n2027-01-09 00:00,1"
+  expect minutes_in(text) == [1420, 1430, 1440]
+}
+
+test "a mistake is explained, with its line" {
+  expect problem_with("") == "1: Give a row of depths, and at least two rows of readings."
+  expect problem_with("0:00,1\n0:10,1\n0:20,1").starts_with("1: The first row has to name")
+  expect problem_with("t,bin 1 (5 m)\n0:00,1\n0:10,1").contains("isn't a depth")
+  expect problem_with("t,5 m,dir 5 m\n0:00,1,90\n0:10,1,90").contains("repeats a depth")
+  expect problem_with("t,5\n0:00,1\n\nnoon,1") == "4: “noon” isn't a time, such as 06:30."
+  expect problem_with("t,5\n0:10,1\n0:10,2") == "3: There's already a reading for 00:10."
+  expect problem_with("t,5\n0:00,fast\n0:10,1") == "2: “fast” isn't a speed."
+  expect problem_with("t,5\n0:00,1\n0:10,1,5").starts_with("3: This row has more speeds")
+  expect problem_with("t,5\n8/1 9:00,1\n9/1 9:10,1").starts_with("3: This row is from another day")
+  expect problem_with("t,5\n0:00,1\n0:10,\"1").starts_with("3: This row has a stray quote")
+  expect problem_with("t,5\n0:00,25\n0:10,1", unit: :meters).starts_with("2: 25 m/s is too fast")
+}
+
+test "no text in a cell can crash the reader" (heading: Text, time: Text, speed: Text) {
+  _ = problem_with("t,{heading}\n0:00,1\n0:10,1")
+  _ = problem_with("t,5\n0:00,1\n{time},1")
+  _ = problem_with("t,5\n0:00,1\n0:10,{speed}")
+}
