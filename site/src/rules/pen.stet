@@ -1,0 +1,48 @@
+// A pen, with its pipe, its fish and its pellets.
+import json { Json }
+
+pub type Name = Text where not it.is_blank() and it.char_count() <= 24, "Use 1 to 24 characters."
+pub type PipeLength = Int where 10 <= it <= 2000, "Give a whole number from 10 to 2,000."
+pub type PipeSpeed = Int where 2 <= it <= 40, "Give a whole number from 2 to 40."
+pub type Width = Int where 5 <= it <= 100, "Give a whole number from 5 to 100."
+pub type Meters = Int where 0 <= it <= 50, "Give a whole number from 0 to 50."
+pub type Spread = Int where 0 <= it <= 90, "Give a whole number from 0 to 90."
+pub type SinkSpeed = Int where 3 <= it <= 30, "Give a whole number from 3 to 30."
+pub type Appetite = Int where 1 <= it <= 5000, "Give a whole number from 1 to 5,000."
+pub type Ration = Int where 1 <= it <= 50_000, "Give a whole number from 1 to 50,000."
+
+// Lengths and depths are in meters.
+pub data Pen {
+  name: Name,
+  pipe_length: PipeLength = 300,
+  // Meters a second.
+  pipe_speed: PipeSpeed = 12,
+  width: Width = 30,
+  net_depth: Meters = 15,
+  // The fish feed between these two depths.
+  feeding_top: Meters = 2,
+  feeding_bottom: Meters = 11,
+  // The percentage of the pen's width that the spreader covers.
+  spread: Spread = 60,
+  // Centimeters a second.
+  sink_speed: SinkSpeed = 10,
+  // The grams a second that the fish can go on swallowing.
+  appetite: Appetite = 120,
+  // The kilograms that they're meant to eat in the day.
+  ration: Ration = 500,
+} where feeding_top < feeding_bottom <= net_depth
+
+pub Pen is Json
+
+// How long a pellet takes from the blower to the water.
+pub fn Pen.pipe_seconds(self) -> Int {
+  claim (result - 1) * @pipe_speed < @pipe_length <= result * @pipe_speed
+
+  @pipe_length.ceil_div(@pipe_speed)
+}
+
+// How long a pellet takes from the surface to this depth.
+pub fn Pen.sink_seconds(self, depth: Meters) -> Int { (depth * 100).ceil_div(@sink_speed) }
+
+expect Pen { name: "A", pipe_length: 101, pipe_speed: 10 }.pipe_seconds() == 11
+expect Pen { name: "A", sink_speed: 8 }.sink_seconds(3) == 38

@@ -1,0 +1,115 @@
+// The day's plan, in which the pens take turns with one blower.
+import json { Json }
+import ./clip { Clip }
+import ./day { Minute, minutes_in_day, seconds_in_day }
+import ./pen { Pen }
+
+pub type Refusal = blower_busy(Clip) | past_midnight | no_such_pen
+
+pub type Plan { pub readonly pens: List<Pen>, pub readonly clips: List<Clip> }
+  claim @pens.size >= 1
+  claim every clip in @clips { is_in_day(@pens, clip) }
+  // No clip starts until the one before it has ended and its pipe has cleared.
+  // allow(slow-guard): Clips start on the minute, so a day can't hold many.
+  claim every i, a in @clips {
+    every j, b in @clips { i == j or (a.id != b.id and take_turns(@pens, a, b)) }
+  }
+
+pub Plan is Json
+
+// When the clip's last pellet has left the pipe.
+fn cleared_at(pens: [Pen], clip: Clip) -> Int { clip.end() + pens[clip.pen].pipe_seconds() }
+
+fn is_in_day(pens: [Pen], clip: Clip) -> Bool {
+  clip.pen < pens.size and cleared_at(pens, clip) <= seconds_in_day
+}
+
+fn take_turns(pens: [Pen], a: Clip, b: Clip) -> Bool {
+  cleared_at(pens, a) <= b.start() or cleared_at(pens, b) <= a.start()
+}
+
+// Why the clip can't go among these, in place of any that has its id.
+fn objection(pens: [Pen], clips: [Clip], clip: Clip) -> Refusal? {
+  require every other in clips { other.pen < pens.size }
+  claim (result is none)
+    == (is_in_day(pens, clip)
+      and every other in clips { other.id == clip.id or take_turns(pens, other, clip) })
+
+  if clip.pen >= pens.size { return :no_such_pen }
+  if cleared_at(pens, clip) > seconds_in_day { return :past_midnight }
+  for other in clips {
+    if other.id != clip.id and not take_turns(pens, other, clip) { return :blower_busy(other) }
+  }
+
+  none
+}
+
+pub fn Plan.new(take first: Pen) -> Plan { Plan { pens: [first], clips: [] } }
+
+pub fn Plan.clip(self, id: Int) -> Clip? { @clips.first_where(clip => clip.id == id) }
+
+pub fn Plan.cleared_at(self, clip: Clip) -> Int { cleared_at(@pens, clip) }
+
+pub fn Plan.unused_id(self) -> Int { (@clips.map(clip => clip.id).max() else 0) + 1 }
+
+pub fn Plan.has_room_for(self, clip: Clip) -> Bool {
+  claim result
+    == (is_in_day(@pens, clip)
+      and every other in @clips { other.id == clip.id or take_turns(@pens, other, clip) })
+
+  objection(@pens, @clips, clip) is none
+}
+
+// Adds the clip, or replaces the one that has its id.
+pub fn Plan.put(edit self, clip: Clip) {
+  claim succeeds == old @has_room_for(clip)
+  claim if fails { identical(self, old self) } else { @clips.has(clip) }
+  claim every other in old @clips { other.id == clip.id or @clips.has(other) }
+
+  if objection(@pens, @clips, clip) is some(refusal) { fail refusal }
+  @remove(clip.id)
+  @clips.push(clip)
+}
+
+pub fn Plan.remove(edit self, id: Int) { @clips.retain(clip => clip.id != id) }
+
+// The clip at the nearest start to `wanted` for which the blower is free. A tie goes to the later.
+pub fn Plan.place_near(self, clip: Clip, wanted: Int) -> Clip? {
+  claim if result is some(placed) { @has_room_for(placed) }
+
+  for distance in 0..=minutes_in_day {
+    for step in [distance, -distance] {
+      minute = Minute.of(wanted.clamp(0, minutes_in_day) + step) else continue
+      moved = Clip { ..clip, minute }
+      if @has_room_for(moved) { return moved }
+    }
+  }
+
+  none
+}
+
+pub fn Plan.add_pen(edit self, take pen: Pen) { @pens.push(pen) }
+
+// A longer or slower pipe is refused if it wouldn't clear before the next clip.
+pub fn Plan.replace_pen(edit self, position: Size, take pen: Pen) {
+  claim if fails { identical(self, old self) }
+
+  if position >= @pens.size { fail Refusal.no_such_pen }
+  var pens = @pens
+  pens[position] = pen
+  for clip in @clips {
+    if objection(pens, @clips, clip) is some(refusal) { fail refusal }
+  }
+
+  @pens = pens
+}
+
+// The pen's clips go with it.
+pub fn Plan.remove_pen(edit self, position: Size) {
+  require position < @pens.size and @pens.size > 1
+
+  @clips.retain(clip => clip.pen != position)
+  @clips =
+    @clips.map(clip => if clip.pen > position { Clip { ..clip, pen: clip.pen - 1 } } else { clip })
+  _ = @pens.remove(position)
+}
