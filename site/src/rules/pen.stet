@@ -8,6 +8,7 @@ pub type Width = Int where 5 <= it <= 100, "Give a whole number from 5 to 100."
 pub type Meters = Int where 0 <= it <= 50, "Give a whole number from 0 to 50."
 pub type Spread = Int where 0 <= it <= 90, "Give a whole number from 0 to 90."
 pub type SinkSpeed = Int where 3 <= it <= 30, "Give a whole number from 3 to 30."
+pub type CatchRate = Int where 1 <= it <= 100, "Give a whole number from 1 to 100."
 pub type Appetite = Int where 1 <= it <= 5000, "Give a whole number from 1 to 5,000."
 pub type Ration = Int where 1 <= it <= 50_000, "Give a whole number from 1 to 50,000."
 
@@ -26,6 +27,8 @@ pub data Pen {
   spread: Spread = 60,
   // Centimeters a second.
   sink_speed: SinkSpeed = 10,
+  // The percentage of the pellets that hungry fish catch in each meter of their depths.
+  catch_rate: CatchRate = 35,
   // The grams a second that the fish can go on swallowing.
   appetite: Appetite = 120,
   // The kilograms that they're meant to eat in the day.
@@ -42,7 +45,10 @@ pub fn Pen.pipe_seconds(self) -> Int {
 }
 
 // How long a pellet takes from the surface to this depth.
-pub fn Pen.sink_seconds(self, depth: Meters) -> Int { (depth * 100).ceil_div(@sink_speed) }
+pub fn Pen.sink_seconds(self, centimeters: Int) -> Int { centimeters.ceil_div(@sink_speed) }
+
+// In millimeters, as drift is.
+pub fn Pen.radius(self) -> Int { @width * 500 }
 
 expect Pen { name: "A", pipe_length: 101, pipe_speed: 10 }.pipe_seconds() == 11
-expect Pen { name: "A", sink_speed: 8 }.sink_seconds(3) == 38
+expect Pen { name: "A", sink_speed: 8 }.sink_seconds(300) == 38
