@@ -30,6 +30,11 @@ pub fn Clip.pulse_start(self, index: Int) -> Int {
 
 pub fn Clip.end(self) -> Int { @pulse_start(@pulses - 1) + @pulse_seconds }
 
+// How much of one pulse has left the blower by this time.
+pub fn Clip.seconds_sent(self, index: Int, time: Int) -> Int {
+  (time - @pulse_start(index)).clamp(0, @pulse_seconds)
+}
+
 pub fn Clip.grams(self) -> Int { @pulses * @pulse_seconds * @rate }
 
 test "no pause follows the last pulse" {

@@ -1,16 +1,5 @@
 import ./currents { Reading }
-
-// The net is 10 m from the middle, and the spots are a meter apart, from -4.5 m to 4.5 m. The fish
-// catch half of what passes in each of two meters.
-const small_pen = Pen {
-  name: "Small",
-  width: 20,
-  spread: 50,
-  net_depth: 4,
-  feeding_top: 1,
-  feeding_bottom: 3,
-  catch_rate: 50,
-}
+import ./fixtures { small_pen }
 
 // The amounts that were eaten, drifted, uneaten and unknown.
 fn fates(fall: Fall) -> List<Int> {

@@ -1,0 +1,37 @@
+// A farm that's small enough to work out by hand.
+import ./clip { Clip }
+import ./currents { Currents, Reading, Speed }
+import ./pen { Pen }
+
+// The pipe takes 10 s, and so does each meter of sinking. The net is 10 m from the middle, and the
+// spots are a meter apart, from -4.5 m to 4.5 m. The fish catch half of what passes in each of two
+// meters, so they eat 75% in still water, and 42.5% at 40 cm/s.
+pub const small_pen = Pen {
+  name: "Small",
+  pipe_length: 100,
+  pipe_speed: 10,
+  width: 20,
+  spread: 50,
+  net_depth: 4,
+  feeding_top: 1,
+  feeding_bottom: 3,
+  catch_rate: 50,
+  appetite: 1000,
+  ration: 12,
+}
+
+// Two pulses of 4 kg, at 10:00 and 10:01.
+pub const small_clip = Clip {
+  id: 1,
+  pen: 0,
+  minute: 600,
+  rate: 400,
+  pulses: 2,
+  pulse_seconds: 10,
+  pause_seconds: 50,
+}
+
+// A reading every ten minutes, at one depth.
+pub fn water(speed_at: fn(Int) -> Speed?) -> Currents {
+  Currents([200], List.filled_by(145, i => Reading { minute: i * 10, speeds: [speed_at(i * 10)] }))
+}

@@ -1,0 +1,126 @@
+// Replays the currents through a clip, a pulse at a time.
+import ./clip { Clip }
+import ./currents { Currents, Period }
+import ./fall { Fall }
+import ./ledger { Ledger, gram }
+import ./pen { Pen }
+import ./plan { Plan }
+
+// After a pause of this many seconds, the fish have swallowed the last pulse. A longer one adds
+// nothing to what they can take from the next.
+const full_rest = 60
+
+// `falls` has one for each pulse, which every second of that pulse follows.
+pub type Forecast { pub readonly clip: Clip, pub readonly pen: Pen, pub readonly falls: List<Fall> }
+  claim @falls.size == @clip.pulses
+  claim every it in @falls { it.amount == @clip.rate * gram }
+
+pub fn Forecast.new(currents: Currents, pen: Pen, clip: Clip) -> Forecast {
+  claim result.clip == clip and result.pen == pen
+
+  falls = List.filled_by(clip.pulses, index => pulse_fall(currents, pen, clip, index))
+  Forecast { clip, pen, falls }
+}
+
+// A forecast for each of the plan's clips, in the order that they run.
+pub fn of_plan(currents: Currents, plan: Plan) -> List<Forecast> {
+  claim is_permutation(result.map(it => it.clip), plan.clips)
+  claim every it in result { it.is_from(plan) }
+
+  plan.clips
+    .sorted_by(clip => clip.minute)
+    .map(clip => Forecast(currents, plan.pens[clip.pen], clip))
+}
+
+// The minutes in which feed that's sent between these two seconds may be in the water.
+pub fn wet_period(pen: Pen, from: Int, to: Int) -> Period {
+  last = to + pen.pipe_seconds() + pen.sink_seconds(pen.net_depth * 100)
+  Period { from: (from + pen.pipe_seconds()) / 60, to: last.ceil_div(60) }
+}
+
+fn pulse_fall(currents: Currents, pen: Pen, clip: Clip, index: Int) -> Fall {
+  claim result.amount == clip.rate * gram
+
+  amount = clip.rate * gram
+  start = clip.pulse_start(index)
+  if not currents.covers(wet_period(pen, start, start + clip.pulse_seconds)) {
+    return Fall.unknown(pen, amount)
+  }
+
+  middle_lands = start + clip.pulse_seconds / 2 + pen.pipe_seconds()
+  drift = fall.drift_from(currents, pen, middle_lands) else panic("the readings cover the pulse")
+  rest = if index == 0 { full_rest } else { min(clip.pause_seconds, full_rest) }
+  room = pen.appetite * gram * (clip.pulse_seconds + rest) / clip.pulse_seconds
+  Fall(pen, amount, room, drift)
+}
+
+// The second by which even the clip's last pellet would have reached the bottom of the net.
+pub fn Forecast.settled_at(self) -> Int {
+  @clip.end() + @pen.pipe_seconds() + @pen.sink_seconds(@pen.net_depth * 100)
+}
+
+pub fn Forecast.is_under_way(self, time: Int) -> Bool { @clip.start() <= time <= @settled_at() }
+
+// Where one pulse's feed is at this second.
+pub fn Forecast.pulse_ledger(self, index: Int, time: Int) -> Ledger {
+  require 0 <= index < @falls.size
+  claim result.accounted() == @clip.seconds_sent(index, time) * @clip.rate * gram
+  claim result.has_no_debts()
+  claim if not @holds_blower(time) { result.in_pipe == 0 }
+
+  delay = @pen.pipe_seconds()
+  sent = @clip.seconds_sent(index, time)
+  landed = @clip.seconds_sent(index, time - delay)
+  portions = @falls[index].portions
+  var account = Ledger { in_pipe: (sent - landed) * @falls[index].amount }
+  for at, portion in portions {
+    invariant account.accounted() == account.in_pipe + landed * portions[..at].sum(it => it.amount)
+
+    settled = @clip.seconds_sent(index, time - delay - @pen.sink_seconds(portion.depth))
+    account.sinking += (landed - settled) * portion.amount
+    account.settle(portion.fate, settled * portion.amount)
+  }
+
+  account
+}
+
+// Where the whole clip's feed is at this second.
+pub fn Forecast.ledger_at(self, time: Int) -> Ledger {
+  claim result.accounted() == sent_by(@clip, time)
+  claim result.has_no_debts()
+  claim if not @holds_blower(time) { result.in_pipe == 0 }
+
+  ledger.sum(List.filled_by(@falls.size, index => @pulse_ledger(index, time)))
+}
+
+pub fn Forecast.outcome(self) -> Ledger { @ledger_at(@settled_at()) }
+
+// Where all of the day's feed is at this second.
+pub fn day_ledger(forecasts: [Forecast], time: Int) -> Ledger {
+  // Every gram that has been sent is in the pipe, sinking, eaten or lost.
+  claim result.accounted() == forecasts.sum(it => sent_by(it.clip, time))
+  claim result.has_no_debts()
+
+  ledger.sum(forecasts.map(it => it.ledger_at(time)))
+}
+
+// The milligrams that the blower has sent by this second, going only by the clip's settings.
+pub spec fn sent_by(clip: Clip, time: Int) -> Int {
+  range_list(0, clip.pulses).sum(index => clip.seconds_sent(index, time) * clip.rate * gram)
+}
+
+pub spec fn Forecast.holds_blower(self, time: Int) -> Bool {
+  @clip.start() < time < @clip.end() + @pen.pipe_seconds()
+}
+
+pub spec fn Forecast.is_from(self, plan: Plan) -> Bool {
+  plan.clips.has(@clip) and plan.pens.get(@clip.pen) == @pen
+}
+
+// The harm that the blower's rule is there to stop. From a clip's first pulse to its last, no feed
+// of any other clip is in a pipe.
+pub proof fn no_feed_is_stranded(plan: Plan, running: Forecast, other: Forecast, time: Int) {
+  require running.is_from(plan) and other.is_from(plan) and running.clip != other.clip
+  require running.clip.start() <= time <= running.clip.end()
+  claim other.ledger_at(time).in_pipe == 0
+}
