@@ -95,6 +95,10 @@ pub fn Forecast.ledger_at(self, time: Int) -> Ledger {
 
 pub fn Forecast.outcome(self) -> Ledger { @ledger_at(@settled_at()) }
 
+pub fn Forecast.pulse_outcomes(self) -> List<Ledger> {
+  List.filled_by(@falls.size, index => @pulse_ledger(index, @settled_at()))
+}
+
 // Where all of the day's feed is at this second.
 pub fn day_ledger(forecasts: [Forecast], time: Int) -> Ledger {
   // Every gram that has been sent is in the pipe, sinking, eaten or lost.

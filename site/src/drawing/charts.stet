@@ -1,0 +1,64 @@
+// The SVG paths of the timeline, in which x is the minute of the day.
+import ../rules/currents { Currents }
+import ../rules/day { minutes_in_day }
+import ../rules/fall { Fall }
+import ../rules/ledger { kilogram }
+import ../rules/pen { Pen }
+
+pub const depth_rows = 40
+pub const band_count = 9
+
+// Each band of color covers this many millimeters a second, and the last has all the rest.
+pub const band_width = 50
+
+const risk_step = 4
+
+// A path for each band of speed, with y in rows from the surface down to `meters`.
+pub fn speed_bands(currents: Currents, meters: Int) -> List<Text> {
+  var paths = List.filled(band_count, Text(""))
+  for row in 0..depth_rows {
+    depth = (2 * row + 1) * meters * 50 / depth_rows
+    var from = 0, band = band_at(currents, 0, depth)
+    for minute in 1..=minutes_in_day {
+      next = band_at(currents, minute, depth)
+      if next == band { continue }
+      if band is some(index) { paths[index].add("M{from} {row}H{minute}v1H{from}z") }
+      (from, band) = (minute, next)
+    }
+  }
+
+  paths
+}
+
+fn band_at(currents: Currents, minute: Int, depth: Int) -> Int? {
+  min((try currents.speed_at(minute, depth)).abs() / band_width, band_count - 1)
+}
+
+// A bar for every few minutes. It rises from y = 100 by the percentage that would drift out.
+pub fn drift_risk(currents: Currents, pen: Pen) -> Text {
+  var path = ""
+  for minute in 0..minutes_in_day by risk_step {
+    height = percent_drifting(currents, pen, minute) else continue
+    if height > 0 { path.add("M{minute} 100v-{height}h{risk_step}V100z") }
+  }
+
+  path
+}
+
+// This supposes fish that have room for everything, so that it only reflects the water.
+fn percent_drifting(currents: Currents, pen: Pen, minute: Int) -> Int? {
+  trial = Fall(pen, kilogram, kilogram, try fall.drift_from(currents, pen, minute * 60))
+  trial.portions.filter(it => it.fate == :drifted).sum(it => it.amount) * 100 / kilogram
+}
+
+// A bar of width 1 for each share, which rises from y = 100.
+pub fn bars(shares: [F64]) -> Text {
+  var path = ""
+  for index, share in shares {
+    if share > 0.0 {
+      path.add("M{index} 100v-{(share * 100.0).to_fixed(1)}h1V100z")
+    }
+  }
+
+  path
+}

@@ -1,0 +1,44 @@
+// Opens the page on the small farm of rules/fixtures, whose figures can be worked out by hand.
+import json
+import test_tabs { BrowserTab, css, open_blank_tab }
+import ./rules/clip { Clip }
+import ./rules/day
+import ./rules/fixtures { small_clip, small_pen }
+import ./rules/pen { Pen }
+import ./rules/plan { Plan }
+import ./state/desk { Log, Work }
+
+// From 06:00 to 18:00 the water runs at 40 cm/s. But it's still from 11:00 to 11:10, and the
+// reading at 12:10 is missing.
+pub fn small_log() -> Text {
+  var text = "time,2 m\n"
+  for minute in 360..=1080 by 10 {
+    speed = match minute {
+      660 | 670 => "0"
+      730 => ""
+      else => "40"
+    }
+
+    text.add("{day.minute_text(minute)},{speed}\n")
+  }
+
+  text
+}
+
+// The second pen is like the first, except that its pipe takes a minute.
+pub fn open_farm(clips: [Clip] = [small_clip]) -> BrowserTab {
+  var plan = Plan(small_pen)
+  plan.add_pen(Pen { ..small_pen, name: "Far", pipe_length: 600 })
+  for clip in clips { plan.put(clip) }
+
+  tab = open_blank_tab()
+  work = Work { plan, log: Log { text: small_log(), unit: :centimeters } }
+  tab.store(:local, "feed-plan", json.encode(work))
+  tab.visit("/")
+  tab
+}
+
+// The `d` of the one path that matches.
+pub fn path_of(tab: BrowserTab, selector: Str) -> Text {
+  tab.attribute(css(selector), "d") else panic("that isn't a path")
+}

@@ -1,0 +1,74 @@
+.frame { display: grid; grid-template-columns: 7.5rem minmax(0, 1fr) }
+.scroller { overflow-x: auto; scrollbar-width: thin }
+.tracks { position: relative; min-width: 720px; overflow: hidden; user-select: none }
+svg { display: block; width: 100%; shape-rendering: crispEdges }
+
+.ruler { position: relative; height: 20px }
+.currents { height: 60px }
+.lane { position: relative; height: 44px; border-bottom: 1px solid var(--border) }
+.lane > svg { height: 100%; pointer-events: none }
+
+.names > div { display: flex; align-items: center; padding-right: 6px; font-size: 0.85rem }
+.names > .currents { flex-direction: column; align-items: start; justify-content: center }
+.names small { color: var(--muted-foreground) }
+
+.ruler span {
+  position: absolute;
+  inset-block: 3px 0;
+  padding-left: 4px;
+  border-left: 1px solid var(--input);
+  color: var(--muted-foreground);
+  font-size: 0.7rem;
+  line-height: 1.2;
+}
+
+.scale { display: flex; overflow: hidden; border-radius: 3px }
+.scale i { width: 8px; height: 11px; background: var(--tone) }
+path { fill: var(--tone) }
+
+.band-0 { --tone: #eefaf3 }
+.band-1 { --tone: #c9ede6 }
+.band-2 { --tone: #9ddade }
+.band-3 { --tone: #6dbfd6 }
+.band-4 { --tone: #489fca }
+.band-5 { --tone: #337db8 }
+.band-6 { --tone: #2b5ca1 }
+.band-7 { --tone: #253e82 }
+.band-8 { --tone: #1b245c }
+
+.gap {
+  position: absolute;
+  inset-block: 20px 0;
+  overflow: hidden;
+  border-inline: 1px dashed var(--input);
+  background: var(--hatching);
+  pointer-events: none;
+}
+
+.gap span {
+  display: block;
+  height: 60px;
+  margin: auto;
+  background: var(--card);
+  font-size: 0.68rem;
+  text-align: center;
+  writing-mode: vertical-rl;
+}
+
+.clip {
+  position: absolute;
+  inset-block: 5px;
+  z-index: 1;
+  min-width: 6px;
+  min-height: 0;
+  padding: 0;
+  overflow: hidden;
+  border-radius: 4px;
+  background: var(--eaten);
+  color: #04261f;
+  container-type: inline-size;
+}
+
+.clip svg { position: absolute; inset: 0; width: 100%; height: 100% }
+.clip span { position: absolute; inset: 1px 0 auto; font-size: 0.64rem; font-weight: 700; text-align: center }
+@container (width < 20px) { .clip span { opacity: 0 } }

@@ -1,0 +1,125 @@
+// The day from left to right, with the currents on top and a lane for each pen.
+import ../drawing/charts
+import ../rules/day { seconds_in_day }
+import ../rules/forecast { Forecast }
+import ../rules/pen { Pen }
+import ../state/desk
+import ../words
+
+// A number of seconds as a percentage of the timeline's width.
+fn across(seconds: Int) -> F64 { F64(seconds) * 100.0 / F64(seconds_in_day) }
+
+pub view Timeline() {
+  <section class="panel timeline" aria-label="Timeline">
+    <header>
+      <h2>"The day"</h2>
+      <Legend/>
+    </header>
+    <div class="frame">
+      <div class="names">
+        <div class="ruler"></div>
+        <div class="currents"><b>"Current"</b><small>"0–{@deepest_net} m deep"</small></div>
+        for position, pen in desk.farm.pens key position {
+          <div class="lane"><b>{pen.name}</b></div>
+        }
+      </div>
+      <div class="scroller" id="scroller">
+        <div class="tracks" id="tracks">
+          <Ruler/>
+          <CurrentChart/>
+          for position, pen in desk.farm.pens key position { <Lane position={position} pen={pen}/> }
+          <UnknownPeriods/>
+        </div>
+      </div>
+    </div>
+  </section>
+}
+
+live deepest_net = desk.farm.pens.map(pen => pen.net_depth).max() else 0
+
+view Legend() {
+  <ul class="legend">
+    <li>
+      "slack"
+      <span class="scale">
+        for band in 0..charts.band_count { <i class="band-{band}"></i> }
+      </span>
+      "{(charts.band_count - 1) * charts.band_width / 10}+ cm/s"
+    </li>
+    <li><i class="swatch risk"></i>"would drift out"</li>
+    <li><i class="swatch unknown"></i>"unknown"</li>
+  </ul>
+}
+
+view Ruler() {
+  <div class="ruler" aria-hidden="true">
+    for hour in 0..24 by 2 {
+      <span style.left="{across(hour * 3600)}%">{day.minute_text(hour * 60)}</span>
+    }
+  </div>
+}
+
+view CurrentChart() {
+  live bands = charts.speed_bands(desk.water, @deepest_net)
+
+  <svg
+    class="currents"
+    viewBox="0 0 {day.minutes_in_day} {charts.depth_rows}"
+    preserveAspectRatio="none"
+    role="img"
+    aria-label="The current's speed by time and depth"
+  >
+    for band, path in @bands key band { <path class="band-{band}" d={path}/> }
+  </svg>
+}
+
+view UnknownPeriods() {
+  live periods = desk.water.unknown_periods()
+
+  for period in @periods key period.from {
+    <div
+      class="gap"
+      role="img"
+      aria-label="Current unknown, {words.minutes(period.from, period.to)}"
+      style.left="{across(period.from * 60)}%"
+      style.width="{across((period.to - period.from) * 60)}%"
+    >
+      <span>"unknown"</span>
+    </div>
+  }
+}
+
+view Lane(position: Size, pen: Pen) {
+  live risk = charts.drift_risk(desk.water, pen)
+
+  <div class="lane" role="group" aria-label="{pen.name}'s clips">
+    <svg viewBox="0 0 {day.minutes_in_day} 100" preserveAspectRatio="none" aria-hidden="true">
+      <path class="risk" d={@risk}/>
+    </svg>
+    for it in desk.forecasts key it.clip.id {
+      if it.clip.pen == position { <ClipBlock shown={it}/> }
+    }
+  </div>
+}
+
+// The block lasts until the pipe has cleared, and has a bar for what each pulse loses.
+view ClipBlock(shown: Forecast) {
+  live clip = shown.clip
+  live pulses = shown.pulse_outcomes()
+  live lost = words.percent_lost(shown.outcome())
+
+  <button
+    class="plain clip"
+    aria-label="{shown.pen.name} at {day.minute_text(@clip.minute)}"
+    style.left="{across(@clip.start())}%"
+    style.width="{across(@clip.end() + shown.pen.pipe_seconds() - @clip.start())}%"
+  >
+    <svg viewBox="0 0 {@clip.pulses} 100" preserveAspectRatio="none" aria-hidden="true">
+      <path class="lost" d={charts.bars(@pulses.map(it => it.share(it.lost() - it.unknown)))}/>
+      <path class="unknown" d={charts.bars(@pulses.map(it => it.share(it.unknown)))}/>
+    </svg>
+    <span>
+      if @pulses.any(it => it.unknown > 0) { "?" } else { {@lost} }
+    </span>
+  </button>
+}

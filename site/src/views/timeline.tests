@@ -1,0 +1,39 @@
+import test_tabs { css, role }
+import ../rules/clip { Clip }
+import ../rules/fixtures { small_clip }
+import ../testing { open_farm, path_of }
+
+with test_tabs
+
+test "time without readings is marked unknown, where it falls in the day" {
+  tab = open_farm()
+  expect tab.count(css(".gap")) == 3
+  expect tab.is_visible(role(:img, "Current unknown, 00:00–06:00"))
+  expect tab.is_visible(role(:img, "Current unknown, 12:00–12:20"))
+
+  tracks = tab.bounding_box(css("#tracks"))
+  evening = tab.bounding_box(role(:img, "Current unknown, 18:00–24:00"))
+  expect (evening.x - tracks.x - tracks.width * 0.75).abs() < 1.0
+  expect (evening.width - tracks.width * 0.25).abs() < 1.0
+}
+
+test "the chart colors the water by its speed, and leaves out what's unknown" {
+  tab = open_farm()
+  expect path_of(tab, "path.band-0").starts_with("M659 0H672v1H659zM659 1H")
+  expect path_of(tab, "path.band-8").starts_with("M360 0H651v1H360zM680 0H720v1H680zM740 0H1080v1")
+}
+
+test "a lane shows how much would drift out at each time" {
+  risk = path_of(open_farm(), `[aria-label="Small's clips"] .risk`)
+  expect risk.starts_with("M360 100v-50h4") and risk.contains("M700 100v-50h4")
+  expect not risk.contains("M664 ") and not risk.contains("M728 ")
+}
+
+test "a clip shows what it loses, or that this is unknown" {
+  slack = Clip { ..small_clip, id: 2, pen: 1, minute: 660 }
+  tab = open_farm(clips: [small_clip, slack, Clip { ..small_clip, id: 3, minute: 719 }])
+  expect tab.texts(css(`[aria-label="Small's clips"] .clip`)) == ["58%", "?"]
+  expect tab.texts(css(`[aria-label="Far's clips"] .clip`)) == ["25%"]
+  expect path_of(tab, `[aria-label="Small at 11:59"] .lost`) == "M0 100v-57.5h1V100z"
+  expect path_of(tab, `[aria-label="Small at 11:59"] .unknown`) == "M1 100v-100.0h1V100z"
+}

@@ -1,0 +1,23 @@
+// How the page writes its figures.
+import ./rules/day
+import ./rules/ledger { Ledger, gram }
+
+const tenth_of_kilogram = 100 * gram
+
+// A ledger's figures for `kilograms`, rounded so that they add up.
+pub fn in_tenths(account: Ledger) -> Ledger { account.in_units(tenth_of_kilogram) }
+
+pub fn kilograms(tenths: Int) -> Text { "{(tenths / 10).with_commas()}.{tenths % 10} kg" }
+
+pub fn percent_lost(account: Ledger) -> Text { percent(account.lost(), account.total()) }
+
+pub fn percent(part: Int, whole: Int) -> Text {
+  if whole == 0 { "0%" } else { "{(part * 100 + whole / 2) / whole}%" }
+}
+
+pub fn speed(millimeters_a_second: Int) -> Text { "{(millimeters_a_second.abs() + 5) / 10} cm/s" }
+
+pub fn minutes(from: Int, to: Int) -> Text { "{day.minute_text(from)}–{day.minute_text(to)}" }
+
+expect kilograms(12_345) == "1,234.5 kg"
+expect speed(-255) == "26 cm/s"
