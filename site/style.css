@@ -18,7 +18,7 @@
 .unknown { --tone: #a7b2bf }
 .risk { --tone: #f7654b38 }
 
-body { background: light-dark(#edf2f5, #0b1218); font-variant-numeric: tabular-nums }
+html, body { background: light-dark(#edf2f5, #0b1218); font-variant-numeric: tabular-nums }
 main { display: grid; gap: 10px; max-width: 1560px; margin: auto; padding: 10px 16px 24px }
 h1 { margin: 0; font-size: 1.2rem }
 h2 { margin: 0; font-size: 0.95rem }
@@ -46,3 +46,20 @@ h2 { margin: 0; font-size: 0.95rem }
 
 .legend li { display: flex; align-items: center; gap: 5px; margin: 0 }
 .swatch { display: inline-block; flex: none; width: 10px; height: 10px; border-radius: 3px; background: var(--tone) }
+
+/* A scrubber is an unseen slider over a chart, and the playhead after it shows where it's set. */
+.scrubber { position: absolute; inset: 0; width: 100%; margin: 0; padding: 0; border: 0; opacity: 0; appearance: none; cursor: col-resize }
+.scrubber::-webkit-slider-thumb { width: 1px; height: 80px; appearance: none }
+.scrubber::-moz-range-thumb { width: 1px; border: 0 }
+.scrubber:focus-visible + .playhead { outline: 2px solid var(--ring) }
+
+.playhead {
+  position: absolute;
+  inset-block: 0;
+  width: 2px;
+  margin-left: -1px;
+  background: var(--foreground);
+  pointer-events: none;
+}
+
+.playhead::before { content: ""; position: absolute; left: -5px; border: 6px solid transparent; border-top: 8px solid var(--foreground) }

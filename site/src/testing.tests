@@ -1,6 +1,6 @@
 // Opens the page on the small farm of rules/fixtures, whose figures can be worked out by hand.
 import json
-import test_tabs { BrowserTab, css, open_blank_tab }
+import test_tabs { BrowserTab, css, open_blank_tab, role }
 import ./rules/clip { Clip }
 import ./rules/day
 import ./rules/fixtures { small_clip, small_pen }
@@ -41,4 +41,10 @@ pub fn open_farm(clips: [Clip] = [small_clip]) -> BrowserTab {
 // The `d` of the one path that matches.
 pub fn path_of(tab: BrowserTab, selector: Str) -> Text {
   tab.attribute(css(selector), "d") else panic("that isn't a path")
+}
+
+pub fn clock(tab: BrowserTab) -> Text { tab.texts(role(:timer))[0] }
+
+pub fn go_to(tab: BrowserTab, hour: Int, minute: Int, second: Int = 0) {
+  tab.type("Time of day", "{(hour * 60 + minute) * 60 + second}")
 }

@@ -2,7 +2,7 @@
 import json { Json }
 import storage
 import ../rules/currents { Currents }
-import ../rules/forecast
+import ../rules/forecast { Forecast }
 import ../rules/plan { Plan }
 import ../rules/readings { Unit }
 import ../rules/sample
@@ -21,3 +21,8 @@ pub live log = @saved.value.log
 pub live farm = @saved.value.plan
 pub live water = readings.parse(@log.text, @log.unit) catch _ { Currents([], []) }
 pub live forecasts = forecast.of_plan(@water, @farm)
+
+var selected_id: Int? = @forecasts.max_by(it => it.outcome().drifted)?.clip.id
+pub live selected: Forecast? = @forecasts.first_where(it => it.clip.id == @selected_id)
+
+pub fn select(id: Int) { @selected_id = id }

@@ -4,6 +4,7 @@ import ../rules/day { seconds_in_day }
 import ../rules/forecast { Forecast }
 import ../rules/pen { Pen }
 import ../state/desk
+import ../state/replay
 import ../words
 
 // A number of seconds as a percentage of the timeline's width.
@@ -29,6 +30,7 @@ pub view Timeline() {
           <CurrentChart/>
           for position, pen in desk.farm.pens key position { <Lane position={position} pen={pen}/> }
           <UnknownPeriods/>
+          <Playhead/>
         </div>
       </div>
     </div>
@@ -89,6 +91,21 @@ view UnknownPeriods() {
   }
 }
 
+// An unseen slider lies over the ruler and the currents, for the pointer and the keys alike.
+view Playhead() {
+  <input
+    type="range"
+    class="scrubber"
+    aria-label="Time of day"
+    aria-valuetext={day.second_text(replay.second)}
+    min="0"
+    max={seconds_in_day}
+    value={replay.second}
+    on.input={replay.seek(F64(value))}
+  />
+  <div class="playhead" style.left="{across(replay.second)}%"></div>
+}
+
 view Lane(position: Size, pen: Pen) {
   live risk = charts.drift_risk(desk.water, pen)
 
@@ -111,6 +128,8 @@ view ClipBlock(shown: Forecast) {
   <button
     class="plain clip"
     aria-label="{shown.pen.name} at {day.minute_text(@clip.minute)}"
+    aria-pressed={desk.selected?.clip.id == @clip.id}
+    on.click={replay.watch(@clip.id)}
     style.left="{across(@clip.start())}%"
     style.width="{across(@clip.end() + shown.pen.pipe_seconds() - @clip.start())}%"
   >
