@@ -10,6 +10,8 @@ import ./plan { Plan }
 // nothing to what they can take from the next.
 const full_rest = 60
 
+pub type Blower = idle | blowing(pulse: Int) | pausing(after_pulse: Int) | clearing(seconds: Int)
+
 // `falls` has one for each pulse, which every second of that pulse follows.
 pub type Forecast { pub readonly clip: Clip, pub readonly pen: Pen, pub readonly falls: List<Fall> }
   claim @falls.size == @clip.pulses
@@ -59,7 +61,17 @@ pub fn Forecast.settled_at(self) -> Int {
   @clip.end() + @pen.pipe_seconds() + @pen.sink_seconds(@pen.net_depth * 100)
 }
 
-pub fn Forecast.is_under_way(self, time: Int) -> Bool { @clip.start() <= time <= @settled_at() }
+pub fn Forecast.blower_at(self, time: Int) -> Blower {
+  cleared = @clip.end() + @pen.pipe_seconds()
+  if time < @clip.start() or time >= cleared { return :idle }
+  if time >= @clip.end() { return :clearing(cleared - time) }
+  pulse = (time - @clip.start()) / (@clip.pulse_seconds + @clip.pause_seconds)
+  if @clip.seconds_sent(pulse, time) < @clip.pulse_seconds {
+    :blowing(pulse)
+  } else {
+    :pausing(pulse)
+  }
+}
 
 // Where one pulse's feed is at this second.
 pub fn Forecast.pulse_ledger(self, index: Int, time: Int) -> Ledger {

@@ -31,7 +31,7 @@ fn write_readings() -> Text {
 // In cm/s. The tide is weaker and turns sooner lower down, and the wind stirs the top.
 fn speed(minute: F64, depth: F64) -> F64 {
   tide = (tau * (minute - 415.0 + depth * 2.5) / tide_period).sin()
-  strength = (38.0 - depth * 1.1) * (1.0 + 0.14 * (tau * (minute - 200.0) / 1490.0).sin())
+  strength = (29.0 - depth * 0.8) * (1.0 + 0.14 * (tau * (minute - 200.0) / 1490.0).sin())
   gusts = 2.4 * (minute / 17.0 + depth * 0.3).sin() + 1.5 * (minute / 7.3 + depth).sin()
   tide * strength + gusts * 4.0 / (4.0 + depth)
 }

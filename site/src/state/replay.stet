@@ -24,15 +24,14 @@ live carried_by = if @carrier is some(then) and desk.farm.clip(then.id) is some(
 pub live time = (@mark + F64(@carried_by)).clamp(0.0, F64(seconds_in_day))
 pub live second = @time.to_int_clamped(0, seconds_in_day)
 
-// Between clips, it's the one that ran last.
-pub live shown_id: Int? = if desk.selected is some(it) and it.is_under_way(@second) {
-  it.clip.id
-} else {
-  desk.forecasts.last_where(other => other.clip.start() <= @second)?.clip.id
-}
+// The replay follows the blower. Between clips it stays with the one that ran last.
+live shown_id = desk.forecasts.last_where(it => it.clip.start() <= @second)?.clip.id
 
 pub live shown: Forecast? =
   desk.forecasts.first_where(it => @shown_id is none or it.clip.id == @shown_id)
+
+live is_on_selected =
+  desk.selected is some(it) and it.clip.id == @shown_id and @second <= it.settled_at()
 
 // Halfway through the clip, as a pulse begins to land.
 fn busy_moment(of: Forecast) -> Int {
@@ -41,15 +40,15 @@ fn busy_moment(of: Forecast) -> Int {
 
 pub fn seek(to: F64) {
   @mark = to
-  is_aboard = desk.selected?.is_under_way(to.to_int_clamped(0, seconds_in_day)) else false
-  @carrier = if is_aboard { desk.selected?.clip } else { none }
+  @carrier = none
+  if @is_on_selected { @carrier = desk.selected?.clip }
 }
 
 // Selects the clip, and brings the playhead to it unless it's there already.
 pub fn watch(id: Int) {
   desk.select(id)
   chosen = desk.selected else return
-  seek(if chosen.is_under_way(@second) { @time } else { F64(busy_moment(chosen)) })
+  seek(if @is_on_selected { @time } else { F64(busy_moment(chosen)) })
 }
 
 pub fn set_speed(times: Int) { @speed = times }

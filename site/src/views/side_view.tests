@@ -1,0 +1,60 @@
+import test_tabs { BrowserTab, css, role }
+import ../rules/clip { Clip }
+import ../rules/fixtures { small_clip }
+import ../testing { go_to, open_farm, path_of }
+
+with test_tabs
+
+// The x and y of each pellet that's drawn in this state.
+fn drawn(tab: BrowserTab, state: Str) -> List<(F64, F64)> {
+  path_of(tab, ".pellets .{state}").replace("h0", "").split('M').list().filter_map(point => {
+    (x, y) = point.cut(' ')
+    (try x.to_float(), try y?.to_float())
+  })
+}
+
+test "there's a dot for every 25 grams, in the pipe and then in the water" {
+  tab = open_farm()
+  go_to(tab, 10, 0, second: 5)
+  expect drawn(tab, "in-pipe").size == 80 and drawn(tab, "sinking").is_empty()
+
+  // The pulse has all landed, and its first pellets are a meter down, of the net's four.
+  go_to(tab, 10, 0, second: 20)
+  depths = drawn(tab, "sinking").map(((_, y)) => (y - scene.surface) / scene.net_height)
+  expect depths.size == 160 and drawn(tab, "in-pipe").is_empty()
+  expect 0.24 < (depths.max() else 0.0) <= 0.251
+}
+
+test "pellets drift out downstream in a current, and not in slack water" {
+  tab = open_farm(clips: [small_clip, Clip { ..small_clip, id: 2, minute: 660 }])
+  go_to(tab, 10, 0, second: 55)
+  expect drawn(tab, "drifted").size == 80
+  expect drawn(tab, "drifted").all(((x, _)) => x > scene.middle + scene.radius)
+  expect tab.texts(css(".depth .speed")) == List.filled(4, Text("40 cm/s"))
+
+  go_to(tab, 11, 1)
+  expect drawn(tab, "drifted").is_empty() and drawn(tab, "uneaten").size == 40
+  expect tab.texts(css(".depth .speed"))[0] == "0 cm/s"
+}
+
+test "the view follows the blower from pen to pen" {
+  tab = open_farm(clips: [small_clip, Clip { ..small_clip, id: 2, pen: 1, minute: 660 }])
+  (hour, minute, second, status) = each(
+    (10, 0, 9, "Small · Blowing pulse 1"),
+    (10, 0, 10, "Small · Pausing after pulse 1"),
+    (11, 1, 0, "Far · Blowing pulse 2"),
+    (11, 1, 25, "Far · Clearing the pipe, 45 s to go"),
+    (11, 2, 10, "Far · Blower idle"),
+  )
+  go_to(tab, hour, minute, second: second)
+  expect tab.texts(css(".doing")) == [status]
+}
+
+test "unknown water has no arrows, and its pellets aren't shown as eaten" {
+  tab = open_farm(clips: [Clip { ..small_clip, minute: 725 }])
+  go_to(tab, 12, 5, second: 35)
+  expect tab.is_visible("Current unknown: readings are missing") and tab.count(css(".arrow")) == 0
+  expect drawn(tab, "unknown").size == 160 and drawn(tab, "eaten").is_empty()
+  go_to(tab, 12, 20)
+  expect not tab.is_visible("Current unknown: readings are missing")
+}
