@@ -1,5 +1,6 @@
 // How the page writes its figures.
 import ./rules/day
+import ./rules/fall { Fate }
 import ./rules/ledger { Ledger, gram }
 
 const tenth_of_kilogram = 100 * gram
@@ -18,6 +19,13 @@ pub fn percent(part: Int, whole: Int) -> Text {
 pub fn speed(millimeters_a_second: Int) -> Text { "{(millimeters_a_second.abs() + 5) / 10} cm/s" }
 
 pub fn minutes(from: Int, to: Int) -> Text { "{day.minute_text(from)}–{day.minute_text(to)}" }
+
+pub table fate_name(fate: Fate) -> Str {
+  :eaten   => "eaten"
+  :drifted => "drifts out"
+  :uneaten => "sinks past"
+  :unknown => "unknown"
+}
 
 expect kilograms(12_345) == "1,234.5 kg"
 expect speed(-255) == "26 cm/s"

@@ -1,8 +1,9 @@
-// The SVG paths of the timeline, in which x is the minute of the day.
+// The SVG paths of the charts. In those that cover the day, x is the minute.
+import ../rules/clip { Clip }
 import ../rules/currents { Currents }
 import ../rules/day { minutes_in_day }
-import ../rules/fall { Fall }
-import ../rules/ledger { kilogram }
+import ../rules/fall { Fall, Fate }
+import ../rules/ledger { Ledger, kilogram }
 import ../rules/pen { Pen }
 
 pub const depth_rows = 40
@@ -58,6 +59,21 @@ pub fn bars(shares: [F64]) -> Text {
     if share > 0.0 {
       path.add("M{index} 100v-{(share * 100.0).to_fixed(1)}h1V100z")
     }
+  }
+
+  path
+}
+
+// One fate's part of each pulse's bar. x is seconds into the clip, and the fates are stacked in
+// order from y = 0 to 100.
+pub fn pulse_bars(clip: Clip, outcomes: [Ledger], fate: Fate) -> Text {
+  var path = ""
+  for index, outcome in outcomes {
+    if outcome.of(fate) == 0 { continue }
+    x = clip.pulse_start(index) - clip.start()
+    top = 100.0 * outcome.share(Fate.all[..Int(fate)].sum(above => outcome.of(above)))
+    height = 100.0 * outcome.share(outcome.of(fate))
+    path.add("M{x} {top.to_fixed(1)}h{clip.pulse_seconds}v{height.to_fixed(1)}H{x}z")
   }
 
   path

@@ -52,3 +52,16 @@ pub fn arrow_path(millimeters_a_second: Int) -> Text {
   barb = if millimeters_a_second < 0 { 5 } else { -5 }
   if half == 0 { "M0 0h0" } else { "M{-half} 0H{half}m{barb} -4L{half} 0l{barb} 4" }
 }
+
+// The outline of the water that a pulse with this drift sinks through.
+pub fn plume_path(pen: Pen, drift: [Int]) -> Text {
+  reach = F64(pen.spread) / 100.0
+  "M{(plume_edge(pen, drift, -reach) + plume_edge(pen, drift, reach).reversed()).join("L")}z"
+}
+
+fn plume_edge(pen: Pen, drift: [Int], landing: F64) -> List<Text> {
+  List.filled_by(drift.size, meters => {
+    x = middle + (landing + F64(drift[meters]) / F64(pen.radius())) * radius
+    "{x.to_fixed(0)} {y_of(pen, meters).to_fixed(0)}"
+  })
+}

@@ -14,9 +14,9 @@ pub data Clip {
   minute: Minute,
   // Grams a second, while a pulse lasts.
   rate: Rate = 400,
-  pulses: PulseCount = 30,
-  pulse_seconds: PulseSeconds = 15,
-  pause_seconds: PauseSeconds = 45,
+  pulses: PulseCount = 60,
+  pulse_seconds: PulseSeconds = 10,
+  pause_seconds: PauseSeconds = 25,
 }
 
 pub Clip is Json
@@ -29,6 +29,11 @@ pub fn Clip.pulse_start(self, index: Int) -> Int {
 }
 
 pub fn Clip.end(self) -> Int { @pulse_start(@pulses - 1) + @pulse_seconds }
+
+// The latest pulse to have begun by this time, or the first if none has.
+pub fn Clip.pulse_at(self, time: Int) -> Int {
+  ((time - @start()) / (@pulse_seconds + @pause_seconds)).clamp(0, @pulses - 1)
+}
 
 // How much of one pulse has left the blower by this time.
 pub fn Clip.seconds_sent(self, index: Int, time: Int) -> Int {

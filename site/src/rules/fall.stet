@@ -68,6 +68,8 @@ pub fn Fall.unknown(pen: Pen, amount: Size) -> Fall {
   Fall { amount, portions, drift: List.filled(pen.net_depth + 1, 0) }
 }
 
+pub fn Fall.is_known(self) -> Bool { @portions.all(portion => portion.fate != :unknown) }
+
 fn share(amount: Size, index: Int) -> Int {
   amount * (index + 1) / spot_count - amount * index / spot_count
 }

@@ -56,16 +56,15 @@ fn pulse_fall(currents: Currents, pen: Pen, clip: Clip, index: Int) -> Fall {
   Fall(pen, amount, room, drift)
 }
 
+pub fn Forecast.cleared_at(self) -> Int { @clip.end() + @pen.pipe_seconds() }
+
 // The second by which even the clip's last pellet would have reached the bottom of the net.
-pub fn Forecast.settled_at(self) -> Int {
-  @clip.end() + @pen.pipe_seconds() + @pen.sink_seconds(@pen.net_depth * 100)
-}
+pub fn Forecast.settled_at(self) -> Int { @cleared_at() + @pen.sink_seconds(@pen.net_depth * 100) }
 
 pub fn Forecast.blower_at(self, time: Int) -> Blower {
-  cleared = @clip.end() + @pen.pipe_seconds()
-  if time < @clip.start() or time >= cleared { return :idle }
-  if time >= @clip.end() { return :clearing(cleared - time) }
-  pulse = (time - @clip.start()) / (@clip.pulse_seconds + @clip.pause_seconds)
+  if time < @clip.start() or time >= @cleared_at() { return :idle }
+  if time >= @clip.end() { return :clearing(@cleared_at() - time) }
+  pulse = @clip.pulse_at(time)
   if @clip.seconds_sent(pulse, time) < @clip.pulse_seconds {
     :blowing(pulse)
   } else {

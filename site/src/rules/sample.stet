@@ -41,12 +41,12 @@ pub fn plan() -> Plan {
   farm.add_pen(Pen { name: "Middle", pipe_length: 320 })
   farm.add_pen(Pen { name: "Outer", pipe_length: 540, width: 38, net_depth: 18, ration: 600 })
   clips = [
-    Clip { id: 1, pen: 0, minute: 400, pulses: 45 },
-    Clip { id: 2, pen: 1, minute: 525, pulses: 45 },
-    Clip { id: 3, pen: 2, minute: 610, pulses: 45, rate: 450 },
-    Clip { id: 4, pen: 0, minute: 805, pulses: 42 },
-    Clip { id: 5, pen: 1, minute: 1005, pulses: 42 },
-    Clip { id: 6, pen: 2, minute: 1140, pulses: 48, rate: 450 },
+    Clip { id: 1, pen: 0, minute: 400, pulses: 66 },
+    Clip { id: 2, pen: 1, minute: 490, pulses: 66 },
+    Clip { id: 3, pen: 2, minute: 565, pulses: 78 },
+    Clip { id: 4, pen: 0, minute: 805, pulses: 64 },
+    Clip { id: 5, pen: 1, minute: 1005, pulses: 64 },
+    Clip { id: 6, pen: 2, minute: 1150, pulses: 76 },
   ]
   for clip in clips {
     farm.put(clip) catch _ { panic("the sample's clips take turns") }

@@ -2,6 +2,7 @@
 import ../drawing/pellets { Dot }
 import ../drawing/scene
 import ../rules/fall { Fate }
+import ../rules/forecast { Forecast }
 import ../rules/pen { Pen }
 import ../state/desk
 import ../state/replay
@@ -29,6 +30,7 @@ pub view SideView() {
     >
       <Fjord/>
       <Net pen={@pen}/>
+      if replay.shown is some(shown) { <Plume shown={shown}/> }
       <Barge is_blowing={@blower is :blowing(_)}/>
       <Arrows pen={@pen} minute={replay.second / 60}/>
       <Pellets position={@position}/>
@@ -41,6 +43,20 @@ pub view SideView() {
       <div class="fog"><p>"Current unknown: readings are missing"</p></div>
     }
   </div>
+}
+
+// The way down for the pulse that landed last.
+view Plume(shown: Forecast) {
+  live sent = replay.second - shown.pen.pipe_seconds()
+  live pulse = shown.falls[shown.clip.pulse_at(@sent)]
+
+  if @sent > shown.clip.start() and replay.second < shown.settled_at() and @pulse.is_known() {
+    <linearGradient id="plume" x2="0" y2="1">
+      <stop offset="0" stop-color="#ffe9a8" stop-opacity="0.2"/>
+      <stop offset="1" stop-color="#ffe9a8" stop-opacity="0"/>
+    </linearGradient>
+    <path class="plume" fill="url(#plume)" d={scene.plume_path(shown.pen, @pulse.drift)}/>
+  }
 }
 
 view Arrows(pen: Pen, minute: Int) {

@@ -28,11 +28,13 @@ test "there's a dot for every 25 grams, in the pipe and then in the water" {
 test "pellets drift out downstream in a current, and not in slack water" {
   tab = open_farm(clips: [small_clip, Clip { ..small_clip, id: 2, minute: 660 }])
   go_to(tab, 10, 0, second: 55)
+  expect path_of(tab, ".plume").starts_with("M385 72L469 131")
   expect drawn(tab, "drifted").size == 80
   expect drawn(tab, "drifted").all(((x, _)) => x > scene.middle + scene.radius)
   expect tab.texts(css(".depth .speed")) == List.filled(4, Text("40 cm/s"))
 
   go_to(tab, 11, 1)
+  expect path_of(tab, ".plume").starts_with("M385 72L385 131")
   expect drawn(tab, "drifted").is_empty() and drawn(tab, "uneaten").size == 40
   expect tab.texts(css(".depth .speed"))[0] == "0 cm/s"
 }

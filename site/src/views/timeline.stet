@@ -131,7 +131,7 @@ view ClipBlock(shown: Forecast) {
     aria-pressed={desk.selected?.clip.id == @clip.id}
     on.click={replay.watch(@clip.id)}
     style.left="{across(@clip.start())}%"
-    style.width="{across(@clip.end() + shown.pen.pipe_seconds() - @clip.start())}%"
+    style.width="{across(shown.cleared_at() - @clip.start())}%"
   >
     <svg viewBox="0 0 {@clip.pulses} 100" preserveAspectRatio="none" aria-hidden="true">
       <path class="lost" d={charts.bars(@pulses.map(it => it.share(it.lost() - it.unknown)))}/>

@@ -41,5 +41,7 @@ test "a click on the currents moves the playhead there" {
   tab.pointer_down()
   tab.pointer_up()
   expect tab.has_text(role(:timer), "15:1")
-  expect (tab.bounding_box(css(".playhead")).x - tracks.x - tracks.width * 15.25 / 24.0).abs() < 3.0
+  expect (
+    tab.bounding_box(css("#tracks .playhead")).x - tracks.x - tracks.width * 15.25 / 24.0
+  ).abs() < 3.0
 }
