@@ -1,21 +1,34 @@
+import widgets/toasts { ToastList }
+import widgets/tooltips { Tooltips }
 import ./state/replay
 import ./views/account { Account }
+import ./views/inspector { Inspector }
 import ./views/pulse_strip { PulseStrip }
 import ./views/side_view { SideView }
 import ./views/timeline { Timeline }
+import ./views/top_bar { TopBar }
 import ./views/transport { Transport }
 
 view Page() {
   <main>
-    <h1>"Salmon Feed Pulse Planner"</h1>
-    <section class="panel replay" aria-label="Replay">
-      <SideView/>
-      <div class="controls">
-        <Transport/>
-        if replay.shown is some(shown) { <PulseStrip shown={shown}/> }
-      </div>
-      <Account/>
-    </section>
+    <TopBar/>
+    <div class="stage">
+      <Replay/>
+      <Inspector/>
+    </div>
     <Timeline/>
+    <ToastList/>
+    <Tooltips/>
   </main>
+}
+
+view Replay() {
+  <section class="panel replay" aria-label="Replay">
+    <SideView/>
+    <div class="controls">
+      <Transport/>
+      if replay.shown is some(shown) { <PulseStrip shown={shown}/> }
+    </div>
+    <Account/>
+  </section>
 }

@@ -2,6 +2,7 @@
 import ./rules/day
 import ./rules/fall { Fate }
 import ./rules/ledger { Ledger, gram }
+import ./rules/plan { Plan, Refusal }
 
 const tenth_of_kilogram = 100 * gram
 
@@ -25,6 +26,16 @@ pub table fate_name(fate: Fate) -> Str {
   :drifted => "drifts out"
   :uneaten => "sinks past"
   :unknown => "unknown"
+}
+
+pub fn refusal(plan: Plan, why: Refusal) -> Text {
+  match why {
+    :blower_busy(other) =>
+      "{plan.pens[other.pen].name} has the blower from {day.minute_text(other.minute)}"
+        + " until its pipe clears at {day.second_text(plan.cleared_at(other))}."
+    :past_midnight => "The pipe has to be clear by midnight."
+    :no_such_pen => "That pen has been removed."
+  }
 }
 
 expect kilograms(12_345) == "1,234.5 kg"

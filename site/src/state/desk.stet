@@ -1,6 +1,8 @@
 // The operator's work, which is saved in the browser, and the forecasts that follow from it.
 import json { Json }
 import storage
+import extra/undo
+import ../rules/clip { Clip }
 import ../rules/currents { Currents }
 import ../rules/forecast { Forecast }
 import ../rules/plan { Plan }
@@ -15,7 +17,11 @@ pub Work is Json
 
 pub const sample_log = Log { text: sample.readings, unit: :centimeters }
 
-live saved = storage.slot("feed-plan", Work { plan: sample.plan(), log: sample_log })
+live saved = storage.slot(
+  "feed-plan",
+  Work { plan: sample.plan(), log: sample_log },
+  on.outside_change: forget_history(),
+)
 
 pub live log = @saved.value.log
 pub live farm = @saved.value.plan
@@ -26,3 +32,48 @@ var selected_id: Int? = @forecasts.max_by(it => it.outcome().drifted)?.clip.id
 pub live selected: Forecast? = @forecasts.first_where(it => it.clip.id == @selected_id)
 
 pub fn select(id: Int) { @selected_id = id }
+
+// A run of changes to one clip with one of these controls is a single step for Undo.
+pub type Control = rate | pulse | pause | repeat
+
+var history = undo.History<Work>.new(max_steps: 200)
+var last_run: (Int, Control)? = none
+
+pub live can_undo = @history.can_undo()
+pub live can_redo = @history.can_redo()
+
+fn save(take work: Work, run: (Int, Control)? = none) {
+  if work == @saved.value { return }
+  if run is none or run != @last_run { @history.record(@saved.value) }
+  @last_run = run
+  @saved.set(work)
+}
+
+pub fn set_plan(take plan: Plan) { save(Work { plan, log: @log }) }
+
+pub fn put(clip: Clip, control: Control?) {
+  var work = @saved.value
+  work.plan.put(clip)
+  save(work, run: control.map(it => (clip.id, it)))
+}
+
+pub fn step_back() {
+  var work = @saved.value
+  if @history.undo(edit work) { restore(work) }
+}
+
+pub fn step_forward() {
+  var work = @saved.value
+  if @history.redo(edit work) { restore(work) }
+}
+
+fn restore(take work: Work) {
+  @last_run = none
+  @saved.set(work)
+}
+
+// Otherwise Undo would erase what another tab has done.
+fn forget_history() {
+  @last_run = none
+  @history.clear()
+}

@@ -7,7 +7,7 @@ pub view Transport() {
   <div class="transport">
     <button
       class="primary icon play"
-      aria-label={if replay.is_playing { "Pause" } else { "Play" }}
+      aria-label={if replay.is_playing { "Pause the replay" } else { "Play" }}
       on.click={replay.toggle()}
     >
       <Icon name={if replay.is_playing { icons.pause } else { icons.play }}/>

@@ -19,7 +19,7 @@ test "the replay runs at the chosen speed, until it's paused" {
   tab.click("60×")
   tab.click("Play")
   wait(2500ms)
-  tab.click("Pause")
+  tab.click("Pause the replay")
   wait(5s)
   expect clock(tab).starts_with("09:02:")
 }

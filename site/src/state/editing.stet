@@ -1,0 +1,68 @@
+// What the operator can do to clips. After each change, the replay shows the clip.
+import widgets/toasts
+import ../rules/clip { Clip }
+import ../rules/day
+import ../rules/plan { Plan }
+import ../words
+import ./desk { Control }
+import ./replay
+
+// Why the last change was refused. It's out of date once the plan or the selection has changed.
+data Refused { plan: Plan, id: Int, reason: Text }
+
+var refused: Refused? = none
+
+pub live complaint: Text? = if @refused is some(it)
+    and it.plan == desk.farm
+    and it.id == desk.selected?.clip.id {
+  it.reason
+} else {
+  none
+}
+
+fn refuse(clip: Clip, reason: Str) { @refused = Refused { plan: desk.farm, id: clip.id, reason } }
+
+pub fn adjust(changed: Clip, control: Control?) {
+  desk.put(changed, control) catch refusal {
+    return refuse(changed, words.refusal(desk.farm, refusal))
+  }
+
+  @refused = none
+  replay.watch(changed.id)
+}
+
+pub fn set_pen(pen: Size) {
+  clip = desk.selected?.clip else return
+  adjust(Clip { ..clip, pen }, none)
+}
+
+pub fn set_start(text: Str) {
+  clip = desk.selected?.clip else return
+  minute = day.parse_minute(text.trim())
+    else return refuse(clip, "Write the start as a time, such as 06:30.")
+  adjust(Clip { ..clip, minute }, none)
+}
+
+// The new clip has the selected one's settings, and starts as near to `minute` as the blower
+// allows.
+pub fn add(pen: Size, minute: Int) {
+  model = desk.selected?.clip else Clip { id: 0, pen, minute: 0 }
+  placed = desk.farm.place_near(Clip { ..model, id: desk.farm.unused_id(), pen }, minute)
+    else return toasts.show(
+      "The blower isn't free for that long anywhere in the day.",
+      kind: :warning,
+    )
+  adjust(placed, none)
+}
+
+pub fn duplicate() {
+  chosen = desk.selected else return
+  add(chosen.clip.pen, chosen.cleared_at().ceil_div(60))
+}
+
+pub fn delete() {
+  clip = desk.selected?.clip else return
+  var plan = desk.farm
+  plan.remove(clip.id)
+  desk.set_plan(plan)
+}

@@ -1,0 +1,130 @@
+// The selected clip's settings, and what comes of them.
+import icons { Icon }
+import ../rules/clip { Clip }
+import ../rules/day
+import ../rules/fall { Fate }
+import ../rules/forecast { Forecast }
+import ../rules/ledger { Ledger }
+import ../state/desk
+import ../state/editing
+import ../words
+
+pub view Inspector() {
+  <section class="panel inspector" aria-label="Selected clip" tabindex="-1">
+    if desk.selected is some(chosen) {
+      <Placement key={chosen.clip.id} chosen={chosen}/>
+      <Rhythm clip={chosen.clip}/>
+      if editing.complaint is some(text) { <p class="alert warning" role="alert">{text}</p> }
+      <Outcome outcome={chosen.outcome()} cleared_at={chosen.cleared_at()}/>
+    } else {
+      <div class="empty">
+        <Icon name={icons.fish}/>
+        <h2>"No clip is selected"</h2>
+        <p>"Choose one on the timeline, or add one with the + beside a pen."</p>
+      </div>
+    }
+  </section>
+}
+
+view Placement(chosen: Forecast) {
+  <div class="placement">
+    <select aria-label="Pen" value={chosen.clip.pen} on.change={editing.set_pen(value)}>
+      for position, pen in desk.farm.pens key position {
+        <option value={position}>{pen.name}</option>
+      }
+    </select>
+    "at"
+    <input
+      aria-label="Start"
+      value={day.minute_text(chosen.clip.minute)}
+      on.change={editing.set_start(value)}
+    />
+    <button
+      class="ghost icon"
+      aria-label="Duplicate clip"
+      data-tip="Duplicate"
+      on.click={editing.duplicate()}
+    >
+      <Icon name={icons.copy_plus}/>
+    </button>
+    <button
+      class="ghost icon"
+      aria-label="Delete clip"
+      data-tip="Delete"
+      on.click={editing.delete()}
+    >
+      <Icon name={icons.trash}/>
+    </button>
+  </div>
+}
+
+view Rhythm(clip: Clip) {
+  <div class="rhythm">
+    <Slider
+      label="Rate"
+      unit=" g/s"
+      min="10"
+      max="1000"
+      step="10"
+      amount={clip.rate}
+      on.slide={editing.adjust(Clip { ..clip, rate: value }, :rate)}
+    />
+    <Slider
+      label="Pulse"
+      unit=" s"
+      min="2"
+      max="60"
+      amount={clip.pulse_seconds}
+      on.slide={editing.adjust(Clip { ..clip, pulse_seconds: value }, :pulse)}
+    />
+    <Slider
+      label="Pause"
+      unit=" s"
+      min="0"
+      max="180"
+      amount={clip.pause_seconds}
+      on.slide={editing.adjust(Clip { ..clip, pause_seconds: value }, :pause)}
+    />
+    <Slider
+      label="Repeat"
+      unit="×"
+      min="1"
+      max="120"
+      amount={clip.pulses}
+      on.slide={editing.adjust(Clip { ..clip, pulses: value }, :repeat)}
+    />
+  </div>
+}
+
+view Slider(label: Str, unit: Str, amount: Int, on.slide: Int, ...input) {
+  <label>
+    {label}
+    <input type="range" aria-label={label} value={amount} on.input={on.slide(value)} .../>
+    <b>"{amount}{unit}"</b>
+  </label>
+}
+
+view Outcome(outcome: Ledger, cleared_at: Int) {
+  live tenths = words.in_tenths(outcome)
+
+  <div class="outcome">
+    <header>
+      <h2>"Sends {words.kilograms(@tenths.total())}"</h2>
+      <small>"pipe clear at {day.second_text(cleared_at)}"</small>
+    </header>
+    <div class="shares">
+      for fate in Fate.all {
+        <i class={fate.name} style.width="{100.0 * outcome.share(outcome.of(fate))}%"></i>
+      }
+    </div>
+    <ul>
+      for fate in Fate.all {
+        if fate == :unknown and outcome.unknown == 0 { continue }
+        <li>
+          <b>{words.kilograms(@tenths.of(fate))}</b>" "
+          <span><i class="swatch {fate.name}"></i>{words.fate_name(fate)}</span>
+        </li>
+      }
+    </ul>
+  </div>
+}

@@ -1,0 +1,99 @@
+import test_tabs { BrowserTab, css, open_tab, role }
+import ../rules/clip { Clip }
+import ../rules/fixtures { small_clip }
+import ../testing { clock, open_farm }
+
+with test_tabs
+
+const next_clip = Clip { ..small_clip, id: 2, pen: 1, minute: 602, rate: 100 }
+
+fn set_start(tab: BrowserTab, text: Str) {
+  tab.type("Start", text)
+  tab.press("enter")
+}
+
+test "the outcome follows each setting" {
+  tab = open_farm()
+  expect tab.texts(css(".outcome li")) == ["3.4 kg eaten", "4.0 kg drifts out", "0.6 kg sinks past"]
+  tab.type("Rate", "500")
+  tab.type("Pulse", "20")
+  tab.type("Pause", "30")
+  tab.type("Repeat", "4")
+  expect tab.texts(css(".rhythm b")) == ["500 g/s", "20 s", "30 s", "4×"]
+  expect tab.is_visible("Sends 40.0 kg") and tab.is_visible("pipe clear at 10:03:00")
+  expect tab.texts(css(".outcome li b")) == ["17.0 kg", "20.0 kg", "3.0 kg"]
+}
+
+test "every slider can go to both of its ends" {
+  tab = open_farm()
+  (key, shown) = each(("home", "10 g/s,2 s,0 s,1×"), ("end", "1000 g/s,60 s,180 s,120×"))
+  for label in ["Rate", "Pulse", "Pause", "Repeat"] { tab.press_in(label, key) }
+  expect tab.texts(css(".rhythm b")).join(",") == shown
+}
+
+test "the playhead rides on a clip that's moved, and comes back with Undo" {
+  tab = open_farm()
+  set_start(tab, "11:00")
+  expect clock(tab) == "11:01:13" and tab.texts(css(".outcome li b"))[0] == "6.0 kg"
+  tab.click("Undo")
+  expect clock(tab) == "10:01:13" and tab.value("Start") == "10:00"
+  tab.click("Redo")
+  expect tab.value("Start") == "11:00"
+}
+
+test "no setting can run a clip into the next one" {
+  tab = open_farm(clips: [small_clip, next_clip])
+  (field, wanted, kept) =
+    each(("Start", "10:01", "10:00"), ("Repeat", "3", "2"), ("Pen", "Far", "0"))
+  tab.type(field, wanted)
+  tab.focus("Play")
+  expect tab.texts(role(:alert))
+    == ["Far has the blower from 10:02 until its pipe clears at 10:04:10."]
+  expect tab.value(field) == kept and tab.is_disabled("Undo")
+  tab.click("Far at 10:02")
+  expect tab.count(css(".alert")) == 0
+}
+
+test "a start that isn't a time, or is too late, is refused" {
+  tab = open_farm()
+  set_start(tab, "soon")
+  expect tab.is_visible("Write the start as a time, such as 06:30.")
+  set_start(tab, "23:59")
+  expect tab.is_visible("The pipe has to be clear by midnight.") and tab.value("Start") == "10:00"
+}
+
+test "a run of changes with one slider is undone at once" {
+  tab = open_farm()
+  tab.type("Pause", "20")
+  for rate in ["410", "420", "430"] { tab.type("Rate", rate) }
+  tab.click("Undo")
+  expect (tab.value("Rate"), tab.value("Pause")) == ("400", "20")
+}
+
+test "a clip can be duplicated and deleted, and that outlasts a reload" {
+  tab = open_farm()
+  tab.click("Duplicate clip")
+  tab.click("Duplicate clip")
+  tab.click("Small at 10:00")
+  tab.click("Delete clip")
+  expect tab.is_visible("No clip is selected")
+  tab.reload()
+  expect tab.count(css(".clip")) == 2
+  expect tab.is_visible("Small at 10:02") and tab.is_visible("Small at 10:04")
+}
+
+test "two tabs share the plan, and neither can undo the other's work" {
+  first = open_farm()
+  second = open_tab("/")
+  first.type("Rate", "100")
+  second.type("Pause", "5")
+  expect (first.value("Rate"), first.value("Pause")) == ("100", "5")
+  expect first.is_disabled("Undo")
+}
+
+test "the plan can still be changed when it can't be saved" {
+  tab = open_farm()
+  tab.set_storage_full(true)
+  tab.type("Rate", "100")
+  expect tab.is_visible("Sends 2.0 kg")
+}

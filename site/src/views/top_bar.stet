@@ -1,0 +1,30 @@
+// The page's title and its main buttons.
+import icons { Icon }
+import ../state/desk
+
+pub view TopBar() {
+  <header class="top">
+    <h1><Icon name={icons.fish}/>"Salmon Feed Pulse Planner"</h1>
+    <p class="muted">"See which pulses drift out before the fish can eat them."</p>
+    <div class="row">
+      <button
+        class="ghost icon"
+        aria-label="Undo"
+        data-tip="Undo"
+        disabled={not desk.can_undo}
+        on.click={desk.step_back()}
+      >
+        <Icon name={icons.undo_2}/>
+      </button>
+      <button
+        class="ghost icon"
+        aria-label="Redo"
+        data-tip="Redo"
+        disabled={not desk.can_redo}
+        on.click={desk.step_forward()}
+      >
+        <Icon name={icons.redo_2}/>
+      </button>
+    </div>
+  </header>
+}
