@@ -19,7 +19,7 @@
 .risk { --tone: #f7654b38 }
 
 html, body { background: light-dark(#edf2f5, #0b1218); font-variant-numeric: tabular-nums }
-main { display: grid; gap: 10px; max-width: 1560px; margin: auto; padding: 10px 16px 24px }
+main { display: grid; gap: 10px; max-width: 1680px; margin: auto; padding: 10px 16px 24px }
 h1 { margin: 0; font-size: 1.2rem }
 h2 { margin: 0; font-size: 0.95rem }
 

@@ -1,7 +1,7 @@
 // The SVG paths of the charts. In those that cover the day, x is the minute.
 import ../rules/clip { Clip }
 import ../rules/currents { Currents }
-import ../rules/day { minutes_in_day }
+import ../rules/day { minutes_in_day, seconds_in_day }
 import ../rules/fall { Fall, Fate }
 import ../rules/ledger { Ledger, kilogram }
 import ../rules/pen { Pen }
@@ -13,6 +13,9 @@ pub const band_count = 9
 pub const band_width = 50
 
 const risk_step = 4
+
+// A number of seconds as a percentage of the timeline's width.
+pub fn across(seconds: Int) -> F64 { F64(seconds) * 100.0 / F64(seconds_in_day) }
 
 // A path for each band of speed, with y in rows from the surface down to `meters`.
 pub fn speed_bands(currents: Currents, meters: Int) -> List<Text> {

@@ -23,18 +23,34 @@ live saved = storage.slot(
   on.outside_change: forget_history(),
 )
 
+// A clip that's being dragged. The page shows it in its new place, but that isn't saved yet.
+var held: Clip? = none
+
 pub live log = @saved.value.log
-pub live farm = @saved.value.plan
+pub live farm = with_held(@saved.value.plan, @held)
 pub live water = readings.parse(@log.text, @log.unit) catch _ { Currents([], []) }
 pub live forecasts = forecast.of_plan(@water, @farm)
 
 var selected_id: Int? = @forecasts.max_by(it => it.outcome().drifted)?.clip.id
 pub live selected: Forecast? = @forecasts.first_where(it => it.clip.id == @selected_id)
 
+// Another tab may have taken the held clip's place, and then it stays where it was.
+fn with_held(take plan: Plan, clip: Clip?) -> Plan {
+  if clip is some(moved) {
+    plan.put(moved) catch _ {}
+  }
+
+  plan
+}
+
+pub fn hold(clip: Clip?) { @held = clip }
+
+pub fn put_down() { set_plan(@farm) }
+
 pub fn select(id: Int) { @selected_id = id }
 
 // A run of changes to one clip with one of these controls is a single step for Undo.
-pub type Control = rate | pulse | pause | repeat
+pub type Control = rate | pulse | pause | repeat | arrow_keys
 
 var history = undo.History<Work>.new(max_steps: 200)
 var last_run: (Int, Control)? = none
@@ -43,6 +59,7 @@ pub live can_undo = @history.can_undo()
 pub live can_redo = @history.can_redo()
 
 fn save(take work: Work, run: (Int, Control)? = none) {
+  @held = none
   if work == @saved.value { return }
   if run is none or run != @last_run { @history.record(@saved.value) }
   @last_run = run
@@ -68,6 +85,7 @@ pub fn step_forward() {
 }
 
 fn restore(take work: Work) {
+  @held = none
   @last_run = none
   @saved.set(work)
 }

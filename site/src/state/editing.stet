@@ -43,6 +43,18 @@ pub fn set_start(text: Str) {
   adjust(Clip { ..clip, minute }, none)
 }
 
+pub fn shift(id: Int, minutes: Int) {
+  clip = desk.farm.clip(id) else return
+  desk.select(id)
+  adjust(Clip { ..clip, minute: day.Minute.of(clip.minute + minutes) else return }, :arrow_keys)
+}
+
+// Holds the selected clip as near to this place as the blower allows.
+pub fn drag_to(pen: Size, minute: Int) {
+  clip = desk.selected?.clip else return
+  desk.hold(desk.farm.place_near(Clip { ..clip, pen }, minute))
+}
+
 // The new clip has the selected one's settings, and starts as near to `minute` as the blower
 // allows.
 pub fn add(pen: Size, minute: Int) {

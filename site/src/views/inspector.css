@@ -6,6 +6,7 @@
 .placement :is(select, input) { width: 100%; font-weight: 650 }
 
 .rhythm label { grid-template-columns: 3.2rem minmax(0, 1fr) 3.9rem; align-items: center; gap: 6px; font-size: 0.85rem }
+.rhythm label > * { grid-column: auto }
 .rhythm input { width: 100%; height: 26px; min-height: 0; margin: 0 }
 .rhythm b { text-align: right }
 

@@ -1,12 +1,11 @@
-.frame { display: grid; grid-template-columns: 7.5rem minmax(0, 1fr) }
+.frame { --lane-height: 40px; display: grid; grid-template-columns: 7.5rem minmax(0, 1fr) }
 .scroller { overflow-x: auto; scrollbar-width: thin }
 .tracks { position: relative; min-width: 720px; overflow: hidden; user-select: none }
 svg { display: block; width: 100%; shape-rendering: crispEdges }
 
 .ruler { position: relative; height: 20px }
 .currents { height: 60px }
-.lane { position: relative; height: 44px; border-bottom: 1px solid var(--border) }
-.lane > svg { height: 100%; pointer-events: none }
+.pen { justify-content: space-between; height: var(--lane-height); border-bottom: 1px solid var(--border) }
 
 .names > div { display: flex; align-items: center; padding-right: 6px; font-size: 0.85rem }
 .names > .currents { flex-direction: column; align-items: start; justify-content: center }
@@ -54,23 +53,5 @@ path { fill: var(--tone) }
   text-align: center;
   writing-mode: vertical-rl;
 }
-
-.clip {
-  position: absolute;
-  inset-block: 5px;
-  z-index: 1;
-  min-width: 6px;
-  min-height: 0;
-  padding: 0;
-  overflow: hidden;
-  border-radius: 4px;
-  background: var(--eaten);
-  color: #04261f;
-  container-type: inline-size;
-}
-
-.clip svg { position: absolute; inset: 0; width: 100%; height: 100% }
-.clip span { position: absolute; inset: 1px 0 auto; font-size: 0.64rem; font-weight: 700; text-align: center }
-@container (width < 20px) { .clip span { opacity: 0 } }
 
 .scrubber { height: 80px }

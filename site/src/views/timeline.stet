@@ -1,14 +1,13 @@
 // The day from left to right, with the currents on top and a lane for each pen.
-import ../drawing/charts
+import icons { Icon }
+import ../drawing/charts { across }
 import ../rules/day { seconds_in_day }
-import ../rules/forecast { Forecast }
 import ../rules/pen { Pen }
 import ../state/desk
+import ../state/editing
 import ../state/replay
 import ../words
-
-// A number of seconds as a percentage of the timeline's width.
-fn across(seconds: Int) -> F64 { F64(seconds) * 100.0 / F64(seconds_in_day) }
+import ./lanes { Lanes }
 
 pub view Timeline() {
   <section class="panel timeline" aria-label="Timeline">
@@ -21,14 +20,14 @@ pub view Timeline() {
         <div class="ruler"></div>
         <div class="currents"><b>"Current"</b><small>"0–{@deepest_net} m deep"</small></div>
         for position, pen in desk.farm.pens key position {
-          <div class="lane"><b>{pen.name}</b></div>
+          <PenName position={position} pen={pen}/>
         }
       </div>
       <div class="scroller" id="scroller">
         <div class="tracks" id="tracks">
           <Ruler/>
           <CurrentChart/>
-          for position, pen in desk.farm.pens key position { <Lane position={position} pen={pen}/> }
+          <Lanes/>
           <UnknownPeriods/>
           <Playhead/>
         </div>
@@ -51,6 +50,20 @@ view Legend() {
     <li><i class="swatch risk"></i>"would drift out"</li>
     <li><i class="swatch unknown"></i>"unknown"</li>
   </ul>
+}
+
+view PenName(position: Size, pen: Pen) {
+  <div class="pen">
+    <b>{pen.name}</b>
+    <button
+      class="ghost icon small"
+      aria-label="Add a clip for {pen.name}"
+      data-tip="Add a clip"
+      on.click={editing.add(position, replay.second / 60)}
+    >
+      <Icon name={icons.plus}/>
+    </button>
+  </div>
 }
 
 view Ruler() {
@@ -104,41 +117,4 @@ view Playhead() {
     on.input={replay.seek(F64(value))}
   />
   <div class="playhead" style.left="{across(replay.second)}%"></div>
-}
-
-view Lane(position: Size, pen: Pen) {
-  live risk = charts.drift_risk(desk.water, pen)
-
-  <div class="lane" role="group" aria-label="{pen.name}'s clips">
-    <svg viewBox="0 0 {day.minutes_in_day} 100" preserveAspectRatio="none" aria-hidden="true">
-      <path class="risk" d={@risk}/>
-    </svg>
-    for it in desk.forecasts key it.clip.id {
-      if it.clip.pen == position { <ClipBlock shown={it}/> }
-    }
-  </div>
-}
-
-// The block lasts until the pipe has cleared, and has a bar for what each pulse loses.
-view ClipBlock(shown: Forecast) {
-  live clip = shown.clip
-  live pulses = shown.pulse_outcomes()
-  live lost = words.percent_lost(shown.outcome())
-
-  <button
-    class="plain clip"
-    aria-label="{shown.pen.name} at {day.minute_text(@clip.minute)}"
-    aria-pressed={desk.selected?.clip.id == @clip.id}
-    on.click={replay.watch(@clip.id)}
-    style.left="{across(@clip.start())}%"
-    style.width="{across(shown.cleared_at() - @clip.start())}%"
-  >
-    <svg viewBox="0 0 {@clip.pulses} 100" preserveAspectRatio="none" aria-hidden="true">
-      <path class="lost" d={charts.bars(@pulses.map(it => it.share(it.lost() - it.unknown)))}/>
-      <path class="unknown" d={charts.bars(@pulses.map(it => it.share(it.unknown)))}/>
-    </svg>
-    <span>
-      if @pulses.any(it => it.unknown > 0) { "?" } else { {@lost} }
-    </span>
-  </button>
 }

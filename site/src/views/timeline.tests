@@ -24,7 +24,7 @@ test "the chart colors the water by its speed, and leaves out what's unknown" {
 }
 
 test "a lane shows how much would drift out at each time" {
-  risk = path_of(open_farm(), `[aria-label="Small's clips"] .risk`)
+  risk = path_of(open_farm(), `[aria-label="What would drift out of Small"] .risk`)
   expect risk.starts_with("M360 100v-50h4") and risk.contains("M700 100v-50h4")
   expect not risk.contains("M664 ") and not risk.contains("M728 ")
 }
@@ -32,8 +32,7 @@ test "a lane shows how much would drift out at each time" {
 test "a clip shows what it loses, or that this is unknown" {
   slack = Clip { ..small_clip, id: 2, pen: 1, minute: 660 }
   tab = open_farm(clips: [small_clip, slack, Clip { ..small_clip, id: 3, minute: 719 }])
-  expect tab.texts(css(`[aria-label="Small's clips"] .clip`)) == ["58%", "?"]
-  expect tab.texts(css(`[aria-label="Far's clips"] .clip`)) == ["25%"]
+  expect tab.texts(css(".clip")) == ["58%", "25%", "?"]
   expect path_of(tab, `[aria-label="Small at 11:59"] .lost`) == "M0 100v-57.5h1V100z"
   expect path_of(tab, `[aria-label="Small at 11:59"] .unknown`) == "M1 100v-100.0h1V100z"
 }

@@ -1,0 +1,27 @@
+#lanes { position: relative }
+svg { display: block; shape-rendering: crispEdges }
+path { fill: var(--tone) }
+.lane { width: 100%; height: var(--lane-height); border-bottom: 1px solid var(--border) }
+
+.clip {
+  position: absolute;
+  height: calc(var(--lane-height) - 9px);
+  margin-top: 4px;
+  z-index: 1;
+  min-width: 6px;
+  min-height: 0;
+  padding: 0;
+  overflow: hidden;
+  border-radius: 4px;
+  background: var(--eaten);
+  color: #04261f;
+  cursor: grab;
+  container-type: inline-size;
+}
+
+.clip svg { position: absolute; inset: 0; width: 100%; height: 100% }
+.clip span { position: absolute; inset: 1px 0 auto; font-size: 0.64rem; font-weight: 700; text-align: center }
+@container (width < 20px) { .clip span { opacity: 0 } }
+
+.clip[aria-pressed="true"] { z-index: 2; box-shadow: 0 0 0 2px var(--foreground) }
+.dragging, .dragging .clip { cursor: grabbing }

@@ -1,0 +1,96 @@
+import test_tabs { BrowserTab, css, role, wait }
+import ../rules/clip { Clip }
+import ../rules/fixtures { small_clip }
+import ../testing { open_farm }
+
+with test_tabs
+
+// It holds the blower from 10:00 to 10:29:20.
+const long_clip = Clip { ..small_clip, pulses: 30 }
+
+// Makes each minute one pixel wide.
+fn open_wide(clips: [Clip]) -> BrowserTab {
+  tab = open_farm(clips: clips)
+  margins = 1280.0 - tab.bounding_box(css("#lanes")).width
+  tab.resize((1440.0 + margins).to_int_clamped(0, 2000), 1100)
+  tab
+}
+
+fn point(tab: BrowserTab, lane: Int, minute: Int) {
+  tab.point_at(css("#lanes"), F64(minute), F64(lane * 40 + 20))
+}
+
+fn pick_up_and_move(tab: BrowserTab, lane: Int, start: Int) {
+  point(tab, 0, 610)
+  tab.pointer_down()
+  point(tab, lane, start + 10)
+  wait(100ms)
+}
+
+test "a clip is dragged to another time and pen, as one step, and shows its loss on the way" {
+  tab = open_wide([long_clip])
+  pick_up_and_move(tab, 0, 715)
+  expect tab.texts(css(".clip")) == ["?"]
+  point(tab, 1, 490)
+  wait(100ms)
+  tab.pointer_up()
+  expect tab.texts("Far at 08:00") == ["58%"]
+  expect tab.bounding_box(css(".clip"))
+    .overlaps(tab.bounding_box(role(:img, "What would drift out of Far")))
+  tab.click("Undo")
+  expect tab.is_visible("Small at 10:00") and tab.is_disabled("Undo")
+}
+
+test "a clip that's dropped on another lands where the blower is free" {
+  tab = open_wide([long_clip, Clip { ..long_clip, id: 2, pen: 1, minute: 840 }])
+  pick_up_and_move(tab, 0, 850)
+  tab.pointer_up()
+  tab.reload()
+  expect tab.is_visible("Small at 14:31") and tab.is_visible("Far at 14:00")
+}
+
+test "Escape calls off a drag" {
+  tab = open_wide([long_clip])
+  pick_up_and_move(tab, 0, 480)
+  expect tab.is_visible("Small at 08:00")
+  tab.press("escape")
+  tab.pointer_up()
+  expect tab.is_visible("Small at 10:00") and tab.is_disabled("Undo")
+}
+
+test "a touch that's interrupted leaves the clip where it was" {
+  tab = open_wide([long_clip])
+  tab.finger_down(css("#lanes"), 610.0, 20.0)
+  wait(1s)
+  tab.finger_move(css("#lanes"), 490.0, 20.0)
+  wait(100ms)
+  expect tab.is_visible("Small at 08:00")
+  tab.cancel_touch()
+  expect tab.is_visible("Small at 10:00") and tab.is_disabled("Undo")
+}
+
+test "a double click on a lane adds a clip there" {
+  tab = open_wide([])
+  tab.double_click(role(:img, "What would drift out of Far"))
+  expect tab.is_visible("Far at 12:00") and tab.value("Start") == "12:00"
+}
+
+test "a pen's + adds a clip at the free time nearest the playhead" {
+  tab = open_farm()
+  tab.click("Add a clip for Far")
+  expect tab.is_visible("Far at 10:02")
+}
+
+test "a day with no room for another clip says so" {
+  longest = Clip { ..small_clip, pulses: 120, pulse_seconds: 60, pause_seconds: 180 }
+  tab = open_farm(clips: List.filled_by(3, i => Clip { ..longest, id: i, minute: i * 480 }))
+  tab.click("Add a clip for Far")
+  expect tab.is_visible("The blower isn't free for that long anywhere in the day.")
+}
+
+test "the arrow keys move a clip, and it keeps the focus as it passes another" {
+  tab = open_farm(clips: [small_clip, Clip { ..small_clip, id: 2, minute: 605 }])
+  tab.press_in("Small at 10:00", "shift+right")
+  tab.press("left")
+  expect tab.is_focused("Small at 10:14")
+}
