@@ -5,6 +5,7 @@ import extra/undo
 import ../rules/clip { Clip }
 import ../rules/currents { Currents }
 import ../rules/forecast { Forecast }
+import ../rules/ledger
 import ../rules/plan { Plan }
 import ../rules/readings { Unit }
 import ../rules/sample
@@ -25,11 +26,13 @@ live saved = storage.slot(
 
 // A clip that's being dragged. The page shows it in its new place, but that isn't saved yet.
 var held: Clip? = none
+pub live is_holding = @held is not none
 
 pub live log = @saved.value.log
 pub live farm = with_held(@saved.value.plan, @held)
 pub live water = readings.parse(@log.text, @log.unit) catch _ { Currents([], []) }
 pub live forecasts = forecast.of_plan(@water, @farm)
+pub live day_outcome = ledger.sum(@forecasts.map(it => it.outcome()))
 
 var selected_id: Int? = @forecasts.max_by(it => it.outcome().drifted)?.clip.id
 pub live selected: Forecast? = @forecasts.first_where(it => it.clip.id == @selected_id)

@@ -1,5 +1,6 @@
 // What the operator can do to clips. After each change, the replay shows the clip.
 import widgets/toasts
+import ../rules/advice
 import ../rules/clip { Clip }
 import ../rules/day
 import ../rules/plan { Plan }
@@ -77,4 +78,15 @@ pub fn delete() {
   var plan = desk.farm
   plan.remove(clip.id)
   desk.set_plan(plan)
+}
+
+pub fn improve_all() {
+  improved = advice.improve(desk.water, desk.farm)
+  moved = improved.clips.count(clip => not desk.farm.clips.has(clip))
+  if moved == 0 {
+    return toasts.show("No clip has a better time within two hours.")
+  }
+
+  desk.set_plan(improved)
+  toasts.show("Moved {moved.with_noun("clip", "clips")} to slacker water.", kind: :success)
 }

@@ -8,6 +8,7 @@ import ../rules/ledger { Ledger }
 import ../state/desk
 import ../state/editing
 import ../words
+import ./suggestions { Suggestions }
 
 pub view Inspector() {
   <section class="panel inspector" aria-label="Selected clip" tabindex="-1">
@@ -16,6 +17,7 @@ pub view Inspector() {
       <Rhythm clip={chosen.clip}/>
       if editing.complaint is some(text) { <p class="alert warning" role="alert">{text}</p> }
       <Outcome outcome={chosen.outcome()} cleared_at={chosen.cleared_at()}/>
+      <Suggestions chosen={chosen}/>
     } else {
       <div class="empty">
         <Icon name={icons.fish}/>

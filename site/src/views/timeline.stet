@@ -7,12 +7,13 @@ import ../state/desk
 import ../state/editing
 import ../state/replay
 import ../words
+import ./day_total { DayTotal }
 import ./lanes { Lanes }
 
 pub view Timeline() {
   <section class="panel timeline" aria-label="Timeline">
     <header>
-      <h2>"The day"</h2>
+      <DayTotal/>
       <Legend/>
     </header>
     <div class="frame">

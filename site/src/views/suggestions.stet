@@ -1,0 +1,55 @@
+// Nearby times at which the selected clip would meet slacker water.
+import ../rules/advice { Suggestion }
+import ../rules/clip { Clip }
+import ../rules/day
+import ../rules/forecast { Forecast }
+import ../rules/ledger { Ledger }
+import ../state/desk
+import ../state/editing
+import ../words
+
+pub view Suggestions(chosen: Forecast) {
+  live speed = advice.water_speed(desk.water, desk.farm, chosen.clip)
+
+  <div class="suggestions" tabindex="-1">
+    <header>
+      <h2>"Slacker water"</h2>
+      <small>"this clip meets {@speed.map(it => words.speed(it)) else "unknown water"}"</small>
+    </header>
+    // The search replays the clip dozens of times, which would make a drag stutter.
+    if desk.is_holding {
+      <p>"Let go of the clip to see what's nearby."</p>
+    } else {
+      <Choices clip={chosen.clip} outcome={chosen.outcome()}/>
+    }
+  </div>
+}
+
+view Choices(clip: Clip, outcome: Ledger) {
+  live found = advice.suggest(desk.water, desk.farm, clip)
+
+  for it in @found key it.clip.minute { <Choice offered={it} outcome={outcome}/> }
+  if @found.is_empty() {
+    <p>
+      "There's nothing better within two hours, among the times that are measured and have the blower free."
+    </p>
+  }
+}
+
+view Choice(offered: Suggestion, outcome: Ledger) {
+  live start = day.minute_text(offered.clip.minute)
+  live saving = words.in_tenths(outcome).lost() - words.in_tenths(offered.outcome).lost()
+
+  // The second half of a double click would land on a new suggestion.
+  <button
+    class="plain choice"
+    on.click={if event.click_count < 2 { editing.adjust(offered.clip, none) }}
+  >
+    <b><span class="sr-only">"Move to "</span>{@start}</b>
+    <small>"{words.speed(offered.speed)} · {words.percent_lost(offered.outcome)} lost"</small>
+    // Nothing can be said to be saved against a loss that isn't known.
+    <em>
+      if outcome.unknown > 0 { "measured" } else { "saves {words.kilograms(@saving)}" }
+    </em>
+  </button>
+}

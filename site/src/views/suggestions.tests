@@ -1,0 +1,36 @@
+import test_tabs { css }
+import ../rules/fixtures { small_clip }
+import ../testing { open_farm }
+
+with test_tabs
+
+test "a suggestion says what it saves, and taking it saves that" {
+  tab = open_farm()
+  expect tab.is_visible("this clip meets 40 cm/s")
+  expect tab.texts(css(".timeline h2")) == ["The day loses 4.6 kg of 8.0 kg (58%)"]
+  expect tab.texts(css(".choice > *")) == ["Move to 11:00", "0 cm/s · 25% lost", "saves 2.6 kg"]
+
+  tab.click(css(".choice"))
+  expect tab.value("Start") == "11:00" and tab.count(css(".choice")) == 0
+  expect tab.texts(css(".timeline h2")) == ["The day loses 2.0 kg of 8.0 kg (25%)"]
+}
+
+test "a clip in unknown water is only offered measured times, with no promise of a saving" {
+  tab = open_farm(clips: [Clip { ..small_clip, minute: 280 }])
+  expect tab.is_visible("this clip meets unknown water")
+  expect tab.texts(css(".timeline h2")) == ["The day loses up to 8.0 kg of 8.0 kg (100%)"]
+  expect tab.texts(css(".choice b")) == ["Move to 06:00", "Move to 06:30"]
+  expect tab.texts(css(".choice em")) == ["measured", "measured"]
+}
+
+test "all the clips can be moved at once, and that's one step to undo" {
+  far = Clip { ..small_clip, id: 2, pen: 1, minute: 700 }
+  tab = open_farm(clips: [small_clip, far, Clip { ..small_clip, id: 3, minute: 900 }])
+  tab.click("Move all to slacker water")
+  expect tab.is_visible("Moved 2 clips to slacker water.")
+  expect tab.texts(css(".clip")) == ["25%", "25%", "58%"]
+  tab.click("Move all to slacker water")
+  expect tab.is_visible("No clip has a better time within two hours.")
+  tab.click("Undo")
+  expect tab.texts(css(".timeline h2")) == ["The day loses 13.8 kg of 24.0 kg (58%)"]
+}
