@@ -63,3 +63,6 @@ h2 { margin: 0; font-size: 0.95rem }
 }
 
 .playhead::before { content: ""; position: absolute; left: -5px; border: 6px solid transparent; border-top: 8px solid var(--foreground) }
+
+.wide-dialog { width: 42rem }
+dialog h2 { font-size: 1.15rem }

@@ -29,6 +29,7 @@ var held: Clip? = none
 pub live is_holding = @held is not none
 
 pub live log = @saved.value.log
+pub live is_sample = @log == sample_log
 pub live farm = with_held(@saved.value.plan, @held)
 pub live water = readings.parse(@log.text, @log.unit) catch _ { Currents([], []) }
 pub live forecasts = forecast.of_plan(@water, @farm)
@@ -70,6 +71,8 @@ fn save(take work: Work, run: (Int, Control)? = none) {
 }
 
 pub fn set_plan(take plan: Plan) { save(Work { plan, log: @log }) }
+
+pub fn set_log(take pasted: Log) { save(Work { plan: @farm, log: pasted }) }
 
 pub fn put(clip: Clip, control: Control?) {
   var work = @saved.value

@@ -1,8 +1,11 @@
 // The page's title and its main buttons.
 import icons { Icon }
 import ../state/desk
+import ./readings_dialog { ReadingsDialog }
 
 pub view TopBar() {
+  var is_pasting = false
+
   <header class="top">
     <h1><Icon name={icons.fish}/>"Salmon Feed Pulse Planner"</h1>
     <p class="muted">"See which pulses drift out before the fish can eat them."</p>
@@ -25,6 +28,11 @@ pub view TopBar() {
       >
         <Icon name={icons.redo_2}/>
       </button>
+      if desk.is_sample { <span class="badge warning">"Sample currents"</span> }
+      <button class="primary" on.click={@is_pasting = true}>
+        <Icon name={icons.clipboard_paste}/>"Paste currents"
+      </button>
     </div>
   </header>
+  if @is_pasting { <ReadingsDialog on.close={@is_pasting = false}/> }
 }

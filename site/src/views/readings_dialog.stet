@@ -1,0 +1,90 @@
+// Where the day's current readings are pasted. It says what it makes of them before they're used.
+import widgets/dialog { AlertDialog }
+import ../rules/currents { Currents }
+import ../rules/readings { Unit, Unreadable }
+import ../state/desk { Log }
+import ../words
+
+// A whole day that's slower than this many millimeters a second is probably in another unit.
+const suspiciously_still = 30
+
+const most_gaps_listed = 6
+
+type Check = blank | read(Currents) | refused(Unreadable)
+
+fn check(text: Str, unit: Unit) -> Check {
+  if text.is_blank() { return :blank }
+  :read(readings.parse(text, unit) catch problem { return :refused(problem) })
+}
+
+pub view ReadingsDialog(on.close) {
+  var text = if desk.is_sample { "" } else { desk.log.text }
+  var unit = desk.log.unit
+  live checked = check(@text, @unit)
+
+  fn accept() {
+    if @checked is not :read(_) { return }
+    desk.set_log(Log { text: @text, unit: @unit })
+    on.close()
+  }
+
+  <AlertDialog aria-label="Current readings" class="wide-dialog" on.close={on.close()}>
+    <form on.submit={accept()}>
+      <h2>"Paste a day of currents"</h2>
+      <p class="muted">
+        "Copy them from a spreadsheet or a CSV file: a column of times, then a column of speeds for "
+        "each depth. Use a minus sign for the ebb, and leave a missing reading blank."
+      </p>
+      <textarea
+        autofocus
+        aria-label="Readings"
+        spellcheck="false"
+        placeholder="time, 2 m, 6 m, 12 m\n06:00, 14.2, 11.0, 6.5\n06:10, 9.8, , 2.1\n06:20, 3.0, -1.4, -3.3"
+        value={edit @text}
+      ></textarea>
+      <div class="row">
+        "Speeds are in"
+        <select aria-label="Unit" value={edit @unit}>
+          for choice in Unit.all { <option value={choice.name}>{choice.label}</option> }
+        </select>
+        <button
+          type="button"
+          class="ghost end"
+          on.click={(@text, @unit) = (desk.sample_log.text, desk.sample_log.unit)}
+        >
+          "Fill in the sample"
+        </button>
+        <button type="button" class="ghost" on.click={@text = ""}>"Clear"</button>
+      </div>
+      <div role="status">
+        match @checked {
+          :blank => <p class="alert">"Nothing that you paste leaves this browser."</p>
+          :refused(problem) => <p class="alert danger">"Line {problem.line}: {problem.reason}"</p>
+          :read(water) => <Summary water={water}/>
+        }
+      </div>
+      <footer>
+        <button type="button" on.click={on.close()}>"Cancel"</button>
+        <button class="primary" disabled={@checked is not :read(_)}>"Use these readings"</button>
+      </footer>
+    </form>
+  </AlertDialog>
+}
+
+view Summary(water: Currents) {
+  live is_still = water.peak_speed() < suspiciously_still
+
+  <p class="alert" class.warning={@is_still} class.success={not @is_still}>
+    "{water.readings.size.with_noun("reading", "readings")} at {water.depths.size.with_noun("depth", "depths")}, "
+    "up to {words.speed(water.peak_speed())}. "
+    if @is_still { "That's very still. Is the unit right? " }
+    {describe_gaps(water)}
+  </p>
+}
+
+fn describe_gaps(water: Currents) -> Text {
+  gaps = water.unknown_periods().map(period => words.minutes(period.from, period.to))
+  if gaps.is_empty() { return "The whole day is covered." }
+  if gaps.size <= most_gaps_listed { return "Unknown: {gaps.join(", ")}." }
+  "Unknown: {gaps[..most_gaps_listed].join(", ")} and {gaps.size - most_gaps_listed} more."
+}

@@ -1,0 +1,49 @@
+import test_tabs { css, open_tab, role }
+import ../testing { open_farm, small_log }
+
+with test_tabs
+
+const slow_morning = "Time\t1 m\t3 m\n09:50\t0.05\t0.05\n10:00\t0.05\t0.05\n10:10\t0.05\t-0.05\n"
+
+test "pasted readings are summed up, used, saved, and can be undone" {
+  tab = open_farm()
+  tab.click("Paste currents")
+  tab.click("Clear")
+  tab.paste("Readings", slow_morning)
+  expect tab.has_text(css("dialog .alert"), "Is the unit right?")
+  tab.type("Unit", "m/s")
+  expect tab.texts(css("dialog .alert"))
+    == ["3 readings at 2 depths, up to 5 cm/s. Unknown: 00:00–09:50, 10:10–24:00."]
+
+  tab.click("Use these readings")
+  expect tab.texts(css(".clip")) == ["25%"] and open_tab("/").texts(css(".clip")) == ["25%"]
+  expect tab.is_visible(role(:img, "Current unknown, 10:10–24:00"))
+  tab.click("Undo")
+  expect tab.texts(css(".clip")) == ["58%"]
+}
+
+test "readings with a mistake can't be used, and Cancel keeps the old ones" {
+  tab = open_farm()
+  tab.click("Paste currents")
+  tab.click("Clear")
+  expect tab.is_disabled("Use these readings")
+  tab.paste("Readings", slow_morning.replace("10:00", "ten"))
+  expect tab.is_visible("Line 3: “ten” isn't a time, such as 06:30.")
+  expect tab.is_disabled("Use these readings")
+  tab.click("Cancel")
+  tab.click("Paste currents")
+  expect tab.value("Readings") == small_log()
+}
+
+test "the sample is labeled as one until it's replaced" {
+  tab = open_tab("/")
+  expect tab.is_visible("Sample currents")
+  tab.click("Paste currents")
+  tab.paste("Readings", slow_morning)
+  tab.click("Use these readings")
+  expect not tab.is_visible("Sample currents")
+  tab.click("Paste currents")
+  tab.click("Fill in the sample")
+  tab.click("Use these readings")
+  expect tab.is_visible("Sample currents")
+}
