@@ -1,4 +1,4 @@
-.frame { --lane-height: 40px; display: grid; grid-template-columns: 7.5rem minmax(0, 1fr) }
+.frame { --lane-height: 40px; display: grid; grid-template-columns: 9.5rem minmax(0, 1fr) }
 .scroller { overflow-x: auto; scrollbar-width: thin }
 .tracks { position: relative; min-width: 720px; overflow: hidden; user-select: none }
 svg { display: block; width: 100%; shape-rendering: crispEdges }
@@ -9,7 +9,10 @@ svg { display: block; width: 100%; shape-rendering: crispEdges }
 
 .names > div { display: flex; align-items: center; padding-right: 6px; font-size: 0.85rem }
 .names > .currents { flex-direction: column; align-items: start; justify-content: center }
-.names small { color: var(--muted-foreground) }
+.names small { font-size: 0.72rem }
+.pen .plain { display: grid; min-width: 0; gap: 0; line-height: 1.25; text-align: start }
+.pen .plain > * { overflow: hidden; text-overflow: ellipsis; white-space: nowrap }
+.pen b :global(svg) { display: inline; width: 12px; height: 12px; margin-left: 5px; color: var(--muted-foreground) }
 
 .ruler span {
   position: absolute;

@@ -2,9 +2,11 @@
 import icons { Icon }
 import ../drawing/charts { across }
 import ../rules/day { seconds_in_day }
+import ../rules/ledger { kilogram }
 import ../rules/pen { Pen }
 import ../state/desk
 import ../state/editing
+import ../state/pens
 import ../state/replay
 import ../words
 import ./day_total { DayTotal }
@@ -19,7 +21,9 @@ pub view Timeline() {
     <div class="frame">
       <div class="names">
         <div class="ruler"></div>
-        <div class="currents"><b>"Current"</b><small>"0–{@deepest_net} m deep"</small></div>
+        <div class="currents">
+          <b>"Current"</b><small class="muted">"0–{@deepest_net} m deep"</small>
+        </div>
         for position, pen in desk.farm.pens key position {
           <PenName position={position} pen={pen}/>
         }
@@ -54,8 +58,21 @@ view Legend() {
 }
 
 view PenName(position: Size, pen: Pen) {
+  live own = desk.forecasts.filter(it => it.clip.pen == position).map(it => it.outcome())
+  live eaten = ledger.sum(@own).in_units(kilogram).eaten
+
   <div class="pen">
-    <b>{pen.name}</b>
+    <button
+      class="plain"
+      aria-label="Settings for {pen.name}"
+      data-tip="Pen settings"
+      on.click={pens.open(position)}
+    >
+      <b>{pen.name}<Icon name={icons.settings_2}/></b>
+      <small class={if @eaten > pen.ration { "warning" } else { "muted" }}>
+        "eats {@eaten.with_commas()} of {pen.ration.with_commas()} kg"
+      </small>
+    </button>
     <button
       class="ghost icon small"
       aria-label="Add a clip for {pen.name}"

@@ -1,6 +1,8 @@
 // The page's title and its main buttons.
 import icons { Icon }
 import ../state/desk
+import ../state/pens
+import ./pen_dialog { PenDialog }
 import ./readings_dialog { ReadingsDialog }
 
 pub view TopBar() {
@@ -28,11 +30,13 @@ pub view TopBar() {
       >
         <Icon name={icons.redo_2}/>
       </button>
+      <button class="ghost" on.click={pens.open_new()}><Icon name={icons.plus}/>"Add a pen"</button>
       if desk.is_sample { <span class="badge warning">"Sample currents"</span> }
       <button class="primary" on.click={@is_pasting = true}>
         <Icon name={icons.clipboard_paste}/>"Paste currents"
       </button>
     </div>
   </header>
+  if pens.opened is some(opened) { <PenDialog opened={opened}/> }
   if @is_pasting { <ReadingsDialog on.close={@is_pasting = false}/> }
 }

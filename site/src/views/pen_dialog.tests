@@ -1,0 +1,84 @@
+import test_tabs { css, open_tab, role }
+import ../rules/fixtures { small_clip }
+import ../testing { open_farm }
+import ../rules/clip { Clip }
+
+with test_tabs
+
+const far_clip = Clip { ..small_clip, id: 2, pen: 1, minute: 602, rate: 200 }
+
+test "each pen shows what its fish eat against their ration" {
+  tab = open_farm(clips: [small_clip, far_clip, Clip { ..small_clip, id: 3, minute: 660 }])
+  expect tab.texts(css(".pen small")) == ["eats 9 of 12 kg", "eats 2 of 12 kg"]
+  expect tab.count(css(".pen .warning")) == 0
+  tab.type("Rate", "1000")
+  expect tab.texts(css(".pen .warning")) == ["eats 15 of 12 kg"]
+}
+
+test "a wider pen keeps more of its pellets" {
+  tab = open_farm()
+  tab.click("Settings for Small")
+  tab.type("Width (m)", "40")
+  tab.click("Save")
+
+  // The spread widens too. Only the last spot, at 9 m, drifts out, and half of that is eaten first.
+  expect tab.texts(css(".outcome li b")) == ["5.8 kg", "0.4 kg", "1.8 kg"]
+}
+
+test "a new pen keeps each of its fields" {
+  labels = [
+    "Name",
+    "Width (m)",
+    "Pipe length (m)",
+    "Pipe speed (m/s)",
+    "Spread (% of width)",
+    "Sinking (cm/s)",
+    "Feed from (m)",
+    "Down to (m)",
+    "Depth (m)",
+    "Catch (%)",
+    "Appetite (g/s)",
+    "Ration (kg)",
+  ]
+  tab = open_farm()
+  tab.click("Add a pen")
+  for i, label in labels { tab.type(label, "{10 + i}") }
+  tab.click("Save")
+  tab.reload()
+  tab.click("Settings for 10")
+  for i, label in labels { expect tab.value(label) == "{10 + i}" }
+}
+
+test "a form with a mistake stays open, and saves nothing" {
+  tab = open_farm()
+  tab.click("Settings for Small")
+  (label, text) =
+    each(("Name", " "), ("Width (m)", ""), ("Sinking (cm/s)", "0"), ("Down to (m)", "5"))
+  tab.type(label, text)
+  tab.click("Save")
+  tab.click("Cancel")
+  expect tab.is_disabled("Undo")
+}
+
+test "a pipe that wouldn't clear before the next clip is refused" {
+  tab = open_farm(clips: [small_clip, far_clip])
+  tab.click("Settings for Small")
+  tab.type("Pipe length (m)", "501")
+  tab.click("Save")
+  expect tab.has_text(role(:alert), "Far has the blower from 10:02")
+  tab.type("Pipe length (m)", "500")
+  tab.click("Save")
+  expect tab.is_visible("pipe clear at 10:02:00")
+}
+
+test "a pen is removed with its clips, but the last pen can't be" {
+  tab = open_farm(clips: [small_clip, far_clip])
+  other = open_tab("/")
+  other.click("Settings for Small")
+  tab.click("Settings for Small")
+  tab.click("Remove pen and its clips")
+  expect tab.count(css(".clip")) == 1 and tab.is_visible("Far at 10:02")
+  expect other.count(css("dialog")) == 0
+  tab.click("Settings for Far")
+  expect not tab.is_visible("Remove pen and its clips")
+}
