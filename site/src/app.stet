@@ -4,6 +4,7 @@ import ./state/replay
 import ./views/account { Account }
 import ./views/inspector { Inspector }
 import ./views/pulse_strip { PulseStrip }
+import ./views/schedule_table { ScheduleTable }
 import ./views/side_view { SideView }
 import ./views/timeline { Timeline }
 import ./views/top_bar { TopBar }
@@ -12,11 +13,12 @@ import ./views/transport { Transport }
 view Page() {
   <main>
     <TopBar/>
-    <div class="stage">
+    <div class="stage" id="stage">
       <Replay/>
       <Inspector/>
     </div>
     <Timeline/>
+    <ScheduleTable/>
     <ToastList/>
     <Tooltips/>
   </main>

@@ -30,14 +30,14 @@ pub view Inspector() {
 
 view Placement(chosen: Forecast) {
   <div class="placement">
-    <select aria-label="Pen" value={chosen.clip.pen} on.change={editing.set_pen(value)}>
+    <select aria-label="Pen to feed" value={chosen.clip.pen} on.change={editing.set_pen(value)}>
       for position, pen in desk.farm.pens key position {
         <option value={position}>{pen.name}</option>
       }
     </select>
     "at"
     <input
-      aria-label="Start"
+      aria-label="Start time"
       value={day.minute_text(chosen.clip.minute)}
       on.change={editing.set_start(value)}
     />

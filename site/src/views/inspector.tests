@@ -8,7 +8,7 @@ with test_tabs
 const next_clip = Clip { ..small_clip, id: 2, pen: 1, minute: 602, rate: 100 }
 
 fn set_start(tab: BrowserTab, text: Str) {
-  tab.type("Start", text)
+  tab.type("Start time", text)
   tab.press("enter")
 }
 
@@ -36,15 +36,15 @@ test "the playhead rides on a clip that's moved, and comes back with Undo" {
   set_start(tab, "11:00")
   expect clock(tab) == "11:01:13" and tab.texts(css(".outcome li b"))[0] == "6.0 kg"
   tab.click("Undo")
-  expect clock(tab) == "10:01:13" and tab.value("Start") == "10:00"
+  expect clock(tab) == "10:01:13" and tab.value("Start time") == "10:00"
   tab.click("Redo")
-  expect tab.value("Start") == "11:00"
+  expect tab.value("Start time") == "11:00"
 }
 
 test "no setting can run a clip into the next one" {
   tab = open_farm(clips: [small_clip, next_clip])
   (field, wanted, kept) =
-    each(("Start", "10:01", "10:00"), ("Repeat", "3", "2"), ("Pen", "Far", "0"))
+    each(("Start time", "10:01", "10:00"), ("Repeat", "3", "2"), ("Pen to feed", "Far", "0"))
   tab.type(field, wanted)
   tab.focus("Play")
   expect tab.texts(role(:alert))
@@ -59,7 +59,8 @@ test "a start that isn't a time, or is too late, is refused" {
   set_start(tab, "soon")
   expect tab.is_visible("Write the start as a time, such as 06:30.")
   set_start(tab, "23:59")
-  expect tab.is_visible("The pipe has to be clear by midnight.") and tab.value("Start") == "10:00"
+  expect tab.is_visible("The pipe has to be clear by midnight.")
+    and tab.value("Start time") == "10:00"
 }
 
 test "a run of changes with one slider is undone at once" {

@@ -72,7 +72,7 @@ test "a touch that's interrupted leaves the clip where it was" {
 test "a double click on a lane adds a clip there" {
   tab = open_wide([])
   tab.double_click(role(:img, "What would drift out of Far"))
-  expect tab.is_visible("Far at 12:00") and tab.value("Start") == "12:00"
+  expect tab.is_visible("Far at 12:00") and tab.value("Start time") == "12:00"
 }
 
 test "a pen's + adds a clip at the free time nearest the playhead" {

@@ -11,7 +11,7 @@ test "a suggestion says what it saves, and taking it saves that" {
   expect tab.texts(css(".choice > *")) == ["Move to 11:00", "0 cm/s · 25% lost", "saves 2.6 kg"]
 
   tab.click(css(".choice"))
-  expect tab.value("Start") == "11:00" and tab.count(css(".choice")) == 0
+  expect tab.value("Start time") == "11:00" and tab.count(css(".choice")) == 0
   expect tab.texts(css(".timeline h2")) == ["The day loses 2.0 kg of 8.0 kg (25%)"]
 }
 
