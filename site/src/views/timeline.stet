@@ -1,5 +1,6 @@
 // The day from left to right, with the currents on top and a lane for each pen.
 import icons { Icon }
+import page
 import ../drawing/charts { across }
 import ../rules/day { seconds_in_day }
 import ../rules/ledger { kilogram }
@@ -12,11 +13,40 @@ import ../words
 import ./day_total { DayTotal }
 import ./lanes { Lanes }
 
+const zoom_choices = [24, 8, 3]
+
+var hours_in_view = 24
+
+// A zoom can leave the playhead out of view, and so can a narrow window.
+task keep_playhead_in_view {
+  restart on @hours_in_view, replay.second / 60
+
+  // Scrolling under a pointer that's moving the playhead would move it further still.
+  if desk.is_holding or page.exists("#tracks .scrubber:active") { return }
+  await next_draw()
+  frame = page.rect("#scroller") else return
+  tracks = page.rect("#tracks") else return
+  offset = tracks.width * across(replay.second) / 100.0
+  if frame.x <= tracks.x + offset <= frame.x + frame.width { return }
+  Window.scroll("scroller", (offset - frame.width / 2.0).round().to_int() else return, 0)
+}
+
 pub view Timeline() {
   <section class="panel timeline" aria-label="Timeline">
     <header>
       <DayTotal/>
       <Legend/>
+      <div class="segmented" role="group" aria-label="Zoom">
+        for hours in zoom_choices {
+          <button
+            class="small"
+            aria-pressed={@hours_in_view == hours}
+            on.click={@hours_in_view = hours}
+          >
+            "{hours} h"
+          </button>
+        }
+      </div>
     </header>
     <div class="frame">
       <div class="names">
@@ -29,7 +59,7 @@ pub view Timeline() {
         }
       </div>
       <div class="scroller" id="scroller">
-        <div class="tracks" id="tracks">
+        <div class="tracks" id="tracks" style.--zoom="{24 / @hours_in_view}">
           <Ruler/>
           <CurrentChart/>
           <Lanes/>
@@ -86,8 +116,9 @@ view PenName(position: Size, pen: Pen) {
 
 view Ruler() {
   <div class="ruler" aria-hidden="true">
-    for hour in 0..24 by 2 {
-      <span style.left="{across(hour * 3600)}%">{day.minute_text(hour * 60)}</span>
+    // Twelve marks are in view at any zoom.
+    for minute in 0..day.minutes_in_day by @hours_in_view * 5 {
+      <span style.left="{across(minute * 60)}%">{day.minute_text(minute)}</span>
     }
   </div>
 }

@@ -1,7 +1,7 @@
 import test_tabs { css, role }
 import ../rules/clip { Clip }
 import ../rules/fixtures { small_clip }
-import ../testing { open_farm, path_of }
+import ../testing { go_to, open_farm, path_of }
 
 with test_tabs
 
@@ -35,4 +35,14 @@ test "a clip shows what it loses, or that this is unknown" {
   expect tab.texts(css(".clip")) == ["58%", "25%", "?"]
   expect path_of(tab, `[aria-label="Small at 11:59"] .lost`) == "M0 100v-57.5h1V100z"
   expect path_of(tab, `[aria-label="Small at 11:59"] .unknown`) == "M1 100v-100.0h1V100z"
+}
+
+test "zooming widens the clips, and keeps the playhead in view" {
+  tab = open_farm(clips: [Clip { ..small_clip, minute: 1000, pulses: 60 }])
+  narrow = tab.bounding_box(css(".clip")).width
+  tab.click("3 h")
+  expect (tab.bounding_box(css(".clip")).width - narrow * 8.0).abs() < 1.0
+  expect tab.bounding_box(css(".clip")).overlaps(tab.bounding_box(css("#scroller")))
+  go_to(tab, 2, 0)
+  expect tab.bounding_box(css("#tracks .playhead")).overlaps(tab.bounding_box(css("#scroller")))
 }
