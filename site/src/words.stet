@@ -11,6 +11,8 @@ pub fn in_tenths(account: Ledger) -> Ledger { account.in_units(tenth_of_kilogram
 
 pub fn kilograms(tenths: Int) -> Text { "{(tenths / 10).with_commas()}.{tenths % 10} kg" }
 
+pub fn grams(count: Int) -> Text { "{count.with_commas()} g" }
+
 pub fn percent_lost(account: Ledger) -> Text { percent(account.lost(), account.total()) }
 
 pub fn percent(part: Int, whole: Int) -> Text {

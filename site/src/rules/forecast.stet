@@ -51,9 +51,13 @@ fn pulse_fall(currents: Currents, pen: Pen, clip: Clip, index: Int) -> Fall {
 
   middle_lands = start + clip.pulse_seconds / 2 + pen.pipe_seconds()
   drift = fall.drift_from(currents, pen, middle_lands) else panic("the readings cover the pulse")
+  Fall(pen, amount, room_for_pulse(pen, clip, index) / clip.pulse_seconds, drift)
+}
+
+// The milligrams of a pulse that the fish can swallow. They come to the first one rested.
+pub fn room_for_pulse(pen: Pen, clip: Clip, index: Int) -> Int {
   rest = if index == 0 { full_rest } else { min(clip.pause_seconds, full_rest) }
-  room = pen.appetite * gram * (clip.pulse_seconds + rest) / clip.pulse_seconds
-  Fall(pen, amount, room, drift)
+  pen.appetite * gram * (clip.pulse_seconds + rest)
 }
 
 pub fn Forecast.cleared_at(self) -> Int { @clip.end() + @pen.pipe_seconds() }

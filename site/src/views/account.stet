@@ -4,6 +4,7 @@ import ../rules/forecast
 import ../rules/ledger { gram }
 import ../state/desk
 import ../state/replay
+import ../words
 
 pub view Account() {
   live grams = forecast.day_ledger(desk.forecasts, replay.second).in_units(gram)
@@ -28,6 +29,6 @@ pub view Account() {
 view Entry(label: Str, tone: Literal, grams: Int) {
   <div class={tone}>
     <dt>{label}</dt>
-    <dd>"{grams.with_commas()} g"</dd>
+    <dd>{words.grams(grams)}</dd>
   </div>
 }

@@ -4,7 +4,8 @@ import ../rules/clip { Clip }
 import ../rules/day
 import ../rules/fall { Fate }
 import ../rules/forecast { Forecast }
-import ../rules/ledger { Ledger }
+import ../rules/ledger { Ledger, gram }
+import ../rules/pen { Pen }
 import ../state/desk
 import ../state/editing
 import ../words
@@ -15,7 +16,11 @@ pub view Inspector() {
     if desk.selected is some(chosen) {
       <Placement key={chosen.clip.id} chosen={chosen}/>
       <Rhythm clip={chosen.clip}/>
-      if editing.complaint is some(text) { <p class="alert warning" role="alert">{text}</p> }
+      if editing.complaint is some(text) {
+        <p class="note alert warning" role="alert">{text}</p>
+      } else {
+        <Appetite clip={chosen.clip} pen={chosen.pen}/>
+      }
       <Outcome outcome={chosen.outcome()} cleared_at={chosen.cleared_at()}/>
       <Suggestions chosen={chosen}/>
     } else {
@@ -104,6 +109,17 @@ view Slider(label: Str, unit: Str, amount: Int, on.slide: Int, ...input) {
     <input type="range" aria-label={label} value={amount} on.input={on.slide(value)} .../>
     <b>"{amount}{unit}"</b>
   </label>
+}
+
+// Shows why the rate and the pause matter, even in still water.
+view Appetite(clip: Clip, pen: Pen) {
+  live pulse = clip.rate * clip.pulse_seconds * gram
+  live room = forecast.room_for_pulse(pen, clip, clip.pulses - 1)
+
+  <p class="note" class.warning={@pulse > @room} class.muted={@pulse <= @room}>
+    "A pulse is {words.grams(@pulse / gram)}, and the fish have room for {words.grams(@room / gram)}."
+    if @pulse > @room { " The rest is wasted." }
+  </p>
 }
 
 view Outcome(outcome: Ledger, cleared_at: Int) {

@@ -24,6 +24,16 @@ test "the outcome follows each setting" {
   expect tab.texts(css(".outcome li b")) == ["17.0 kg", "20.0 kg", "3.0 kg"]
 }
 
+test "a pulse that's more than the fish have room for is pointed out" {
+  tab = open_farm(clips: [Clip { ..small_clip, minute: 660 }])
+  expect tab.texts(css(".note")) == ["A pulse is 4,000 g, and the fish have room for 60,000 g."]
+  tab.click("Settings for Small")
+  tab.type("Appetite (g/s)", "20")
+  tab.click("Save")
+  expect tab.has_text(css(".note"), "room for 1,200 g. The rest is wasted.")
+  expect tab.texts(css(".outcome li b")) == ["2.6 kg", "0.0 kg", "5.4 kg"]
+}
+
 test "every slider can go to both of its ends" {
   tab = open_farm()
   (key, shown) = each(("home", "10 g/s,2 s,0 s,1×"), ("end", "1000 g/s,60 s,180 s,120×"))
