@@ -1,5 +1,7 @@
 import widgets/toasts { ToastList }
 import widgets/tooltips { Tooltips }
+import ./state/desk
+import ./state/keys
 import ./state/replay
 import ./views/account { Account }
 import ./views/inspector { Inspector }
@@ -11,8 +13,13 @@ import ./views/top_bar { TopBar }
 import ./views/transport { Transport }
 
 view Page() {
-  <main>
+  <main on.keydown={keys.press(event)}>
     <TopBar/>
+    if desk.is_unreadable {
+      <p class="alert warning" role="alert">
+        "Your saved plan couldn't be read, so this is the sample farm."
+      </p>
+    }
     <div class="stage" id="stage">
       <Replay/>
       <Inspector/>

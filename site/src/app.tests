@@ -1,9 +1,55 @@
-import test_tabs { css, open_tab }
+import test_tabs { css, open_blank_tab, open_tab, role }
+import ./testing { open_farm }
 
 with test_tabs
 
-test "a first visit shows the sample farm" {
+test "a first visit shows the sample farm, with feed drifting out and a better time on offer" {
   tab = open_tab("/")
   expect tab.count(css(".clip")) == 6
   expect tab.count(css(".gap")) == 2
+  expect tab.attribute(css(".pellets .drifted"), "d") != "" and tab.count(css(".choice")) == 3
+}
+
+test "the keys do what the help says" {
+  tab = open_farm()
+  tab.press("d")
+  expect tab.value("Start time") == "10:02"
+  tab.press(",")
+  expect tab.value("Start time") == "10:00"
+  tab.press(".")
+  tab.press("delete")
+  expect tab.count(css(".clip")) == 1 and tab.is_visible("Small at 10:00")
+  tab.press("ctrl+z")
+  expect tab.count(css(".clip")) == 2
+  tab.press("ctrl+shift+z")
+  expect tab.count(css(".clip")) == 1
+  tab.press("p")
+  expect tab.is_visible("Pause the replay")
+}
+
+test "a key that's pressed in a field or a dialog leaves the clips alone" {
+  tab = open_farm()
+  tab.click("How it works")
+  tab.press("delete")
+  tab.click("Close")
+  tab.press_in("Start time", "d")
+  expect tab.count(css(".clip")) == 1
+}
+
+test "saved work that can't be read isn't passed over in silence" {
+  tab = open_blank_tab()
+  tab.store(:local, "feed-plan", `{"plan":7}`)
+  tab.visit("/")
+  expect tab.has_text(role(:alert), "Your saved plan couldn't be read")
+}
+
+test "the page fits a phone" {
+  tab = open_tab("/")
+  tab.resize(360, 740)
+  expect not tab.overflows_horizontally(css("html"))
+}
+
+test "using the page at random doesn't break it" {
+  set_time_limit(120s)
+  open_farm().run_random_steps(80)
 }

@@ -28,6 +28,7 @@ live saved = storage.slot(
 var held: Clip? = none
 pub live is_holding = @held is not none
 
+pub live is_unreadable = @saved.is_unreadable
 pub live log = @saved.value.log
 pub live is_sample = @log == sample_log
 pub live farm = with_held(@saved.value.plan, @held)

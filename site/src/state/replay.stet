@@ -51,6 +51,14 @@ pub fn watch(id: Int) {
   seek(if @is_on_selected { @time } else { F64(busy_moment(chosen)) })
 }
 
+// Goes round the day's clips, forward or back.
+pub fn watch_neighbor(step: Int) {
+  if desk.forecasts.is_empty() { return }
+  id = desk.selected?.clip.id
+  next = desk.forecasts.find_where(it => it.clip.id == id).map(at => at + step) else 0
+  watch(desk.forecasts[next.floor_mod(desk.forecasts.size)].clip.id)
+}
+
 pub fn set_speed(times: Int) { @speed = times }
 
 pub fn toggle() {

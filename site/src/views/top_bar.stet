@@ -2,11 +2,13 @@
 import icons { Icon }
 import ../state/desk
 import ../state/pens
+import ./help { Help }
 import ./pen_dialog { PenDialog }
 import ./readings_dialog { ReadingsDialog }
 
 pub view TopBar() {
   var is_pasting = false
+  var wants_help = false
 
   <header class="top">
     <h1><Icon name={icons.fish}/>"Salmon Feed Pulse Planner"</h1>
@@ -30,6 +32,14 @@ pub view TopBar() {
       >
         <Icon name={icons.redo_2}/>
       </button>
+      <button
+        class="ghost icon"
+        aria-label="How it works"
+        data-tip="How it works"
+        on.click={@wants_help = true}
+      >
+        <Icon name={icons.info}/>
+      </button>
       <button class="ghost" on.click={pens.open_new()}><Icon name={icons.plus}/>"Add a pen"</button>
       if desk.is_sample { <span class="badge warning">"Sample currents"</span> }
       <button class="primary" on.click={@is_pasting = true}>
@@ -38,5 +48,6 @@ pub view TopBar() {
     </div>
   </header>
   if pens.opened is some(opened) { <PenDialog opened={opened}/> }
+  if @wants_help { <Help on.close={@wants_help = false}/> }
   if @is_pasting { <ReadingsDialog on.close={@is_pasting = false}/> }
 }

@@ -1,0 +1,2 @@
+h2 { outline: none }
+ol, ul { margin: 0 }
