@@ -66,3 +66,5 @@ h2 { margin: 0; font-size: 0.95rem }
 
 .wide-dialog { width: 42rem }
 dialog h2 { font-size: 1.15rem }
+
+@media (width < 700px) { main { padding-inline: 6px } }

@@ -20,11 +20,11 @@ view Page() {
         "Your saved plan couldn't be read, so this is the sample farm."
       </p>
     }
-    <div class="stage" id="stage">
+    <div class="stage">
       <Replay/>
       <Inspector/>
+      <Timeline/>
     </div>
-    <Timeline/>
     <ScheduleTable/>
     <ToastList/>
     <Tooltips/>
@@ -32,7 +32,7 @@ view Page() {
 }
 
 view Replay() {
-  <section class="panel replay" aria-label="Replay">
+  <section class="panel replay" id="replay" aria-label="Replay">
     <SideView/>
     <div class="controls">
       <Transport/>

@@ -44,9 +44,11 @@ test "saved work that can't be read isn't passed over in silence" {
 }
 
 test "the page fits a phone" {
-  tab = open_tab("/")
+  tab = open_blank_tab()
   tab.resize(360, 740)
+  tab.visit("/")
   expect not tab.overflows_horizontally(css("html"))
+  expect tab.bounding_box("Outer at 09:25").overlaps(tab.bounding_box(css("#scroller")))
 }
 
 test "using the page at random doesn't break it" {

@@ -86,7 +86,7 @@ fn dot_at(pen: Pen, pulse: Fall, portion: Portion, number: Int, age: F64) -> Dot
 fn spread_out(pen: Pen, millimeters: F64, number: Int) -> F64 {
   radius = F64(pen.radius())
   leeway = min(F64(fall.spot_spacing(pen)), (radius - millimeters.abs()).abs())
-  (millimeters + (scatter(number, 0.414214) - 0.5) * leeway) / radius
+  (millimeters + (scatter(number * number, 0.414214) - 0.5) * leeway) / radius
 }
 
 // Below the net, a pellet goes on as it was going.

@@ -1,6 +1,6 @@
 .inspector { display: flex; flex-direction: column; gap: 10px }
 .empty { margin-block: auto; border: 0 }
-.note { display: flex; align-items: center; min-height: 2.7rem; margin: -4px 0 0; padding: 2px 10px; border-radius: var(--radius); font-size: 0.78rem; line-height: 1.35 }
+.note { display: flex; align-items: center; min-height: 2.7rem; margin: -4px 0 0; padding: 2px 10px; border-radius: var(--radius); font-size: 0.78rem; line-height: 1.35; text-wrap: wrap }
 .note:not(.alert) { background: var(--muted) }
 
 .placement { display: grid; grid-template-columns: minmax(0, 1fr) auto 4.4rem auto auto; align-items: center; gap: 5px }

@@ -4,3 +4,5 @@
 .scrubber { height: 100% }
 svg { display: block; width: 100%; height: 32px }
 path { fill: var(--tone) }
+
+@media (width < 700px) { .title { width: 100% } }

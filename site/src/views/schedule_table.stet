@@ -8,14 +8,13 @@ import ../state/replay
 
 fn show_clip(id: Int) {
   replay.watch(id)
-  Window.scroll_into_view("stage")
+  Window.scroll_into_view("replay")
 }
 
 pub view ScheduleTable() {
   live rows = desk.forecasts.map(it => schedule.row(it))
   live columns = schedule.columns.map(((field, heading)) => data_table.column(field, heading))
-  live table =
-    data_table.table(@rows, row => "{row.id}", @columns, default_sort: "start", is_paged: false)
+  live table = data_table.table(@rows, row => "{row.id}", @columns, default_sort: "start")
 
   <section class="panel" aria-label="Schedule">
     <header>
@@ -33,7 +32,6 @@ pub view ScheduleTable() {
       label="Blower schedule"
       empty="Clips are listed here as you add them."
       cards={false}
-      style.max-height="80vh"
     >
       view cell(row, field) {
         match field {
@@ -48,5 +46,6 @@ pub view ScheduleTable() {
         }
       }
     </data_table.Table>
+    if @table.page_count > 1 { <data_table.Footer table={@table}/> }
   </section>
 }

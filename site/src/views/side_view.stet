@@ -32,8 +32,8 @@ pub view SideView() {
       <Net pen={@pen}/>
       if replay.shown is some(shown) { <Plume shown={shown}/> }
       <Barge is_blowing={@blower is :blowing(_)}/>
-      <Arrows pen={@pen} minute={replay.second / 60}/>
       <Pellets position={@position}/>
+      <Arrows pen={@pen} minute={replay.second / 60}/>
       <text class="caption" x={scene.middle} y={scene.height - 10.0}>
         "{@pen.pipe_length} m pipe · {@pen.width} m across · fish feed at {@pen.feeding_top}–{@pen.feeding_bottom} m"
       </text>
@@ -62,7 +62,7 @@ view Plume(shown: Forecast) {
 view Arrows(pen: Pen, minute: Int) {
   for meters in 1..=pen.net_depth by pen.net_depth.ceil_div(most_arrows) {
     <g class="depth" transform="translate(0 {scene.y_of(pen, meters)})">
-      <text x="42" y="4" text-anchor="end">"{meters} m"</text>
+      <text x="44" y="4" text-anchor="end">"{meters} m"</text>
       if desk.water.speed_at(minute, meters * 100) is some(speed) {
         <path class="arrow" transform="translate(98 0)" d={scene.arrow_path(speed)}/>
         <text class="speed" x="152" y="4">{words.speed(speed)}</text>

@@ -1,6 +1,6 @@
 .frame { --lane-height: 40px; display: grid; grid-template-columns: 9.5rem minmax(0, 1fr) }
 .scroller { overflow-x: auto; scrollbar-width: thin }
-.tracks { position: relative; width: calc(max(100%, 720px) * var(--zoom)); overflow: hidden; user-select: none }
+.tracks { position: relative; width: calc(100% * var(--zoom)); overflow: hidden; user-select: none }
 svg { display: block; width: 100%; shape-rendering: crispEdges }
 
 .ruler { position: relative; height: 20px }
@@ -58,3 +58,10 @@ path { fill: var(--tone) }
 }
 
 .scrubber { height: 80px }
+
+@media (width < 700px) {
+  .frame { grid-template-columns: 7.6rem minmax(0, 1fr) }
+  .names small { font-size: 0.62rem }
+  .names > div { padding-right: 0 }
+  .ruler span:not(:nth-child(3n + 1)) { display: none }
+}

@@ -15,9 +15,9 @@ import ./lanes { Lanes }
 
 const zoom_choices = [24, 8, 3]
 
-var hours_in_view = 24
+// On a phone, a whole day would make the clips too narrow to touch.
+var hours_in_view = if Window.size().0 < 700 { 8 } else { 24 }
 
-// A zoom can leave the playhead out of view, and so can a narrow window.
 task keep_playhead_in_view {
   restart on @hours_in_view, replay.second / 60
 
@@ -82,6 +82,7 @@ view Legend() {
       </span>
       "{(charts.band_count - 1) * charts.band_width / 10}+ cm/s"
     </li>
+    <li><i class="swatch eaten"></i>"clip, with % lost"</li>
     <li><i class="swatch risk"></i>"would drift out"</li>
     <li><i class="swatch unknown"></i>"unknown"</li>
   </ul>

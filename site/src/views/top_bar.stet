@@ -12,7 +12,8 @@ pub view TopBar() {
 
   <header class="top">
     <h1><Icon name={icons.fish}/>"Salmon Feed Pulse Planner"</h1>
-    <p class="muted">"See which pulses drift out before the fish can eat them."</p>
+    <p class="muted">"Drag a feeding clip along the day, and see which pulses drift out."</p>
+    if desk.is_sample { <span class="badge warning">"Sample currents"</span> }
     <div class="row">
       <button
         class="ghost icon"
@@ -40,8 +41,9 @@ pub view TopBar() {
       >
         <Icon name={icons.info}/>
       </button>
-      <button class="ghost" on.click={pens.open_new()}><Icon name={icons.plus}/>"Add a pen"</button>
-      if desk.is_sample { <span class="badge warning">"Sample currents"</span> }
+      <button class="ghost" aria-label="Add a pen" on.click={pens.open_new()}>
+        <Icon name={icons.plus}/>"Pen"
+      </button>
       <button class="primary" on.click={@is_pasting = true}>
         <Icon name={icons.clipboard_paste}/>"Paste currents"
       </button>
