@@ -1,4 +1,5 @@
-.inspector { display: flex; flex-direction: column; gap: 10px }
+/* Its height is steady, so that the timeline doesn't jump under a clip that's being dragged. */
+.inspector { display: flex; flex-direction: column; gap: 10px; min-height: 29.7rem }
 .empty { margin-block: auto; border: 0 }
 .note { display: flex; align-items: center; min-height: 2.7rem; margin: -4px 0 0; padding: 2px 10px; border-radius: var(--radius); font-size: 0.78rem; line-height: 1.35; text-wrap: wrap }
 .note:not(.alert) { background: var(--muted) }

@@ -49,6 +49,18 @@ test "a clip that's dropped on another lands where the blower is free" {
   expect tab.is_visible("Small at 14:31") and tab.is_visible("Far at 14:00")
 }
 
+test "the lanes stay put while a clip is picked up and dragged" {
+  tab = open_farm(clips: [long_clip, Clip { ..long_clip, id: 2, minute: 900, rate: 500 }])
+  tab.resize(each(390, 1024), 1300)
+  tab.click("Delete clip")
+  lanes = tab.bounding_box(css("#lanes"))
+  tab.hover("Small at 10:00")
+  tab.pointer_down()
+  tab.point_at(css("#lanes"), lanes.width / 2.0, 20.0)
+  wait(100ms)
+  expect tab.texts(css(".clip")) == ["?"] and tab.bounding_box(css("#lanes")).y == lanes.y
+}
+
 test "Escape calls off a drag" {
   tab = open_wide([long_clip])
   pick_up_and_move(tab, 0, 480)

@@ -1,1 +1,1 @@
-section { --background: var(--card) }
+section :global(tr:not(:hover)) { --row-background: var(--card) }

@@ -1,5 +1,4 @@
-/* There's always room for three, so that the timeline below doesn't jump as they come and go. */
-.suggestions { display: grid; align-content: start; gap: 5px; min-height: 9.5rem; padding-top: 10px; border-top: 1px solid var(--border) }
+.suggestions { display: grid; align-content: start; gap: 5px; padding-top: 10px; border-top: 1px solid var(--border) }
 header { display: flex; align-items: baseline; justify-content: space-between }
 small, p { margin: 0; color: var(--muted-foreground); font-size: 0.78rem }
 
