@@ -60,7 +60,7 @@ fn read_header(row: Row) -> List<Column> {
   var columns = List<Column>()
   for position in 1..row.cells.size {
     heading = row.cells[position]
-    depth = read_depth(heading) else fail row.problem("“{heading}” isn't a depth, such as “5 m”.")
+    depth = read_depth(heading) else fail row.problem("“{heading}” isn't a depth in meters.")
     if columns.any(column => column.depth == depth) {
       fail row.problem("“{heading}” repeats a depth. Keep one column of speeds for each.")
     }
@@ -75,6 +75,8 @@ fn read_header(row: Row) -> List<Column> {
 fn read_depth(heading: Str) -> Depth? {
   first = try heading.bytes.find_where(c => c.is_digit())
   last = try heading.bytes.find_last_where(c => c.is_digit())
+  suffix = heading[last + 1..].trim().lower_ascii()
+  if suffix is "ft" | "feet" | "cm" { return none }
   meters = try read_number(heading[first..=last])
   Depth.of(try (meters * 100.0).round().to_int())
 }
