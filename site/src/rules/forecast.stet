@@ -128,6 +128,12 @@ pub spec fn sent_by(clip: Clip, time: Int) -> Int {
   range_list(0, clip.pulses).sum(index => clip.seconds_sent(index, time) * clip.rate * gram)
 }
 
+// Once a clip has ended, its account holds all of its rate times its time, and nothing more.
+pub proof fn all_is_sent(done: Forecast, time: Int) {
+  require time >= done.clip.end()
+  claim done.ledger_at(time).accounted() == done.clip.grams() * gram
+}
+
 pub spec fn Forecast.holds_blower(self, time: Int) -> Bool {
   @clip.start() < time < @clip.end() + @pen.pipe_seconds()
 }
