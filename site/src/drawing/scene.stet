@@ -65,3 +65,8 @@ fn plume_edge(pen: Pen, drift: [Int], landing: F64) -> List<Text> {
     "{x.to_fixed(0)} {y_of(pen, meters).to_fixed(0)}"
   })
 }
+
+test "an arrow points the way that the water runs" {
+  expect arrow_path(180) == "M-20 0H20m-5 -4L20 0l-5 4"
+  expect arrow_path(-90) == "M10 0H-10m5 -4L-10 0l5 4"
+}

@@ -15,6 +15,9 @@ fn set_start(tab: BrowserTab, text: Str) {
 test "the outcome follows each setting" {
   tab = open_farm()
   expect tab.texts(css(".outcome li")) == ["3.4 kg eaten", "4.0 kg drifts out", "0.6 kg sinks past"]
+  drifted = tab.bounding_box(css(".shares .drifted")).width
+  expect (drifted * 2.0 - tab.bounding_box(css(".shares")).width).abs() < 1.0
+
   tab.type("Rate", "500")
   tab.type("Pulse", "20")
   tab.type("Pause", "30")
@@ -71,6 +74,13 @@ test "a start that isn't a time, or is too late, is refused" {
   set_start(tab, "23:59")
   expect tab.is_visible("The pipe has to be clear by midnight.")
     and tab.value("Start time") == "10:00"
+}
+
+test "a start that's typed and left goes to its own clip, and not to the next one chosen" {
+  tab = open_farm(clips: [small_clip, Clip { ..next_clip, minute: 900 }])
+  tab.type("Start time", "8:00")
+  tab.click("Far at 15:00")
+  expect tab.is_visible("Small at 08:00") and tab.value("Start time") == "15:00"
 }
 
 test "a run of changes with one slider is undone at once" {

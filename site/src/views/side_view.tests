@@ -1,4 +1,4 @@
-import test_tabs { BrowserTab, css, role }
+import test_tabs { BrowserTab, css }
 import ../rules/clip { Clip }
 import ../rules/fixtures { small_clip }
 import ../testing { go_to, open_farm, path_of }
@@ -29,6 +29,7 @@ test "pellets drift out downstream in a current, and not in slack water" {
   tab = open_farm(clips: [small_clip, Clip { ..small_clip, id: 2, minute: 660 }])
   go_to(tab, 10, 0, second: 55)
   expect path_of(tab, ".plume").starts_with("M385 72L469 131")
+  expect path_of(tab, ".pellets + .depth .arrow").starts_with("M-44 0H44")
   expect drawn(tab, "drifted").size == 80
   expect drawn(tab, "drifted").all(((x, _)) => x > scene.middle + scene.radius)
   expect tab.texts(css(".depth .speed")) == List.filled(4, Text("40 cm/s"))

@@ -1,4 +1,4 @@
-import test_tabs { css }
+import test_tabs { css, open_tab }
 import ../rules/fixtures { small_clip }
 import ../testing { open_farm }
 
@@ -21,6 +21,13 @@ test "a clip in unknown water is only offered measured times, with no promise of
   expect tab.texts(css(".timeline h2")) == ["The day loses up to 8.0 kg of 8.0 kg (100%)"]
   expect tab.texts(css(".choice b")) == ["Move to 06:00", "Move to 06:30"]
   expect tab.texts(css(".choice em")) == ["measured", "measured"]
+}
+
+test "a double click takes one suggestion, and not the one that follows it" {
+  tab = open_tab("/")
+  offered = tab.texts(css(".choice b"))[0]
+  tab.double_click(css(".choice:first-of-type"))
+  expect "Move to {tab.value("Start time")}" == offered and tab.count(css(".choice")) > 0
 }
 
 test "all the clips can be moved at once, and that's one step to undo" {

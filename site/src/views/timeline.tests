@@ -37,6 +37,16 @@ test "a clip shows what it loses, or that this is unknown" {
   expect path_of(tab, `[aria-label="Small at 11:59"] .unknown`) == "M1 100v-100.0h1V100z"
 }
 
+test "a clip's block runs from its start until its pipe is clear" {
+  tab = open_farm(clips: [
+    Clip { ..small_clip, pen: 1, pulses: 59, pulse_seconds: 60, pause_seconds: 0 },
+  ])
+  tab.click("3 h")
+  (tracks, block) = (tab.bounding_box(css("#tracks")), tab.bounding_box(css(".clip")))
+  expect (block.x - tracks.x - tracks.width * 10.0 / 24.0).abs() < 1.0
+  expect (block.width - tracks.width / 24.0).abs() < 1.0
+}
+
 test "zooming widens the clips, and keeps the playhead in view" {
   tab = open_farm(clips: [Clip { ..small_clip, minute: 1000, pulses: 60 }])
   narrow = tab.bounding_box(css(".clip")).width
