@@ -10,7 +10,12 @@ import ./state/desk { Log, Work }
 
 // From 06:00 to 18:00 the water runs at 40 cm/s. But it's still from 11:00 to 11:10, and the
 // reading at 12:10 is missing.
-pub fn small_log() -> Text {
+pub const small_log: Text = write_small_log()
+
+// From 09:50 to 10:10, the current is 10 cm/s faster with each meter of depth.
+pub const sheared_log = "time,0,4\n09:50,0,40\n10:10,0,40"
+
+fn write_small_log() -> Text {
   var text = "time,2 m\n"
   for minute in 360..=1080 by 10 {
     speed = match minute {
@@ -26,13 +31,13 @@ pub fn small_log() -> Text {
 }
 
 // The second pen is like the first, except that its pipe takes a minute.
-pub fn open_farm(clips: [Clip] = [small_clip]) -> BrowserTab {
+pub fn open_farm(clips: [Clip] = [small_clip], readings: Str = small_log) -> BrowserTab {
   var plan = Plan(small_pen)
   plan.add_pen(Pen { ..small_pen, name: "Far", pipe_length: 600 })
   for clip in clips { plan.put(clip) }
 
   tab = open_blank_tab()
-  work = Work { plan, log: Log { text: small_log(), unit: :centimeters } }
+  work = Work { plan, log: Log { text: readings, unit: :centimeters } }
   tab.store(:local, "feed-plan", json.encode(work))
   tab.visit("/")
   tab

@@ -1,4 +1,4 @@
-import ./currents { Speed }
+import ./currents { Reading, Speed }
 import ./fixtures { small_clip, small_pen, water }
 import ./ledger { gram }
 
@@ -28,6 +28,15 @@ test "nothing is suggested if no water within two hours is slacker" {
   expect starts(water(_ => 400)).is_empty()
   expect starts(slack(740, 800)).is_empty()
   expect starts(slack(590, 610)).is_empty()
+}
+
+test "faster water isn't offered as slacker, even if its layers cancel out" {
+  layered = Currents([50, 150, 250], List.filled_by(145, i => {
+    Reading { minute: i * 10, speeds: if i >= 63 { [500, -500, 500] } else { [400, 400, 400] } }
+  }))
+
+  expect Forecast(layered, small_pen, Clip { ..small_clip, minute: 640 }).outcome().drifted == 0
+  expect starts(layered).all(start => start < 630)
 }
 
 test "a gap in the readings isn't mistaken for slack water" {

@@ -32,7 +32,7 @@ test "readings with a mistake can't be used, and Cancel keeps the old ones" {
   expect tab.is_disabled("Use these readings")
   tab.click("Cancel")
   tab.click("Paste currents")
-  expect tab.value("Readings") == small_log()
+  expect tab.value("Readings") == small_log
 }
 
 test "the sample is labeled as one until it's replaced" {

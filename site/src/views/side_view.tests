@@ -1,7 +1,7 @@
 import test_tabs { BrowserTab, css }
 import ../rules/clip { Clip }
 import ../rules/fixtures { small_clip }
-import ../testing { go_to, open_farm, path_of }
+import ../testing { go_to, open_farm, path_of, sheared_log }
 
 with test_tabs
 
@@ -38,6 +38,18 @@ test "pellets drift out downstream in a current, and not in slack water" {
   expect path_of(tab, ".plume").starts_with("M385 72L385 131")
   expect drawn(tab, "drifted").is_empty() and drawn(tab, "uneaten").size == 40
   expect tab.texts(css(".depth .speed"))[0] == "0 cm/s"
+}
+
+test "each arrow has the current at its own depth" {
+  tab = open_farm(readings: sheared_log)
+  expect tab.texts(css(".depth .speed")) == ["10 cm/s", "20 cm/s", "30 cm/s", "40 cm/s"]
+}
+
+test "feed that's still sinking in the last pen isn't drawn in the next" {
+  first = Clip { ..small_clip, pause_seconds: 90 }
+  tab = open_farm(clips: [first, Clip { ..small_clip, id: 2, pen: 1, minute: 602 }])
+  go_to(tab, 10, 2, second: 1)
+  expect tab.texts(css(".account .sinking dd")) == ["4,000 g"] and drawn(tab, "sinking").is_empty()
 }
 
 test "the view follows the blower from pen to pen" {

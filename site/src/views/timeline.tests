@@ -1,7 +1,7 @@
 import test_tabs { css, role }
 import ../rules/clip { Clip }
 import ../rules/fixtures { small_clip }
-import ../testing { go_to, open_farm, path_of }
+import ../testing { go_to, open_farm, path_of, sheared_log }
 
 with test_tabs
 
@@ -21,6 +21,12 @@ test "the chart colors the water by its speed, and leaves out what's unknown" {
   tab = open_farm()
   expect path_of(tab, "path.band-0").starts_with("M659 0H672v1H659zM659 1H")
   expect path_of(tab, "path.band-8").starts_with("M360 0H651v1H360zM680 0H720v1H680zM740 0H1080v1")
+}
+
+test "the chart runs from the surface to the bottom of the net" {
+  // Water of 20 to 25 cm/s is from 2 to 2.5 m down, which is rows 20 to 24 of the 40.
+  rows = List.filled_by(5, i => "M590 {20 + i}H610v1H590z")
+  expect path_of(open_farm(readings: sheared_log), "path.band-4") == rows.join("")
 }
 
 test "a lane shows how much would drift out at each time" {
