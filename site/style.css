@@ -31,7 +31,14 @@ h2 { margin: 0; font-size: 0.95rem }
   background: var(--card);
 }
 
-.panel > header { display: flex; flex-wrap: wrap; align-items: center; gap: 6px 14px; margin-bottom: 6px }
+.panel > header {
+  display: flex;
+  flex-wrap: wrap;
+  align-items: center;
+  gap: 6px 14px;
+  margin-bottom: 6px;
+}
+
 .panel > header > :first-child { margin-right: auto }
 
 .legend {
@@ -45,10 +52,29 @@ h2 { margin: 0; font-size: 0.95rem }
 }
 
 .legend li { display: flex; align-items: center; gap: 5px; margin: 0 }
-.swatch { display: inline-block; flex: none; width: 10px; height: 10px; border-radius: 3px; background: var(--tone) }
+
+.swatch {
+  display: inline-block;
+  flex: none;
+  width: 10px;
+  height: 10px;
+  border-radius: 3px;
+  background: var(--tone);
+}
 
 /* A scrubber is an unseen slider over a chart, and the playhead after it shows where it's set. */
-.scrubber { position: absolute; inset: 0; width: 100%; margin: 0; padding: 0; border: 0; opacity: 0; appearance: none; cursor: col-resize }
+.scrubber {
+  position: absolute;
+  inset: 0;
+  width: 100%;
+  margin: 0;
+  padding: 0;
+  border: 0;
+  opacity: 0;
+  appearance: none;
+  cursor: col-resize;
+}
+
 .scrubber::-webkit-slider-thumb { width: 1px; height: 80px; appearance: none }
 .scrubber::-moz-range-thumb { width: 1px; border: 0 }
 .scrubber:focus-visible + .playhead { outline: 2px solid var(--ring) }
@@ -62,7 +88,13 @@ h2 { margin: 0; font-size: 0.95rem }
   pointer-events: none;
 }
 
-.playhead::before { content: ""; position: absolute; left: -5px; border: 6px solid transparent; border-top: 8px solid var(--foreground) }
+.playhead::before {
+  content: "";
+  position: absolute;
+  left: -5px;
+  border: 6px solid transparent;
+  border-top: 8px solid var(--foreground);
+}
 
 .wide-dialog { width: 42rem }
 dialog h2 { font-size: 1.15rem }

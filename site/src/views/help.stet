@@ -10,8 +10,9 @@ pub view Help(on.close) {
       <ol>
         <li>"Paste your currents, and click each pen's name to describe it."</li>
         <li>
-          "Add a clip with + or a double click on a lane. Drag it, or use the arrow keys. On a touch "
-          "screen, hold it first. Clips take turns, and each waits for the last one's pipe to clear."
+          "Add a clip with + or a double click on a lane. Drag it, or use the arrow keys. On a "
+          "touch screen, hold it first. Clips take turns, and each waits for the last one's pipe "
+          "to clear."
         </li>
         <li>
           "Tune its rate and pauses, press Play, and take a suggestion if there's a better time."
@@ -20,16 +21,17 @@ pub view Help(on.close) {
       <h2>"How the estimate is made"</h2>
       <ul>
         <li>
-          "Pellets land evenly across the spread, sink at a steady speed, and move with the current "
-          "at each depth. Any that pass the net are lost."
+          "Pellets land evenly across the spread, sink at a steady speed, and move with the "
+          "current at each depth. Any that pass the net are lost."
         </li>
         <li>
-          "In each meter of their depths, the fish catch a share of what's left, until they have no "
-          "room. A pause of up to a minute gives them more. They're taken to stay hungry all day."
+          "In each meter of their depths, the fish catch a share of what's left, until they have "
+          "no room. A pause of up to a minute gives them more. They're taken to stay hungry all "
+          "day."
         </li>
         <li>
-          "Time is unknown if the reading on either side of it is incomplete or skipped. It's never "
-          "suggested, and feed that sinks then is counted as lost."
+          "Time is unknown if the reading on either side of it is incomplete or skipped. It's "
+          "never suggested, and feed that sinks then is counted as lost."
         </li>
         <li>
           "This is a simple model that hasn't been calibrated. It's better at comparing times than "

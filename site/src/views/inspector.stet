@@ -117,7 +117,8 @@ view Appetite(clip: Clip, pen: Pen) {
   live room = forecast.room_for_pulse(pen, clip, clip.pulses - 1)
 
   <p class="note" class.warning={@pulse > @room} class.muted={@pulse <= @room}>
-    "A pulse is {words.grams(@pulse / gram)}, and the fish have room for {words.grams(@room / gram)}."
+    "A pulse is {words.grams(@pulse / gram)}, "
+    "and the fish have room for {words.grams(@room / gram)}."
     if @pulse > @room { " The rest is wasted." }
   </p>
 }

@@ -20,7 +20,15 @@ path { fill: var(--tone) }
 }
 
 .clip svg { position: absolute; inset: 0; width: 100%; height: 100% }
-.clip span { position: absolute; inset: 1px 0 auto; font-size: 0.64rem; font-weight: 700; text-align: center }
+
+.clip span {
+  position: absolute;
+  inset: 1px 0 auto;
+  font-size: 0.64rem;
+  font-weight: 700;
+  text-align: center;
+}
+
 @container (width < 23px) { .clip span { opacity: 0 } }
 
 .clip[aria-pressed="true"] { z-index: 2; box-shadow: 0 0 0 2px var(--foreground) }

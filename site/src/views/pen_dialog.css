@@ -1,4 +1,10 @@
-fieldset { display: grid; grid-template-columns: repeat(auto-fit, minmax(6.8rem, 1fr)); align-items: end; gap: 8px 12px }
+fieldset {
+  display: grid;
+  grid-template-columns: repeat(auto-fit, minmax(6.8rem, 1fr));
+  align-items: end;
+  gap: 8px 12px;
+}
+
 legend { color: var(--primary-text); font-weight: 650 }
 label { font-size: 0.85rem }
 input { width: 100% }

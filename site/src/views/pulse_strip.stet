@@ -11,6 +11,7 @@ pub view PulseStrip(shown: Forecast) {
   // It stops just short of the second at which another clip could take over the replay.
   live length = shown.cleared_at() - 1 - @start
   live outcomes = shown.pulse_outcomes()
+  live drifting = @outcomes.count(it => it.drifted > 0)
 
   <div class="pulses">
     <ul class="legend">
@@ -24,7 +25,7 @@ pub view PulseStrip(shown: Forecast) {
         viewBox="0 0 {@length} 100"
         preserveAspectRatio="none"
         role="img"
-        aria-label="{@outcomes.count(it => it.drifted > 0)} of {@outcomes.size} pulses lose feed to drift"
+        aria-label="{@drifting} of {@outcomes.size} pulses lose feed to drift"
       >
         for fate in Fate.all {
           <path class={fate.name} d={charts.pulse_bars(shown.clip, @outcomes, fate)}/>

@@ -10,6 +10,13 @@ const suspiciously_still = 30
 
 const most_gaps_listed = 6
 
+const example = """
+  time, 2 m, 6 m, 12 m
+  06:00, 14.2, 11.0, 6.5
+  06:10, 9.8, , 2.1
+  06:20, 3.0, -1.4, -3.3
+  """
+
 type Check = blank | read(Currents) | refused(Unreadable)
 
 fn check(text: Str, unit: Unit) -> Check {
@@ -32,14 +39,14 @@ pub view ReadingsDialog(on.close) {
     <form on.submit={accept()}>
       <h2>"Paste a day of currents"</h2>
       <p class="muted">
-        "Copy them from a spreadsheet or a CSV file: a column of times, then a column of speeds for "
-        "each depth. Use a minus sign for the ebb, and leave a missing reading blank."
+        "Copy them from a spreadsheet or a CSV file: a column of times, then a column of speeds "
+        "for each depth. Use a minus sign for the ebb, and leave a missing reading blank."
       </p>
       <textarea
         autofocus
         aria-label="Readings"
         spellcheck="false"
-        placeholder="time, 2 m, 6 m, 12 m\n06:00, 14.2, 11.0, 6.5\n06:10, 9.8, , 2.1\n06:20, 3.0, -1.4, -3.3"
+        placeholder={example}
         value={edit @text}
       ></textarea>
       <div class="row">
@@ -75,7 +82,8 @@ view Summary(water: Currents) {
   live is_still = water.peak_speed() < suspiciously_still
 
   <p class="alert" class.warning={@is_still} class.success={not @is_still}>
-    "{water.readings.size.with_noun("reading", "readings")} at {water.depths.size.with_noun("depth", "depths")}, "
+    "{water.readings.size.with_noun("reading", "readings")} "
+    "at {water.depths.size.with_noun("depth", "depths")}, "
     "up to {words.speed(water.peak_speed())}. "
     if @is_still { "That's very still. Is the unit right? " }
     {describe_gaps(water)}

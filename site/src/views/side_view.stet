@@ -35,7 +35,8 @@ pub view SideView() {
       <Pellets position={@position}/>
       <Arrows pen={@pen} minute={replay.second / 60}/>
       <text class="caption" x={scene.middle} y={scene.height - 10.0}>
-        "{@pen.pipe_length} m pipe · {@pen.width} m across · fish feed at {@pen.feeding_top}–{@pen.feeding_bottom} m"
+        "{@pen.pipe_length} m pipe · {@pen.width} m across · "
+        "fish feed at {@pen.feeding_top}–{@pen.feeding_bottom} m"
       </text>
     </svg>
     <p class="doing"><b>{@pen.name}</b>" · {@status}"</p>

@@ -31,7 +31,8 @@ view Choices(clip: Clip, outcome: Ledger) {
   for it in @found key it.clip.minute { <Choice offered={it} outcome={outcome}/> }
   if @found.is_empty() {
     <p>
-      "There's nothing better within two hours, among the times that are measured and have the blower free."
+      "There's nothing better within two hours, among the times that are measured and "
+      "have the blower free."
     </p>
   }
 }
@@ -40,11 +41,7 @@ view Choice(offered: Suggestion, outcome: Ledger) {
   live start = day.minute_text(offered.clip.minute)
   live saving = words.in_tenths(outcome).lost() - words.in_tenths(offered.outcome).lost()
 
-  // The second half of a double click would land on a new suggestion.
-  <button
-    class="plain choice"
-    on.click={if event.click_count < 2 { editing.adjust(offered.clip, none) }}
-  >
+  <button class="plain choice" on.click={editing.adjust(offered.clip, none)}>
     <b><span class="sr-only">"Move to "</span>{@start}</b>
     <small>"{words.speed(offered.speed)} · {words.percent_lost(offered.outcome)} lost"</small>
     // Nothing can be said to be saved against a loss that isn't known.

@@ -5,14 +5,26 @@ svg { display: block; width: 100%; shape-rendering: crispEdges }
 
 .ruler { position: relative; height: 20px }
 .currents { height: 60px }
-.pen { justify-content: space-between; height: var(--lane-height); border-bottom: 1px solid var(--border) }
+
+.pen {
+  justify-content: space-between;
+  height: var(--lane-height);
+  border-bottom: 1px solid var(--border);
+}
 
 .names > div { display: flex; align-items: center; padding-right: 6px; font-size: 0.85rem }
 .names > .currents { flex-direction: column; align-items: start; justify-content: center }
 .names small { font-size: 0.72rem }
 .pen .plain { display: grid; min-width: 0; gap: 0; line-height: 1.25; text-align: start }
 .pen .plain > * { overflow: hidden; text-overflow: ellipsis; white-space: nowrap }
-.pen b :global(svg) { display: inline; width: 12px; height: 12px; margin-left: 5px; color: var(--muted-foreground) }
+
+.pen b :global(svg) {
+  display: inline;
+  width: 12px;
+  height: 12px;
+  margin-left: 5px;
+  color: var(--muted-foreground);
+}
 
 .ruler span {
   position: absolute;
