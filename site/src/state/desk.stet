@@ -97,8 +97,9 @@ fn restore(take work: Work) {
   @saved.set(work)
 }
 
-// Otherwise Undo would erase what another tab has done.
+// Otherwise Undo, or a clip that's put down, would erase what another tab has done.
 fn forget_history() {
+  @held = none
   @last_run = none
   @history.clear()
 }

@@ -1,4 +1,4 @@
-import test_tabs { BrowserTab, css, role, wait }
+import test_tabs { BrowserTab, css, open_tab, role, wait }
 import ../rules/clip { Clip }
 import ../rules/fixtures { small_clip }
 import ../testing { open_farm }
@@ -68,6 +68,14 @@ test "Escape calls off a drag" {
   tab.press("escape")
   tab.pointer_up()
   expect tab.is_visible("Small at 10:00") and tab.is_disabled("Undo")
+}
+
+test "a clip that another tab deletes during a drag stays deleted" {
+  tab = open_wide([long_clip])
+  pick_up_and_move(tab, 0, 480)
+  open_tab("/").click("Delete clip")
+  tab.pointer_up()
+  expect tab.count(css(".clip")) == 0
 }
 
 test "a touch that's interrupted leaves the clip where it was" {
