@@ -1,10 +1,3 @@
-textarea {
-  height: 14rem;
-  font-family: ui-monospace, monospace;
-  font-size: 0.85rem;
-  white-space: pre;
-  field-sizing: fixed;
-}
-
+form { --code-min-height: 14rem; --code-max-height: 14rem }
 select { width: auto }
 p { margin: 0 }

@@ -1,4 +1,5 @@
 // Where the day's current readings are pasted. It says what it makes of them before they're used.
+import extra/code_view { CodeField, Mark }
 import widgets/dialog { AlertDialog }
 import ../rules/currents { Currents }
 import ../rules/readings { Unit, Unreadable }
@@ -24,10 +25,17 @@ fn check(text: Str, unit: Unit) -> Check {
   :read(readings.parse(text, unit) catch problem { return :refused(problem) })
 }
 
+fn mark_mistake(text: Str, checked: Check) -> List<Mark> {
+  :refused(problem) = checked else return []
+  line = text.lines().get(problem.line - 1) else return []
+  [Mark { line: problem.line, start: 0, end: line.size }]
+}
+
 pub view ReadingsDialog(on.close) {
   var text = if desk.is_sample { "" } else { desk.log.text }
   var unit = desk.log.unit
   live checked = check(@text, @unit)
+  live marks = mark_mistake(@text, @checked)
 
   fn accept() {
     if @checked is not :read(_) { return }
@@ -42,13 +50,20 @@ pub view ReadingsDialog(on.close) {
         "Copy them from a spreadsheet or a CSV file: a column of times, then a column of speeds "
         "for each depth. Use a minus sign for the ebb, and leave a missing reading blank."
       </p>
-      <textarea
-        autofocus
-        aria-label="Readings"
-        spellcheck="false"
-        placeholder={example}
-        value={edit @text}
-      ></textarea>
+      // Escape would otherwise close the dialog, and the keys could never leave the field.
+      <div on.keydown.escape={event.prevent_default()}>
+        <CodeField
+          autofocus
+          aria-label="Readings"
+          placeholder={example}
+          indent="\t"
+          marks={@marks}
+          value={edit @text}
+        />
+        <small class="muted wide-only">
+          "Tab separates columns. To move on, press Esc and then Tab."
+        </small>
+      </div>
       <div class="row">
         "Speeds are in"
         <select aria-label="Unit" value={edit @unit}>

@@ -35,6 +35,14 @@ test "readings with a mistake can't be used, and Cancel keeps the old ones" {
   expect tab.value("Readings") == small_log
 }
 
+test "the keys can leave the field without losing what was pasted" {
+  tab = open_farm()
+  tab.click("Paste currents")
+  tab.press("escape")
+  tab.press("tab")
+  expect tab.is_focused("Unit")
+}
+
 test "the sample is labeled as one until it's replaced" {
   tab = open_tab("/")
   expect tab.is_visible("Sample currents")
