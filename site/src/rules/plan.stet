@@ -50,7 +50,11 @@ pub fn Plan.clip(self, id: Int) -> Clip? { @clips.first_where(clip => clip.id ==
 
 pub fn Plan.cleared_at(self, clip: Clip) -> Int { cleared_at(@pens, clip) }
 
-pub fn Plan.unused_id(self) -> Int { (@clips.map(clip => clip.id).max() else 0) + 1 }
+pub fn Plan.unused_id(self) -> Int {
+  claim every clip in @clips { clip.id != result }
+
+  (@clips.map(clip => clip.id).max() else 0) + 1
+}
 
 pub fn Plan.has_room_for(self, clip: Clip) -> Bool {
   claim result
@@ -65,21 +69,42 @@ pub fn Plan.put(edit self, clip: Clip) {
   claim succeeds == old @has_room_for(clip)
   claim if fails { identical(self, old self) } else { @clips.has(clip) }
   claim every other in old @clips { other.id == clip.id or @clips.has(other) }
+  claim if succeeds {
+    @clips == (old @clips).filter(other => other.id != clip.id) + [clip]
+  }
+
+  claim @pens == old @pens
 
   if objection(@pens, @clips, clip) is some(refusal) { fail refusal }
   @remove(clip.id)
   @clips.push(clip)
 }
 
-pub fn Plan.remove(edit self, id: Int) { @clips.retain(clip => clip.id != id) }
+pub fn Plan.remove(edit self, id: Int) {
+  claim @clips == (old @clips).filter(clip => clip.id != id)
+  claim @pens == old @pens
+
+  @clips.retain(clip => clip.id != id)
+}
 
 // The clip at the nearest start to `wanted` for which the blower is free. A tie goes to the later.
 pub fn Plan.place_near(self, clip: Clip, wanted: Int) -> Clip? {
   claim if result is some(placed) { @has_room_for(placed) }
+  claim if result is some(placed) { placed == Clip { ..clip, minute: placed.minute } }
+  claim every minute: Minute {
+    if @has_room_for(Clip { ..clip, minute }) {
+      result is some(placed) and (placed.minute - wanted).abs() <= (minute - wanted).abs()
+    }
+  }
 
+  target = wanted.clamp(0, minutes_in_day)
   for distance in 0..=minutes_in_day {
+    invariant every tried: Minute {
+      if (tried - target).abs() < distance { not @has_room_for(Clip { ..clip, minute: tried }) }
+    }
+
     for step in [distance, -distance] {
-      minute = Minute.of(wanted.clamp(0, minutes_in_day) + step) else continue
+      minute = Minute.of(target + step) else continue
       moved = Clip { ..clip, minute }
       if @has_room_for(moved) { return moved }
     }
@@ -88,11 +113,22 @@ pub fn Plan.place_near(self, clip: Clip, wanted: Int) -> Clip? {
   none
 }
 
-pub fn Plan.add_pen(edit self, take pen: Pen) { @pens.push(pen) }
+pub fn Plan.add_pen(edit self, take pen: Pen) {
+  claim @pens == old @pens + [pen] and @clips == old @clips
+
+  @pens.push(pen)
+}
 
 // A longer or slower pipe is refused if it wouldn't clear before the next clip.
 pub fn Plan.replace_pen(edit self, position: Size, take pen: Pen) {
   claim if fails { identical(self, old self) }
+  claim if succeeds {
+    @pens == (old @pens).with_item_at(position, pen) and @clips == old @clips
+  }
+
+  claim if (old @pens).get(position) is some(was) and pen.pipe_seconds() <= was.pipe_seconds() {
+    succeeds
+  }
 
   if position >= @pens.size { fail Refusal.no_such_pen }
   var pens = @pens
@@ -107,6 +143,18 @@ pub fn Plan.replace_pen(edit self, position: Size, take pen: Pen) {
 // The pen's clips go with it.
 pub fn Plan.remove_pen(edit self, position: Size) {
   require position < @pens.size and @pens.size > 1
+  spec kept = (old @clips).filter(clip => clip.pen != position)
+  claim @pens == (old @pens).without(position) and @clips.size == kept.size
+
+  // Each of the other clips still sends the same feed, at the same time, to the same pen.
+  claim every i, clip in @clips {
+    clip == Clip { ..kept[i], pen: clip.pen } and @pens[clip.pen] == (old @pens)[kept[i].pen]
+  }
+
+  // Two pens may have equal settings, so this says which of them it is.
+  claim every i, clip in @clips {
+    kept[i].pen == if clip.pen < position { clip.pen } else { clip.pen + 1 }
+  }
 
   @clips.retain(clip => clip.pen != position)
   @clips =
