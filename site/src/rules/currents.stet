@@ -123,6 +123,16 @@ pub fn Currents.mean_speed(self, period: Period, meters: Int) -> Int? {
 }
 
 pub fn Currents.unknown_periods(self) -> List<Period> {
+  // A minute of the day is marked if it isn't measured, and only then.
+  claim every minute in 0..minutes_in_day {
+    is_marked(result, minute) == not is_measured(@readings, @bridge, minute)
+  }
+
+  claim every period in result { 0 <= period.from < period.to <= minutes_in_day }
+
+  // The marks are in order, and each gap has just one.
+  claim every i in 1..result.size { result[i - 1].to < result[i].from }
+
   var periods = List<Period>()
   for minute in 0..minutes_in_day {
     if @is_known(minute) { continue }
@@ -134,6 +144,10 @@ pub fn Currents.unknown_periods(self) -> List<Period> {
   }
 
   periods
+}
+
+spec fn is_marked(periods: [Period], minute: Int) -> Bool {
+  any period in periods { period.from <= minute < period.to }
 }
 
 pub fn Currents.peak_speed(self) -> Int {
