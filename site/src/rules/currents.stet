@@ -24,10 +24,30 @@ pub type Currents {
   // The speed at each depth, for each minute of the day that's known.
   profiles: List<List<Int>?>,
 }
-  claim @bridge <= 60 and @profiles.size == minutes_in_day
+  claim is_table(@depths, @readings)
+  claim @bridge == min(median_interval(@readings) * 3 / 2, 60)
+  claim @profiles.size == minutes_in_day
   claim every minute in 0..minutes_in_day {
     (@profiles[minute] is not none) == is_measured(@readings, @bridge, minute)
   }
+
+// The depths run downward, the readings are in order of time, and each has a place for every depth.
+spec fn is_table(depths: [Depth], readings: [Reading]) -> Bool {
+  (every j in 0..depths.size {
+    every i in 0..j { depths[i] < depths[j] }
+  })
+    and (every j in 0..readings.size {
+      every i in 0..j { readings[i].minute < readings[j].minute }
+    })
+    and (every reading in readings { reading.speeds.size == depths.size })
+}
+
+// Of two middle intervals, this is the shorter.
+spec fn median_interval(readings: [Reading]) -> Int {
+  if readings.size < 2 { return 0 }
+  intervals = range_list(1, readings.size).map(i => readings[i].minute - readings[i - 1].minute)
+  intervals.sorted()[readings.size / 2 - 1]
+}
 
 // A minute is measured if it's between two neighboring readings that are close together, and that
 // both have a speed at every depth.
@@ -40,9 +60,9 @@ pub spec fn is_measured(readings: [Reading], bridge: Int, minute: Int) -> Bool {
   }
 }
 
-// The depths run downward, and the readings are in order of time.
 pub fn Currents.new(take depths: List<Depth>, take readings: List<Reading>) -> Currents {
-  claim result.readings == readings
+  proved require is_table(depths, readings)
+  claim result.depths == depths and result.readings == readings
 
   // Half an interval of leeway allows for a logger whose clock wanders.
   bridge = min(usual_interval(readings) * 3 / 2, longest_bridge)
@@ -103,6 +123,8 @@ pub fn Currents.covers(self, period: Period) -> Bool {
 
 // Above the top sensor and below the bottom one, the water moves as it does at that sensor.
 pub fn Currents.speed_at(self, minute: Int, depth: Int) -> Int? {
+  claim if not is_measured(@readings, @bridge, minute) { result is none }
+
   if minute < 0 or minute >= minutes_in_day { return none }
   some(speeds) = @profiles[minute] else return none
   below = @depths.find_where(sensor => sensor >= depth) else return speeds.last()
@@ -144,6 +166,26 @@ pub fn Currents.unknown_periods(self) -> List<Period> {
   }
 
   periods
+}
+
+// The harm that the marks are there to stop. If a sensor's speed is missing from a reading, no
+// minute between the readings on either side of it passes for measured.
+pub proof fn no_hole_is_bridged(currents: Currents, row: Size, sensor: Size, minute: Int) {
+  spec readings = currents.readings
+
+  require row < readings.size and sensor < currents.depths.size
+  require readings[row].speeds.get(sensor) is not some(some(_))
+  require row == 0 or readings[row - 1].minute <= minute
+  require row == readings.size - 1 or minute < readings[row + 1].minute
+
+  claim not currents.is_known(minute)
+}
+
+// Nor does any minute in a silence of over an hour, or one before the log begins or after it ends.
+pub proof fn no_silence_is_bridged(currents: Currents, from: Int, to: Int, minute: Int) {
+  require from <= minute < to and (to - from > 60 or from < 0 or to > minutes_in_day)
+  require every reading in currents.readings { reading.minute <= from or to <= reading.minute }
+  claim not currents.is_known(minute)
 }
 
 spec fn is_marked(periods: [Period], minute: Int) -> Bool {

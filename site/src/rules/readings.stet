@@ -53,12 +53,22 @@ fn split_rows(text: Str) -> List<Row> {
 
 // Returns the columns from the shallowest down.
 fn read_header(row: Row) -> List<Column> {
+  claim if succeeds {
+    every j in 0..result.size {
+      every i in 0..j { result[i].depth < result[j].depth }
+    }
+  }
+
   if row.cells.size < 2 or day.parse_minute(split_stamp(row.cells[0]).1) is not none {
     fail row.problem("The first row has to name the depths, as in “time, 2 m, 5 m, 10 m”.")
   }
 
   var columns = List<Column>()
   for position in 1..row.cells.size {
+    invariant every j in 0..columns.size {
+      every i in 0..j { columns[i].depth != columns[j].depth }
+    }
+
     heading = row.cells[position]
     depth = read_depth(heading) else fail row.problem("“{heading}” isn't a depth in meters.")
     if columns.any(column => column.depth == depth) {
@@ -91,6 +101,13 @@ fn split_stamp(stamp: Str) -> (Str, Str) {
 }
 
 fn read_times(rows: [Row]) -> List<Minute> {
+  claim if succeeds { result.size == rows.size }
+  claim if succeeds {
+    every j in 0..result.size {
+      every i in 0..j { result[i] != result[j] }
+    }
+  }
+
   (first_date, _) = split_stamp(rows[0].cells[0])
   var minutes = List<Minute>()
   for i, row in rows {
