@@ -16,6 +16,9 @@ const missing_marks: List<Text> = ["", "-", "--", "?", "na", "n/a", "#n/a", "nan
 // Loggers write a number such as -999 or 9999 when they have no reading.
 const smallest_filler = 999.0
 
+const other_lengths: List<Text> = ["ft", "feet", "foot", "fathom", "fathoms", "cm", "mm"]
+const not_letters = ascii_set_where(c => c is not 'a'..='z')
+
 data Row { line: Int, cells: List<Text> }
 data Column { position: Int, depth: Depth }
 
@@ -85,10 +88,27 @@ fn read_header(row: Row) -> List<Column> {
 fn read_depth(heading: Str) -> Depth? {
   first = try heading.bytes.find_where(c => c.is_digit())
   last = try heading.bytes.find_last_where(c => c.is_digit())
-  suffix = heading[last + 1..].trim().lower_ascii()
-  if suffix is "ft" | "feet" | "cm" { return none }
-  meters = try read_number(heading[first..=last])
+  if heading[last + 1..].starts_with("'") or names_other_length(heading) { return none }
+  start = if ends_with_decimal_point(heading[..first]) { first - 1 } else { first }
+  meters = try read_number(heading[start..=last])
   Depth.of(try (meters * 100.0).round().to_int())
+}
+
+// The length in a unit of speed, such as cm/s, doesn't count.
+fn names_other_length(heading: Str) -> Bool {
+  lower = heading.lower_ascii()
+  words = lower.split_in(not_letters).filter(word => not word.is_empty())
+  for i, word in words {
+    if other_lengths.has(word) and words.get(i + 1) is not some("s" | "sec" | "per") { return true }
+  }
+
+  false
+}
+
+// The point in “.5 m” begins the number, but the one in “Vel.5m” ends a word.
+fn ends_with_decimal_point(text: Str) -> Bool {
+  text.bytes.last() is some('.' | ',')
+    and text.get(text.size - 2) is none | some(' ' | '_' | '(' | '-')
 }
 
 fn read_number(text: Str) -> F64? { text.replace(",", ".").replace("−", "-").to_float() }

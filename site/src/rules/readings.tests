@@ -61,3 +61,26 @@ test "no text in a cell can crash the reader" (heading: Text, time: Text, speed:
   _ = problem_with("t,5\n0:00,1\n{time},1")
   _ = problem_with("t,5\n0:00,1\n0:10,{speed}")
 }
+
+test "a depth may begin with its decimal point" {
+  expect read_depth(each(".5", ".5 m", ",5 m", "speed_.5m", "speed (.5 m)", "-.5")) == 50
+  expect read_depth(each("Vel.5m", "speed, 5 m")) == 500
+}
+
+test "a depth in another unit isn't taken for meters, wherever the unit is written" {
+  heading = each(
+    "15 ft (m/s)",
+    "15ft.",
+    "15 (FT)",
+    "depth_ft_15",
+    "15'",
+    "500 mm",
+    "u_200cm_avg",
+    "5 fathoms",
+  )
+  expect read_depth(heading) is none
+}
+
+test "a heading may name the unit of its speeds" {
+  expect read_depth(each("2 m (cm/s)", "2 (mm/sec)", "speed_cm_s_2m", "2 m, cm per second")) == 200
+}
