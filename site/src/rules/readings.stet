@@ -1,5 +1,6 @@
 // Reads a pasted table of currents, which has a column of times and then one for each depth.
 import csv
+import time { Date }
 import ./currents { Currents, Depth, Reading, Speed }
 import ./day { Minute, minutes_in_day }
 
@@ -135,8 +136,9 @@ fn read_times(rows: [Row]) -> List<Minute> {
     var minute =
       day.parse_minute(time) else fail row.problem("“{row.cells[0]}” isn't a time, such as 06:30.")
 
-    // A log that runs forward often ends with the next day's midnight.
-    if minute == 0 and i == rows.size - 1 and minutes[0] < minutes[i - 1] {
+    // A log often ends with the next day's midnight.
+    is_last = i == rows.size - 1
+    if minute == 0 and is_last and is_next_day(first_date, date, minutes[0] < minutes[i - 1]) {
       minute = minutes_in_day
     } else if date != first_date {
       fail row.problem("This row is from another day. Paste one day at a time.")
@@ -150,6 +152,16 @@ fn read_times(rows: [Row]) -> List<Minute> {
   }
 
   minutes
+}
+
+// A date such as 8/1 can be read two ways, so unless the dates are written as 2027-01-08, this goes
+// by whether they differ, and by the order of the times.
+fn is_next_day(first_date: Str, date: Str, runs_forward: Bool) -> Bool {
+  if Date.parse(first_date) is some(first) and Date.parse(date) is some(last) {
+    return first.plus_days(1) == last
+  }
+
+  runs_forward and (date.is_empty() or date != first_date)
 }
 
 fn read_speeds(row: Row, columns: [Column], unit: Unit) -> List<Speed?> {

@@ -84,3 +84,18 @@ test "a depth in another unit isn't taken for meters, wherever the unit is writt
 test "a heading may name the unit of its speeds" {
   expect read_depth(each("2 m (cm/s)", "2 (mm/sec)", "speed_cm_s_2m", "2 m, cm per second")) == 200
 }
+
+test "the date of a last row at midnight says which end of the day it's at" {
+  evening = "t,2\n2027-01-31 23:40,1\n2027-01-31 23:50,1\n"
+  expect minutes_in("{evening}2027-01-31 00:00,1") == [0, 1420, 1430]
+  expect minutes_in("t,2\n8/1 23:40,1\n8/1 23:50,1\n8/1 0:00,1") == [0, 1420, 1430]
+  expect minutes_in("t,2\n8/1 23:40,1\n8/1 23:50,1\n9/1 0:00,1") == [1420, 1430, 1440]
+  expect minutes_in("t,2\n2027-01-31 23:50,1\n2027-02-01 00:00,1") == [1430, 1440]
+  expect problem_with("{evening}{each("2027-02-02", "2027-01-30", "2099-02-01")} 00:00,1")
+    .starts_with("4: This row is from another day")
+}
+
+test "without dates, a last row at midnight ends a log that runs forward" {
+  expect minutes_in("t,2\n0:00,1\n23:50,1\n0:00,1") == [0, 1430, 1440]
+  expect minutes_in("t,2\n0:10,1\n0:00,1") == [0, 10]
+}
