@@ -20,6 +20,12 @@ view Page() {
         "Your saved plan couldn't be read, so this is the sample farm."
       </p>
     }
+    if desk.is_log_unreadable {
+      <p class="alert warning" role="alert">
+        "Your saved currents couldn't be read, so the whole day is unknown. "
+        "Open “Paste currents” to see why."
+      </p>
+    }
     <div class="stage">
       <Replay/>
       <Inspector/>

@@ -1,5 +1,5 @@
 import test_tabs { css, open_blank_tab, open_tab, role }
-import ./testing { open_farm }
+import ./testing { open_farm, small_log }
 
 with test_tabs
 
@@ -41,6 +41,20 @@ test "saved work that can't be read isn't passed over in silence" {
   tab.store(:local, "feed-plan", `{"plan":7}`)
   tab.visit("/")
   expect tab.has_text(role(:alert), "Your saved plan couldn't be read")
+}
+
+test "saved currents that can't be read leave the day unknown, until they're mended" {
+  set_time_limit(120s)
+  tab = open_farm(readings: small_log.replace("2 m", "6 ft (cm/s)"))
+  expect tab.has_text(role(:alert), "Your saved currents couldn't be read")
+  expect tab.is_visible(role(:img, "Current unknown, 00:00–24:00"))
+  expect tab.count(css(".choice")) == 0
+
+  tab.click("Paste currents")
+  expect tab.is_visible("Line 1: “6 ft (cm/s)” isn't a depth in meters.")
+  tab.type("Readings", small_log)
+  tab.click("Use these readings")
+  expect tab.count(css("main > .alert")) == 0 and tab.count(css(".choice")) == 1
 }
 
 test "the page fits a phone" {

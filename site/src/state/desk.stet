@@ -33,6 +33,7 @@ pub live log = @saved.value.log
 pub live is_sample = @log == sample_log
 pub live farm = with_held(@saved.value.plan, @held)
 pub live water = readings.parse(@log.text, @log.unit) catch _ { Currents([], []) }
+pub live is_log_unreadable = @water.readings.is_empty()
 pub live forecasts = forecast.of_plan(@water, @farm)
 pub live day_outcome = ledger.sum(@forecasts.map(it => it.outcome()))
 
