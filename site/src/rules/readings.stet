@@ -24,19 +24,69 @@ data Row { line: Int, cells: List<Text> }
 data Column { position: Int, depth: Depth }
 
 pub fn parse(text: Str, unit: Unit) -> Currents fails Unreadable {
-  rows = split_rows(text)
+  read_table(split_rows(text), unit)
+}
+
+fn read_table(rows: [Row], unit: Unit) -> Currents {
+  // There's a reading for each row and a depth for each column, and no others.
+  claim if succeeds {
+    result.readings.size == rows.size - 1 and result.depths.size == rows[0].cells.size - 1
+  }
+
+  // Each cell is at its row's time and its column's depth.
+  claim if succeeds {
+    every i in 1..rows.size {
+      any reading in result.readings {
+        rows[i].is_at(reading.minute)
+          and has_cells(result.depths, reading.speeds, rows[0], rows[i], unit)
+      }
+    }
+  }
+
   if rows.size < 3 {
     fail Unreadable { line: 1, reason: "Give a row of depths, and at least two rows of readings." }
   }
 
   columns = read_header(rows[0])
+  depths = columns.map(column => column.depth)
   minutes = read_times(rows[1..])
   var readings = List<Reading>()
   for i, row in rows[1..] {
-    readings.push(Reading { minute: minutes[i], speeds: read_speeds(row, columns, unit) })
+    invariant readings.size == i
+    invariant every j, done in readings {
+      done.minute == minutes[j] and has_cells(depths, done.speeds, rows[0], rows[j + 1], unit)
+    }
+
+    speeds = read_speeds(row, columns, unit)
+    prove has_cells(depths, speeds, rows[0], row, unit)
+    readings.push(Reading { minute: minutes[i], speeds })
   }
 
-  Currents(columns.map(column => column.depth), readings.sorted_by(reading => reading.minute))
+  prove every i in 1..rows.size {
+    rows[i].is_at(readings[i - 1].minute)
+      and has_cells(depths, readings[i - 1].speeds, rows[0], rows[i], unit)
+  }
+
+  Currents(depths, readings.sorted_by(reading => reading.minute))
+}
+
+// Which end of the day 00:00 is at is left to the tests.
+spec fn Row.is_at(self, minute: Minute) -> Bool {
+  @cells.size > 0
+    and day.parse_minute(split_stamp(@cells[0]).1) is some(written)
+    and (minute == written or (written == 0 and minute == minutes_in_day))
+}
+
+spec fn has_cells(depths: [Depth], speeds: [Speed?], header: Row, row: Row, unit: Unit) -> Bool {
+  if speeds.size != depths.size { return false }
+  every position in 1..header.cells.size {
+    any sensor in 0..depths.size {
+      read_depth(header.cells[position]) is some(depth)
+        and depth == depths[sensor]
+        and read_speed(row, position, unit) returns speed
+        and speed == speeds[sensor]
+    }
+  }
 }
 
 fn Row.problem(self, reason: Str) -> Unreadable { Unreadable { line: @line, reason } }
@@ -57,6 +107,13 @@ fn split_rows(text: Str) -> List<Row> {
 
 // Returns the columns from the shallowest down.
 fn read_header(row: Row) -> List<Column> {
+  claim if succeeds { result.size == row.cells.size - 1 }
+  claim if succeeds {
+    every position in 1..row.cells.size {
+      read_depth(row.cells[position]) is some(depth) and result.has(Column { position, depth })
+    }
+  }
+
   claim if succeeds {
     every j in 0..result.size {
       every i in 0..j { result[i].depth < result[j].depth }
@@ -122,7 +179,10 @@ fn split_stamp(stamp: Str) -> (Str, Str) {
 }
 
 fn read_times(rows: [Row]) -> List<Minute> {
-  claim if succeeds { result.size == rows.size }
+  claim if succeeds {
+    result.size == rows.size and every i, row in rows { row.is_at(result[i]) }
+  }
+
   claim if succeeds {
     every j in 0..result.size {
       every i in 0..j { result[i] != result[j] }
@@ -173,6 +233,14 @@ fn read_speeds(row: Row, columns: [Column], unit: Unit) -> List<Speed?> {
 }
 
 fn read_speed(row: Row, position: Int, unit: Unit) -> Speed? {
+  // A cell that's left off, blank or marked as missing stays missing.
+  claim if row.cells.get(position) is none | some("" | "-" | "NaN" | "N/A") {
+    succeeds and result is none
+  }
+
+  // Only a number can become a speed.
+  claim if succeeds and result is not none { read_number(row.cells[position]) is not none }
+
   cell = try row.cells.get(position)
   if missing_marks.has(cell.lower_ascii()) { return none }
   number = read_number(cell) else fail row.problem("“{cell}” isn't a speed.")
