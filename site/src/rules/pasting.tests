@@ -1,0 +1,142 @@
+// Makes up a log, writes it as a spreadsheet or a logger might, and follows it through the reader
+// to the unknown marks and the suggestions.
+import random { Rng }
+import ./advice
+import ./clip { Clip }
+import ./currents { Depth, Reading, Speed }
+import ./fixtures { small_clip, small_pen }
+import ./plan { Plan }
+import ./readings { Unit, parse }
+
+data Log { depths: List<Depth>, rows: List<Reading> }
+data Style { separator: Text, point: Text, unit: Unit, is_dated: Bool }
+
+const blanks: List<Text> = [
+  "", " ", "-", "--", "?", "NA", "n/a", "#N/A", "NaN", "NULL", "-999", "999", "9999",
+]
+
+// Now and then a speed is missing, or a row is late or skipped.
+fn make_up_log(edit rng: Rng) -> Log {
+  depths = rng.sample(List.filled_by(120, i => Depth(i * 25)), rng.between(1, 5)).sorted()
+  interval = [1, 5, 10, 30, 60, 61][rng.below(6)]
+  count = rng.between(2, 40)
+  var rows = List<Reading>(), minute = if rng.chance(0.2) { 0 } else { rng.below(1200) }
+  while minute <= 1440 and rows.size < count {
+    var speeds = List<Speed?>()
+    for _ in depths {
+      speeds.push(if rng.chance(0.05) { none } else { make_up_speed(edit rng) })
+    }
+
+    rows.push(Reading { minute, speeds })
+    minute += interval + if rng.chance(0.15) { rng.between(1, interval) } else { 0 }
+  }
+
+  Log { depths, rows }
+}
+
+fn make_up_speed(edit rng: Rng) -> Speed {
+  limit = [0, 100, 500, 5000][rng.below(4)]
+  rng.between(-limit, limit)
+}
+
+fn make_up_style(edit rng: Rng) -> Style {
+  separator = [",", ", ", "\t", ";"][rng.below(4)]
+  Style {
+    separator,
+    point: if separator.has(',') or rng.chance(0.5) { "." } else { "," },
+    unit: Unit.all[rng.below(3)],
+    is_dated: rng.chance(0.5),
+  }
+}
+
+// The rows and the columns are shuffled, and a row may leave off the blanks at its end.
+fn write(log: Log, style: Style, edit rng: Rng) -> Text {
+  order = rng.sample(List.filled_by(log.depths.size, i => i), log.depths.size)
+  headings = order.map(sensor => "{decimal(F64(log.depths[sensor]) / 100.0, style)} m")
+  var lines: List<Text> = ["time{style.separator}{headings.join(style.separator)}"]
+  for row in rng.sample(log.rows, log.rows.size) {
+    var cells: List<Text> = [stamp(row.minute, style)]
+    for sensor in order {
+      cells.push(
+        row.speeds[sensor].map(it => speed_text(it, style)) else blanks[rng.below(blanks.size)]
+      )
+    }
+
+    while cells.size > 1 and row.speeds[order[cells.size - 2]] is none and rng.chance(0.5) {
+      _ = cells.pop()
+    }
+
+    // Without a date, 00:00 in the last row could mean the end of the day.
+    lines.insert(
+      if row.minute == 0 and not style.is_dated { 1 } else { lines.size },
+      cells.join(style.separator),
+    )
+  }
+
+  lines.join(["\n", "\r\n", "\n\n"][rng.below(3)])
+}
+
+fn stamp(minute: Int, style: Style) -> Text {
+  "{if style.is_dated { "2027-01-08T" } else { "" }}{minute / 60}:{(minute % 60).zero_pad(2)}"
+}
+
+fn speed_text(millimeters: Int, style: Style) -> Text {
+  per_unit = match style.unit {
+    :centimeters => 10.0
+    :meters => 1000.0
+    :knots => 1852.0 / 3.6
+  }
+
+  decimal(F64(millimeters) / per_unit, style)
+}
+
+fn decimal(number: F64, style: Style) -> Text {
+  number.to_fixed(6).without_trailing_zeros().replace(".", style.point)
+}
+
+// Whether each minute of the day is known, by the README's rules.
+fn known_minutes(log: Log) -> List<Bool> {
+  gaps = List.filled_by(log.rows.size - 1, i => log.rows[i + 1].minute - log.rows[i].minute)
+  median = gaps.filter(gap => 2 * gaps.count(other => other <= gap) >= gaps.size).min() else 0
+  var known = List.filled(1440, false)
+  for i, gap in gaps {
+    has_hole = (log.rows[i].speeds + log.rows[i + 1].speeds).any(speed => speed is none)
+    if has_hole or gap > 60 or 2 * gap > 3 * median { continue }
+    for minute in log.rows[i].minute..log.rows[i + 1].minute { known[minute] = true }
+  }
+
+  known
+}
+
+test "every cell arrives at its own time and depth, and a missing one stays missing" (seed: Int) {
+  var rng = random.new(seed)
+  log = make_up_log(edit rng)
+  style = make_up_style(edit rng)
+  water = parse(write(log, style, edit rng), style.unit)
+  expect water.depths == log.depths
+  expect water.readings == log.rows
+
+  known = known_minutes(log)
+  for row in log.rows {
+    for sensor, depth in log.depths {
+      expected = if known.get(row.minute) == true { row.speeds[sensor] } else { none }
+      expect water.speed_at(row.minute, depth) == expected.map(speed => Int(speed))
+    }
+  }
+}
+
+test "what a pasted log lacks is marked unknown, and never suggested" (seed: Int) {
+  var rng = random.new(seed)
+  log = make_up_log(edit rng)
+  style = make_up_style(edit rng)
+  water = parse(write(log, style, edit rng), style.unit)
+  known = known_minutes(log)
+  marks = water.unknown_periods()
+  expect List.filled_by(1440, minute => not marks.any(it => it.from <= minute < it.to)) == known
+
+  // The small clip's feed is on its way for two minutes.
+  clip = Clip { ..small_clip, minute: log.rows[rng.below(log.rows.size)].minute }
+  for it in advice.suggest(water, Plan(small_pen), clip) {
+    expect known[it.clip.minute] and known[it.clip.minute + 1]
+  }
+}
