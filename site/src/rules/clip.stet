@@ -37,6 +37,9 @@ pub fn Clip.pulse_at(self, time: Int) -> Int {
 
 // How much of one pulse has left the blower by this time.
 pub fn Clip.seconds_sent(self, index: Int, time: Int) -> Int {
+  spec begins = @minute * 60 + index * (@pulse_seconds + @pause_seconds)
+  claim result == max(min(time, begins + @pulse_seconds) - begins, 0)
+
   (time - @pulse_start(index)).clamp(0, @pulse_seconds)
 }
 

@@ -123,9 +123,31 @@ pub fn day_ledger(forecasts: [Forecast], time: Int) -> Ledger {
   ledger.sum(forecasts.map(it => it.ledger_at(time)))
 }
 
+// The running account as the page shows it, in whole grams.
+pub fn day_grams(forecasts: [Forecast], time: Int) -> Ledger {
+  claim result.total() * gram == forecasts.sum(it => sent_by(it.clip, time))
+  claim result.has_no_debts()
+
+  proof sum_scaled(
+    forecasts,
+    gram,
+    it => sent_by(it.clip, time) / gram,
+    it => sent_by(it.clip, time),
+  )
+  day_ledger(forecasts, time).in_units(gram)
+}
+
 // The milligrams that the blower has sent by this second, going only by the clip's settings.
 pub spec fn sent_by(clip: Clip, time: Int) -> Int {
-  range_list(0, clip.pulses).sum(index => clip.seconds_sent(index, time) * clip.rate * gram)
+  claim if time >= clip.end() {
+    result == clip.pulses * clip.pulse_seconds * clip.rate * gram
+  }
+
+  prove every index in 0..clip.pulses {
+    time < clip.end() or clip.seconds_sent(index, time) == clip.pulse_seconds
+  }
+
+  range_list(0, clip.pulses).sum(index => clip.seconds_sent(index, time) * clip.rate) * gram
 }
 
 // Once a clip has ended, its account holds all of its rate times its time, and nothing more.

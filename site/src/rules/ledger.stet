@@ -14,9 +14,17 @@ pub data Ledger {
 }
 
 // Feed that sank through unknown water counts as lost, so that a gap never flatters a plan.
-pub fn Ledger.lost(self) -> Int { @drifted + @uneaten + @unknown }
+pub fn Ledger.lost(self) -> Int {
+  claim @in_pipe + @sinking + @eaten + result == @accounted()
 
-pub fn Ledger.total(self) -> Int { @in_pipe + @sinking + @eaten + @lost() }
+  @drifted + @uneaten + @unknown
+}
+
+pub fn Ledger.total(self) -> Int {
+  claim result == @accounted()
+
+  @in_pipe + @sinking + @eaten + @lost()
+}
 
 pub spec fn Ledger.accounted(self) -> Int {
   @in_pipe + @sinking + @eaten + @drifted + @uneaten + @unknown
@@ -59,6 +67,14 @@ pub fn sum(ledgers: [Ledger]) -> Ledger {
   claim if every it in ledgers { it.has_no_debts() } { result.has_no_debts() }
   claim if every it in ledgers { it.in_pipe == 0 } { result.in_pipe == 0 }
 
+  // No feed goes from one heading to another.
+  claim result.in_pipe == ledgers.sum(it => it.in_pipe)
+    and result.sinking == ledgers.sum(it => it.sinking)
+    and result.eaten == ledgers.sum(it => it.eaten)
+    and result.drifted == ledgers.sum(it => it.drifted)
+    and result.uneaten == ledgers.sum(it => it.uneaten)
+    and result.unknown == ledgers.sum(it => it.unknown)
+
   var all = Ledger {}
   for at, one in ledgers {
     invariant all.accounted() == ledgers[..at].sum(it => it.accounted())
@@ -81,6 +97,14 @@ pub fn Ledger.in_units(self, unit: Int) -> Ledger {
   claim result.accounted() == (@accounted() + unit / 2) / unit
   claim if @has_no_debts() { result.has_no_debts() }
 
+  // No figure is out by a whole unit, so one that's zero is shown as zero.
+  claim if @has_no_debts() {
+    is_near(result.in_pipe, @in_pipe, unit)
+      and is_near(result.sinking, @sinking, unit)
+      and is_near(result.lost(), @lost(), unit)
+      and every fate: Fate { is_near(result.of(fate), @of(fate), unit) }
+  }
+
   settled = @eaten + @lost()
   Ledger {
     eaten: nearest(@eaten, unit),
@@ -91,6 +115,8 @@ pub fn Ledger.in_units(self, unit: Int) -> Ledger {
     in_pipe: units_added(settled + @sinking, @in_pipe, unit),
   }
 }
+
+spec fn is_near(units: Int, amount: Int, unit: Int) -> Bool { -unit < units * unit - amount < unit }
 
 fn nearest(amount: Int, unit: Int) -> Int { (amount + unit / 2) / unit }
 

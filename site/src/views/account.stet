@@ -1,13 +1,12 @@
 // Where every gram that has been sent today is, at the playhead.
 import ../rules/day
 import ../rules/forecast
-import ../rules/ledger { gram }
 import ../state/desk
 import ../state/replay
 import ../words
 
 pub view Account() {
-  live grams = forecast.day_ledger(desk.forecasts, replay.second).in_units(gram)
+  live grams = forecast.day_grams(desk.forecasts, replay.second)
 
   <dl class="account">
     <Entry
