@@ -26,6 +26,8 @@ pub type Fall {
 
 // The drift of a pellet that lands at this second, or none if it meets unknown water.
 pub fn drift_from(currents: Currents, pen: Pen, landed: Int) -> List<Int>? {
+  claim if result is some(found) { found.first() == 0 }
+
   var drift: List<Int> = [0]
   for meter in 0..pen.net_depth {
     depth = meter * 100 + 50
@@ -38,7 +40,8 @@ pub fn drift_from(currents: Currents, pen: Pen, landed: Int) -> List<Int>? {
 
 // The fish can't swallow more of the amount than `room`.
 pub fn Fall.new(pen: Pen, amount: Size, room: Size, take drift: List<Int>) -> Fall {
-  claim result.amount == amount
+  proved require drift.first() == 0
+  claim result.amount == amount and result.ends_in(pen)
 
   var portions = List<Portion>()
   for index in 0..spot_count {
@@ -52,7 +55,7 @@ pub fn Fall.new(pen: Pen, amount: Size, room: Size, take drift: List<Int>) -> Fa
 
 // Without readings, none of the feed is credited to the fish.
 pub fn Fall.unknown(pen: Pen, amount: Size) -> Fall {
-  claim result.amount == amount
+  claim result.amount == amount and result.ends_in(pen)
 
   var portions = List<Portion>()
   for index in 0..spot_count {
@@ -68,6 +71,11 @@ pub fn Fall.unknown(pen: Pen, amount: Size) -> Fall {
   Fall { amount, portions, drift: List.filled(pen.net_depth + 1, 0) }
 }
 
+// All of the feed has met its fate by the bottom of the net.
+pub spec fn Fall.ends_in(self, pen: Pen) -> Bool {
+  every portion in @portions { portion.depth <= pen.net_depth * 100 }
+}
+
 pub fn Fall.is_known(self) -> Bool { @portions.all(portion => portion.fate != :unknown) }
 
 fn share(amount: Size, index: Int) -> Int {
@@ -76,12 +84,19 @@ fn share(amount: Size, index: Int) -> Int {
 
 pub fn spot_spacing(pen: Pen) -> Int { 2 * pen.radius() * pen.spread / 100 / spot_count }
 
-fn spot_at(pen: Pen, index: Int) -> Int { spot_spacing(pen) * (2 * index + 1 - spot_count) / 2 }
+fn spot_at(pen: Pen, index: Int) -> Int {
+  claim if 0 <= index < spot_count { result.abs() <= pen.radius() }
+
+  spot_spacing(pen) * (2 * index + 1 - spot_count) / 2
+}
 
 // Follows the feed from one spot, a meter at a time, until it's eaten or through the net.
 fn follow(pen: Pen, drift: [Int], spot: Int, amount: Size, room: Size) -> List<Portion> {
+  proved require drift.first() == 0 and spot.abs() <= pen.radius()
   claim result.sum(portion => portion.amount) == amount
-  claim every portion in result { portion.amount >= 0 and portion.depth >= 0 }
+  claim every portion in result {
+    portion.amount >= 0 and 0 <= portion.depth <= pen.net_depth * 100
+  }
 
   var portions = List<Portion>(), eaten = 0
   for meter in 0..pen.net_depth {
@@ -112,6 +127,9 @@ fn follow(pen: Pen, drift: [Int], spot: Int, amount: Size, room: Size) -> List<P
 // If a pellet passes through the side of the net while it sinks a meter, this is how many
 // centimeters of that meter it has sunk by then.
 fn crossing(pen: Pen, from: Int, to: Int) -> Size? {
+  claim (result is none) == (to.abs() <= pen.radius())
+  claim if from.abs() <= pen.radius() and result is some(centimeters) { centimeters <= 100 }
+
   if to.abs() <= pen.radius() { return none }
   side = if to > 0 { pen.radius() } else { -pen.radius() }
   100 * (side - from) / (to - from)

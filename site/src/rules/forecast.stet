@@ -15,7 +15,7 @@ pub type Blower = idle | blowing(pulse: Int) | pausing(after_pulse: Int) | clear
 // `falls` has one for each pulse, which every second of that pulse follows.
 pub type Forecast { pub readonly clip: Clip, pub readonly pen: Pen, pub readonly falls: List<Fall> }
   claim @falls.size == @clip.pulses
-  claim every it in @falls { it.amount == @clip.rate * gram }
+  claim every it in @falls { it.amount == @clip.rate * gram and it.ends_in(@pen) }
 
 pub fn Forecast.new(currents: Currents, pen: Pen, clip: Clip) -> Forecast {
   claim result.clip == clip and result.pen == pen
@@ -41,7 +41,7 @@ pub fn wet_period(pen: Pen, from: Int, to: Int) -> Period {
 }
 
 fn pulse_fall(currents: Currents, pen: Pen, clip: Clip, index: Int) -> Fall {
-  claim result.amount == clip.rate * gram
+  claim result.amount == clip.rate * gram and result.ends_in(pen)
 
   amount = clip.rate * gram
   start = clip.pulse_start(index)
@@ -82,6 +82,12 @@ pub fn Forecast.pulse_ledger(self, index: Int, time: Int) -> Ledger {
   claim result.accounted() == @clip.seconds_sent(index, time) * @clip.rate * gram
   claim result.has_no_debts()
   claim if not @holds_blower(time) { result.in_pipe == 0 }
+  claim if time >= @settled_at() { result.sinking == 0 }
+
+  // The pipe holds all that was sent too lately to have reached its end.
+  claim result.in_pipe
+    == (@clip.seconds_sent(index, time) - @clip.seconds_sent(index, time - @pen.pipe_seconds()))
+      * @clip.rate * gram
 
   delay = @pen.pipe_seconds()
   sent = @clip.seconds_sent(index, time)
@@ -104,11 +110,17 @@ pub fn Forecast.ledger_at(self, time: Int) -> Ledger {
   claim result.accounted() == sent_by(@clip, time)
   claim result.has_no_debts()
   claim if not @holds_blower(time) { result.in_pipe == 0 }
+  claim if time >= @settled_at() { result.sinking == 0 }
 
   ledger.sum(List.filled_by(@falls.size, index => @pulse_ledger(index, time)))
 }
 
-pub fn Forecast.outcome(self) -> Ledger { @ledger_at(@settled_at()) }
+pub fn Forecast.outcome(self) -> Ledger {
+  // In the end, all of the clip's feed is eaten or lost.
+  claim result.accounted() == feed_in(@clip) and result.is_settled() and result.has_no_debts()
+
+  @ledger_at(@settled_at())
+}
 
 pub fn Forecast.pulse_outcomes(self) -> List<Ledger> {
   List.filled_by(@falls.size, index => @pulse_ledger(index, @settled_at()))
@@ -137,10 +149,21 @@ pub fn day_grams(forecasts: [Forecast], time: Int) -> Ledger {
   day_ledger(forecasts, time).in_units(gram)
 }
 
+// What comes of all the day's feed.
+pub fn day_outcome(forecasts: [Forecast]) -> Ledger {
+  claim result.accounted() == forecasts.sum(it => feed_in(it.clip))
+  claim result.is_settled() and result.has_no_debts()
+
+  ledger.sum(forecasts.map(it => it.outcome()))
+}
+
+// The milligrams in all of the clip's pulses.
+pub spec fn feed_in(clip: Clip) -> Int { clip.pulses * clip.pulse_seconds * clip.rate * gram }
+
 // The milligrams that the blower has sent by this second, going only by the clip's settings.
 pub spec fn sent_by(clip: Clip, time: Int) -> Int {
   claim if time >= clip.end() {
-    result == clip.pulses * clip.pulse_seconds * clip.rate * gram
+    result == clip.pulses * (clip.pulse_seconds * clip.rate) * gram
   }
 
   prove every index in 0..clip.pulses {

@@ -39,6 +39,8 @@ pub spec fn Ledger.has_no_debts(self) -> Bool {
     and @unknown >= 0
 }
 
+pub spec fn Ledger.is_settled(self) -> Bool { @in_pipe == 0 and @sinking == 0 }
+
 pub fn Ledger.of(self, fate: Fate) -> Int {
   match fate {
     :eaten => @eaten

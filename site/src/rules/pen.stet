@@ -45,7 +45,11 @@ pub fn Pen.pipe_seconds(self) -> Int {
 }
 
 // How long a pellet takes from the surface to this depth.
-pub fn Pen.sink_seconds(self, centimeters: Int) -> Int { centimeters.ceil_div(@sink_speed) }
+pub fn Pen.sink_seconds(self, centimeters: Int) -> Int {
+  claim (result - 1) * @sink_speed < centimeters <= result * @sink_speed
+
+  centimeters.ceil_div(@sink_speed)
+}
 
 // In millimeters, as drift is.
 pub fn Pen.radius(self) -> Int { @width * 500 }

@@ -40,6 +40,9 @@ pub const columns: List<(Text, Text)> = [
 ]
 
 pub fn row(planned: Forecast) -> Row {
+  claim result.eaten.units + result.lost.units == result.sent.units
+  claim result.sent.units == (planned.clip.grams() + 50) / 100
+
   clip = planned.clip
   outcome = planned.outcome()
   tenths = outcome.in_units(ledger.kilogram / 10)

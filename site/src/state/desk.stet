@@ -5,7 +5,6 @@ import extra/undo
 import ../rules/clip { Clip }
 import ../rules/currents { Currents }
 import ../rules/forecast { Forecast }
-import ../rules/ledger
 import ../rules/plan { Plan }
 import ../rules/readings { Unit }
 import ../rules/sample
@@ -35,7 +34,7 @@ pub live farm = with_held(@saved.value.plan, @held)
 pub live water = readings.parse(@log.text, @log.unit) catch _ { Currents([], []) }
 pub live is_log_unreadable = @water.readings.is_empty()
 pub live forecasts = forecast.of_plan(@water, @farm)
-pub live day_outcome = ledger.sum(@forecasts.map(it => it.outcome()))
+pub live day_outcome = forecast.day_outcome(@forecasts)
 
 var selected_id: Int? = @forecasts.max_by(it => it.outcome().drifted)?.clip.id
 pub live selected: Forecast? = @forecasts.first_where(it => it.clip.id == @selected_id)
