@@ -70,14 +70,20 @@ pub fn Plan.put(edit self, clip: Clip) {
   claim if fails { identical(self, old self) } else { @clips.has(clip) }
   claim every other in old @clips { other.id == clip.id or @clips.has(other) }
   claim if succeeds {
-    @clips == (old @clips).filter(other => other.id != clip.id) + [clip]
+    match (old @clips).find_where(other => other.id == clip.id) {
+      some(at) => @clips == (old @clips).with_item_at(at, clip)
+      none => @clips == old @clips + [clip]
+    }
   }
 
   claim @pens == old @pens
 
   if objection(@pens, @clips, clip) is some(refusal) { fail refusal }
-  @remove(clip.id)
-  @clips.push(clip)
+  if @clips.find_where(other => other.id == clip.id) is some(at) {
+    @clips[at] = clip
+  } else {
+    @clips.push(clip)
+  }
 }
 
 pub fn Plan.remove(edit self, id: Int) {

@@ -41,6 +41,17 @@ test "a clip is dragged to another time and pen, as one step, and shows its loss
   expect tab.is_visible("Small at 10:00") and tab.is_disabled("Undo")
 }
 
+test "a clip that's put back where it was leaves nothing to undo" {
+  tab = open_wide([long_clip, Clip { ..long_clip, id: 2, pen: 1, minute: 840 }])
+  pick_up_and_move(tab, 0, 500)
+  expect tab.is_visible("Small at 08:20")
+  point(tab, 0, 610)
+  wait(100ms)
+  tab.pointer_up()
+  expect tab.is_visible("Small at 10:00")
+  expect tab.is_disabled("Undo")
+}
+
 test "a clip that's dropped on another lands where the blower is free" {
   tab = open_wide([long_clip, Clip { ..long_clip, id: 2, pen: 1, minute: 840 }])
   pick_up_and_move(tab, 0, 850)
