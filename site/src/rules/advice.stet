@@ -2,9 +2,10 @@
 import ./clip { Clip }
 import ./currents { Currents, Period, is_measured }
 import ./day { Minute }
-import ./forecast { Forecast }
+import ./forecast { Forecast, feed_in }
 import ./ledger { Ledger }
 import ./plan { Plan }
+import ./pen { Pen }
 
 // These three are in minutes.
 pub const reach = 120
@@ -28,25 +29,39 @@ pub fn water_speed(currents: Currents, plan: Plan, clip: Clip) -> Int? {
   currents.mean_speed(span(plan, clip), plan.pens[clip.pen].feeding_bottom)
 }
 
+fn outcome_of(currents: Currents, pen: Pen, clip: Clip) -> Ledger {
+  Forecast(currents, pen, clip).outcome()
+}
+
 // Every second that any of the clip's feed could be on its way has been measured.
-spec fn is_all_measured(currents: Currents, plan: Plan, clip: Clip) -> Bool {
-  pen = plan.pens[clip.pen]
+spec fn is_all_measured(currents: Currents, pen: Pen, clip: Clip) -> Bool {
   every second in clip.start()
       ..clip.end() + pen.pipe_seconds() + pen.sink_seconds(pen.net_depth * 100) {
     is_measured(currents.readings, currents.bridge, second / 60)
   }
 }
 
-spec fn is_safe_move(currents: Currents, plan: Plan, clip: Clip, moved: Clip) -> Bool {
-  is_all_measured(currents, plan, moved)
-    and plan.has_room_for(moved)
-    and moved == Clip { ..clip, minute: moved.minute }
-    and -reach <= moved.minute - clip.minute <= reach
+// Only the start changes, to a measured time within two hours that saves at least 1% of the feed.
+spec fn is_good_move(currents: Currents, pen: Pen, clip: Clip, moved: Clip) -> Bool {
+  opaque
+  saving = outcome_of(currents, pen, clip).lost() - outcome_of(currents, pen, moved).lost()
+  moved == Clip { ..clip, minute: moved.minute }
+    and is_all_measured(currents, pen, moved)
+    and (moved.minute - clip.minute).abs() <= 120
+    and saving * 100 >= feed_in(clip)
+}
+
+spec fn Suggestion.is_sound(self, currents: Currents, plan: Plan, clip: Clip) -> Bool {
+  plan.has_room_for(@clip)
+    and is_good_move(currents, plan.pens[@clip.pen], clip, @clip)
+    and @outcome == outcome_of(currents, plan.pens[@clip.pen], @clip)
+    and water_speed(currents, plan, @clip) == @speed
+    and if water_speed(currents, plan, clip) is some(now) { @speed < now }
 }
 
 // The best few starts for the clip, which aren't too close together to be a real choice.
 pub fn suggest(currents: Currents, plan: Plan, clip: Clip) -> List<Suggestion> {
-  claim every it in result { is_safe_move(currents, plan, clip, it.clip) }
+  claim every it in result { it.is_sound(currents, plan, clip) }
 
   var better = better_starts(currents, plan, clip), chosen = List<Suggestion>()
 
@@ -64,11 +79,11 @@ pub fn suggest(currents: Currents, plan: Plan, clip: Clip) -> List<Suggestion> {
 
 // The free starts within reach that have slacker water, and save at least 1% of the clip's feed.
 fn better_starts(currents: Currents, plan: Plan, clip: Clip) -> List<Suggestion> {
-  claim every it in result { is_safe_move(currents, plan, clip, it.clip) }
+  claim every it in result { it.is_sound(currents, plan, clip) }
 
   pen = plan.pens[clip.pen]
   speed_now = water_speed(currents, plan, clip)
-  lost_now = Forecast(currents, pen, clip).outcome().lost()
+  lost_now = outcome_of(currents, pen, clip).lost()
   var found = List<Suggestion>()
   for shift in -reach..=reach {
     minute = Minute.of(clip.minute + shift) else continue
@@ -76,7 +91,7 @@ fn better_starts(currents: Currents, plan: Plan, clip: Clip) -> List<Suggestion>
     if minute % step != 0 or not plan.has_room_for(moved) { continue }
     speed = water_speed(currents, plan, moved) else continue
     if speed_now is some(now) and speed >= now { continue }
-    outcome = Forecast(currents, pen, moved).outcome()
+    outcome = outcome_of(currents, pen, moved)
     if (lost_now - outcome.lost()) * 100 >= outcome.total() {
       found.push(Suggestion { clip: moved, speed, outcome })
     }
@@ -87,15 +102,36 @@ fn better_starts(currents: Currents, plan: Plan, clip: Clip) -> List<Suggestion>
 
 // Moves each clip to its best suggestion. The one that loses the most chooses first.
 pub fn improve(currents: Currents, plan: Plan) -> Plan {
-  claim every clip in result.clips {
-    plan.clips.has(clip) or is_all_measured(currents, plan, clip)
-  }
+  claim has_only_good_moves(currents, plan, result)
 
   var improved = plan
-  for worst in forecast.of_plan(currents, plan).sorted_by(it => -it.outcome().lost()) {
-    best = suggest(currents, improved, worst.clip).first() else continue
+  queue = worst_first(currents, plan)
+  for at, worst in queue {
+    invariant has_only_good_moves(currents, plan, improved)
+    invariant every i in at..queue.size { improved.clips.has(queue[i]) }
+
+    best = suggest(currents, improved, worst).first() else continue
     improved.put(best.clip) catch _ { panic("there's room for a suggestion") }
   }
 
   improved
+}
+
+fn worst_first(currents: Currents, plan: Plan) -> List<Clip> {
+  claim is_permutation(result, plan.clips)
+  claim every clip in result { plan.clips.has(clip) }
+  claim every j in 0..result.size {
+    every i in 0..j { result[i].id != result[j].id }
+  }
+
+  forecast.of_plan(currents, plan).sorted_by(it => -it.outcome().lost()).map(it => it.clip)
+}
+
+// No pen changes, and no clip comes or goes. Each clip stays as it was, or makes one good move.
+spec fn has_only_good_moves(currents: Currents, before: Plan, after: Plan) -> Bool {
+  after.pens == before.pens
+    and after.clips.size == before.clips.size
+    and every i, clip in before.clips {
+      after.clips[i] == clip or is_good_move(currents, before.pens[clip.pen], clip, after.clips[i])
+    }
 }
