@@ -5,6 +5,9 @@ import ./day { Minute }
 import ./forecast { Forecast, feed_in }
 import ./ledger { Ledger }
 import ./plan { Plan }
+
+part proofs/advice
+
 import ./pen { Pen }
 
 // These three are in minutes.
@@ -44,7 +47,8 @@ spec fn is_all_measured(currents: Currents, pen: Pen, clip: Clip) -> Bool {
 // Only the start changes, to a measured time within two hours that saves at least 1% of the feed.
 spec fn is_good_move(currents: Currents, pen: Pen, clip: Clip, moved: Clip) -> Bool {
   opaque
-  saving = outcome_of(currents, pen, clip).lost() - outcome_of(currents, pen, moved).lost()
+  saving =
+    outcome_of(currents, pen, clip).written_off() - outcome_of(currents, pen, moved).written_off()
   moved == Clip { ..clip, minute: moved.minute }
     and is_all_measured(currents, pen, moved)
     and (moved.minute - clip.minute).abs() <= 120
@@ -134,4 +138,27 @@ spec fn has_only_good_moves(currents: Currents, before: Plan, after: Plan) -> Bo
     and every i, clip in before.clips {
       after.clips[i] == clip or is_good_move(currents, before.pens[clip.pen], clip, after.clips[i])
     }
+}
+
+// The harm that "Move all" must never do, in the figures of the timeline's heading.
+pub proof fn the_day_never_loses_more(currents: Currents, plan: Plan, improved: Plan) {
+  require improve(currents, plan) returns _ and improved == improve(currents, plan)
+  require can_be_replayed(currents, plan) and can_be_replayed(currents, improved)
+  claim whole_day(currents, improved).accounted() == whole_day(currents, plan).accounted()
+  claim whole_day(currents, improved).written_off() <= whole_day(currents, plan).written_off()
+
+  the_day_is_its_clips(currents, plan)
+  the_day_is_its_clips(currents, improved)
+  prove has_only_good_moves(currents, plan, improved)
+  good_moves_add_up(currents, plan.pens, plan.clips, improved.clips)
+}
+
+fn whole_day(currents: Currents, plan: Plan) -> Ledger {
+  forecast.day_outcome(forecast.of_plan(currents, plan))
+}
+
+// None of the plan's forecasts panics.
+spec fn can_be_replayed(currents: Currents, plan: Plan) -> Bool {
+  whole_day(currents, plan) returns _
+    and every clip in plan.clips { outcome_of(currents, plan.pens[clip.pen], clip) returns _ }
 }

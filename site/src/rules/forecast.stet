@@ -28,6 +28,7 @@ pub fn Forecast.new(currents: Currents, pen: Pen, clip: Clip) -> Forecast {
 pub fn of_plan(currents: Currents, plan: Plan) -> List<Forecast> {
   claim is_permutation(result.map(it => it.clip), plan.clips)
   claim every it in result { it.is_from(plan) }
+  claim every it in result { identical(it, Forecast(currents, it.pen, it.clip)) }
 
   plan.clips
     .sorted_by(clip => clip.minute)
@@ -153,6 +154,7 @@ pub fn day_grams(forecasts: [Forecast], time: Int) -> Ledger {
 pub fn day_outcome(forecasts: [Forecast]) -> Ledger {
   claim result.accounted() == forecasts.sum(it => feed_in(it.clip))
   claim result.is_settled() and result.has_no_debts()
+  claim result.written_off() == forecasts.sum(it => it.outcome().written_off())
 
   ledger.sum(forecasts.map(it => it.outcome()))
 }

@@ -15,7 +15,7 @@ pub data Ledger {
 
 // Feed that sank through unknown water counts as lost, so that a gap never flatters a plan.
 pub fn Ledger.lost(self) -> Int {
-  claim @in_pipe + @sinking + @eaten + result == @accounted()
+  claim result == @written_off()
 
   @drifted + @uneaten + @unknown
 }
@@ -29,6 +29,9 @@ pub fn Ledger.total(self) -> Int {
 pub spec fn Ledger.accounted(self) -> Int {
   @in_pipe + @sinking + @eaten + @drifted + @uneaten + @unknown
 }
+
+// Whatever isn't in the pipe, sinking or eaten.
+pub spec fn Ledger.written_off(self) -> Int { @accounted() - @in_pipe - @sinking - @eaten }
 
 pub spec fn Ledger.has_no_debts(self) -> Bool {
   @in_pipe >= 0
@@ -103,7 +106,7 @@ pub fn Ledger.in_units(self, unit: Int) -> Ledger {
   claim if @has_no_debts() {
     is_near(result.in_pipe, @in_pipe, unit)
       and is_near(result.sinking, @sinking, unit)
-      and is_near(result.lost(), @lost(), unit)
+      and is_near(result.written_off(), @written_off(), unit)
       and every fate: Fate { is_near(result.of(fate), @of(fate), unit) }
   }
 
