@@ -1,3 +1,4 @@
+import sim
 import ./clip { PauseSeconds }
 import ./currents { Speed }
 import ./fixtures { small_clip, small_pen, water }
@@ -48,4 +49,60 @@ test "a pulse is unknown if any of it is still sinking when the readings stop" {
 test "in the end, all of any clip is eaten or lost" (pen: Pen, clip: Clip, speed: Speed) {
   outcome = Forecast(water(_ => speed), pen, clip).outcome()
   expect outcome.eaten + outcome.lost() == clip.grams() * gram
+}
+
+test "each pulse meets the water of its own time, as its middle passes each depth" {
+  // The current gains 1 cm/s each minute from 10:00. The first pulse's middle lands at 10:00:55,
+  // and is halfway through each meter at 10:01:05, 10:01:25, 10:01:45 and 10:02:05.
+  rising = water(minute => (minute - 600).clamp(0, 100) * 10)
+  slow = Pen { ..small_pen, pipe_length: 400, sink_speed: 5 }
+  replayed = Forecast(rising, slow, Clip { ..small_clip, pulse_seconds: 30, pause_seconds: 30 })
+  expect replayed.falls[0].drift == [0, 200, 400, 600, 1000]
+  expect replayed.falls[1].drift == [0, 400, 800, 1200, 1800]
+}
+
+test "a pulse is unknown if, and only if, any of it is in the water during a gap" (
+  pen: Pen,
+  clip: Clip,
+) {
+  // The readings say nothing from 10:00 to 10:20.
+  gapped = water(minute => if minute == 610 { none } else { 0 })
+  near_gap = Clip { ..clip, minute: 590 + clip.minute % 31, pulses: 12 }
+  for index, outcome in Forecast(gapped, pen, near_gap).pulse_outcomes() {
+    lands = near_gap.pulse_start(index) + pen.pipe_seconds()
+    is_gone = lands + clip.pulse_seconds + pen.sink_seconds(pen.net_depth * 100)
+    meets_gap = lands < ten_o_clock + 1200 and is_gone > ten_o_clock
+    expect outcome.unknown == if meets_gap { clip.rate * clip.pulse_seconds * gram } else { 0 }
+  }
+}
+
+// Finds each second's feed by how far it has traveled since it left the blower.
+fn plain_ledger(replayed: Forecast, time: Int) -> Ledger {
+  (clip, pen) = (replayed.clip, replayed.pen)
+  var account = Ledger {}, left_at = clip.minute * 60
+  for pulse in replayed.falls {
+    for _ in 0..clip.pulse_seconds {
+      left_at += 1
+      if left_at > time { return account }
+      for portion in pulse.portions {
+        if (time - left_at) * pen.pipe_speed < pen.pipe_length {
+          account.in_pipe += portion.amount
+        } else if (time - left_at - pen.pipe_seconds()) * pen.sink_speed < portion.depth {
+          account.sinking += portion.amount
+        } else {
+          account.settle(portion.fate, portion.amount)
+        }
+      }
+    }
+
+    left_at += clip.pause_seconds
+  }
+
+  account
+}
+
+test "the account agrees with following each second's feed" (pen: Pen, clip: Clip, speed: Speed) {
+  replayed = Forecast(water(_ => speed), pen, Clip { ..clip, pulses: 3 })
+  time = clip.start() + Sim.below(replayed.settled_at() - clip.start() + 1)
+  expect replayed.ledger_at(time) == plain_ledger(replayed, time)
 }
