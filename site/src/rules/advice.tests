@@ -1,3 +1,4 @@
+import random
 import ./currents { Reading, Speed }
 import ./fixtures { small_clip, small_pen, water }
 import ./ledger { gram }
@@ -65,4 +66,78 @@ test "no suggestion touches the time around a missing reading" (speeds: List<Spe
       expect speeds[row % speeds.size] is not none
     }
   }
+}
+
+test "a time that's exactly two hours away is within reach" {
+  expect starts(slack(720, 730)) == [720]
+  expect starts(water(minute => if 480 <= minute <= 490 { 0 } else { none }), others: [
+    Clip { ..small_clip, id: 2, minute: 485 },
+  ]) == [480]
+}
+
+test "a saving of exactly 1% is enough, and less isn't" {
+  // At 20 cm/s one spot in ten drifts out before the fish's only meter, so they lose a tenth of
+  // their catch.
+  tide = water(minute => if minute >= 630 { 0 } else if minute <= 610 { 200 } else { none })
+  (catch_rate, count) = each((10, 3), (9, 0))
+  plan = Plan(Pen { ..small_pen, feeding_top: 2, catch_rate })
+  expect suggest(tide, plan, small_clip).size == count
+}
+
+test "a clip's current is averaged down to the deepest fish of its own pen" {
+  sheared = Currents([0, 400], [590, 610].map(minute => Reading { minute, speeds: [0, 400] }))
+  var plan = Plan(small_pen)
+  plan.add_pen(Pen { ..small_pen, feeding_bottom: 2 })
+  expect water_speed(sheared, plan, small_clip) == 150
+  expect water_speed(sheared, plan, Clip { ..small_clip, pen: 1 }) == 100
+}
+
+test "Move all takes the best of a clip's suggestions" {
+  expect improve(slack(480, 570), plan_with([small_clip])).clips
+    == [Clip { ..small_clip, minute: 570 }]
+}
+
+test "Move all leaves an empty plan alone, and one that has no readings" {
+  expect improve(slack(480, 570), plan_with([])) == plan_with([])
+  expect improve(Currents([], []), plan_with([small_clip])) == plan_with([small_clip])
+}
+
+type FewClips = List<Clip> where it.size <= 6
+
+// The claims would allow a search that finds nothing, or that panics.
+test "if any clip has a better time, Move all saves feed" (
+  pens: (Pen, Pen),
+  clips: FewClips,
+  seed: Int,
+) {
+  var rng = random.new(seed)
+  tide = water(_ => if rng.chance(0.05) { none } else { rng.between(-400, 400) })
+  var plan = Plan(pens.0)
+  plan.add_pen(pens.1)
+  for id, clip in clips {
+    short = Clip { ..clip, id, pen: id % 2, pulses: min(clip.pulses, 3) }
+    plan.put(plan.place_near(short, clip.minute) else panic("the day has room"))
+  }
+
+  saving = whole_day(tide, plan).lost() - whole_day(tide, improve(tide, plan)).lost()
+  expect if plan.clips.any(clip => has_better_time(tide, plan, clip)) {
+    saving > 0
+  } else {
+    saving == 0
+  }
+}
+
+fn has_better_time(tide: Currents, plan: Plan, clip: Clip) -> Bool {
+  pen = plan.pens[clip.pen]
+  eaten_now = Forecast(tide, pen, clip).outcome().eaten
+  speed_now = water_speed(tide, plan, clip) else Int.max_value()
+  for minute in 0..1440 by 5 {
+    moved = Clip { ..clip, minute }
+    if (minute - clip.minute).abs() > 120 or not plan.has_room_for(moved) { continue }
+    speed = water_speed(tide, plan, moved) else continue
+    gain = Forecast(tide, pen, moved).outcome().eaten - eaten_now
+    if speed < speed_now and gain >= clip.grams() * gram / 100 { return true }
+  }
+
+  false
 }
