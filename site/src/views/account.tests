@@ -27,3 +27,9 @@ test "feed that sinks in unknown water is counted as lost, at worst" {
   expect tab.texts(css(".account .eaten, .account .lost"))
     == ["Eaten 0 g", "Lost, at worst 8,000 g"]
 }
+
+test "a little unknown feed in a measured day still makes the loss a worst case" {
+  tab = open_farm(clips: [small_clip, Clip { ..small_clip, id: 2, minute: 725, rate: 10 }])
+  go_to(tab, 13, 0)
+  expect tab.texts(css(".account .lost")) == ["Lost, at worst 4,800 g"]
+}

@@ -1,4 +1,5 @@
 import test_tabs { css, open_tab, role }
+import ../rules/fixtures
 import ../testing { open_farm, small_log }
 
 with test_tabs
@@ -54,4 +55,10 @@ test "the sample is labeled as one until it's replaced" {
   tab.click("Fill in the sample")
   tab.click("Use these readings")
   expect tab.is_visible("Sample currents")
+}
+
+test "gaps that aren't listed are counted" {
+  holed = fixtures.water(minute => if minute % 180 == 10 { none } else { 0 })
+  expect describe_gaps(holed).ends_with("12:00–12:20, 15:00–15:20 and 2 more.")
+  expect describe_gaps(fixtures.water(_ => 0)) == "The whole day is covered."
 }

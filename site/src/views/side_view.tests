@@ -73,3 +73,11 @@ test "unknown water has no arrows, and its pellets aren't shown as eaten" {
   go_to(tab, 12, 20)
   expect not tab.is_visible("Current unknown: readings are missing")
 }
+
+test "the view says that the current is unknown from a gap's first second to its last" {
+  tab = open_farm()
+  for (hour, minute, second, fogs) in [(11, 59, 59, 0), (12, 0, 0, 1), (12, 19, 59, 1)] {
+    go_to(tab, hour, minute, second: second)
+    expect tab.count(css(".fog")) == fogs
+  }
+}

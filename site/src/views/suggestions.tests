@@ -41,3 +41,9 @@ test "all the clips can be moved at once, and that's one step to undo" {
   tab.click("Undo")
   expect tab.texts(css(".timeline h2")) == ["The day loses 13.8 kg of 24.0 kg (58%)"]
 }
+
+test "one pulse in unknown water is enough to withhold the promise of a saving" {
+  tab = open_farm(clips: [Clip { ..small_clip, minute: 719 }])
+  expect tab.texts(css(".timeline h2")) == ["The day loses up to 6.3 kg of 8.0 kg (79%)"]
+  expect tab.texts(css(".choice em")) == ["measured", "measured", "measured"]
+}
