@@ -27,6 +27,7 @@ pub fn Forecast.new(currents: Currents, pen: Pen, clip: Clip) -> Forecast {
 // A forecast for each of the plan's clips, in the order that they run.
 pub fn of_plan(currents: Currents, plan: Plan) -> List<Forecast> {
   claim is_permutation(result.map(it => it.clip), plan.clips)
+  claim every i in 1..result.size { result[i - 1].clip.minute <= result[i].clip.minute }
   claim every it in result { it.is_from(plan) }
   claim every it in result { identical(it, Forecast(currents, it.pen, it.clip)) }
 

@@ -129,6 +129,11 @@ fn units_added(before: Int, amount: Int, unit: Int) -> Int {
   nearest(before + amount, unit) - nearest(before, unit)
 }
 
+test "each fate has its own figure" {
+  account = Ledger { eaten: 1, drifted: 2, uneaten: 3, unknown: 4 }
+  expect [Fate.eaten, :drifted, :uneaten, :unknown].map(fate => account.of(fate)) == [1, 2, 3, 4]
+}
+
 test "figures that would each round up still add up" {
   shown = Ledger { eaten: 1600, drifted: 700, sinking: 700 }.in_units(gram)
   expect shown == Ledger { eaten: 2, drifted: 0, sinking: 1 }

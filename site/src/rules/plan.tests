@@ -46,6 +46,12 @@ test "a clip is placed at the nearest free start" {
   expect plan.place_near(short_clip(2, 0, 0), wanted)?.minute == placed
 }
 
+test "of two free starts that are equally near, the later is taken" {
+  var plan = two_pens()
+  plan.put(short_clip(1, 0, 100))
+  expect plan.place_near(short_clip(2, 0, 0), 100)?.minute == 102
+}
+
 test "a pipe can't be lengthened into the next clip" {
   var plan = two_pens()
   plan.put(short_clip(1, 0, 100))
