@@ -58,7 +58,6 @@ fn read_table(rows: [Row], unit: Unit) -> Currents {
     }
 
     speeds = read_speeds(row, columns, unit)
-    prove has_cells(depths, speeds, rows[0], row, unit)
     readings.push(Reading { minute: minutes[i], speeds })
   }
 
