@@ -140,3 +140,10 @@ test "what a pasted log lacks is marked unknown, and never suggested" (seed: Int
     expect known[it.clip.minute] and known[it.clip.minute + 1]
   }
 }
+
+test "a filler in a steady tide isn't taken for the tide turning" {
+  filler = each("-99", "-99.9", "-9,999")
+  water = parse("t\t2 m\n10:00\t40\n10:10\t40\n10:20\t{filler}\n10:30\t40", :centimeters)
+  expect advice.suggest(water, Plan(small_pen), small_clip).map(it => it.clip.minute) == []
+  expect not water.is_known(615)
+}
