@@ -99,3 +99,29 @@ test "without dates, a last row at midnight ends a log that runs forward" {
   expect minutes_in("t,2\n0:00,1\n23:50,1\n0:00,1") == [0, 1430, 1440]
   expect minutes_in("t,2\n0:10,1\n0:00,1") == [0, 10]
 }
+
+// A spreadsheet may group the thousands, with a comma or a point.
+fn filler_text(digits: Str, decimals: Str, grouping: Str) -> Text {
+  if digits.size <= 3 { return "{digits}{decimals}" }
+  "{digits[..digits.size - 3]}{grouping}{digits[digits.size - 3..]}"
+}
+
+test "a row of nines, or the end of a 16-bit range, is missing however it's written" {
+  sign = each("", "-")
+  unit = each(Unit.centimeters, Unit.meters, Unit.knots)
+  for digits in ["99", "999", "9999", "99999", "999999", "32767", "32768"] {
+    for decimals in ["", ".0", ".9", ",9", ".90", ".99", ".999"] {
+      for grouping in ["", ",", "."] {
+        row = Row { line: 1, cells: ["0:00", "{sign}{filler_text(digits, decimals, grouping)}"] }
+        expect read_speed(row, 1, unit) is none
+      }
+    }
+  }
+}
+
+test "in a log to a tenth of a cm/s, no other speed is taken for a filler" {
+  for speed in -5000..=5000 {
+    row = Row { line: 1, cells: ["0:00", (F64(speed) / 10.0).to_fixed(1)] }
+    expect read_speed(row, 1, :centimeters) == speed or speed.abs() is 990 | 999
+  }
+}
