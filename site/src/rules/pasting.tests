@@ -94,6 +94,17 @@ fn decimal(number: F64, style: Style) -> Text {
   number.to_fixed(6).without_trailing_zeros().replace(".", style.point)
 }
 
+// In cm/s, a speed of just 99 or 99.9 can't be told from a filler.
+fn without_lookalikes(take log: Log, unit: Unit) -> Log {
+  for edit row in log.rows {
+    for edit speed in row.speeds {
+      if unit == :centimeters and speed?.abs() is some(990 | 999) { speed = none }
+    }
+  }
+
+  log
+}
+
 // Whether each minute of the day is known, by the README's rules.
 fn known_minutes(log: Log) -> List<Bool> {
   gaps = List.filled_by(log.rows.size - 1, i => log.rows[i + 1].minute - log.rows[i].minute)
@@ -110,9 +121,10 @@ fn known_minutes(log: Log) -> List<Bool> {
 
 test "every cell arrives at its own time and depth, and a missing one stays missing" (seed: Int) {
   var rng = random.new(seed)
-  log = make_up_log(edit rng)
+  measured = make_up_log(edit rng)
   style = make_up_style(edit rng)
-  water = parse(write(log, style, edit rng), style.unit)
+  water = parse(write(measured, style, edit rng), style.unit)
+  log = without_lookalikes(measured, style.unit)
   expect water.depths == log.depths
   expect water.readings == log.rows
 
@@ -127,9 +139,10 @@ test "every cell arrives at its own time and depth, and a missing one stays miss
 
 test "what a pasted log lacks is marked unknown, and never suggested" (seed: Int) {
   var rng = random.new(seed)
-  log = make_up_log(edit rng)
+  measured = make_up_log(edit rng)
   style = make_up_style(edit rng)
-  water = parse(write(log, style, edit rng), style.unit)
+  water = parse(write(measured, style, edit rng), style.unit)
+  log = without_lookalikes(measured, style.unit)
   known = known_minutes(log)
   marks = water.unknown_periods()
   expect List.filled_by(1440, minute => not marks.any(it => it.from <= minute < it.to)) == known

@@ -15,7 +15,11 @@ pub data Unreadable { line: Int, reason: Text }
 const missing_marks: List<Text> = ["", "-", "--", "?", "na", "n/a", "#n/a", "nan", "null"]
 
 // Loggers write a number such as -999 or 9999 when they have no reading.
-const smallest_filler = 999.0
+const smallest_sure_filler = 999.0
+
+// A tide could run at one of these, but a false gap costs less than false slack water. Those with
+// three decimals are how a filler such as -9,999 reads when its thousands are grouped.
+const likely_fillers: List<F64> = [99.0, 99.9, 99.99, 9.999, 99.999, 32.767, 32.768]
 
 const other_lengths: List<Text> = ["ft", "feet", "foot", "fathom", "fathoms", "cm", "mm"]
 const not_letters = ascii_set_where(c => c is not 'a'..='z')
@@ -243,7 +247,7 @@ fn read_speed(row: Row, position: Int, unit: Unit) -> Speed? {
   cell = try row.cells.get(position)
   if missing_marks.has(cell.lower_ascii()) { return none }
   number = read_number(cell) else fail row.problem("“{cell}” isn't a speed.")
-  if number.abs() >= smallest_filler { return none }
+  if number.abs() >= smallest_sure_filler or likely_fillers.has(number.abs()) { return none }
   millimeters = (number * unit.millimeters_a_second).round().to_int()
     else fail row.problem("“{cell}” isn't a speed.")
   speed = Speed.of(millimeters)
