@@ -160,3 +160,12 @@ test "a filler in a steady tide isn't taken for the tide turning" {
   expect advice.suggest(water, Plan(small_pen), small_clip).map(it => it.clip.minute) == []
   expect not water.is_known(615)
 }
+
+test "the tides of two days aren't joined to make slack water" {
+  rows = each(
+    "10:00,40\n10:10,40\n23:50,40\n0:00,40\n9:40,-40\n9:50,-40",
+    "0:00,-40\n23:50,40\n23:40,40\n0:20,40\n0:10,40",
+    "8/1/2027 23:40,40\n8/1/2027 23:50,40\n15/3/2027 0:00,-40",
+  )
+  expect parse("t,2 m\n{rows}", :centimeters) fails _
+}
