@@ -53,3 +53,22 @@ test "a log is read as one day only if it is one, and then each row keeps its pl
     expect found == if is_one_day { some(offsets) } else { none }
   }
 }
+
+test "the day after is found across a leap day, and in words" {
+  (earlier, later) = each(
+    ("28/2", "29/2"),
+    ("29/2", "1/3"),
+    ("2028/02/29", "2028/03/01"),
+    ("Fri January 8, 2027", "Sat January 9, 2027"),
+  )
+  expect is_day_after(earlier, later) and not is_day_after(later, earlier)
+}
+
+test "a date that's later still, or can't be read, isn't the day after" {
+  (earlier, later) = each(("28/2/2028", "1/3/2028"), ("8/1/27", "9/1/28"), ("", "9/1"), ("a", "b"))
+  expect not is_day_after(earlier, later)
+}
+
+test "no date follows itself, however oddly it's written" (text: Text, a: Int, b: Int, c: Int) {
+  for date in [text, "{a}/{b}", "{a}/{b}/{c}"] { expect not is_day_after(date, date) }
+}

@@ -49,12 +49,14 @@ fn make_up_style(edit rng: Rng) -> Style {
   }
 }
 
-// The rows and the columns are shuffled, and a row may leave off the blanks at its end.
+// The columns are shuffled, and so are rows that have dates. A row may leave off the blanks at its
+// end.
 fn write(log: Log, style: Style, edit rng: Rng) -> Text {
   order = rng.sample(List.filled_by(log.depths.size, i => i), log.depths.size)
   headings = order.map(sensor => "{decimal(F64(log.depths[sensor]) / 100.0, style)} m")
   var lines: List<Text> = ["time{style.separator}{headings.join(style.separator)}"]
-  for row in rng.sample(log.rows, log.rows.size) {
+  in_order = if rng.chance(0.5) { log.rows } else { log.rows.reversed() }
+  for row in if style.is_dated { rng.sample(log.rows, log.rows.size) } else { in_order } {
     var cells: List<Text> = [stamp(row.minute, style)]
     for sensor in order {
       cells.push(
@@ -66,11 +68,7 @@ fn write(log: Log, style: Style, edit rng: Rng) -> Text {
       _ = cells.pop()
     }
 
-    // Without a date, 00:00 in the last row could mean the end of the day.
-    lines.insert(
-      if row.minute == 0 and not style.is_dated { 1 } else { lines.size },
-      cells.join(style.separator),
-    )
+    lines.push(cells.join(style.separator))
   }
 
   lines.join(["\n", "\r\n", "\n\n"][rng.below(3)])

@@ -1,7 +1,7 @@
 // Reads a pasted table of currents, which has a column of times and then one for each depth.
 import csv
-import time { Date }
 import ./currents { Currents, Depth, Reading, Speed }
+import ./dates
 import ./day { Minute, minutes_in_day }
 
 pub table Unit | label: Str | millimeters_a_second: F64 {
@@ -211,20 +211,24 @@ fn read_times(rows: [Row]) -> List<Minute> {
       fail row.problem("There's already a reading for {day.minute_text(minute)}.")
     }
 
+    if first_date.is_empty() and turns_back(minutes, minute) {
+      fail row.problem("This row is out of order, or from another day. Paste one day, in order.")
+    }
+
     minutes.push(minute)
   }
 
   minutes
 }
 
-// A date such as 8/1 can be read two ways, so unless the dates are written as 2027-01-08, this goes
-// by whether they differ, and by the order of the times.
 fn is_next_day(first_date: Str, date: Str, runs_forward: Bool) -> Bool {
-  if Date.parse(first_date) is some(first) and Date.parse(date) is some(last) {
-    return first.plus_days(1) == last
-  }
+  if date.is_empty() { runs_forward } else { dates.is_day_after(first_date, date) }
+}
 
-  runs_forward and (date.is_empty() or date != first_date)
+// Without dates, only the order of the times can show that a log has passed midnight.
+fn turns_back(earlier: [Minute], minute: Minute) -> Bool {
+  [.., before, last] = earlier else return false
+  (before < last) != (last < minute)
 }
 
 fn read_speeds(row: Row, columns: [Column], unit: Unit) -> List<Speed?> {
