@@ -125,3 +125,13 @@ test "in a log to a tenth of a cm/s, no other speed is taken for a filler" {
     expect read_speed(row, 1, :centimeters) == speed or speed.abs() is 990 | 999
   }
 }
+
+test "what a heading says about its column isn't ignored" {
+  (heading, unit) = each(
+    ("2 m (knots)", Unit.centimeters),
+    ("2 m (mm/s)", Unit.centimeters),
+    ("bin1", Unit.centimeters),
+    ("20′", Unit.meters),
+  )
+  expect parse("t,{heading}\n0:00,1\n0:10,4", unit) fails _
+}
