@@ -1,0 +1,73 @@
+// Writes headings whose meaning is known, and checks that none is read as something else.
+import ./readings { Unit, parse }
+
+// Each is the text before and after the number 5, and whether that means five meters deep.
+const places: List<(Text, Text, Bool)> = [
+  ("", "", true),
+  ("", " m", true),
+  ("", "M", true),
+  ("", " (m)", true),
+  ("", " metres", true),
+  ("", "\u{a0}m", true),
+  ("-", "", true),
+  ("Depth ", "", true),
+  ("Depth (m) ", "", true),
+  ("speed_", "m_avg", true),
+  ("strøm ", " meter", true),
+  ("", " ft", false),
+  ("", " fot", false),
+  ("", " yd", false),
+  ("", " in", false),
+  ("", " dm", false),
+  ("", " mab", false),
+  ("", "′", false),
+  ("", "’", false),
+  ("bin", "", false),
+  ("Cell ", "", false),
+  ("Speed", "", false),
+  ("#", "", false),
+]
+
+// Each is a way to write a unit of speed, with its size in mm/s if the page has that unit.
+const speed_units: List<(Text, Int?)> = [
+  ("cm/s", 10),
+  ("CM/SEC", 10),
+  ("cm per second", 10),
+  ("cm_s", 10),
+  ("m/s", 1000),
+  ("meters per second", 1000),
+  ("mps", 1000),
+  ("knots", 514),
+  ("kn", 514),
+  ("kts", 514),
+  ("mm/s", none),
+  ("ft/s", none),
+  ("km/h", none),
+  ("m/min", none),
+  ("mph", none),
+]
+
+// The depth, and what a speed of 1 is read as.
+fn read_with(header: Str, unit: Unit) -> (Int, Int)? {
+  water = parse("{header}\n0:00\t1\n0:10\t1", unit) catch _ { return none }
+  (Int(water.depths[0]), Int(try water.readings[0].speeds[0]))
+}
+
+test "a heading gives a depth only if its number is meters" {
+  for (before, after, is_meters) in places {
+    for unit in ["", " (cm/s)"] {
+      expected = if is_meters { some((500, 10)) } else { none }
+      expect read_with("time\t{before}5{after}{unit}", :centimeters) == expected
+    }
+  }
+}
+
+test "speeds are only read in the unit that their heading names" {
+  (chosen, size) = each((Unit.centimeters, 10), (Unit.meters, 1000), (Unit.knots, 514))
+  for (unit, named_size) in speed_units {
+    expected = if named_size == size { some((500, size)) } else { none }
+    for header in ["t\t5 m ({unit})", "t\tspeed_{unit}_5m", "t\t5 [{unit}]", "time / {unit}\t5"] {
+      expect read_with(header, chosen) == expected
+    }
+  }
+}
