@@ -1,5 +1,5 @@
 // Writes headings whose meaning is known, and checks that none is read as something else.
-import ./readings { Unit, parse }
+import ./readings { Unit, Unreadable, parse }
 
 // Each is the text before and after the number 5, and whether that means five meters deep.
 const places: List<(Text, Text, Bool)> = [
@@ -29,7 +29,7 @@ const places: List<(Text, Text, Bool)> = [
 ]
 
 // Each is a way to write a unit of speed, with its size in mm/s if the page has that unit.
-const speed_units: List<(Text, Int?)> = [
+const spellings: List<(Text, Int?)> = [
   ("cm/s", 10),
   ("CM/SEC", 10),
   ("cm per second", 10),
@@ -62,9 +62,18 @@ test "a heading gives a depth only if its number is meters" {
   }
 }
 
+test "a refusal says what to do about the unit" {
+  (heading, reason) = each(
+    ("5 m (kn)", "“5 m (kn)” has speeds in knots, not cm/s. Choose that unit."),
+    ("5 m (mm/s)", "“5 m (mm/s)” has speeds in mm/s, not cm/s. Convert them."),
+  )
+  expect parse("t,{heading}\n0:00,1\n0:10,1", :centimeters) fails Unreadable { reason: given, .. }
+    and given == reason
+}
+
 test "speeds are only read in the unit that their heading names" {
   (chosen, size) = each((Unit.centimeters, 10), (Unit.meters, 1000), (Unit.knots, 514))
-  for (unit, named_size) in speed_units {
+  for (unit, named_size) in spellings {
     expected = if named_size == size { some((500, size)) } else { none }
     for header in ["t\t5 m ({unit})", "t\tspeed_{unit}_5m", "t\t5 [{unit}]", "time / {unit}\t5"] {
       expect read_with(header, chosen) == expected

@@ -3,6 +3,7 @@ import csv
 import ./currents { Currents, Depth, Reading, Speed }
 import ./dates
 import ./day { Minute, minutes_in_day }
+import ./headings
 
 pub table Unit | label: Str | millimeters_a_second: F64 {
   centimeters  | "cm/s"     | 10.0
@@ -20,9 +21,6 @@ const smallest_sure_filler = 999.0
 // A tide could run at one of these, but a false gap costs less than false slack water. Those with
 // three decimals are how a filler such as -9,999 reads when its thousands are grouped.
 const likely_fillers: List<F64> = [99.0, 99.9, 99.99, 9.999, 99.999, 32.767, 32.768]
-
-const other_lengths: List<Text> = ["ft", "feet", "foot", "fathom", "fathoms", "cm", "mm"]
-const not_letters = ascii_set_where(c => c is not 'a'..='z')
 
 data Row { line: Int, cells: List<Text> }
 data Column { position: Int, depth: Depth }
@@ -52,6 +50,7 @@ fn read_table(rows: [Row], unit: Unit) -> Currents {
   }
 
   columns = read_header(rows[0])
+  check_unit(rows[0], unit)
   depths = columns.map(column => column.depth)
   minutes = read_times(rows[1..])
   var readings = List<Reading>()
@@ -145,25 +144,22 @@ fn read_header(row: Row) -> List<Column> {
   columns.sorted_by(column => column.depth)
 }
 
+fn check_unit(header: Row, unit: Unit) {
+  for heading in header.cells {
+    named = headings.speed_units(heading).first_where(it => it != unit.label) else continue
+    remedy = if Unit.all.any(it => it.label == named) { "Choose that unit" } else { "Convert them" }
+    fail header.problem("“{heading}” has speeds in {named}, not {unit.label}. {remedy}.")
+  }
+}
+
 // The heading has to hold just one number, which is in meters.
 fn read_depth(heading: Str) -> Depth? {
   first = try heading.bytes.find_where(c => c.is_digit())
   last = try heading.bytes.find_last_where(c => c.is_digit())
-  if heading[last + 1..].starts_with("'") or names_other_length(heading) { return none }
+  if not headings.means_meters(heading[..first], heading[last + 1..]) { return none }
   start = if ends_with_decimal_point(heading[..first]) { first - 1 } else { first }
   meters = try read_number(heading[start..=last])
   Depth.of(try (meters * 100.0).round().to_int())
-}
-
-// The length in a unit of speed, such as cm/s, doesn't count.
-fn names_other_length(heading: Str) -> Bool {
-  lower = heading.lower_ascii()
-  words = lower.split_in(not_letters).filter(word => not word.is_empty())
-  for i, word in words {
-    if other_lengths.has(word) and words.get(i + 1) is not some("s" | "sec" | "per") { return true }
-  }
-
-  false
 }
 
 // The point in “.5 m” begins the number, but the one in “Vel.5m” ends a word.

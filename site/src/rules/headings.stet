@@ -1,0 +1,69 @@
+// What the words in a column's heading say about its depth and its speeds.
+
+const not_letters = ascii_set_where(c => c is not 'a'..='z')
+const punctuation = ascii_set(" _+-.,/()[]")
+
+// The units of speed that a heading names, and the words that are left.
+data Words { units: List<Text> = [], others: List<Text> = [] }
+
+// Each is written as the menu has it, such as cm/s.
+pub fn speed_units(heading: Str) -> List<Text> { read_words(heading).units }
+
+// Whether the number between these two texts is a depth in meters. Unless meters come right after
+// it, any other word or mark could make it feet, or the number of a sensor.
+pub fn means_meters(before: Str, after: Str) -> Bool {
+  following = read_words(after).others
+  if following.first() is some(word) and length_in(word) == "m" { return true }
+  (read_words(before).others + following).all(word => word == "depth" or length_in(word) == "m")
+    and "{before}{after}".lower_ascii().bytes.all(c => c is 'a'..='z' or punctuation.has(c))
+}
+
+fn read_words(text: Str) -> Words {
+  lower = text.lower_ascii().replace("\u{a0}", " ")
+  words = lower.split_in(not_letters).filter(word => word is not "" | "per")
+  var found = Words {}, at = 0
+  while at < words.size {
+    if length_in(words[at]) is some(length) and time_in(words.get(at + 1) else "") is some(time) {
+      found.units.push("{length}/{time}")
+      at += 2
+    } else {
+      if speed_in(words[at]) is some(unit) {
+        found.units.push(unit)
+      } else {
+        found.others.push(words[at])
+      }
+
+      at += 1
+    }
+  }
+
+  found
+}
+
+fn length_in(word: Str) -> Text? {
+  match word {
+    "m" | "meter" | "meters" | "metre" | "metres" => "m"
+    "cm" | "centimeters" | "centimetres" => "cm"
+    "mm" | "millimeters" | "millimetres" => "mm"
+    "dm" | "km" | "ft" | "feet" => word
+    else => none
+  }
+}
+
+fn time_in(word: Str) -> Text? {
+  match word {
+    "s" | "sec" | "second" => "s"
+    "min" | "minute" | "h" | "hr" | "hour" => word
+    else => none
+  }
+}
+
+fn speed_in(word: Str) -> Text? {
+  match word {
+    "kn" | "kt" | "kts" | "knot" | "knots" => "knots"
+    "mps" => "m/s"
+    "cmps" => "cm/s"
+    "mmps" | "fps" | "mph" | "kph" => word
+    else => none
+  }
+}
