@@ -141,3 +141,10 @@ fn has_better_time(tide: Currents, plan: Plan, clip: Clip) -> Bool {
 
   false
 }
+
+test "one missing reading at slack water doesn't send a clip into the tide" {
+  holed = water(minute => if minute == 610 { none } else if 590 <= minute <= 630 { 0 } else { 400 })
+  plan = plan_with([Clip { ..small_clip, minute: 595, pulses: 30 }])
+  expect suggest(holed, plan, plan.clips[0]).map(it => it.speed) == []
+  expect improve(holed, plan) == plan
+}

@@ -47,3 +47,14 @@ test "one pulse in unknown water is enough to withhold the promise of a saving" 
   expect tab.texts(css(".timeline h2")) == ["The day loses up to 6.3 kg of 8.0 kg (79%)"]
   expect tab.texts(css(".choice em")) == ["measured", "measured", "measured"]
 }
+
+test "a move out of unknown water isn't reported as a move to slacker water" {
+  clips = [Clip { ..small_clip, id: 2, minute: 280 }, small_clip]
+  (count, report) = each(
+    (1, "Moved 1 clip out of unknown water."),
+    (2, "Moved 1 clip to slacker water, and 1 clip out of unknown water."),
+  )
+  tab = open_farm(clips: clips[..count])
+  tab.click("Move all to slacker water")
+  expect tab.is_visible(report)
+}
