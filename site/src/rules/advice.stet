@@ -21,15 +21,20 @@ const most_suggestions = 3
 pub data Suggestion { clip: Clip, speed: Int, outcome: Ledger }
 
 // From the clip's first pulse until its last pellet could have reached the bottom of the net.
-fn span(plan: Plan, clip: Clip) -> Period {
-  wet = forecast.wet_period(plan.pens[clip.pen], clip.start(), clip.end())
-  Period { from: clip.minute, to: wet.to }
+fn span(pen: Pen, clip: Clip) -> Period {
+  Period { from: clip.minute, to: forecast.wet_period(pen, clip.start(), clip.end()).to }
 }
 
-// The mean current down to the deepest fish, or none if any of the clip's time is unknown.
+// The mean current down to the deepest fish, in as much of the clip's time as is known.
+fn known_speed(currents: Currents, pen: Pen, clip: Clip) -> Int? {
+  currents.mean_speed(span(pen, clip), pen.feeding_bottom)
+}
+
+// The clip's mean current, or none if any of its time is unknown.
 pub fn water_speed(currents: Currents, plan: Plan, clip: Clip) -> Int? {
-  if not currents.covers(span(plan, clip)) { return none }
-  currents.mean_speed(span(plan, clip), plan.pens[clip.pen].feeding_bottom)
+  pen = plan.pens[clip.pen]
+  if not currents.covers(span(pen, clip)) { return none }
+  known_speed(currents, pen, clip)
 }
 
 fn outcome_of(currents: Currents, pen: Pen, clip: Clip) -> Ledger {
@@ -44,13 +49,23 @@ spec fn is_all_measured(currents: Currents, pen: Pen, clip: Clip) -> Bool {
   }
 }
 
-// Only the start changes, to a measured time within two hours that saves at least 1% of the feed.
+// The new time's water is slower than what the clip is known to meet. It may be just as fast only
+// if the move gets the clip out of a gap.
+spec fn is_slacker(currents: Currents, pen: Pen, clip: Clip, moved: Clip) -> Bool {
+  now = known_speed(currents, pen, clip) else return true
+  known_speed(currents, pen, moved) is some(speed)
+    and (speed < now or (speed == now and not currents.covers(span(pen, clip))))
+}
+
+// Only the start changes, to a measured time within two hours that has slacker water and saves at
+// least 1% of the feed.
 spec fn is_good_move(currents: Currents, pen: Pen, clip: Clip, moved: Clip) -> Bool {
   opaque
   saving =
     outcome_of(currents, pen, clip).written_off() - outcome_of(currents, pen, moved).written_off()
   moved == Clip { ..clip, minute: moved.minute }
     and is_all_measured(currents, pen, moved)
+    and is_slacker(currents, pen, clip, moved)
     and (moved.minute - clip.minute).abs() <= 120
     and saving * 100 >= feed_in(clip)
 }
@@ -60,7 +75,6 @@ spec fn Suggestion.is_sound(self, currents: Currents, plan: Plan, clip: Clip) ->
     and is_good_move(currents, plan.pens[@clip.pen], clip, @clip)
     and @outcome == outcome_of(currents, plan.pens[@clip.pen], @clip)
     and water_speed(currents, plan, @clip) == @speed
-    and if water_speed(currents, plan, clip) is some(now) { @speed < now }
 }
 
 // The best few starts for the clip, which aren't too close together to be a real choice.

@@ -92,6 +92,12 @@ test "a clip's current is averaged down to the deepest fish of its own pen" {
   expect water_speed(sheared, plan, Clip { ..small_clip, pen: 1 }) == 100
 }
 
+test "a clip's current is unknown if any of its minutes is" {
+  until_ten = water(minute => if minute <= 600 { 400 } else { none })
+  expect water_speed(until_ten, Plan(small_pen), Clip { ..small_clip, minute: 598 }) == 400
+  expect water_speed(until_ten, Plan(small_pen), Clip { ..small_clip, minute: 599 }) is none
+}
+
 test "Move all takes the best of a clip's suggestions" {
   expect improve(slack(480, 570), plan_with([small_clip])).clips
     == [Clip { ..small_clip, minute: 570 }]

@@ -133,15 +133,19 @@ pub fn Currents.speed_at(self, minute: Int, depth: Int) -> Int? {
   interpolate(speeds[above], speeds[below], depth - @depths[above], @depths[below] - @depths[above])
 }
 
-// How fast the top `meters` of water run on average, whichever way. It's none if any of the period
-// is unknown.
+// How fast the top `meters` of water run on average, whichever way, in those of the period's
+// minutes that are known. It's none if there are none.
 pub fn Currents.mean_speed(self, period: Period, meters: Int) -> Int? {
-  var total = 0
+  var total = 0, count = 0
   for minute in period.from..period.to {
-    for meter in 0..meters { total += (try @speed_at(minute, meter * 100 + 50)).abs() }
+    for meter in 0..meters {
+      speed = @speed_at(minute, meter * 100 + 50) else continue
+      total += speed.abs()
+      count += 1
+    }
   }
 
-  total / ((period.to - period.from) * meters)
+  if count == 0 { none } else { total / count }
 }
 
 pub fn Currents.unknown_periods(self) -> List<Period> {

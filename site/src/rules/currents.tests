@@ -48,6 +48,11 @@ test "with one reading or none, the whole day is unknown" {
 test "opposite currents don't average out to slack water" {
   currents = Currents([50, 150], [at(0, 200, -300), at(10, 200, -300)])
   expect currents.mean_speed(Period { from: 0, to: 10 }, 2) == 250
-  expect currents.mean_speed(Period { from: 5, to: 11 }, 2) is none
   expect currents.peak_speed() == 300
+}
+
+test "unknown minutes don't count toward the mean speed" {
+  currents = measured([at(0, 200, 200), at(10, 200, 200)])
+  expect currents.mean_speed(Period { from: 5, to: 20 }, 2) == 200
+  expect currents.mean_speed(Period { from: 10, to: 20 }, 2) is none
 }
