@@ -100,7 +100,8 @@ fn better_starts(currents: Currents, plan: Plan, clip: Clip) -> List<Suggestion>
   claim every it in result { it.is_sound(currents, plan, clip) }
 
   pen = plan.pens[clip.pen]
-  speed_now = water_speed(currents, plan, clip)
+  speed_now = known_speed(currents, pen, clip)
+  is_all_known = currents.covers(span(pen, clip))
   lost_now = outcome_of(currents, pen, clip).lost()
   var found = List<Suggestion>()
   for shift in -reach..=reach {
@@ -108,7 +109,7 @@ fn better_starts(currents: Currents, plan: Plan, clip: Clip) -> List<Suggestion>
     moved = Clip { ..clip, minute }
     if minute % step != 0 or not plan.has_room_for(moved) { continue }
     speed = water_speed(currents, plan, moved) else continue
-    if speed_now is some(now) and speed >= now { continue }
+    if speed_now is some(now) and (speed > now or (speed == now and is_all_known)) { continue }
     outcome = outcome_of(currents, pen, moved)
     if (lost_now - outcome.lost()) * 100 >= outcome.total() {
       found.push(Suggestion { clip: moved, speed, outcome })

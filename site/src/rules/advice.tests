@@ -136,13 +136,15 @@ test "if any clip has a better time, Move all saves feed" (
 fn has_better_time(tide: Currents, plan: Plan, clip: Clip) -> Bool {
   pen = plan.pens[clip.pen]
   eaten_now = Forecast(tide, pen, clip).outcome().eaten
-  speed_now = water_speed(tide, plan, clip) else Int.max_value()
+  too_fast = water_speed(tide, plan, clip)
+    else known_speed(tide, pen, clip).map(speed => speed + 1)
+    else Int.max_value()
   for minute in 0..1440 by 5 {
     moved = Clip { ..clip, minute }
     if (minute - clip.minute).abs() > 120 or not plan.has_room_for(moved) { continue }
     speed = water_speed(tide, plan, moved) else continue
     gain = Forecast(tide, pen, moved).outcome().eaten - eaten_now
-    if speed < speed_now and gain >= clip.grams() * gram / 100 { return true }
+    if speed < too_fast and gain >= clip.grams() * gram / 100 { return true }
   }
 
   false

@@ -82,11 +82,12 @@ pub fn delete() {
 
 pub fn improve_all() {
   improved = advice.improve(desk.water, desk.farm)
-  moved = improved.clips.count(clip => not desk.farm.clips.has(clip))
-  if moved == 0 {
+  moved = desk.farm.clips.filter(clip => not improved.clips.has(clip))
+  if moved.is_empty() {
     return toasts.show("No clip has a better time within two hours.")
   }
 
+  from_gaps = moved.count(clip => advice.water_speed(desk.water, desk.farm, clip) is none)
   desk.set_plan(improved)
-  toasts.show("Moved {moved.with_noun("clip", "clips")} to slacker water.", kind: :success)
+  toasts.show(words.moves(moved.size - from_gaps, from_gaps), kind: :success)
 }
