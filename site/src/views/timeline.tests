@@ -35,6 +35,17 @@ test "a lane shows how much would drift out at each time" {
   expect not risk.contains("M664 ") and not risk.contains("M728 ")
 }
 
+test "a lane doesn't look safe where feed would still be sinking when the readings stop" {
+  // A pellet now takes 400 s to reach the bottom, and the gap begins at 12:00.
+  tab = open_farm()
+  tab.click("Settings for Small")
+  tab.type("Depth (m)", "40")
+  tab.click("Save")
+  lane = `[aria-label="What would drift out of Small"]`
+  expect tab.count(css("{lane} .risk[d*='M712 ']")) == 1
+  expect tab.count(css("{lane} .unknown[d*='M716 ']")) == 1
+}
+
 test "a clip shows what it loses, or that this is unknown" {
   slack = Clip { ..small_clip, id: 2, pen: 1, minute: 660 }
   tab = open_farm(clips: [small_clip, slack, Clip { ..small_clip, id: 3, minute: 719 }])
