@@ -38,16 +38,24 @@ fn band_at(currents: Currents, minute: Int, depth: Int) -> Int? {
   min((try currents.speed_at(minute, depth)).abs() / band_width, band_count - 1)
 }
 
-// A bar for every few minutes. It rises from y = 100 by the percentage that would drift out.
-pub fn drift_risk(currents: Currents, pen: Pen) -> Text {
-  var path = ""
+// Two paths, with a bar for every few minutes. One rises from y = 100 by the percentage that would
+// drift out. The other is full where the feed would sink into unknown water.
+pub data Risk { drifting: Text = "", unknown: Text = "" }
+
+pub fn drift_risk(currents: Currents, pen: Pen) -> Risk {
+  var risk = Risk {}
   for minute in 0..minutes_in_day by risk_step {
-    height = percent_drifting(currents, pen, minute) else continue
-    if height > 0 { path.add("M{minute} 100v-{height}h{risk_step}V100z") }
+    match percent_drifting(currents, pen, minute) {
+      some(0) => continue
+      some(height) => risk.drifting.add(risk_bar(minute, height))
+      none => risk.unknown.add(risk_bar(minute, 100))
+    }
   }
 
-  path
+  risk
 }
+
+fn risk_bar(minute: Int, height: Int) -> Text { "M{minute} 100v-{height}h{risk_step}V100z" }
 
 // This supposes fish that have room for everything, so that it only reflects the water.
 fn percent_drifting(currents: Currents, pen: Pen, minute: Int) -> Int? {

@@ -3,7 +3,8 @@ import ../rules/fixtures { water }
 test "in a tide that takes all the feed, a lane is never blank outside a gap" (pen: Pen, row: u8) {
   tide = water(minute => if minute == Int(row) % 145 * 10 { none } else { 5000 })
   narrow = Pen { ..pen, width: 5, spread: 0 }
-  drawn = drift_risk(tide, narrow)
+  risk = drift_risk(tide, narrow)
+  drawn = risk.drifting + risk.unknown
   for minute in 0..minutes_in_day {
     expect drawn.contains("M{minute - minute % risk_step} ") or not tide.is_known(minute)
   }

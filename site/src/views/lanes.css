@@ -2,6 +2,7 @@
 svg { display: block; shape-rendering: crispEdges }
 path { fill: var(--tone) }
 .lane { width: 100%; height: var(--lane-height); border-bottom: 1px solid var(--border) }
+.lane .unknown { opacity: 0.35 }
 
 .clip {
   position: absolute;

@@ -76,7 +76,8 @@ view Lane(pen: Pen) {
       editing.add(position, minute)
     }
   >
-    <path class="risk" d={@risk}/>
+    <path class="risk" d={@risk.drifting}/>
+    <path class="unknown" d={@risk.unknown}/>
   </svg>
 }
 
