@@ -82,3 +82,22 @@ test "a pen is removed with its clips, but the last pen can't be" {
   tab.click("Settings for Far")
   expect not tab.is_visible("Remove pen and its clips")
 }
+
+test "a new pen isn't offered a name that another has" {
+  tab = open_farm()
+  tab.click("Add a pen")
+  tab.click("Save")
+  tab.click("Settings for Small")
+  tab.click("Remove pen and its clips")
+  tab.click("Add a pen")
+  tab.click("Save")
+  expect tab.texts(css(".pen b")) == ["Far", "Pen 3", "Pen 4"]
+}
+
+test "a pen can't be given another's name" {
+  tab = open_farm()
+  tab.click(each("Add a pen", "Settings for Small"))
+  tab.type("Name", "far ")
+  tab.click("Save")
+  expect tab.texts(role(:alert)) == ["That doesn't fit the plan. Another pen has that name."]
+}
