@@ -33,8 +33,14 @@ pub table fate_name(fate: Fate) -> Str {
 // No water can be said to be slacker than water that isn't known.
 pub fn moves(to_slacker: Int, from_gaps: Int) -> Text {
   var parts = List<Text>()
-  if to_slacker > 0 { parts.push("{to_slacker.with_noun("clip", "clips")} to slacker water") }
-  if from_gaps > 0 { parts.push("{from_gaps.with_noun("clip", "clips")} out of unknown water") }
+  if to_slacker > 0 {
+    parts.push("{to_slacker.with_noun("clip", "clips")} to slacker water")
+  }
+
+  if from_gaps > 0 {
+    parts.push("{from_gaps.with_noun("clip", "clips")} out of unknown water")
+  }
+
   "Moved {parts.join(", and ")}."
 }
 

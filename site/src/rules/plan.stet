@@ -1,5 +1,6 @@
 // The day's plan, in which the pens take turns with one blower.
 import json { Json }
+import unicode { name_key }
 import ./clip { Clip }
 import ./day { Minute, minutes_in_day, seconds_in_day }
 import ./pen { Pen }
@@ -119,7 +120,16 @@ pub fn Plan.place_near(self, clip: Clip, wanted: Int) -> Clip? {
   none
 }
 
+// The schedule knows a pen only by its name. This isn't a claim on Plan, since a saved plan that
+// repeats a name still has to load.
+spec fn Plan.has_distinct_names(self) -> Bool {
+  every j in 0..@pens.size {
+    every i in 0..j { name_key(@pens[i].name) != name_key(@pens[j].name) }
+  }
+}
+
 pub fn Plan.add_pen(edit self, take pen: Pen) {
+  claim if old @has_distinct_names() { @has_distinct_names() }
   claim @pens == old @pens + [pen] and @clips == old @clips
 
   @pens.push(pen)
@@ -127,6 +137,7 @@ pub fn Plan.add_pen(edit self, take pen: Pen) {
 
 // A longer or slower pipe is refused if it wouldn't clear before the next clip.
 pub fn Plan.replace_pen(edit self, position: Size, take pen: Pen) {
+  claim if old @has_distinct_names() { @has_distinct_names() }
   claim if fails { identical(self, old self) }
   claim if succeeds {
     @pens == (old @pens).with_item_at(position, pen) and @clips == old @clips
