@@ -51,6 +51,7 @@ pub fn refusal(plan: Plan, why: Refusal) -> Text {
         + " until its pipe clears at {day.second_text(plan.cleared_at(other))}."
     :past_midnight => "The pipe has to be clear by midnight."
     :no_such_pen => "That pen has been removed."
+    :name_taken => "Another pen has that name."
   }
 }
 

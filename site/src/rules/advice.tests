@@ -87,7 +87,7 @@ test "a saving of exactly 1% is enough, and less isn't" {
 test "a clip's current is averaged down to the deepest fish of its own pen" {
   sheared = Currents([0, 400], [590, 610].map(minute => Reading { minute, speeds: [0, 400] }))
   var plan = Plan(small_pen)
-  plan.add_pen(Pen { ..small_pen, feeding_bottom: 2 })
+  plan.add_pen(Pen { ..small_pen, name: "Shallow", feeding_bottom: 2 })
   expect water_speed(sheared, plan, small_clip) == 150
   expect water_speed(sheared, plan, Clip { ..small_clip, pen: 1 }) == 100
 }
@@ -119,7 +119,7 @@ test "if any clip has a better time, Move all saves feed" (
   var rng = random.new(seed)
   tide = water(_ => if rng.chance(0.05) { none } else { rng.between(-400, 400) })
   var plan = Plan(pens.0)
-  plan.add_pen(pens.1)
+  plan.add_pen(Pen { ..pens.1, name: plan.unused_name() })
   for id, clip in clips {
     short = Clip { ..clip, id, pen: id % 2, pulses: min(clip.pulses, 3) }
     plan.put(plan.place_near(short, clip.minute) else panic("the day has room"))

@@ -3,9 +3,9 @@ import json { Json }
 import unicode { name_key }
 import ./clip { Clip }
 import ./day { Minute, minutes_in_day, seconds_in_day }
-import ./pen { Pen }
+import ./pen { Name, Pen }
 
-pub type Refusal = blower_busy(Clip) | past_midnight | no_such_pen
+pub type Refusal = blower_busy(Clip) | past_midnight | no_such_pen | name_taken
 
 pub type Plan { pub readonly pens: List<Pen>, pub readonly clips: List<Clip> }
   claim @pens.size >= 1
@@ -128,10 +128,25 @@ spec fn Plan.has_distinct_names(self) -> Bool {
   }
 }
 
+fn Plan.has_pen_named(self, name: Str) -> Bool {
+  @pens.any(pen => name_key(pen.name) == name_key(name))
+}
+
+pub fn Plan.unused_name(self) -> Name {
+  claim not @has_pen_named(result)
+
+  var number = @pens.size + 1
+  while @has_pen_named("Pen {number}") { number += 1 }
+  "Pen {number}"
+}
+
 pub fn Plan.add_pen(edit self, take pen: Pen) {
   claim if old @has_distinct_names() { @has_distinct_names() }
-  claim @pens == old @pens + [pen] and @clips == old @clips
+  claim fails == old @has_pen_named(pen.name)
+  claim if fails { identical(self, old self) }
+  claim if succeeds { @pens == old @pens + [pen] and @clips == old @clips }
 
+  if @has_pen_named(pen.name) { fail Refusal.name_taken }
   @pens.push(pen)
 }
 
@@ -144,10 +159,12 @@ pub fn Plan.replace_pen(edit self, position: Size, take pen: Pen) {
   }
 
   claim if (old @pens).get(position) is some(was) and pen.pipe_seconds() <= was.pipe_seconds() {
-    succeeds
+    succeeds == (name_key(pen.name) == name_key(was.name) or not old @has_pen_named(pen.name))
   }
 
   if position >= @pens.size { fail Refusal.no_such_pen }
+  is_renamed = name_key(pen.name) != name_key(@pens[position].name)
+  if is_renamed and @has_pen_named(pen.name) { fail Refusal.name_taken }
   var pens = @pens
   pens[position] = pen
   for clip in @clips {

@@ -77,3 +77,10 @@ test "a saved plan that breaks the blower's rule isn't read" {
   expect json.try_decode<Plan>(saved) == plan
   expect json.try_decode<Plan>(saved.replace(":102", ":101")) is none
 }
+
+test "a saved plan that repeats a name is still read, and its pens can be changed" {
+  var plan = json.decode<Plan>(json.encode(two_pens()).replace("Far", "Near"))
+  plan.replace_pen(1, Pen { ..plan.pens[1], width: 40 })
+  plan.replace_pen(1, Pen { ..plan.pens[1], name: "Far" })
+  expect plan.pens.map(pen => (Text(pen.name), Int(pen.width))) == [("Near", 30), ("Far", 40)]
+}

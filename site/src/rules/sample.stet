@@ -38,8 +38,14 @@ fn speed(minute: F64, depth: F64) -> F64 {
 
 pub fn plan() -> Plan {
   var farm = Plan(Pen { name: "Inner", pipe_length: 180 })
-  farm.add_pen(Pen { name: "Middle", pipe_length: 320 })
-  farm.add_pen(Pen { name: "Outer", pipe_length: 540, width: 38, net_depth: 18, ration: 600 })
+  others = [
+    Pen { name: "Middle", pipe_length: 320 },
+    Pen { name: "Outer", pipe_length: 540, width: 38, net_depth: 18, ration: 600 },
+  ]
+  for pen in others {
+    farm.add_pen(pen) catch _ { panic("the sample's pens have their own names") }
+  }
+
   clips = [
     Clip { id: 1, pen: 0, minute: 400, pulses: 66 },
     Clip { id: 2, pen: 1, minute: 490, pulses: 66 },

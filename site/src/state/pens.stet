@@ -24,7 +24,7 @@ pub fn open_new() {
   count = desk.farm.pens.size
   @last_opened = Opened {
     position: none,
-    pen: Pen { ..desk.farm.pens[count - 1], name: "Pen {count + 1}" },
+    pen: Pen { ..desk.farm.pens[count - 1], name: desk.farm.unused_name() },
   }
 }
 
