@@ -81,6 +81,15 @@ test "Escape calls off a drag" {
   expect tab.is_visible("Small at 10:00") and tab.is_disabled("Undo")
 }
 
+test "an arrow key doesn't put down a clip that's being dragged" {
+  tab = open_wide([long_clip])
+  pick_up_and_move(tab, 0, 480)
+  tab.press("right")
+  tab.press("escape")
+  tab.pointer_up()
+  expect tab.value("Start time") == "10:00"
+}
+
 test "a clip that another tab deletes during a drag stays deleted" {
   tab = open_wide([long_clip])
   pick_up_and_move(tab, 0, 480)
