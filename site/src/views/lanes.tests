@@ -90,6 +90,22 @@ test "an arrow key doesn't put down a clip that's being dragged" {
   expect tab.value("Start time") == "10:00"
 }
 
+test "whichever keys are pressed during a drag, dropping moves just the clip in hand" {
+  set_time_limit(120s)
+  tab = open_wide([long_clip, Clip { ..long_clip, id: 2, pen: 1, minute: 840 }])
+  saved = tab.stored(:local, "feed-plan")
+  pick_up_and_move(tab, 0, 480)
+  for key in ["tab", "enter", "space", "left", "shift+right", "d", ".", "delete", "ctrl+z"] {
+    tab.press(key)
+    expect tab.stored(:local, "feed-plan") == saved and tab.value("Start time") == "08:00"
+  }
+
+  point(tab, 0, 500)
+  wait(100ms)
+  tab.pointer_up()
+  expect tab.is_visible("Small at 08:10") and tab.is_visible("Far at 14:00")
+}
+
 test "a clip that another tab deletes during a drag stays deleted" {
   tab = open_wide([long_clip])
   pick_up_and_move(tab, 0, 480)
