@@ -19,8 +19,12 @@ pub const commands: List<Command<Shortcut>> = [
 var listener = shortcuts.Listener()
 
 pub fn press(event: KeyEvent) {
-  // In the middle of a drag, a shortcut could swap the clip that's in hand.
-  if desk.is_holding { return }
+  // In the middle of a drag, a shortcut or a control could save or swap the clip that's in hand.
+  if desk.is_holding {
+    if event.key != "Escape" { event.prevent_default() }
+    return
+  }
+
   shortcut = @listener.press(event, commands) else return
   match shortcut {
     :play => replay.toggle()

@@ -82,6 +82,7 @@ view Lane(pen: Pen) {
 }
 
 fn nudge(id: Int, event: KeyEvent) {
+  if desk.is_holding { return }
   if event.alt or event.meta or event.key is not "ArrowLeft" | "ArrowRight" { return }
   event.prevent_default()
   minutes = if event.shift { 15 } else { 1 }
