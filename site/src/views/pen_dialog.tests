@@ -101,3 +101,15 @@ test "a pen can't be given another's name" {
   tab.click("Save")
   expect tab.texts(role(:alert)) == ["That doesn't fit the plan. Another pen has that name."]
 }
+
+test "a form that another tab has closed doesn't come back" {
+  tab = open_farm()
+  other = open_tab("/")
+  tab.click("Settings for Small")
+  other.click("Settings for Small")
+  other.type("Width (m)", "40")
+  other.click("Save")
+  expect tab.count(css("dialog")) == 0
+  other.click("Undo")
+  expect tab.count(css("dialog")) == 0
+}
