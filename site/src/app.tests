@@ -69,3 +69,23 @@ test "using the page at random doesn't break it" {
   set_time_limit(120s)
   open_farm().run_random_steps(80)
 }
+
+test "whatever another tab puts out of date stays gone when that's undone" {
+  set_time_limit(120s)
+  tab = open_farm()
+  other = open_tab("/")
+  for leftover in ["dialog", ".inspector .alert"] {
+    for button in ["Save", "Remove pen and its clips"] {
+      tab.type("Start time", "soon")
+      tab.press("enter")
+      if leftover == "dialog" { tab.click("Settings for Small") }
+      expect tab.count(css(leftover)) == 1
+
+      other.click("Settings for Small")
+      other.type("Width (m)", "40")
+      other.click(button)
+      other.click("Undo")
+      expect tab.count(css("dialog, .inspector .alert")) == 0
+    }
+  }
+}
