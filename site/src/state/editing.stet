@@ -21,6 +21,12 @@ pub live complaint: Text? = if @refused is some(it)
   none
 }
 
+task forget_stale_refusal {
+  run while @refused is not none and @complaint is none
+
+  @refused = none
+}
+
 fn refuse(clip: Clip, reason: Str) { @refused = Refused { plan: desk.farm, id: clip.id, reason } }
 
 pub fn adjust(changed: Clip, control: Control?) {

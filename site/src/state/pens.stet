@@ -10,6 +10,12 @@ var last_opened: Opened? = none
 // The form closes if another tab changes its pen, since that position may now be another pen's.
 pub live opened: Opened? = if @last_opened is some(it) and is_current(it) { it } else { none }
 
+task forget_stale_form {
+  run while @last_opened is not none and @opened is none
+
+  close()
+}
+
 fn is_current(form: Opened) -> Bool {
   position = form.position else return true
   desk.farm.pens.get(position) == form.pen
