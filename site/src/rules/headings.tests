@@ -20,6 +20,8 @@ const places: List<(Text, Text, Bool)> = [
   ("", " in", false),
   ("", " dm", false),
   ("", " mab", false),
+  ("", " m (mm/sek)", false),
+  ("ft ", " m", false),
   ("", "′", false),
   ("", "’", false),
   ("bin", "", false),
@@ -36,6 +38,7 @@ const spellings: List<(Text, Int?)> = [
   ("cm_s", 10),
   ("m/s", 1000),
   ("meters per second", 1000),
+  ("m s⁻¹", 1000),
   ("mps", 1000),
   ("knots", 514),
   ("kn", 514),
