@@ -1,7 +1,9 @@
 // What the words in a column's heading say about its depth and its speeds.
 
 const not_letters = ascii_set_where(c => c is not 'a'..='z')
-const punctuation = ascii_set(" _+-.,/()[]")
+
+// These stand for feet, inches or a sensor's number. A mark outside ASCII is read as a word.
+const other_marks = ascii_set("'\"`#")
 
 // The units of speed that a heading names, and the words that are left.
 data Words { units: List<Text> = [], others: List<Text> = [] }
@@ -13,9 +15,11 @@ pub fn speed_units(heading: Str) -> List<Text> { read_words(heading).units }
 // it, any other word or mark could make it feet, or the number of a sensor.
 pub fn means_meters(before: Str, after: Str) -> Bool {
   following = read_words(after).others
+  words = read_words(before).others + following
+  if words.any(word => length_in(word) is some(length) and length != "m") { return false }
   if following.first() is some(word) and length_in(word) == "m" { return true }
-  (read_words(before).others + following).all(word => word == "depth" or length_in(word) == "m")
-    and "{before}{after}".lower_ascii().bytes.all(c => c is 'a'..='z' or punctuation.has(c))
+  words.all(word => word == "depth" or length_in(word) == "m")
+    and "{before}{after}".bytes.find_in(other_marks) is none
 }
 
 fn read_words(text: Str) -> Words {
@@ -52,7 +56,7 @@ fn length_in(word: Str) -> Text? {
 
 fn time_in(word: Str) -> Text? {
   match word {
-    "s" | "sec" | "second" => "s"
+    "s" | "s⁻¹" | "sec" | "second" => "s"
     "min" | "minute" | "h" | "hr" | "hour" => word
     else => none
   }
