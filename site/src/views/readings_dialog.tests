@@ -1,5 +1,6 @@
-import test_tabs { css, open_tab, role }
-import ../rules/fixtures
+import test_tabs { BrowserTab, css, open_tab, role }
+import ../rules/clip { Clip }
+import ../rules/fixtures { small_clip }
 import ../testing { open_farm, small_log }
 
 with test_tabs
@@ -61,4 +62,33 @@ test "gaps that aren't listed are counted" {
   holed = fixtures.water(minute => if minute % 180 == 10 { none } else { 0 })
   expect describe_gaps(holed).ends_with("12:00–12:20, 15:00–15:20 and 2 more.")
   expect describe_gaps(fixtures.water(_ => 0)) == "The whole day is covered."
+}
+
+// A ten-minute logger that skips most of its rows.
+const patchy_times = "06:00 06:10 06:20 07:00 07:40 08:20 09:00"
+
+fn fill_in(tab: BrowserTab, times: Str, interval: Str) {
+  tab.click("Paste currents")
+  tab.type("Readings", "time, 2 m\n{times.replace(" ", ", 10\n")}, 10")
+  tab.type("Logger's interval (minutes)", interval)
+}
+
+fn has_marks(tab: BrowserTab, periods: [Str]) -> Bool {
+  tab.count(css(".gap")) == periods.size
+    and periods.all(period => tab.is_visible(role(:img, "Current unknown, {period}")))
+}
+
+test "a logger's silences are unknown once its interval is given, even after a reload" {
+  tab = open_farm(clips: [Clip { ..small_clip, minute: 450 }])
+  fill_in(tab, patchy_times, "10")
+  expect tab.has_text(css("dialog .alert"), "Using your interval of 10 minutes.")
+  tab.click("Use these readings")
+  for _ in 0..2 {
+    expect has_marks(tab, ["00:00–06:00", "06:20–24:00"])
+    expect tab.texts(css(".choice b")) == ["Move to 06:15"]
+    tab.reload()
+  }
+
+  tab.click("Paste currents")
+  expect tab.value("Logger's interval (minutes)") == "10"
 }
