@@ -10,6 +10,9 @@ pub type Speed = Int where -5000 <= it <= 5000
 // Centimeters below the surface.
 pub type Depth = Int where 0 <= it <= 100_000
 
+// The minutes from one of the logger's readings to its next.
+pub type Interval = Int where 1 <= it <= 60
+
 // There's a speed for each depth, which is none if it's missing.
 pub data Reading { minute: Minute, speeds: List<Speed?> }
 
@@ -19,6 +22,8 @@ pub data Period { from: Int, to: Int }
 pub type Currents {
   pub readonly depths: List<Depth>,
   pub readonly readings: List<Reading>,
+  // It's none unless the operator has said what it is.
+  pub readonly given_interval: Interval?,
   // Readings that are more minutes apart than this have one missing between them.
   pub readonly bridge: Int,
   // The speed at each depth, for each minute of the day that's known.
@@ -60,14 +65,15 @@ pub spec fn is_measured(readings: [Reading], bridge: Int, minute: Int) -> Bool {
   }
 }
 
-pub fn Currents.new(take depths: List<Depth>, take readings: List<Reading>) -> Currents {
+pub fn Currents.new(take depths: List<Depth>, take readings: List<Reading>, interval: Interval? = none) -> Currents {
   proved require is_table(depths, readings)
   claim result.depths == depths and result.readings == readings
+  claim result.given_interval == interval
 
   // Half an interval of leeway allows for a logger whose clock wanders.
   bridge = min(usual_interval(readings) * 3 / 2, longest_bridge)
   profiles = List.filled_by(minutes_in_day, minute => profile_at(readings, bridge, minute))
-  Currents { depths, readings, bridge, profiles }
+  Currents { depths, readings, given_interval: interval, bridge, profiles }
 }
 
 // The median number of minutes from one reading to the next.
@@ -188,6 +194,15 @@ pub proof fn no_hole_is_bridged(currents: Currents, row: Size, sensor: Size, min
 // Nor does any minute in a silence of over an hour, or one before the log begins or after it ends.
 pub proof fn no_silence_is_bridged(currents: Currents, from: Int, to: Int, minute: Int) {
   require from <= minute < to and (to - from > 60 or from < 0 or to > minutes_in_day)
+  require every reading in currents.readings { reading.minute <= from or to <= reading.minute }
+  claim not currents.is_known(minute)
+}
+
+// Once the logger's interval is given, nor does any silence that's long enough to have skipped a
+// reading, whatever the other rows look like.
+pub proof fn no_skipped_reading_is_bridged(currents: Currents, from: Int, to: Int, minute: Int) {
+  require from <= minute < to
+  require currents.given_interval is some(interval) and to - from >= 2 * interval
   require every reading in currents.readings { reading.minute <= from or to <= reading.minute }
   claim not currents.is_known(minute)
 }

@@ -3,7 +3,7 @@
 import random { Rng }
 import ./advice
 import ./clip { Clip }
-import ./currents { Depth, Reading, Speed }
+import ./currents { Depth, Interval, Reading, Speed }
 import ./fixtures { small_clip, small_pen }
 import ./plan { Plan }
 import ./readings { Unit, parse }
@@ -104,13 +104,13 @@ fn without_lookalikes(take log: Log, unit: Unit) -> Log {
 }
 
 // Whether each minute of the day is known, by the README's rules.
-fn known_minutes(log: Log) -> List<Bool> {
+fn known_minutes(log: Log, interval: Interval? = none) -> List<Bool> {
   gaps = List.filled_by(log.rows.size - 1, i => log.rows[i + 1].minute - log.rows[i].minute)
   median = gaps.filter(gap => 2 * gaps.count(other => other <= gap) >= gaps.size).min() else 0
   var known = List.filled(1440, false)
   for i, gap in gaps {
     has_hole = (log.rows[i].speeds + log.rows[i + 1].speeds).any(speed => speed is none)
-    if has_hole or gap > 60 or 2 * gap > 3 * median { continue }
+    if has_hole or gap > 60 or 2 * gap > 3 * (interval.map(it => Int(it)) else median) { continue }
     for minute in log.rows[i].minute..log.rows[i + 1].minute { known[minute] = true }
   }
 
@@ -135,13 +135,14 @@ test "every cell arrives at its own time and depth, and a missing one stays miss
   }
 }
 
-test "what a pasted log lacks is marked unknown, and never suggested" (seed: Int) {
+test "what a pasted log lacks is marked unknown, and never suggested" (seed: Int, given: Interval) {
+  interval = each(none, some(given))
   var rng = random.new(seed)
   measured = make_up_log(edit rng)
   style = make_up_style(edit rng)
-  water = parse(write(measured, style, edit rng), style.unit)
+  water = parse(write(measured, style, edit rng), style.unit, interval: interval)
   log = without_lookalikes(measured, style.unit)
-  known = known_minutes(log)
+  known = known_minutes(log, interval: interval)
   marks = water.unknown_periods()
   expect List.filled_by(1440, minute => not marks.any(it => it.from <= minute < it.to)) == known
 

@@ -1,6 +1,6 @@
 // Reads a pasted table of currents, which has a column of times and then one for each depth.
 import csv
-import ./currents { Currents, Depth, Reading, Speed }
+import ./currents { Currents, Depth, Interval, Reading, Speed }
 import ./dates
 import ./day { Minute, minutes_in_day }
 import ./headings
@@ -25,11 +25,13 @@ const likely_fillers: List<F64> = [99.0, 99.9, 99.99, 9.999, 99.999, 32.767, 32.
 data Row { line: Int, cells: List<Text> }
 data Column { position: Int, depth: Depth }
 
-pub fn parse(text: Str, unit: Unit) -> Currents fails Unreadable {
-  read_table(split_rows(text), unit)
+pub fn parse(text: Str, unit: Unit, interval: Interval? = none) -> Currents fails Unreadable {
+  claim if succeeds { result.given_interval == interval }
+
+  read_table(split_rows(text), unit, interval)
 }
 
-fn read_table(rows: [Row], unit: Unit) -> Currents {
+fn read_table(rows: [Row], unit: Unit, interval: Interval?) -> Currents {
   // There's a reading for each row and a depth for each column, and no others.
   claim if succeeds {
     result.readings.size == rows.size - 1 and result.depths.size == rows[0].cells.size - 1
@@ -69,7 +71,7 @@ fn read_table(rows: [Row], unit: Unit) -> Currents {
       and has_cells(depths, readings[i - 1].speeds, rows[0], rows[i], unit)
   }
 
-  Currents(depths, readings.sorted_by(reading => reading.minute))
+  Currents(depths, readings.sorted_by(reading => reading.minute), interval: interval)
 }
 
 // Which end of the day 00:00 is at is left to the tests.
