@@ -43,6 +43,18 @@ test "saved work that can't be read isn't passed over in silence" {
   expect tab.has_text(role(:alert), "Your saved plan couldn't be read")
 }
 
+test "work that was saved before there was an interval opens with it blank" {
+  plan = `{"pens":[{"name":"Old"}],"clips":[{"id":1,"pen":0,"minute":360,"pulses":2}]}`
+  log = `{"text":"time,2 m\n06:00,10\n06:40,10","unit":"centimeters"}`
+  tab = open_blank_tab()
+  tab.store(:local, "feed-plan", "\{\"plan\":{plan},\"log\":{log}}")
+  tab.visit("/")
+  expect tab.count(css("main > .alert")) == 0 and tab.is_visible("Old at 06:00")
+  expect tab.is_visible(role(:img, "Current unknown, 06:40–24:00"))
+  tab.click("Paste currents")
+  expect tab.value("Logger's interval (minutes)") == ""
+}
+
 test "saved currents that can't be read leave the day unknown, until they're mended" {
   set_time_limit(120s)
   tab = open_farm(readings: small_log.replace("2 m", "6 ft (cm/s)"))

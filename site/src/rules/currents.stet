@@ -24,13 +24,16 @@ pub type Currents {
   pub readonly readings: List<Reading>,
   // It's none unless the operator has said what it is.
   pub readonly given_interval: Interval?,
+  // The one that was given, or else a guess from the rows.
+  pub readonly interval: Int,
   // Readings that are more minutes apart than this have one missing between them.
   pub readonly bridge: Int,
   // The speed at each depth, for each minute of the day that's known.
   profiles: List<List<Int>?>,
 }
   claim is_table(@depths, @readings)
-  claim @bridge == min(median_interval(@readings) * 3 / 2, 60)
+  claim @interval == if @given_interval is some(given) { given } else { median_interval(@readings) }
+  claim @bridge == min(@interval * 3 / 2, 60)
   claim @profiles.size == minutes_in_day
   claim every minute in 0..minutes_in_day {
     (@profiles[minute] is not none) == is_measured(@readings, @bridge, minute)
@@ -70,10 +73,12 @@ pub fn Currents.new(take depths: List<Depth>, take readings: List<Reading>, inte
   claim result.depths == depths and result.readings == readings
   claim result.given_interval == interval
 
+  used: Int = interval else usual_interval(readings)
+
   // Half an interval of leeway allows for a logger whose clock wanders.
-  bridge = min(usual_interval(readings) * 3 / 2, longest_bridge)
+  bridge = min(used * 3 / 2, longest_bridge)
   profiles = List.filled_by(minutes_in_day, minute => profile_at(readings, bridge, minute))
-  Currents { depths, readings, given_interval: interval, bridge, profiles }
+  Currents { depths, readings, given_interval: interval, interval: used, bridge, profiles }
 }
 
 // The median number of minutes from one reading to the next.

@@ -3,14 +3,14 @@ import json { Json }
 import storage
 import extra/undo
 import ../rules/clip { Clip }
-import ../rules/currents { Currents }
+import ../rules/currents { Currents, Interval }
 import ../rules/forecast { Forecast }
 import ../rules/plan { Plan }
 import ../rules/readings { Unit }
 import ../rules/sample
 
 // The readings are kept as they were pasted, so that they can be corrected.
-pub data Log { text: Text, unit: Unit }
+pub data Log { text: Text, unit: Unit, interval: Interval? = none }
 
 pub data Work { plan: Plan, log: Log }
 pub Work is Json
@@ -29,9 +29,9 @@ pub live is_holding = @held is not none
 
 pub live is_unreadable = @saved.is_unreadable
 pub live log = @saved.value.log
-pub live is_sample = @log == sample_log
+pub live is_sample = Log { ..@log, interval: none } == sample_log
 pub live farm = with_held(@saved.value.plan, @held)
-pub live water = readings.parse(@log.text, @log.unit) catch _ { Currents([], []) }
+pub live water = readings.parse(@log.text, @log.unit, interval: @log.interval) catch _ { Currents([], []) }
 pub live is_log_unreadable = @water.readings.is_empty()
 pub live forecasts = forecast.of_plan(@water, @farm)
 pub live day_outcome = forecast.day_outcome(@forecasts)

@@ -8,7 +8,7 @@ pub view Help(on.close) {
     <div class="stack">
       <h2 tabindex="-1" autofocus>"Planning a day"</h2>
       <ol>
-        <li>"Paste your currents, and click each pen's name to describe it."</li>
+        <li>"Paste your currents with the logger's interval, and click each pen's name to describe it."</li>
         <li>
           "Add a clip with + or a double click on a lane. Drag it, or use the arrow keys. On a "
           "touch screen, hold it first. Clips take turns, and each waits for the last one's pipe "

@@ -1,7 +1,7 @@
 // Where the day's current readings are pasted. It says what it makes of them before they're used.
 import extra/code_view { CodeField, Mark }
 import widgets/dialog { AlertDialog }
-import ../rules/currents { Currents }
+import ../rules/currents { Currents, Interval }
 import ../rules/readings { Unit, Unreadable }
 import ../state/desk { Log }
 import ../words
@@ -18,12 +18,16 @@ const example = """
   06:20, 3.0, -1.4, -3.3
   """
 
-type Check = blank | read(Currents) | refused(Unreadable)
+type Check = blank | read(Currents) | refused(Unreadable) | bad_interval
 
-fn check(text: Str, unit: Unit) -> Check {
+fn check(text: Str, unit: Unit, typed_interval: Str) -> Check {
+  interval = read_interval(typed_interval)
+  if interval is none and not typed_interval.is_blank() { return :bad_interval }
   if text.is_blank() { return :blank }
-  :read(readings.parse(text, unit) catch problem { return :refused(problem) })
+  :read(readings.parse(text, unit, interval: interval) catch problem { return :refused(problem) })
 }
+
+fn read_interval(typed: Str) -> Interval? { Interval.of(try typed.trim().to_int()) }
 
 fn mark_mistake(text: Str, checked: Check) -> List<Mark> {
   :refused(problem) = checked else return []
@@ -34,12 +38,15 @@ fn mark_mistake(text: Str, checked: Check) -> List<Mark> {
 pub view ReadingsDialog(on.close) {
   var text = if desk.is_sample { "" } else { desk.log.text }
   var unit = desk.log.unit
-  live checked = check(@text, @unit)
+
+  // This is kept as text, so that a mistake can't be taken for a blank.
+  var typed_interval = desk.log.interval.map(minutes => "{minutes}") else ""
+  live checked = check(@text, @unit, @typed_interval)
   live marks = mark_mistake(@text, @checked)
 
   fn accept() {
-    if @checked is not :read(_) { return }
-    desk.set_log(Log { text: @text, unit: @unit })
+    :read(water) = @checked else return
+    desk.set_log(Log { text: @text, unit: @unit, interval: water.given_interval })
     on.close()
   }
 
@@ -69,6 +76,10 @@ pub view ReadingsDialog(on.close) {
         <select aria-label="Unit" value={edit @unit}>
           for choice in Unit.all { <option value={choice.name}>{choice.label}</option> }
         </select>
+        <label>
+          "Logger's interval (minutes)"
+          <input inputmode="numeric" value={edit @typed_interval}/>
+        </label>
         <button
           type="button"
           class="ghost end"
@@ -82,6 +93,9 @@ pub view ReadingsDialog(on.close) {
         match @checked {
           :blank => <p class="alert">"Nothing that you paste leaves this browser."</p>
           :refused(problem) => <p class="alert danger">"Line {problem.line}: {problem.reason}"</p>
+          :bad_interval => <p class="alert danger">
+            "The interval has to be a whole number of minutes from 1 to 60, or left blank."
+          </p>
           :read(water) => <Summary water={water}/>
         }
       </div>
@@ -101,8 +115,17 @@ view Summary(water: Currents) {
     "at {water.depths.size.with_noun("depth", "depths")}, "
     "up to {words.speed(water.peak_speed())}. "
     if @is_still { "That's very still. Is the unit right? " }
-    {describe_gaps(water)}
+    "{describe_interval(water)} {describe_gaps(water)}"
   </p>
+}
+
+fn describe_interval(water: Currents) -> Text {
+  minutes = water.interval.with_noun("minute", "minutes")
+  if water.given_interval is none {
+    "Using an interval of {minutes}, which is a guess from the rows."
+  } else {
+    "Using your interval of {minutes}."
+  }
 }
 
 fn describe_gaps(water: Currents) -> Text {

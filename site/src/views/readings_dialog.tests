@@ -14,8 +14,10 @@ test "pasted readings are summed up, used, saved, and can be undone" {
   tab.paste("Readings", slow_morning)
   expect tab.has_text(css("dialog .alert"), "Is the unit right?")
   tab.type("Unit", "m/s")
-  expect tab.texts(css("dialog .alert"))
-    == ["3 readings at 2 depths, up to 5 cm/s. Unknown: 00:00–09:50, 10:10–24:00."]
+  expect tab.texts(css("dialog .alert")) == [
+    "3 readings at 2 depths, up to 5 cm/s. Using an interval of 10 minutes, which is a guess from the rows."
+      + " Unknown: 00:00–09:50, 10:10–24:00.",
+  ]
 
   tab.click("Use these readings")
   expect tab.texts(css(".clip")) == ["25%"] and open_tab("/").texts(css(".clip")) == ["25%"]
@@ -91,4 +93,43 @@ test "a logger's silences are unknown once its interval is given, even after a r
 
   tab.click("Paste currents")
   expect tab.value("Logger's interval (minutes)") == "10"
+}
+
+test "a blank interval is guessed, and the interval is undone with the readings" {
+  tab = open_farm()
+  fill_in(tab, patchy_times, "")
+  expect tab.has_text(css("dialog .alert"), "Using an interval of 40 minutes, which is a guess")
+  tab.click("Use these readings")
+  expect has_marks(tab, ["00:00–06:00", "09:00–24:00"])
+
+  fill_in(tab, patchy_times, "10")
+  tab.click("Use these readings")
+  expect has_marks(tab, ["00:00–06:00", "06:20–24:00"])
+  tab.click("Undo")
+  expect has_marks(tab, ["00:00–06:00", "09:00–24:00"])
+  tab.click("Paste currents")
+  expect tab.value("Logger's interval (minutes)") == ""
+}
+
+test "rows are joined across one and a half intervals, and never across more than an hour" {
+  (times, interval, unknown) = each(
+    ("06:00 06:15 06:31 06:41", "10", "00:00–06:00, 06:15–06:31, 06:41–24:00"),
+    ("06:00 07:00 08:01", "60", "00:00–06:00, 07:00–24:00"),
+    ("06:00 06:01 06:03", " 1 ", "00:00–06:00, 06:01–24:00"),
+  )
+  tab = open_farm()
+  fill_in(tab, times, interval)
+  expect tab.has_text(css("dialog .alert"), "Unknown: {unknown}.")
+}
+
+test "an interval that isn't a whole number from 1 to 60 is refused, with the reason" {
+  tab = open_farm()
+  fill_in(tab, patchy_times, "")
+  for typed in ["0", "61", "2.5", "2,5", "-10", "1e1", "ten", "99999999999999999999"] {
+    tab.type("Logger's interval (minutes)", typed)
+    expect tab.texts(css("dialog .alert"))
+      == ["The interval has to be a whole number of minutes from 1 to 60, or left blank."]
+    tab.press("enter")
+    expect tab.is_disabled("Use these readings")
+  }
 }
