@@ -69,6 +69,18 @@ test "saved currents that can't be read leave the day unknown, until they're men
   expect tab.count(css("main > .alert")) == 0 and tab.count(css(".choice")) == 1
 }
 
+test "saved readings with a column of temperatures are kept, but not used" {
+  pasted = "time, Speed 2 m, Temp 5 m\n09:50, 35, 6.5\n10:10, 35, 6.5"
+  tab = open_farm(readings: pasted)
+  expect tab.is_visible(role(:img, "Current unknown, 00:00–24:00"))
+  expect tab.has_text(role(:alert), "Your saved currents couldn't be read")
+  expect tab.is_visible("Small at 10:00") and tab.is_visible("Settings for Far")
+
+  tab.click("Paste currents")
+  expect tab.value("Readings") == pasted
+  expect tab.is_visible("Line 1: “Temp 5 m” isn't a column of speeds. Remove it.")
+}
+
 test "the page fits a phone" {
   tab = open_blank_tab()
   tab.resize(360, 740)

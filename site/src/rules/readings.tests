@@ -135,3 +135,14 @@ test "what a heading says about its column isn't ignored" {
   )
   expect parse("t,{heading}\n0:00,1\n0:10,4", unit) fails _
 }
+
+test "a column of something other than speeds is refused, by name" {
+  heading = each("Temp 5 m", "DIR 5m", "5 m (°C)", "Oxygen 5 m")
+  expect problem_with("time, Speed 2 m, {heading}\n0:00, 35, 6.5\n0:10, 35, 6.5")
+    == "1: “{heading}” isn't a column of speeds. Remove it."
+}
+
+test "a second column of speeds is accepted" {
+  heading = each("Strøm 5 m", "Current 5 m", "5 m (cm/s)")
+  expect speeds_in("time, Speed 2 m, {heading}\n0:00, 35, 6.5\n0:10, 35, 6.5")[0] == [350, 65]
+}
