@@ -83,3 +83,64 @@ test "speeds are only read in the unit that their heading names" {
     }
   }
 }
+
+const other_measures =
+  "temp temperature dir direction bearing heading deg degrees oxygen salinity pressure"
+
+// What may come before and after a word, in a heading that's otherwise good.
+const frames: List<(Text, Text)> = [
+  ("", " 5 m"),
+  ("", "5m"),
+  ("water_", "_5m"),
+  ("5 m (", ")"),
+  ("5 m ", ""),
+  ("", ".5m (cm/s)"),
+  ("", "\u{a0}5 m"),
+  ("", "–5 m"),
+  ("sjø·", " 5 m"),
+]
+
+// The same depth is beside it, on one side or the other, as in a logger's own file.
+fn is_refused_by_name(heading: Str) -> Bool {
+  ["t\t{heading}", "t\t{heading}\t5 m", "t\t5 m\t{heading}"].all(header => {
+    _ = parse("{header}\n0:00\t1\n0:10\t1", :centimeters) catch problem {
+      return problem.line == 1
+        and problem.reason == "“{heading}” isn't a column of speeds. Remove it."
+    }
+
+    false
+  })
+}
+
+test "a heading that names another measure is refused, in any capitals" (capitals: u16) {
+  for word in other_measures.words() {
+    var written = ""
+    for i in 0..word.size {
+      letter = word[i..=i]
+      written.add(if (capitals >> i) & 1 == 1 { letter.upper_ascii() } else { letter })
+    }
+
+    (before, after) = frames[capitals % frames.size]
+    expect is_refused_by_name("{before}{written}{after}")
+  }
+}
+
+test "a heading with degrees or a percentage is refused" {
+  for (before, after) in frames {
+    expect ["°", "°C", "%", "%sat"].all(sign => is_refused_by_name("{before}{sign}{after}"))
+  }
+}
+
+test "those words don't count inside a longer one, or over the times" {
+  for word in other_measures.words() {
+    for header in [
+      "t\t{word}x 5 m",
+      "t\tx{word} 5 m",
+      "t\t{word}ø 5 m",
+      "t\tå{word} 5 m",
+      "{word} °%\t5 m",
+    ] {
+      expect read_with(header, :centimeters) == some((500, 10))
+    }
+  }
+}
