@@ -1,15 +1,31 @@
 // What the words in a column's heading say about its depth and its speeds.
+import unicode
 
 const not_letters = ascii_set_where(c => c is not 'a'..='z')
 
 // These stand for feet, inches or a sensor's number. A mark outside ASCII is read as a word.
 const other_marks = ascii_set("'\"`#")
 
+// What else a logger records at each depth.
+const measure_words: List<Text> = [
+  "temp", "temperature", "dir", "direction", "bearing", "heading", "deg", "degrees", "oxygen",
+  "salinity", "pressure",
+]
+
 // The units of speed that a heading names, and the words that are left.
 data Words { units: List<Text> = [], others: List<Text> = [] }
 
 // Each is written as the menu has it, such as cm/s.
 pub fn speed_units(heading: Str) -> List<Text> { read_words(heading).units }
+
+// Anything but a letter ends a word here, even a dash that's outside ASCII.
+pub fn names_other_measure(heading: Str) -> Bool {
+  heading.contains("°")
+    or heading.has('%')
+    or unicode
+      .split_where(heading, c => not unicode.is_letter(c))
+      .any(word => measure_words.has(word.lower_ascii()))
+}
 
 // Whether the number between these two texts is a depth in meters. Unless meters come right after
 // it, any other word or mark could make it feet, or the number of a sensor.

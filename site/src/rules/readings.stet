@@ -135,6 +135,10 @@ fn read_header(row: Row) -> List<Column> {
     }
 
     heading = row.cells[position]
+    if headings.names_other_measure(heading) {
+      fail row.problem("“{heading}” isn't a column of speeds. Remove it.")
+    }
+
     depth = read_depth(heading) else fail row.problem("“{heading}” isn't a depth in meters.")
     if columns.any(column => column.depth == depth) {
       fail row.problem("“{heading}” repeats a depth. Keep one column of speeds for each.")

@@ -46,7 +46,7 @@ test "a mistake is explained, with its line" {
   expect problem_with("0:00,1\n0:10,1\n0:20,1").starts_with("1: The first row has to name")
   expect problem_with("t,bin 1 (5 m)\n0:00,1\n0:10,1").contains("isn't a depth")
   expect problem_with("t,15 ft\n0:00,1\n0:10,1") == "1: “15 ft” isn't a depth in meters."
-  expect problem_with("t,5 m,dir 5 m\n0:00,1,90\n0:10,1,90").contains("repeats a depth")
+  expect problem_with("t,5 m,north 5 m\n0:00,1,90\n0:10,1,90").contains("repeats a depth")
   expect problem_with("t,5\n0:00,1\n\nnoon,1") == "4: “noon” isn't a time, such as 06:30."
   expect problem_with("t,5\n0:10,1\n0:10,2") == "3: There's already a reading for 00:10."
   expect problem_with("t,5\n0:00,fast\n0:10,1") == "2: “fast” isn't a speed."
