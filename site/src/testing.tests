@@ -30,10 +30,17 @@ fn write_small_log() -> Text {
   text
 }
 
+// A whole day at one speed, in cm/s.
+pub fn steady_log(speed: Int) -> Text {
+  "time,2 m\n{List.filled_by(145, i => "{day.minute_text(i * 10)},{speed}").join("\n")}"
+}
+
 // The second pen is like the first, except that its pipe takes a minute.
-pub fn open_farm(clips: [Clip] = [small_clip], readings: Str = small_log) -> BrowserTab {
-  var plan = Plan(small_pen)
-  plan.add_pen(Pen { ..small_pen, name: "Far", pipe_length: 600 })
+const small_pens: List<Pen> = [small_pen, Pen { ..small_pen, name: "Far", pipe_length: 600 }]
+
+pub fn open_farm(clips: [Clip] = [small_clip], readings: Str = small_log, pens: [Pen] = small_pens) -> BrowserTab {
+  var plan = Plan(pens[0])
+  for pen in pens[1..] { plan.add_pen(pen) }
   for clip in clips { plan.put(clip) }
 
   tab = open_blank_tab()

@@ -1,6 +1,7 @@
 // A farm that's small enough to work out by hand.
 import ./clip { Clip }
 import ./currents { Currents, Reading, Speed }
+import ./day { Minute }
 import ./pen { Pen }
 
 // The pipe takes 10 s, and so does each meter of sinking. The net is 10 m from the middle, and the
@@ -29,6 +30,15 @@ pub const small_clip = Clip {
   pulses: 2,
   pulse_seconds: 10,
   pause_seconds: 50,
+}
+
+// These fish are limited only by their appetite. They take 11 kg of a big pulse when they're rested,
+// and 6 kg after a pause of 10 s. At 40 cm/s, they get seven tenths of that.
+pub const slow_eaters = Pen { ..small_pen, pipe_length: 60, pipe_speed: 12, catch_rate: 100, appetite: 100 }
+
+// One pulse of 25 kg, which ends 10 s before the next minute.
+pub fn big_pulse(minute: Minute) -> Clip {
+  Clip { id: minute, pen: 0, minute, rate: 500, pulses: 1, pulse_seconds: 50, pause_seconds: 10 }
 }
 
 // A reading every ten minutes, at one depth.

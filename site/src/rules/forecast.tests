@@ -26,8 +26,8 @@ test "a current takes its share" {
 }
 
 fn second_pulse_eaten(pause_seconds: PauseSeconds) -> Int {
-  slow_eaters = Pen { ..small_pen, appetite: 20 }
-  still = Forecast(water(_ => 0), slow_eaters, Clip { ..small_clip, pause_seconds })
+  nibblers = Pen { ..small_pen, appetite: 20 }
+  still = Forecast(water(_ => 0), nibblers, Clip { ..small_clip, pause_seconds })
   still.pulse_ledger(1, still.settled_at()).eaten / gram
 }
 

@@ -1,7 +1,8 @@
-import test_tabs { css }
+import test_tabs { BrowserTab, css }
 import ../rules/clip { Clip }
-import ../rules/fixtures { small_clip }
-import ../testing { open_farm }
+import ../rules/fixtures { big_pulse, slow_eaters, small_clip }
+import ../rules/pen { Pen }
+import ../testing { open_farm, steady_log }
 
 with test_tabs
 
@@ -31,4 +32,39 @@ test "an empty schedule says so" {
   tab = open_farm(clips: [])
   expect tab.is_visible("Clips are listed here as you add them.")
     and tab.is_disabled("Download CSV")
+}
+
+fn open_in_still_water(clips: [Clip]) -> BrowserTab {
+  open_farm(clips: clips, readings: steady_log(0), pens: [
+    slow_eaters,
+    Pen { ..slow_eaters, name: "Twin" },
+  ])
+}
+
+fn eaten(tab: BrowserTab) -> List<Text> { tab.texts(css("tbody tr:has(button) > :nth-child(9)")) }
+
+test "ten pulses are eaten alike, as one clip or as ten" {
+  (clips, rows) = each(
+    ([Clip { ..big_pulse(480), pulses: 10 }].list(), "65.0"),
+    (List.filled_by(10, i => big_pulse(480 + i)), "11.0{" 6.0".repeat(9)}"),
+  )
+  tab = open_in_still_water(clips)
+  expect eaten(tab).join(" ") == rows
+  expect tab.texts(css(".timeline h2")) == ["The day loses 185.0 kg of 250.0 kg (74%)"]
+}
+
+test "the fish are rested again once the clip before is further off, in another pen or gone" {
+  tab = open_in_still_water([big_pulse(480), big_pulse(481)])
+  tab.click("Small at 08:01")
+  for (field, typed) in [("Start time", "08:02"), ("Pen to feed", "Twin")] {
+    expect eaten(tab) == ["11.0", "6.0"]
+    tab.type(field, typed)
+    tab.focus("Play")
+    expect eaten(tab) == ["11.0", "11.0"]
+    tab.click("Undo")
+  }
+
+  tab.click("Small at 08:00")
+  tab.click("Delete clip")
+  expect eaten(tab) == ["11.0"]
 }

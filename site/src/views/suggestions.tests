@@ -1,5 +1,5 @@
 import test_tabs { css, open_tab }
-import ../rules/fixtures { small_clip }
+import ../rules/fixtures { big_pulse, slow_eaters, small_clip }
 import ../testing { open_farm }
 
 with test_tabs
@@ -57,4 +57,25 @@ test "a move out of unknown water isn't reported as a move to slacker water" {
   tab = open_farm(clips: clips[..count])
   tab.click("Move all to slacker water")
   expect tab.is_visible(report)
+}
+
+test "a suggestion's saving includes the rest that it gives the pen's next clip" {
+  tab = open_farm(clips: [big_pulse(600), big_pulse(601)], pens: [slow_eaters])
+  tab.click("Small at 10:00")
+
+  // This clip's 7.7 kg eaten becomes 11.0, and the next one's 4.2 becomes 7.7.
+  expect tab.texts(css(".timeline h2")) == ["The day loses 38.1 kg of 50.0 kg (76%)"]
+  expect tab.texts(css(".choice > *")) == ["Move to 10:55", "18 cm/s · 56% lost", "saves 6.8 kg"]
+  tab.click(css(".choice"))
+  expect tab.texts(css(".timeline h2")) == ["The day loses 31.3 kg of 50.0 kg (63%)"]
+}
+
+test "a time isn't suggested if it takes more from the pen's next clip than it saves" {
+  tab = open_farm(clips: [big_pulse(600), big_pulse(656)], pens: [slow_eaters])
+  tab.click("Small at 10:00")
+
+  // At 10:55 this clip would gain 3.3 kg, but the one at 10:56 would lose 5.0.
+  expect tab.texts(css(".choice > *")) == ["Move to 11:00", "0 cm/s · 56% lost", "saves 3.3 kg"]
+  tab.click("Move all to slacker water")
+  expect tab.is_visible("Small at 11:00")
 }
