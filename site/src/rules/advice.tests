@@ -1,6 +1,6 @@
 import random
 import ./currents { Reading, Speed }
-import ./fixtures { small_clip, small_pen, water }
+import ./fixtures { crowded_plan, small_clip, small_pen, water }
 import ./ledger { gram }
 
 fn plan_with(clips: [Clip]) -> Plan {
@@ -125,6 +125,31 @@ test "if any clip has a better time, Move all saves feed" (
     plan.put(plan.place_near(short, clip.minute) else panic("the day has room"))
   }
 
+  check_move_all(tide, plan)
+}
+
+test "among clips that follow one another, advice goes by what the whole day saves" (seed: Int) {
+  var rng = random.new(seed)
+  tide = water(_ => if rng.chance(0.05) { none } else { rng.between(-600, 600) })
+  plan = crowded_plan(edit rng)
+  clip = plan.clips[0]
+  found = suggest(tide, plan, clip)
+  expect found.is_empty() == not has_better_time(tide, plan, clip)
+  for it in found {
+    expect day_gain(tide, plan, it.clip) >= clip.grams() * gram / 100
+  }
+
+  check_move_all(tide, plan)
+}
+
+// Makes the move, and replays the whole day.
+fn day_gain(tide: Currents, plan: Plan, moved: Clip) -> Int {
+  var after = plan
+  after.put(moved)
+  whole_day(tide, after).eaten - whole_day(tide, plan).eaten
+}
+
+fn check_move_all(tide: Currents, plan: Plan) {
   saving = whole_day(tide, plan).lost() - whole_day(tide, improve(tide, plan)).lost()
   expect if plan.clips.any(clip => has_better_time(tide, plan, clip)) {
     saving > 0
@@ -135,7 +160,6 @@ test "if any clip has a better time, Move all saves feed" (
 
 fn has_better_time(tide: Currents, plan: Plan, clip: Clip) -> Bool {
   pen = plan.pens[clip.pen]
-  eaten_now = Forecast(tide, pen, clip).outcome().eaten
   too_fast = water_speed(tide, plan, clip)
     else known_speed(tide, pen, clip).map(speed => speed + 1)
     else Int.max_value()
@@ -143,8 +167,7 @@ fn has_better_time(tide: Currents, plan: Plan, clip: Clip) -> Bool {
     moved = Clip { ..clip, minute }
     if (minute - clip.minute).abs() > 120 or not plan.has_room_for(moved) { continue }
     speed = water_speed(tide, plan, moved) else continue
-    gain = Forecast(tide, pen, moved).outcome().eaten - eaten_now
-    if speed < too_fast and gain >= clip.grams() * gram / 100 { return true }
+    if speed < too_fast and day_gain(tide, plan, moved) >= clip.grams() * gram / 100 { return true }
   }
 
   false

@@ -1,8 +1,10 @@
 // A farm that's small enough to work out by hand.
+import random { Rng }
 import ./clip { Clip }
 import ./currents { Currents, Reading, Speed }
 import ./day { Minute }
 import ./pen { Pen }
+import ./plan { Plan }
 
 // The pipe takes 10 s, and so does each meter of sinking. The net is 10 m from the middle, and the
 // spots are a meter apart, from -4.5 m to 4.5 m. The fish catch half of what passes in each of two
@@ -39,6 +41,27 @@ pub const slow_eaters = Pen { ..small_pen, pipe_length: 60, pipe_speed: 12, catc
 // One pulse of 25 kg, which ends 10 s before the next minute.
 pub fn big_pulse(minute: Minute) -> Clip {
   Clip { id: minute, pen: 0, minute, rate: 500, pulses: 1, pulse_seconds: 50, pause_seconds: 10 }
+}
+
+// Clips for two pens of one kind. Many come straight after another, or after a five-minute mark.
+pub fn crowded_plan(edit rng: Rng) -> Plan {
+  var plan = Plan(slow_eaters)
+  plan.add_pen(Pen { ..slow_eaters, name: "Twin" })
+  for id in 0..rng.between(1, 8) {
+    clip = Clip {
+      id,
+      pen: if rng.chance(0.75) { 0 } else { 1 },
+      minute: 0,
+      rate: rng.between(10, 100) * 10,
+      pulses: rng.between(1, 2),
+      pulse_seconds: rng.between(2, 60),
+      pause_seconds: rng.between(0, 90),
+    }
+
+    plan.put(plan.place_near(clip, 600 + 5 * rng.below(4) + rng.below(3)) else panic("the day has room"))
+  }
+
+  plan
 }
 
 // A reading every ten minutes, at one depth.

@@ -197,3 +197,32 @@ pub proof fn no_feed_is_stranded(plan: Plan, running: Forecast, other: Forecast,
   require running.clip.start() <= time <= running.clip.end()
   claim other.ledger_at(time).in_pipe == 0
 }
+
+spec fn ends_a_pulse(plan: Plan, pen: Int, second: Int) -> Bool {
+  any clip in plan.clips {
+    clip.pen == pen
+      and any index in 0..clip.pulses { clip.pulse_start(index) + clip.pulse_seconds == second }
+  }
+}
+
+// If two plans send a pen pulses at the same seconds, a pulse that's in both is eaten and lost
+// alike, whichever clip it's in, and whatever the other pens get.
+pub proof fn only_the_pulses_matter(
+  currents: Currents,
+  one: Plan,
+  other: Plan,
+  a: Forecast,
+  b: Forecast,
+  i: Size,
+  j: Size,
+) {
+  require of_plan(currents, one).has(a) and of_plan(currents, other).has(b)
+  require a.clip.pen == b.clip.pen and a.pen == b.pen
+  require every second: Int {
+    ends_a_pulse(one, a.clip.pen, second) == ends_a_pulse(other, b.clip.pen, second)
+  }
+
+  require i < a.clip.pulses and j < b.clip.pulses and a.clip.pulse_start(i) == b.clip.pulse_start(j)
+  require a.clip.pulse_seconds == b.clip.pulse_seconds and a.clip.rate == b.clip.rate
+  claim a.falls[i] == b.falls[j]
+}

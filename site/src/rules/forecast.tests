@@ -1,7 +1,8 @@
+import random
 import sim
-import ./clip { PauseSeconds }
+import ./clip { PauseSeconds, Rate }
 import ./currents { Speed }
-import ./fixtures { small_clip, small_pen, water }
+import ./fixtures { crowded_plan, small_clip, small_pen, water }
 
 const ten_o_clock = 36_000
 
@@ -105,4 +106,51 @@ test "the account agrees with following each second's feed" (pen: Pen, clip: Cli
   replayed = Forecast(water(_ => speed), pen, Clip { ..clip, pulses: 3 })
   time = clip.start() + Sim.below(replayed.settled_at() - clip.start() + 1)
   expect replayed.ledger_at(time) == plain_ledger(replayed, time)
+}
+
+test "a pulse's pause is the time since its pen's last pulse, in whichever clip" (seed: Int) {
+  var rng = random.new(seed), last_ends = [-60, -60]
+  for it in of_plan(water(_ => 0), crowded_plan(edit rng)) {
+    clip = it.clip
+    for index, outcome in it.pulse_outcomes() {
+      start = clip.minute * 60 + index * (clip.pulse_seconds + clip.pause_seconds)
+      pause = min(start - last_ends[clip.pen], 60)
+      last_ends[clip.pen] = start + clip.pulse_seconds
+
+      // Each second's room is rounded down, to a milligram at each of ten spots.
+      room = 100 * gram * (clip.pulse_seconds + pause)
+      expected = min(clip.rate * gram * clip.pulse_seconds, room)
+      expect 0 <= expected - outcome.eaten < 10 * clip.pulse_seconds
+    }
+  }
+}
+
+test "the day's account is the same however its pulses are divided into clips" (
+  pen: Pen,
+  rate: Rate,
+  seed: Int,
+) {
+  var rng = random.new(seed)
+  tide = water(_ => if rng.chance(0.1) { none } else { rng.between(-300, 300) })
+  (period, seconds) = (60 * rng.between(1, 3), rng.between(2, 55))
+  meal = Clip {
+    ..small_clip,
+    rate,
+    pulses: 6,
+    pulse_seconds: seconds,
+    pause_seconds: period - seconds,
+  }
+
+  var whole = Plan(Pen { ..pen, pipe_length: 10 }), divided = Plan(whole.pens[0]), sent = 0
+  whole.put(meal)
+  while sent < meal.pulses {
+    pulses = rng.between(1, meal.pulses - sent)
+    divided.put(Clip { ..meal, id: sent, minute: meal.minute + sent * period / 60, pulses })
+    sent += pulses
+  }
+
+  (as_one, as_many) = (of_plan(tide, whole), of_plan(tide, divided))
+  time = ten_o_clock + rng.below(1200)
+  expect day_outcome(as_many) == day_outcome(as_one)
+  expect day_ledger(as_many, time) == day_ledger(as_one, time)
 }
