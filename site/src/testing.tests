@@ -38,7 +38,11 @@ pub fn steady_log(speed: Int) -> Text {
 // The second pen is like the first, except that its pipe takes a minute.
 const small_pens: List<Pen> = [small_pen, Pen { ..small_pen, name: "Far", pipe_length: 600 }]
 
-pub fn open_farm(clips: [Clip] = [small_clip], readings: Str = small_log, pens: [Pen] = small_pens) -> BrowserTab {
+pub fn open_farm(
+  clips: [Clip] = [small_clip],
+  readings: Str = small_log,
+  pens: [Pen] = small_pens,
+) -> BrowserTab {
   var plan = Plan(pens[0])
   for pen in pens[1..] { plan.add_pen(pen) }
   for clip in clips { plan.put(clip) }

@@ -9,6 +9,11 @@ const tenth_of_kilogram = 100 * gram
 // A ledger's figures for `kilograms`, rounded so that they add up.
 pub fn in_tenths(account: Ledger) -> Ledger { account.in_units(tenth_of_kilogram) }
 
+// By how much the rounded loss would fall, if this many more milligrams were eaten.
+pub fn tenths_saved(account: Ledger, saving: Int) -> Int {
+  in_tenths(Ledger { eaten: account.eaten + saving }).eaten - in_tenths(account).eaten
+}
+
 pub fn kilograms(tenths: Int) -> Text { "{(tenths / 10).with_commas()}.{tenths % 10} kg" }
 
 pub fn grams(count: Int) -> Text { "{count.with_commas()} g" }
@@ -56,4 +61,5 @@ pub fn refusal(plan: Plan, why: Refusal) -> Text {
 }
 
 expect kilograms(12_345) == "1,234.5 kg"
+expect tenths_saved(Ledger { eaten: 40 * gram, drifted: 960 * gram }, 120 * gram) == 2
 expect speed(-255) == "26 cm/s"

@@ -2,7 +2,7 @@
 import ./clip { Clip }
 import ./currents { Currents, Period, is_measured }
 import ./day { Minute }
-import ./forecast { Forecast, feed_in }
+import ./forecast { Forecast, Rest, feed_in, full_rest, rest_before, rest_between }
 import ./ledger { Ledger }
 import ./plan { Plan }
 
@@ -17,8 +17,9 @@ const least_spacing = 30
 
 const most_suggestions = 3
 
-// A clip at one start, with how fast the water runs while it feeds, and what comes of it.
-pub data Suggestion { clip: Clip, speed: Int, outcome: Ledger }
+// A clip at one start, with how fast the water runs while it feeds, and what comes of it. `cost`
+// is what it adds to the day's loss there, and `saving` is what the whole day saves by the move.
+pub data Suggestion { clip: Clip, speed: Int, outcome: Ledger, cost: Int, saving: Int }
 
 // From the clip's first pulse until its last pellet could have reached the bottom of the net.
 fn span(pen: Pen, clip: Clip) -> Period {
@@ -37,8 +38,23 @@ pub fn water_speed(currents: Currents, plan: Plan, clip: Clip) -> Int? {
   known_speed(currents, pen, clip)
 }
 
-fn outcome_of(currents: Currents, pen: Pen, clip: Clip) -> Ledger {
-  Forecast(currents, pen, clip).outcome()
+fn outcome_of(currents: Currents, pen: Pen, clip: Clip, rest: Rest) -> Ledger {
+  Forecast(currents, pen, clip, rest).outcome()
+}
+
+// How much more the other clips lose because this one cuts their rest short. Few do, so this is far
+// quicker than replaying the day.
+fn cost_to_others(currents: Currents, pens: [Pen], others: [Clip], clip: Clip) -> Int {
+  var cost = 0
+  for other in others {
+    cut_short = rest_between(clip, other)
+    if cut_short == full_rest { continue }
+    rest = rest_before(others, other)
+    cost += outcome_of(currents, pens[other.pen], other, min(rest, cut_short)).lost()
+      - outcome_of(currents, pens[other.pen], other, rest).lost()
+  }
+
+  cost
 }
 
 // Every second that any of the clip's feed could be on its way has been measured.
@@ -57,36 +73,45 @@ spec fn is_slacker(currents: Currents, pen: Pen, clip: Clip, moved: Clip) -> Boo
     and (speed < now or (speed == now and not currents.covers(span(pen, clip))))
 }
 
-// Only the start changes, to a measured time within two hours that has slacker water and saves at
-// least 1% of the feed.
+// Only the start changes, to a measured time within two hours that has slacker water.
 spec fn is_good_move(currents: Currents, pen: Pen, clip: Clip, moved: Clip) -> Bool {
   opaque
-  saving =
-    outcome_of(currents, pen, clip).written_off() - outcome_of(currents, pen, moved).written_off()
   moved == Clip { ..clip, minute: moved.minute }
     and is_all_measured(currents, pen, moved)
     and is_slacker(currents, pen, clip, moved)
     and (moved.minute - clip.minute).abs() <= 120
-    and saving * 100 >= feed_in(clip)
+}
+
+spec fn loss_in(currents: Currents, pens: [Pen], clip: Clip, rest: Rest) -> Int {
+  pen = pens.get(clip.pen) else return 0
+  outcome_of(currents, pen, clip, rest).written_off()
+}
+
+// What a day of these clips loses.
+spec fn day_loss(currents: Currents, pens: [Pen], clips: [Clip]) -> Int {
+  clips.sum(clip => loss_in(currents, pens, clip, rest_before(clips, clip)))
 }
 
 spec fn Suggestion.is_sound(self, currents: Currents, plan: Plan, clip: Clip) -> Bool {
+  at = plan.clips.find(clip) else return false
+  after = plan.clips.with_item_at(at, @clip)
   plan.has_room_for(@clip)
     and is_good_move(currents, plan.pens[@clip.pen], clip, @clip)
-    and @outcome == outcome_of(currents, plan.pens[@clip.pen], @clip)
+    and @outcome == outcome_of(currents, plan.pens[@clip.pen], @clip, rest_before(after, @clip))
     and water_speed(currents, plan, @clip) == @speed
+    and @saving == day_loss(currents, plan.pens, plan.clips) - day_loss(currents, plan.pens, after)
+    and @saving * 100 >= feed_in(clip)
 }
 
-// The best few starts for the clip, which aren't too close together to be a real choice.
+// The best few starts for one of the plan's clips, which aren't too close together to be a real
+// choice.
 pub fn suggest(currents: Currents, plan: Plan, clip: Clip) -> List<Suggestion> {
   claim every it in result { it.is_sound(currents, plan, clip) }
 
   var better = better_starts(currents, plan, clip), chosen = List<Suggestion>()
 
-  // Among those that lose the same percentage, the smallest move comes first.
-  better.sort_by(
-    it => (it.outcome.lost() * 100 / it.outcome.total(), (it.clip.minute - clip.minute).abs())
-  )
+  // Among those that cost the same percentage of the clip's feed, the smallest move comes first.
+  better.sort_by(it => (it.cost * 100 / it.outcome.total(), (it.clip.minute - clip.minute).abs()))
   for candidate in better {
     is_apart = chosen.all(it => (it.clip.minute - candidate.clip.minute).abs() >= least_spacing)
     if is_apart and chosen.size < most_suggestions { chosen.push(candidate) }
@@ -95,14 +120,18 @@ pub fn suggest(currents: Currents, plan: Plan, clip: Clip) -> List<Suggestion> {
   chosen
 }
 
-// The free starts within reach that have slacker water, and save at least 1% of the clip's feed.
+// The free starts within reach that have slacker water, and save the day at least 1% of the clip's
+// feed.
 fn better_starts(currents: Currents, plan: Plan, clip: Clip) -> List<Suggestion> {
   claim every it in result { it.is_sound(currents, plan, clip) }
 
   pen = plan.pens[clip.pen]
   speed_now = known_speed(currents, pen, clip)
   is_all_known = currents.covers(span(pen, clip))
-  lost_now = outcome_of(currents, pen, clip).lost()
+  var others = plan.clips
+  _ = others.remove(plan.clips.find(clip) else panic("the clip is in the plan"))
+  cost_now = outcome_of(currents, pen, clip, rest_before(others, clip)).lost()
+    + cost_to_others(currents, plan.pens, others, clip)
   var found = List<Suggestion>()
   for shift in -reach..=reach {
     minute = Minute.of(clip.minute + shift) else continue
@@ -110,9 +139,11 @@ fn better_starts(currents: Currents, plan: Plan, clip: Clip) -> List<Suggestion>
     if minute % step != 0 or not plan.has_room_for(moved) { continue }
     speed = water_speed(currents, plan, moved) else continue
     if speed_now is some(now) and (speed > now or (speed == now and is_all_known)) { continue }
-    outcome = outcome_of(currents, pen, moved)
-    if (lost_now - outcome.lost()) * 100 >= outcome.total() {
-      found.push(Suggestion { clip: moved, speed, outcome })
+    outcome = outcome_of(currents, pen, moved, rest_before(others, moved))
+    cost = outcome.lost() + cost_to_others(currents, plan.pens, others, moved)
+    saving = cost_now - cost
+    if saving * 100 >= outcome.total() {
+      found.push(Suggestion { clip: moved, speed, outcome, cost, saving })
     }
   }
 
@@ -122,11 +153,13 @@ fn better_starts(currents: Currents, plan: Plan, clip: Clip) -> List<Suggestion>
 // Moves each clip to its best suggestion. The one that loses the most chooses first.
 pub fn improve(currents: Currents, plan: Plan) -> Plan {
   claim has_only_good_moves(currents, plan, result)
+  claim saves_enough(currents, plan, result)
 
   var improved = plan
   queue = worst_first(currents, plan)
   for at, worst in queue {
     invariant has_only_good_moves(currents, plan, improved)
+    invariant saves_enough(currents, plan, improved)
     invariant every i in at..queue.size { improved.clips.has(queue[i]) }
 
     best = suggest(currents, improved, worst).first() else continue
@@ -155,6 +188,15 @@ spec fn has_only_good_moves(currents: Currents, before: Plan, after: Plan) -> Bo
     }
 }
 
+// The day saves at least 1% of the feed in the clips that have moved.
+spec fn saves_enough(currents: Currents, before: Plan, after: Plan) -> Bool {
+  saving =
+    day_loss(currents, before.pens, before.clips) - day_loss(currents, before.pens, after.clips)
+  saving * 100
+    >= range_list(0, before.clips.size)
+      .sum(i => if after.clips.get(i) == before.clips[i] { 0 } else { feed_in(before.clips[i]) })
+}
+
 // The harm that "Move all" must never do, in the figures of the timeline's heading.
 pub proof fn the_day_never_loses_more(currents: Currents, plan: Plan, improved: Plan) {
   require improve(currents, plan) returns _ and improved == improve(currents, plan)
@@ -165,7 +207,7 @@ pub proof fn the_day_never_loses_more(currents: Currents, plan: Plan, improved: 
   the_day_is_its_clips(currents, plan)
   the_day_is_its_clips(currents, improved)
   prove has_only_good_moves(currents, plan, improved)
-  good_moves_add_up(currents, plan.pens, plan.clips, improved.clips)
+  moves_keep_the_feed(plan.clips, improved.clips)
 }
 
 fn whole_day(currents: Currents, plan: Plan) -> Ledger {
@@ -174,6 +216,7 @@ fn whole_day(currents: Currents, plan: Plan) -> Ledger {
 
 // None of the plan's forecasts panics.
 spec fn can_be_replayed(currents: Currents, plan: Plan) -> Bool {
-  whole_day(currents, plan) returns _
-    and every clip in plan.clips { outcome_of(currents, plan.pens[clip.pen], clip) returns _ }
+  whole_day(currents, plan) returns _ and every clip in plan.clips {
+    outcome_of(currents, plan.pens[clip.pen], clip, rest_before(plan.clips, clip)) returns _
+  }
 }

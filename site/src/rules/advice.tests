@@ -1,13 +1,7 @@
 import random
 import ./currents { Reading, Speed }
-import ./fixtures { crowded_plan, small_clip, small_pen, water }
+import ./fixtures { alone, crowded_plan, plan_with, small_clip, small_pen, water }
 import ./ledger { gram }
-
-fn plan_with(clips: [Clip]) -> Plan {
-  var plan = Plan(small_pen)
-  for clip in clips { plan.put(clip) }
-  plan
-}
 
 // The water is still between these minutes, and otherwise runs at 40 cm/s.
 fn slack(from: Int, to: Int) -> Currents {
@@ -36,7 +30,7 @@ test "faster water isn't offered as slacker, even if its layers cancel out" {
     Reading { minute: i * 10, speeds: if i >= 63 { [500, -500, 500] } else { [400, 400, 400] } }
   }))
 
-  expect Forecast(layered, small_pen, Clip { ..small_clip, minute: 640 }).outcome().drifted == 0
+  expect alone(layered, small_pen, Clip { ..small_clip, minute: 640 }).outcome().drifted == 0
   expect starts(layered).all(start => start < 630)
 }
 
@@ -80,7 +74,8 @@ test "a saving of exactly 1% is enough, and less isn't" {
   // their catch.
   tide = water(minute => if minute >= 630 { 0 } else if minute <= 610 { 200 } else { none })
   (catch_rate, count) = each((10, 3), (9, 0))
-  plan = Plan(Pen { ..small_pen, feeding_top: 2, catch_rate })
+  var plan = Plan(Pen { ..small_pen, feeding_top: 2, catch_rate })
+  plan.put(small_clip)
   expect suggest(tide, plan, small_clip).size == count
 }
 
@@ -136,7 +131,7 @@ test "among clips that follow one another, advice goes by what the whole day sav
   found = suggest(tide, plan, clip)
   expect found.is_empty() == not has_better_time(tide, plan, clip)
   for it in found {
-    expect day_gain(tide, plan, it.clip) >= clip.grams() * gram / 100
+    expect it.saving == day_gain(tide, plan, it.clip) and it.saving >= clip.grams() * gram / 100
   }
 
   check_move_all(tide, plan)

@@ -68,7 +68,11 @@ pub spec fn is_measured(readings: [Reading], bridge: Int, minute: Int) -> Bool {
   }
 }
 
-pub fn Currents.new(take depths: List<Depth>, take readings: List<Reading>, interval: Interval? = none) -> Currents {
+pub fn Currents.new(
+  take depths: List<Depth>,
+  take readings: List<Reading>,
+  interval: Interval? = none,
+) -> Currents {
   proved require is_table(depths, readings)
   claim result.depths == depths and result.readings == readings
   claim result.given_interval == interval

@@ -3,6 +3,7 @@ import random { Rng }
 import ./clip { Clip }
 import ./currents { Currents, Reading, Speed }
 import ./day { Minute }
+import ./forecast { Forecast }
 import ./pen { Pen }
 import ./plan { Plan }
 
@@ -34,13 +35,25 @@ pub const small_clip = Clip {
   pause_seconds: 50,
 }
 
-// These fish are limited only by their appetite. They take 11 kg of a big pulse when they're rested,
-// and 6 kg after a pause of 10 s. At 40 cm/s, they get seven tenths of that.
-pub const slow_eaters = Pen { ..small_pen, pipe_length: 60, pipe_speed: 12, catch_rate: 100, appetite: 100 }
+// These fish are limited only by their appetite. They take 11 kg of a big pulse when they're
+// rested, and 6 kg after a pause of 10 s. At 40 cm/s, they get seven tenths of that.
+pub const slow_eaters = Pen {
+  ..small_pen,
+  pipe_length: 60,
+  pipe_speed: 12,
+  catch_rate: 100,
+  appetite: 100,
+}
 
 // One pulse of 25 kg, which ends 10 s before the next minute.
 pub fn big_pulse(minute: Minute) -> Clip {
   Clip { id: minute, pen: 0, minute, rate: 500, pulses: 1, pulse_seconds: 50, pause_seconds: 10 }
+}
+
+pub fn plan_with(clips: [Clip]) -> Plan {
+  var plan = Plan(small_pen)
+  for clip in clips { plan.put(clip) }
+  plan
 }
 
 // Clips for two pens of one kind. Many come straight after another, or after a five-minute mark.
@@ -58,10 +71,17 @@ pub fn crowded_plan(edit rng: Rng) -> Plan {
       pause_seconds: rng.between(0, 90),
     }
 
-    plan.put(plan.place_near(clip, 600 + 5 * rng.below(4) + rng.below(3)) else panic("the day has room"))
+    plan.put(
+      plan.place_near(clip, 600 + 5 * rng.below(4) + rng.below(3)) else panic("the day has room")
+    )
   }
 
   plan
+}
+
+// The forecast for a pen's only clip.
+pub fn alone(currents: Currents, pen: Pen, clip: Clip) -> Forecast {
+  Forecast(currents, pen, clip, forecast.full_rest)
 }
 
 // A reading every ten minutes, at one depth.

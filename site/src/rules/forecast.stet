@@ -8,20 +8,29 @@ import ./plan { Plan }
 
 // After a pause of this many seconds, the fish have swallowed the last pulse. A longer one adds
 // nothing to what they can take from the next.
-const full_rest = 60
+pub const full_rest = 60
+
+// As much of a pause as counts.
+pub type Rest = Int where 0 <= it <= full_rest
 
 pub type Blower = idle | blowing(pulse: Int) | pausing(after_pulse: Int) | clearing(seconds: Int)
 
-// `falls` has one for each pulse, which every second of that pulse follows.
-pub type Forecast { pub readonly clip: Clip, pub readonly pen: Pen, pub readonly falls: List<Fall> }
+// `rest` comes before the first pulse. `falls` has one for each pulse, which every second of that
+// pulse follows.
+pub type Forecast {
+  pub readonly clip: Clip,
+  pub readonly pen: Pen,
+  pub readonly rest: Rest,
+  pub readonly falls: List<Fall>,
+}
   claim @falls.size == @clip.pulses
   claim every it in @falls { it.amount == @clip.rate * gram and it.ends_in(@pen) }
 
-pub fn Forecast.new(currents: Currents, pen: Pen, clip: Clip) -> Forecast {
-  claim result.clip == clip and result.pen == pen
+pub fn Forecast.new(currents: Currents, pen: Pen, clip: Clip, rest: Rest) -> Forecast {
+  claim result.clip == clip and result.pen == pen and result.rest == rest
 
-  falls = List.filled_by(clip.pulses, index => pulse_fall(currents, pen, clip, index))
-  Forecast { clip, pen, falls }
+  falls = List.filled_by(clip.pulses, index => pulse_fall(currents, pen, clip, rest, index))
+  Forecast { clip, pen, rest, falls }
 }
 
 // A forecast for each of the plan's clips, in the order that they run.
@@ -29,11 +38,29 @@ pub fn of_plan(currents: Currents, plan: Plan) -> List<Forecast> {
   claim is_permutation(result.map(it => it.clip), plan.clips)
   claim every i in 1..result.size { result[i - 1].clip.minute <= result[i].clip.minute }
   claim every it in result { it.is_from(plan) }
-  claim every it in result { identical(it, Forecast(currents, it.pen, it.clip)) }
+  claim every it in result {
+    identical(it, Forecast(currents, it.pen, it.clip, rest_before(plan.clips, it.clip)))
+  }
 
   plan.clips
     .sorted_by(clip => clip.minute)
-    .map(clip => Forecast(currents, plan.pens[clip.pen], clip))
+    .map(clip => Forecast(currents, plan.pens[clip.pen], clip, rest_before(plan.clips, clip)))
+}
+
+// The rest that these clips leave the fish before the clip's first pulse.
+pub fn rest_before(clips: [Clip], clip: Clip) -> Rest {
+  claim every other in clips { result <= rest_between(other, clip) }
+  claim result == full_rest or any other in clips { result == rest_between(other, clip) }
+
+  var rest: Rest = full_rest
+  for other in clips { rest = min(rest, rest_between(other, clip)) }
+  rest
+}
+
+// Only an earlier clip for the same pen can cut the rest short.
+pub fn rest_between(other: Clip, clip: Clip) -> Rest {
+  if other.pen != clip.pen or other.end() > clip.start() { return full_rest }
+  min(clip.start() - other.end(), full_rest)
 }
 
 // The minutes in which feed that's sent between these two seconds may be in the water.
@@ -42,7 +69,7 @@ pub fn wet_period(pen: Pen, from: Int, to: Int) -> Period {
   Period { from: (from + pen.pipe_seconds()) / 60, to: last.ceil_div(60) }
 }
 
-fn pulse_fall(currents: Currents, pen: Pen, clip: Clip, index: Int) -> Fall {
+fn pulse_fall(currents: Currents, pen: Pen, clip: Clip, rest: Rest, index: Int) -> Fall {
   claim result.amount == clip.rate * gram and result.ends_in(pen)
 
   amount = clip.rate * gram
@@ -53,13 +80,17 @@ fn pulse_fall(currents: Currents, pen: Pen, clip: Clip, index: Int) -> Fall {
 
   middle_lands = start + clip.pulse_seconds / 2 + pen.pipe_seconds()
   drift = fall.drift_from(currents, pen, middle_lands) else panic("the readings cover the pulse")
-  Fall(pen, amount, room_for_pulse(pen, clip, index) / clip.pulse_seconds, drift)
+  Fall(pen, amount, room_for_pulse(pen, clip, rest, index) / clip.pulse_seconds, drift)
 }
 
-// The milligrams of a pulse that the fish can swallow. They come to the first one rested.
-pub fn room_for_pulse(pen: Pen, clip: Clip, index: Int) -> Int {
-  rest = if index == 0 { full_rest } else { min(clip.pause_seconds, full_rest) }
-  pen.appetite * gram * (clip.pulse_seconds + rest)
+// The milligrams of a pulse that the fish can swallow.
+fn room_for_pulse(pen: Pen, clip: Clip, rest: Rest, index: Int) -> Int {
+  pause = if index == 0 { rest } else { min(clip.pause_seconds, full_rest) }
+  pen.appetite * gram * (clip.pulse_seconds + pause)
+}
+
+pub fn Forecast.room_for_pulse(self, index: Int) -> Int {
+  room_for_pulse(@pen, @clip, @rest, index)
 }
 
 pub fn Forecast.cleared_at(self) -> Int { @clip.end() + @pen.pipe_seconds() }

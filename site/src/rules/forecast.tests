@@ -2,12 +2,12 @@ import random
 import sim
 import ./clip { PauseSeconds, Rate }
 import ./currents { Speed }
-import ./fixtures { crowded_plan, small_clip, small_pen, water }
+import ./fixtures { alone, crowded_plan, small_clip, small_pen, water }
 
 const ten_o_clock = 36_000
 
 test "feed goes along the pipe, sinks, and is eaten or lost" {
-  still = Forecast(water(_ => 0), small_pen, small_clip)
+  still = alone(water(_ => 0), small_pen, small_clip)
   (after, expected) = each(
     (0, Ledger {}),
     (4, Ledger { in_pipe: 1600 }),
@@ -22,13 +22,13 @@ test "feed goes along the pipe, sinks, and is eaten or lost" {
 }
 
 test "a current takes its share" {
-  outcome = Forecast(water(_ => 400), small_pen, small_clip).outcome()
+  outcome = alone(water(_ => 400), small_pen, small_clip).outcome()
   expect outcome.in_units(gram) == Ledger { eaten: 3400, drifted: 4000, uneaten: 600 }
 }
 
 fn second_pulse_eaten(pause_seconds: PauseSeconds) -> Int {
   nibblers = Pen { ..small_pen, appetite: 20 }
-  still = Forecast(water(_ => 0), nibblers, Clip { ..small_clip, pause_seconds })
+  still = alone(water(_ => 0), nibblers, Clip { ..small_clip, pause_seconds })
   still.pulse_ledger(1, still.settled_at()).eaten / gram
 }
 
@@ -41,14 +41,14 @@ test "a pause of up to a minute lets the fish take more of the next pulse" {
 test "a pulse is unknown if any of it is still sinking when the readings stop" {
   until_ten = water(minute => if minute <= 600 { 0 } else { none })
   just_in_time = Clip { ..small_clip, minute: 598 }
-  expect Forecast(until_ten, small_pen, just_in_time).outcome().unknown == 0
+  expect alone(until_ten, small_pen, just_in_time).outcome().unknown == 0
 
-  late = Forecast(until_ten, small_pen, Clip { ..just_in_time, pause_seconds: 51 })
+  late = alone(until_ten, small_pen, Clip { ..just_in_time, pause_seconds: 51 })
   expect late.outcome().in_units(gram) == Ledger { eaten: 3000, uneaten: 1000, unknown: 4000 }
 }
 
 test "in the end, all of any clip is eaten or lost" (pen: Pen, clip: Clip, speed: Speed) {
-  outcome = Forecast(water(_ => speed), pen, clip).outcome()
+  outcome = alone(water(_ => speed), pen, clip).outcome()
   expect outcome.eaten + outcome.lost() == clip.grams() * gram
 }
 
@@ -57,7 +57,7 @@ test "each pulse meets the water of its own time, as its middle passes each dept
   // and is halfway through each meter at 10:01:05, 10:01:25, 10:01:45 and 10:02:05.
   rising = water(minute => (minute - 600).clamp(0, 100) * 10)
   slow = Pen { ..small_pen, pipe_length: 400, sink_speed: 5 }
-  replayed = Forecast(rising, slow, Clip { ..small_clip, pulse_seconds: 30, pause_seconds: 30 })
+  replayed = alone(rising, slow, Clip { ..small_clip, pulse_seconds: 30, pause_seconds: 30 })
   expect replayed.falls[0].drift == [0, 200, 400, 600, 1000]
   expect replayed.falls[1].drift == [0, 400, 800, 1200, 1800]
 }
@@ -69,7 +69,7 @@ test "a pulse is unknown if, and only if, any of it is in the water during a gap
   // The readings say nothing from 10:00 to 10:20.
   gapped = water(minute => if minute == 610 { none } else { 0 })
   near_gap = Clip { ..clip, minute: 590 + clip.minute % 31, pulses: 12 }
-  for index, outcome in Forecast(gapped, pen, near_gap).pulse_outcomes() {
+  for index, outcome in alone(gapped, pen, near_gap).pulse_outcomes() {
     lands = near_gap.pulse_start(index) + pen.pipe_seconds()
     is_gone = lands + clip.pulse_seconds + pen.sink_seconds(pen.net_depth * 100)
     meets_gap = lands < ten_o_clock + 1200 and is_gone > ten_o_clock
@@ -103,7 +103,7 @@ fn plain_ledger(replayed: Forecast, time: Int) -> Ledger {
 }
 
 test "the account agrees with following each second's feed" (pen: Pen, clip: Clip, speed: Speed) {
-  replayed = Forecast(water(_ => speed), pen, Clip { ..clip, pulses: 3 })
+  replayed = alone(water(_ => speed), pen, Clip { ..clip, pulses: 3 })
   time = clip.start() + Sim.below(replayed.settled_at() - clip.start() + 1)
   expect replayed.ledger_at(time) == plain_ledger(replayed, time)
 }

@@ -4,8 +4,7 @@ import random { Rng }
 import ./advice
 import ./clip { Clip }
 import ./currents { Depth, Interval, Reading, Speed }
-import ./fixtures { small_clip, small_pen }
-import ./plan { Plan }
+import ./fixtures { plan_with, small_clip }
 import ./readings { Unit, parse }
 
 data Log { depths: List<Depth>, rows: List<Reading> }
@@ -146,9 +145,9 @@ test "what a pasted log lacks is marked unknown, and never suggested" (seed: Int
   marks = water.unknown_periods()
   expect List.filled_by(1440, minute => not marks.any(it => it.from <= minute < it.to)) == known
 
-  // The small clip's feed is on its way for two minutes.
-  clip = Clip { ..small_clip, minute: log.rows[rng.below(log.rows.size)].minute }
-  for it in advice.suggest(water, Plan(small_pen), clip) {
+  // The small clip's feed is on its way for two minutes, and no plan has it start after 23:58.
+  clip = Clip { ..small_clip, minute: min(log.rows[rng.below(log.rows.size)].minute, 1438) }
+  for it in advice.suggest(water, plan_with([clip]), clip) {
     expect known[it.clip.minute] and known[it.clip.minute + 1]
   }
 }
@@ -156,7 +155,7 @@ test "what a pasted log lacks is marked unknown, and never suggested" (seed: Int
 test "a filler in a steady tide isn't taken for the tide turning" {
   filler = each("-99", "-99.9", "-9,999")
   water = parse("t\t2 m\n10:00\t40\n10:10\t40\n10:20\t{filler}\n10:30\t40", :centimeters)
-  expect advice.suggest(water, Plan(small_pen), small_clip).map(it => it.clip.minute) == []
+  expect advice.suggest(water, plan_with([small_clip]), small_clip).map(it => it.clip.minute) == []
   expect not water.is_known(615)
 }
 

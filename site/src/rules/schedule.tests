@@ -1,9 +1,9 @@
 import ./clip { Clip }
-import ./fixtures { small_clip, small_pen, water }
+import ./fixtures { alone, small_clip, small_pen, water }
 
 test "a row is unknown if any of its feed is, even too little to show" {
   until_ten = water(minute => if minute <= 600 { 0 } else { none })
   pinches = Clip { ..small_clip, minute: 599, rate: 10, pulse_seconds: 2 }
-  expect row(Forecast(until_ten, small_pen, pinches)).current == "unknown"
-  expect row(Forecast(until_ten, small_pen, Clip { ..pinches, pulses: 1 })).current == "measured"
+  expect row(alone(until_ten, small_pen, pinches)).current == "unknown"
+  expect row(alone(until_ten, small_pen, Clip { ..pinches, pulses: 1 })).current == "measured"
 }

@@ -31,7 +31,11 @@ pub live is_unreadable = @saved.is_unreadable
 pub live log = @saved.value.log
 pub live is_sample = Log { ..@log, interval: none } == sample_log
 pub live farm = with_held(@saved.value.plan, @held)
-pub live water = readings.parse(@log.text, @log.unit, interval: @log.interval) catch _ { Currents([], []) }
+
+pub live water = readings.parse(@log.text, @log.unit, interval: @log.interval) catch _ {
+  Currents([], [])
+}
+
 pub live is_log_unreadable = @water.readings.is_empty()
 pub live forecasts = forecast.of_plan(@water, @farm)
 pub live day_outcome = forecast.day_outcome(@forecasts)

@@ -8,7 +8,9 @@ pub view Help(on.close) {
     <div class="stack">
       <h2 tabindex="-1" autofocus>"Planning a day"</h2>
       <ol>
-        <li>"Paste your currents with the logger's interval, and click each pen's name to describe it."</li>
+        <li>
+          "Paste your currents with the logger's interval, and click each pen's name to describe it."
+        </li>
         <li>
           "Add a clip with + or a double click on a lane. Drag it, or use the arrow keys. On a "
           "touch screen, hold it first. Clips take turns, and each waits for the last one's pipe "
@@ -26,8 +28,8 @@ pub view Help(on.close) {
         </li>
         <li>
           "In each meter of their depths, the fish catch a share of what's left, until they have "
-          "no room. A pause of up to a minute gives them more. They're taken to stay hungry all "
-          "day."
+          "no room. A pause of up to a minute gives them more, within a clip or between two. "
+          "They're taken to stay hungry all day."
         </li>
         <li>
           "Time is unknown if the reading on either side of it is incomplete or skipped. It's "

@@ -5,7 +5,6 @@ import ../rules/day
 import ../rules/fall { Fate }
 import ../rules/forecast { Forecast }
 import ../rules/ledger { Ledger, gram }
-import ../rules/pen { Pen }
 import ../state/desk
 import ../state/editing
 import ../words
@@ -19,7 +18,7 @@ pub view Inspector() {
       if editing.complaint is some(text) {
         <p class="note alert warning" role="alert">{text}</p>
       } else {
-        <Appetite clip={chosen.clip} pen={chosen.pen}/>
+        <Appetite chosen={chosen}/>
       }
       <Outcome outcome={chosen.outcome()} cleared_at={chosen.cleared_at()}/>
       <Suggestions chosen={chosen}/>
@@ -112,14 +111,21 @@ view Slider(label: Str, unit: Str, amount: Int, on.slide: Int, ...input) {
 }
 
 // Shows why the rate and the pause matter, even in still water.
-view Appetite(clip: Clip, pen: Pen) {
-  live pulse = clip.rate * clip.pulse_seconds * gram
-  live room = forecast.room_for_pulse(pen, clip, clip.pulses - 1)
+view Appetite(chosen: Forecast) {
+  live pulse = chosen.clip.rate * chosen.clip.pulse_seconds * gram
+  live room = chosen.room_for_pulse(chosen.clip.pulses - 1)
+  live first_room = chosen.room_for_pulse(0)
+  live is_wasteful = @pulse > min(@room, @first_room)
 
-  <p class="note" class.warning={@pulse > @room} class.muted={@pulse <= @room}>
+  <p class="note" class.warning={@is_wasteful} class.muted={not @is_wasteful}>
     "A pulse is {words.grams(@pulse / gram)}, "
-    "and the fish have room for {words.grams(@room / gram)}."
-    if @pulse > @room { " The rest is wasted." }
+    "and the fish have room for {words.grams(@room / gram)}"
+    if @first_room < @room {
+      ", but only {words.grams(@first_room / gram)} of the first."
+    } else {
+      "."
+    }
+    if @is_wasteful { " The rest is wasted." }
   </p>
 }
 

@@ -1,6 +1,6 @@
 import test_tabs { BrowserTab, css, open_tab, role }
 import ../rules/clip { Clip }
-import ../rules/fixtures { small_clip }
+import ../rules/fixtures { big_pulse, slow_eaters, small_clip }
 import ../testing { clock, open_farm }
 
 with test_tabs
@@ -35,6 +35,23 @@ test "a pulse that's more than the fish have room for is pointed out" {
   tab.click("Save")
   expect tab.has_text(css(".note"), "room for 1,200 g. The rest is wasted.")
   expect tab.texts(css(".outcome li b")) == ["2.6 kg", "0.0 kg", "5.4 kg"]
+}
+
+test "the room for a first pulse follows the pen's last clip" {
+  next = Clip { ..big_pulse(661), rate: 200, pause_seconds: 60 }
+  tab = open_farm(clips: [big_pulse(660), next], pens: [slow_eaters])
+  tab.click("Show the clip at 11:01")
+  expect tab.texts(css(".note.warning"))
+    == ["A pulse is 10,000 g, and the fish have room for 6,000 g. The rest is wasted."]
+  tab.type("Repeat", "2")
+  expect tab.has_text(
+    css(".note.warning"),
+    "room for 11,000 g, but only 6,000 g of the first. The rest is wasted.",
+  )
+  expect tab.texts(css(".outcome li b")) == ["16.0 kg", "0.0 kg", "4.0 kg"]
+  set_start(tab, "11:02")
+  expect tab.texts(css(".note.muted"))
+    == ["A pulse is 10,000 g, and the fish have room for 11,000 g."]
 }
 
 test "every slider can go to both of its ends" {

@@ -55,7 +55,7 @@ test "ten pulses are eaten alike, as one clip or as ten" {
 
 test "the fish are rested again once the clip before is further off, in another pen or gone" {
   tab = open_in_still_water([big_pulse(480), big_pulse(481)])
-  tab.click("Small at 08:01")
+  tab.click("Show the clip at 08:01")
   for (field, typed) in [("Start time", "08:02"), ("Pen to feed", "Twin")] {
     expect eaten(tab) == ["11.0", "6.0"]
     tab.type(field, typed)
@@ -64,7 +64,7 @@ test "the fish are rested again once the clip before is further off, in another 
     tab.click("Undo")
   }
 
-  tab.click("Small at 08:00")
+  tab.click("Show the clip at 08:00")
   tab.click("Delete clip")
   expect eaten(tab) == ["11.0"]
 }

@@ -39,7 +39,7 @@ view Choices(clip: Clip, outcome: Ledger) {
 
 view Choice(offered: Suggestion, outcome: Ledger) {
   live start = day.minute_text(offered.clip.minute)
-  live saving = words.in_tenths(outcome).lost() - words.in_tenths(offered.outcome).lost()
+  live saving = words.tenths_saved(desk.day_outcome, offered.saving)
 
   <button class="plain choice" on.click={editing.adjust(offered.clip, none)}>
     <b><span class="sr-only">"Move to "</span>{@start}</b>

@@ -61,7 +61,7 @@ test "a move out of unknown water isn't reported as a move to slacker water" {
 
 test "a suggestion's saving includes the rest that it gives the pen's next clip" {
   tab = open_farm(clips: [big_pulse(600), big_pulse(601)], pens: [slow_eaters])
-  tab.click("Small at 10:00")
+  tab.click("Show the clip at 10:00")
 
   // This clip's 7.7 kg eaten becomes 11.0, and the next one's 4.2 becomes 7.7.
   expect tab.texts(css(".timeline h2")) == ["The day loses 38.1 kg of 50.0 kg (76%)"]
@@ -72,7 +72,7 @@ test "a suggestion's saving includes the rest that it gives the pen's next clip"
 
 test "a time isn't suggested if it takes more from the pen's next clip than it saves" {
   tab = open_farm(clips: [big_pulse(600), big_pulse(656)], pens: [slow_eaters])
-  tab.click("Small at 10:00")
+  tab.click("Show the clip at 10:00")
 
   // At 10:55 this clip would gain 3.3 kg, but the one at 10:56 would lose 5.0.
   expect tab.texts(css(".choice > *")) == ["Move to 11:00", "0 cm/s · 56% lost", "saves 3.3 kg"]
