@@ -45,8 +45,12 @@ fn outcome_of(currents: Currents, pen: Pen, clip: Clip, rest: Rest) -> Ledger {
 // How much more the other clips lose because this one cuts their rest short. Few do, so this is far
 // quicker than replaying the day.
 fn cost_to_others(currents: Currents, pens: [Pen], others: [Clip], clip: Clip) -> Int {
+  claim result == others.sum(other => extra_loss(currents, pens, others, clip, other))
+
   var cost = 0
-  for other in others {
+  for at, other in others {
+    invariant cost == others[..at].sum(it => extra_loss(currents, pens, others, clip, it))
+
     cut_short = rest_between(clip, other)
     if cut_short == full_rest { continue }
     rest = rest_before(others, other)
@@ -89,6 +93,7 @@ spec fn loss_in(currents: Currents, pens: [Pen], clip: Clip, rest: Rest) -> Int 
 
 // What a day of these clips loses.
 spec fn day_loss(currents: Currents, pens: [Pen], clips: [Clip]) -> Int {
+  opaque
   clips.sum(clip => loss_in(currents, pens, clip, rest_before(clips, clip)))
 }
 
@@ -128,8 +133,9 @@ fn better_starts(currents: Currents, plan: Plan, clip: Clip) -> List<Suggestion>
   pen = plan.pens[clip.pen]
   speed_now = known_speed(currents, pen, clip)
   is_all_known = currents.covers(span(pen, clip))
+  at = plan.clips.find(clip) else panic("the clip is in the plan")
   var others = plan.clips
-  _ = others.remove(plan.clips.find(clip) else panic("the clip is in the plan"))
+  _ = others.remove(at)
   cost_now = outcome_of(currents, pen, clip, rest_before(others, clip)).lost()
     + cost_to_others(currents, plan.pens, others, clip)
   var found = List<Suggestion>()
@@ -143,7 +149,13 @@ fn better_starts(currents: Currents, plan: Plan, clip: Clip) -> List<Suggestion>
     cost = outcome.lost() + cost_to_others(currents, plan.pens, others, moved)
     saving = cost_now - cost
     if saving * 100 >= outcome.total() {
-      found.push(Suggestion { clip: moved, speed, outcome, cost, saving })
+      proof a_move_saves_the_difference(currents, plan.pens, plan.clips, at, others, moved)
+      suggestion = Suggestion { clip: moved, speed, outcome, cost, saving }
+      prove cost_now == added_loss(currents, plan.pens, others, clip)
+      prove cost == added_loss(currents, plan.pens, others, moved)
+      prove is_good_move(currents, pen, clip, moved)
+      prove suggestion.is_sound(currents, plan, clip)
+      found.push(suggestion)
     }
   }
 
@@ -163,7 +175,9 @@ pub fn improve(currents: Currents, plan: Plan) -> Plan {
     invariant every i in at..queue.size { improved.clips.has(queue[i]) }
 
     best = suggest(currents, improved, worst).first() else continue
+    spec was = improved
     improved.put(best.clip) catch _ { panic("there's room for a suggestion") }
+    proof a_suggestion_adds_to_the_saving(currents, plan, was, improved, worst, best)
   }
 
   improved
@@ -192,9 +206,39 @@ spec fn has_only_good_moves(currents: Currents, before: Plan, after: Plan) -> Bo
 spec fn saves_enough(currents: Currents, before: Plan, after: Plan) -> Bool {
   saving =
     day_loss(currents, before.pens, before.clips) - day_loss(currents, before.pens, after.clips)
-  saving * 100
-    >= range_list(0, before.clips.size)
-      .sum(i => if after.clips.get(i) == before.clips[i] { 0 } else { feed_in(before.clips[i]) })
+  saving >= 0 and saving * 100 >= feed_moved(before.clips, after.clips)
+}
+
+spec fn feed_moved(before: [Clip], after: [Clip]) -> Int {
+  opaque
+  range_list(0, before.size).sum(i => feed_if_moved(before, after, i))
+}
+
+spec fn feed_if_moved(before: [Clip], after: [Clip], i: Int) -> Int {
+  if before.get(i) is some(clip) and after.get(i) != clip { feed_in(clip) } else { 0 }
+}
+
+// In the figures of the timeline's heading, a suggestion saves what it says, and so does no harm.
+pub proof fn a_suggestion_saves_what_it_says(
+  currents: Currents,
+  plan: Plan,
+  at: Size,
+  taken: Suggestion,
+  after: Plan,
+) {
+  require at < plan.clips.size
+  require suggest(currents, plan, plan.clips[at]) returns _
+  require suggest(currents, plan, plan.clips[at]).has(taken)
+  require after.pens == plan.pens and after.clips == plan.clips.with_item_at(at, taken.clip)
+  require can_be_replayed(currents, plan) and can_be_replayed(currents, after)
+  claim whole_day(currents, plan).written_off() - whole_day(currents, after).written_off()
+    == taken.saving
+  claim taken.saving > 0
+
+  the_day_is_its_clips(currents, plan)
+  the_day_is_its_clips(currents, after)
+  prove plan.clips.find(plan.clips[at]) == at
+  prove taken.is_sound(currents, plan, plan.clips[at])
 }
 
 // The harm that "Move all" must never do, in the figures of the timeline's heading.

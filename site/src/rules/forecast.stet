@@ -1,10 +1,12 @@
 // Replays the currents through a clip, a pulse at a time.
-import ./clip { Clip }
+import ./clip { Clip, PulseSeconds, Rate }
 import ./currents { Currents, Period }
 import ./fall { Fall }
 import ./ledger { Ledger, gram }
 import ./pen { Pen }
 import ./plan { Plan }
+
+part proofs/forecast
 
 // After a pause of this many seconds, the fish have swallowed the last pulse. A longer one adds
 // nothing to what they can take from the next.
@@ -14,6 +16,9 @@ pub const full_rest = 60
 pub type Rest = Int where 0 <= it <= full_rest
 
 pub type Blower = idle | blowing(pulse: Int) | pausing(after_pulse: Int) | clearing(seconds: Int)
+
+// Its start is in seconds from midnight, and `rest` is the pause before it.
+data Pulse { start: Int, seconds: PulseSeconds, rate: Rate, rest: Rest }
 
 // `rest` comes before the first pulse. `falls` has one for each pulse, which every second of that
 // pulse follows.
@@ -28,8 +33,13 @@ pub type Forecast {
 
 pub fn Forecast.new(currents: Currents, pen: Pen, clip: Clip, rest: Rest) -> Forecast {
   claim result.clip == clip and result.pen == pen and result.rest == rest
+  claim result.follows(currents)
 
-  falls = List.filled_by(clip.pulses, index => pulse_fall(currents, pen, clip, rest, index))
+  var falls = List<Fall>()
+  for index in 0..clip.pulses {
+    falls.push(pulse_fall(currents, pen, pulse_of(clip, rest, index)))
+  }
+
   Forecast { clip, pen, rest, falls }
 }
 
@@ -38,6 +48,10 @@ pub fn of_plan(currents: Currents, plan: Plan) -> List<Forecast> {
   claim is_permutation(result.map(it => it.clip), plan.clips)
   claim every i in 1..result.size { result[i - 1].clip.minute <= result[i].clip.minute }
   claim every it in result { it.is_from(plan) }
+  claim every it in result {
+    it.rest == rest_before(plan.clips, it.clip) and it.follows(currents)
+  }
+
   claim every it in result {
     identical(it, Forecast(currents, it.pen, it.clip, rest_before(plan.clips, it.clip)))
   }
@@ -69,28 +83,34 @@ pub fn wet_period(pen: Pen, from: Int, to: Int) -> Period {
   Period { from: (from + pen.pipe_seconds()) / 60, to: last.ceil_div(60) }
 }
 
-fn pulse_fall(currents: Currents, pen: Pen, clip: Clip, rest: Rest, index: Int) -> Fall {
-  claim result.amount == clip.rate * gram and result.ends_in(pen)
+// `rest` comes before the clip's first pulse.
+fn pulse_of(clip: Clip, rest: Rest, index: Int) -> Pulse {
+  Pulse {
+    start: clip.pulse_start(index),
+    seconds: clip.pulse_seconds,
+    rate: clip.rate,
+    rest: if index == 0 { rest } else { min(clip.pause_seconds, full_rest) },
+  }
+}
 
-  amount = clip.rate * gram
-  start = clip.pulse_start(index)
-  if not currents.covers(wet_period(pen, start, start + clip.pulse_seconds)) {
+fn pulse_fall(currents: Currents, pen: Pen, pulse: Pulse) -> Fall {
+  claim result.amount == pulse.rate * gram and result.ends_in(pen)
+
+  amount = pulse.rate * gram
+  if not currents.covers(wet_period(pen, pulse.start, pulse.start + pulse.seconds)) {
     return Fall.unknown(pen, amount)
   }
 
-  middle_lands = start + clip.pulse_seconds / 2 + pen.pipe_seconds()
+  middle_lands = pulse.start + pulse.seconds / 2 + pen.pipe_seconds()
   drift = fall.drift_from(currents, pen, middle_lands) else panic("the readings cover the pulse")
-  Fall(pen, amount, room_for_pulse(pen, clip, rest, index) / clip.pulse_seconds, drift)
+  Fall(pen, amount, room_for(pen, pulse) / pulse.seconds, drift)
 }
 
 // The milligrams of a pulse that the fish can swallow.
-fn room_for_pulse(pen: Pen, clip: Clip, rest: Rest, index: Int) -> Int {
-  pause = if index == 0 { rest } else { min(clip.pause_seconds, full_rest) }
-  pen.appetite * gram * (clip.pulse_seconds + pause)
-}
+fn room_for(pen: Pen, pulse: Pulse) -> Int { pen.appetite * gram * (pulse.seconds + pulse.rest) }
 
 pub fn Forecast.room_for_pulse(self, index: Int) -> Int {
-  room_for_pulse(@pen, @clip, @rest, index)
+  room_for(@pen, pulse_of(@clip, @rest, index))
 }
 
 pub fn Forecast.cleared_at(self) -> Int { @clip.end() + @pen.pipe_seconds() }
@@ -217,6 +237,12 @@ pub spec fn Forecast.holds_blower(self, time: Int) -> Bool {
   @clip.start() < time < @clip.end() + @pen.pipe_seconds()
 }
 
+pub spec fn Forecast.follows(self, currents: Currents) -> Bool {
+  every index, it in @falls {
+    it == pulse_fall(currents, @pen, pulse_of(@clip, @rest, index))
+  }
+}
+
 pub spec fn Forecast.is_from(self, plan: Plan) -> Bool {
   plan.clips.has(@clip) and plan.pens.get(@clip.pen) == @pen
 }
@@ -229,10 +255,11 @@ pub proof fn no_feed_is_stranded(plan: Plan, running: Forecast, other: Forecast,
   claim other.ledger_at(time).in_pipe == 0
 }
 
+spec fn pulse_end(clip: Clip, index: Int) -> Int { clip.pulse_start(index) + clip.pulse_seconds }
+
 spec fn ends_a_pulse(plan: Plan, pen: Int, second: Int) -> Bool {
   any clip in plan.clips {
-    clip.pen == pen
-      and any index in 0..clip.pulses { clip.pulse_start(index) + clip.pulse_seconds == second }
+    clip.pen == pen and any index in 0..clip.pulses { pulse_end(clip, index) == second }
   }
 }
 
@@ -256,4 +283,9 @@ pub proof fn only_the_pulses_matter(
   require i < a.clip.pulses and j < b.clip.pulses and a.clip.pulse_start(i) == b.clip.pulse_start(j)
   require a.clip.pulse_seconds == b.clip.pulse_seconds and a.clip.rate == b.clip.rate
   claim a.falls[i] == b.falls[j]
+
+  the_pause_is_since_the_last_pulse(one, a.clip, i)
+  the_pause_is_since_the_last_pulse(other, b.clip, j)
+  prove a.rest == rest_before(one.clips, a.clip) and b.rest == rest_before(other.clips, b.clip)
+  prove pulse_of(a.clip, a.rest, i) == pulse_of(b.clip, b.rest, j)
 }

@@ -1,6 +1,6 @@
 import random
 import sim
-import ./clip { PauseSeconds, Rate }
+import ./clip { PauseSeconds }
 import ./currents { Speed }
 import ./fixtures { alone, crowded_plan, small_clip, small_pen, water }
 

@@ -44,3 +44,110 @@ proof fn moves_keep_the_feed(before: [Clip], after: [Clip]) {
 
   if before.size > 0 { moves_keep_the_feed(before[1..], after[1..]) }
 }
+
+// How much more `other` loses once `clip` has joined the others.
+spec fn extra_loss(
+  currents: Currents,
+  pens: [Pen],
+  others: [Clip],
+  clip: Clip,
+  other: Clip,
+) -> Int {
+  rest = rest_before(others, other)
+  cut_short = rest_between(clip, other)
+  if rest <= cut_short { return 0 }
+  loss_in(currents, pens, other, cut_short) - loss_in(currents, pens, other, rest)
+}
+
+spec fn added_loss(currents: Currents, pens: [Pen], others: [Clip], clip: Clip) -> Int {
+  loss_in(currents, pens, clip, rest_before(others, clip))
+    + others.sum(other => extra_loss(currents, pens, others, clip, other))
+}
+
+proof fn the_shorter_rest_counts(clips: [Clip], at: Size, others: [Clip], clip: Clip) {
+  require at < clips.size and others == clips.without(at)
+  claim rest_before(clips, clip) == min(rest_before(others, clip), rest_between(clips[at], clip))
+
+  prove every it in others { clips.has(it) }
+  prove every it in clips { it == clips[at] or others.has(it) }
+}
+
+proof fn a_clip_adds_to_the_day(
+  currents: Currents,
+  pens: [Pen],
+  clips: [Clip],
+  at: Size,
+  others: [Clip],
+) {
+  require at < clips.size and others == clips.without(at)
+  claim rest_before(clips, clips[at]) == rest_before(others, clips[at])
+  claim day_loss(currents, pens, clips)
+    == day_loss(currents, pens, others) + added_loss(currents, pens, others, clips[at])
+
+  clip = clips[at]
+  the_shorter_rest_counts(clips, at, others, clip)
+  prove every it in others {
+    loss_in(currents, pens, it, rest_before(clips, it))
+      == loss_in(currents, pens, it, rest_before(others, it))
+        + extra_loss(currents, pens, others, clip, it)
+  } by {
+    the_shorter_rest_counts(clips, at, others, it)
+  }
+
+  sum_without(clips, at, it => loss_in(currents, pens, it, rest_before(clips, it)))
+  sums_add(
+    others,
+    it => loss_in(currents, pens, it, rest_before(others, it)),
+    it => extra_loss(currents, pens, others, clip, it),
+    it => loss_in(currents, pens, it, rest_before(clips, it)),
+  )
+}
+
+proof fn sums_add(clips: [Clip], f: fn(Clip) -> Int, g: fn(Clip) -> Int, both: fn(Clip) -> Int) {
+  require every it in clips { both(it) == f(it) + g(it) }
+  claim clips.sum(both) == clips.sum(f) + clips.sum(g)
+
+  if clips.size > 0 { sums_add(clips[1..], f, g, both) }
+}
+
+proof fn a_move_saves_the_difference(
+  currents: Currents,
+  pens: [Pen],
+  clips: [Clip],
+  at: Size,
+  others: [Clip],
+  moved: Clip,
+) {
+  require at < clips.size and others == clips.without(at)
+
+  spec after = clips.with_item_at(at, moved)
+  claim rest_before(after, moved) == rest_before(others, moved)
+  claim day_loss(currents, pens, clips) - day_loss(currents, pens, after)
+    == added_loss(currents, pens, others, clips[at]) - added_loss(currents, pens, others, moved)
+
+  a_clip_adds_to_the_day(currents, pens, clips, at, others)
+  a_clip_adds_to_the_day(currents, pens, clips.with_item_at(at, moved), at, others)
+}
+
+proof fn a_suggestion_adds_to_the_saving(
+  currents: Currents,
+  plan: Plan,
+  was: Plan,
+  now: Plan,
+  clip: Clip,
+  taken: Suggestion,
+) {
+  require has_only_good_moves(currents, plan, was) and saves_enough(currents, plan, was)
+  require taken.is_sound(currents, was, clip)
+  require was.clips.find(clip) is some(at) and now.clips == was.clips.with_item_at(at, taken.clip)
+  claim saves_enough(currents, plan, now)
+
+  at = was.clips.find(clip) else return
+  prove feed_in(plan.clips[at]) == feed_in(clip)
+  sum_differs_at(
+    range_list(0, plan.clips.size),
+    at,
+    i => feed_if_moved(plan.clips, was.clips, i),
+    i => feed_if_moved(plan.clips, now.clips, i),
+  )
+}
