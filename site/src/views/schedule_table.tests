@@ -1,4 +1,4 @@
-import test_tabs { BrowserTab, css }
+import test_tabs { BrowserTab, css, open_tab }
 import ../rules/clip { Clip }
 import ../rules/fixtures { big_pulse, slow_eaters, small_clip }
 import ../rules/pen { Pen }
@@ -67,4 +67,33 @@ test "the fish are rested again once the clip before is further off, in another 
   tab.click("Show the clip at 08:00")
   tab.click("Delete clip")
   expect eaten(tab) == ["11.0"]
+}
+
+// The last column, in the table and then in a new download.
+fn sources(tab: BrowserTab) -> List<Text> {
+  tab.click("Download CSV")
+  files = tab.downloads()
+  lines = files[files.size - 1].body.utf8_lossy().lines()
+  [
+    tab.texts(css("tbody tr:has(button) > :last-child")).join(" "),
+    lines[1..].map(line => line.cut_last(',').1 else "").join(" "),
+  ]
+}
+
+test "the schedule and its file say when the currents are the sample's" {
+  set_time_limit(120s)
+  tab = open_tab("/")
+  expect sources(tab) == List.filled(2, Text("sample sample sample unknown sample sample"))
+
+  tab.click("Paste currents")
+  tab.click("Fill in the sample")
+  tab.type("Logger's interval (minutes)", "10")
+  tab.click("Use these readings")
+  expect sources(tab) == List.filled(2, Text("sample sample sample unknown sample sample"))
+
+  tab.click("Paste currents")
+  tab.paste("Readings", steady_log(10))
+  tab.click("Use these readings")
+  expect sources(tab)
+    == List.filled(2, Text("measured measured measured measured measured measured"))
 }
