@@ -1,4 +1,5 @@
 import test_tabs { css, open_blank_tab, open_tab, role }
+import ./rules/sample
 import ./testing { open_farm, small_log }
 
 with test_tabs
@@ -8,6 +9,27 @@ test "a first visit shows the sample farm, with feed drifting out and a better t
   expect tab.count(css(".clip")) == 6
   expect tab.count(css(".gap")) == 2
   expect tab.attribute(css(".pellets .drifted"), "d") != "" and tab.count(css(".choice")) == 3
+}
+
+test "nothing is called measured while the sample's readings are in use, however they're written" {
+  set_time_limit(120s)
+  (pasted, interval) = each(
+    (sample.readings, ""),
+    (sample.readings, "15"),
+    (Text(sample.readings.trim().replace(", ", "\t")), ""),
+  )
+  tab = open_tab("/")
+  tab.click("Paste currents")
+  tab.paste("Readings", pasted)
+  tab.type("Logger's interval (minutes)", interval)
+  tab.click("Use these readings")
+  expect tab.is_visible("Sample currents")
+
+  // These are in the tide, in a gap and at slack water.
+  for start in ["09:25", "13:25", "19:10"] {
+    tab.click("Show the clip at {start}")
+    expect not tab.has_text(css("main"), "measured")
+  }
 }
 
 test "the keys do what the help says" {
