@@ -1,9 +1,11 @@
 // The made-up farm that a first visit shows.
 import math { tau }
 import ./clip { Clip }
+import ./currents { Currents, Reading }
 import ./day { minutes_in_day }
 import ./pen { Pen }
 import ./plan { Plan }
+import ./readings as reader
 
 const depths = [1, 4, 8, 12, 18]
 
@@ -11,6 +13,11 @@ const depths = [1, 4, 8, 12, 18]
 const tide_period = 745.0
 
 pub const readings: Text = write_readings()
+
+const rows: List<Reading> = reader.parse(readings, :centimeters).readings
+
+// Neither the interval nor the way that the text is laid out makes these readings real.
+pub fn is_source_of(currents: Currents) -> Bool { currents.readings == rows }
 
 // The logger is down over the midday slack, and one sensor drops out in the evening.
 fn write_readings() -> Text {

@@ -7,6 +7,9 @@ import ./ledger
 
 pub type Kilograms = Decimal(1)
 
+// Where the readings came from.
+pub type Source = measured | sample
+
 pub data Row {
   id: Int,
   start: Text,
@@ -39,9 +42,10 @@ pub const columns: List<(Text, Text)> = [
   ("current", "Current"),
 ]
 
-pub fn row(planned: Forecast) -> Row {
+pub fn row(planned: Forecast, source: Source) -> Row {
   claim result.eaten.units + result.lost.units == result.sent.units
   claim result.sent.units == (planned.clip.grams() + 50) / 100
+  claim if source == :sample { result.current != "measured" }
 
   clip = planned.clip
   outcome = planned.outcome()
@@ -58,7 +62,7 @@ pub fn row(planned: Forecast) -> Row {
     sent: Kilograms.units(tenths.total()),
     eaten: Kilograms.units(tenths.eaten),
     lost: Kilograms.units(tenths.lost()),
-    current: if outcome.unknown > 0 { "unknown" } else { "measured" },
+    current: if outcome.unknown > 0 { "unknown" } else { source.name },
   }
 }
 

@@ -8,6 +8,7 @@ import ../rules/forecast { Forecast }
 import ../rules/plan { Plan }
 import ../rules/readings { Unit }
 import ../rules/sample
+import ../rules/schedule { Source }
 
 // The readings are kept as they were pasted, so that they can be corrected.
 pub data Log { text: Text, unit: Unit, interval: Interval? = none }
@@ -29,13 +30,14 @@ pub live is_holding = @held is not none
 
 pub live is_unreadable = @saved.is_unreadable
 pub live log = @saved.value.log
-pub live is_sample = Log { ..@log, interval: none } == sample_log
 pub live farm = with_held(@saved.value.plan, @held)
 
 pub live water = readings.parse(@log.text, @log.unit, interval: @log.interval) catch _ {
   Currents([], [])
 }
 
+pub live is_sample = sample.is_source_of(@water)
+pub live source: Source = if @is_sample { :sample } else { :measured }
 pub live is_log_unreadable = @water.readings.is_empty()
 pub live forecasts = forecast.of_plan(@water, @farm)
 pub live day_outcome = forecast.day_outcome(@forecasts)

@@ -12,7 +12,7 @@ fn show_clip(id: Int) {
 }
 
 pub view ScheduleTable() {
-  live rows = desk.forecasts.map(it => schedule.row(it))
+  live rows = desk.forecasts.map(it => schedule.row(it, desk.source))
   live columns = schedule.columns.map(((field, heading)) => data_table.column(field, heading))
   live table = data_table.table(@rows, row => "{row.id}", @columns, default_sort: "start")
 

@@ -31,7 +31,7 @@ view Choices(clip: Clip, outcome: Ledger) {
   for it in @found key it.clip.minute { <Choice offered={it} outcome={outcome}/> }
   if @found.is_empty() {
     <p>
-      "There's nothing better within two hours, among the times that are measured and "
+      "There's nothing better within two hours, among the times that have readings and "
       "have the blower free."
     </p>
   }
@@ -46,7 +46,7 @@ view Choice(offered: Suggestion, outcome: Ledger) {
     <small>"{words.speed(offered.speed)} · {words.percent_lost(offered.outcome)} lost"</small>
     // Nothing can be said to be saved against a loss that isn't known.
     <em>
-      if outcome.unknown > 0 { "measured" } else { "saves {words.kilograms(@saving)}" }
+      if outcome.unknown > 0 { {desk.source.name} } else { "saves {words.kilograms(@saving)}" }
     </em>
   </button>
 }
