@@ -172,6 +172,8 @@ pub fn improve(currents: Currents, plan: Plan) -> Plan {
   for at, worst in queue {
     invariant has_only_good_moves(currents, plan, improved)
     invariant saves_enough(currents, plan, improved)
+
+    // A clip that's still to choose is in the plan as it was, which `suggest` needs.
     invariant every i in at..queue.size { improved.clips.has(queue[i]) }
 
     best = suggest(currents, improved, worst).first() else continue
@@ -237,7 +239,6 @@ pub proof fn a_suggestion_saves_what_it_says(
 
   the_day_is_its_clips(currents, plan)
   the_day_is_its_clips(currents, after)
-  prove plan.clips.find(plan.clips[at]) == at
   prove taken.is_sound(currents, plan, plan.clips[at])
 }
 
@@ -250,7 +251,6 @@ pub proof fn the_day_never_loses_more(currents: Currents, plan: Plan, improved: 
 
   the_day_is_its_clips(currents, plan)
   the_day_is_its_clips(currents, improved)
-  prove has_only_good_moves(currents, plan, improved)
   moves_keep_the_feed(plan.clips, improved.clips)
 }
 

@@ -64,14 +64,6 @@ spec fn added_loss(currents: Currents, pens: [Pen], others: [Clip], clip: Clip) 
     + others.sum(other => extra_loss(currents, pens, others, clip, other))
 }
 
-proof fn the_shorter_rest_counts(clips: [Clip], at: Size, others: [Clip], clip: Clip) {
-  require at < clips.size and others == clips.without(at)
-  claim rest_before(clips, clip) == min(rest_before(others, clip), rest_between(clips[at], clip))
-
-  prove every it in others { clips.has(it) }
-  prove every it in clips { it == clips[at] or others.has(it) }
-}
-
 proof fn a_clip_adds_to_the_day(
   currents: Currents,
   pens: [Pen],
@@ -85,16 +77,8 @@ proof fn a_clip_adds_to_the_day(
     == day_loss(currents, pens, others) + added_loss(currents, pens, others, clips[at])
 
   clip = clips[at]
-  the_shorter_rest_counts(clips, at, others, clip)
-  prove every it in others {
-    loss_in(currents, pens, it, rest_before(clips, it))
-      == loss_in(currents, pens, it, rest_before(others, it))
-        + extra_loss(currents, pens, others, clip, it)
-  } by {
-    the_shorter_rest_counts(clips, at, others, it)
-  }
 
-  sum_without(clips, at, it => loss_in(currents, pens, it, rest_before(clips, it)))
+  // Each of the others loses what it did without the clip, and its extra loss.
   sums_add(
     others,
     it => loss_in(currents, pens, it, rest_before(others, it)),

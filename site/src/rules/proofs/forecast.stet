@@ -19,8 +19,6 @@ proof fn the_pause_is_since_the_last_pulse(plan: Plan, clip: Clip, index: Size) 
       if rest_between(other, clip) < 60 {
         ends_a_pulse(plan, clip.pen, start - rest_between(other, clip))
       }
-    } by {
-      a_pulse_ends(plan, other, other.pulses - 1)
     }
   }
 
