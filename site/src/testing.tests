@@ -5,7 +5,7 @@ import ./rules/clip { Clip }
 import ./rules/day
 import ./rules/fixtures { small_clip, small_pen }
 import ./rules/pen { Pen }
-import ./rules/plan { Plan }
+import ./rules/plan { Hours, Plan }
 import ./state/desk { Log, Work }
 
 // From 06:00 to 18:00 the water runs at 40 cm/s. But it's still from 11:00 to 11:10, and the
@@ -42,8 +42,10 @@ pub fn open_farm(
   clips: [Clip] = [small_clip],
   readings: Str = small_log,
   pens: [Pen] = small_pens,
+  hours: Hours = Hours {},
 ) -> BrowserTab {
   var plan = Plan(pens[0])
+  plan.set_hours(hours)
   for pen in pens[1..] { plan.add_pen(pen) }
   for clip in clips { plan.put(clip) }
 
@@ -63,4 +65,11 @@ pub fn clock(tab: BrowserTab) -> Text { tab.texts(role(:timer))[0] }
 
 pub fn go_to(tab: BrowserTab, hour: Int, minute: Int, second: Int = 0) {
   tab.type("Time of day", "{(hour * 60 + minute) * 60 + second}")
+}
+
+pub fn set_hours(tab: BrowserTab, opening: Str, closing: Str) {
+  tab.click(css("button", showing: "Hours "))
+  tab.type("Opening", opening)
+  tab.type("Closing", closing)
+  tab.click("Save")
 }

@@ -7,7 +7,17 @@ import ./pen { Name, Pen }
 
 pub type Refusal = blower_busy(Clip) | past_midnight | no_such_pen | name_taken
 
-pub type Plan { pub readonly pens: List<Pen>, pub readonly clips: List<Clip> }
+// When the farm feeds.
+pub data Hours { opens: Minute = 0, closes: Minute = minutes_in_day } where opens < closes
+
+pub Hours is Json
+
+// The hours bind only the page's own choices. The operator may put a clip outside them.
+pub type Plan {
+  pub readonly pens: List<Pen>,
+  pub readonly clips: List<Clip>,
+  pub readonly hours: Hours = Hours {},
+}
   claim @pens.size >= 1
   claim every clip in @clips { is_in_day(@pens, clip) }
   // No clip starts until the one before it has ended and its pipe has cleared.
@@ -77,7 +87,7 @@ pub fn Plan.put(edit self, clip: Clip) {
     }
   }
 
-  claim @pens == old @pens
+  claim @pens == old @pens and @hours == old @hours
 
   if objection(@pens, @clips, clip) is some(refusal) { fail refusal }
   if @clips.find_where(other => other.id == clip.id) is some(at) {
@@ -89,9 +99,15 @@ pub fn Plan.put(edit self, clip: Clip) {
 
 pub fn Plan.remove(edit self, id: Int) {
   claim @clips == (old @clips).filter(clip => clip.id != id)
-  claim @pens == old @pens
+  claim @pens == old @pens and @hours == old @hours
 
   @clips.retain(clip => clip.id != id)
+}
+
+pub fn Plan.set_hours(edit self, hours: Hours) {
+  claim @hours == hours and @pens == old @pens and @clips == old @clips
+
+  @hours = hours
 }
 
 // The clip at the nearest start to `wanted` for which the blower is free. A tie goes to the later.
@@ -145,6 +161,7 @@ pub fn Plan.add_pen(edit self, take pen: Pen) {
   claim fails == old @has_pen_named(pen.name)
   claim if fails { identical(self, old self) }
   claim if succeeds { @pens == old @pens + [pen] and @clips == old @clips }
+  claim @hours == old @hours
 
   if @has_pen_named(pen.name) { fail Refusal.name_taken }
   @pens.push(pen)
@@ -154,6 +171,7 @@ pub fn Plan.add_pen(edit self, take pen: Pen) {
 pub fn Plan.replace_pen(edit self, position: Size, take pen: Pen) {
   claim if old @has_distinct_names() { @has_distinct_names() }
   claim if fails { identical(self, old self) }
+  claim @hours == old @hours
   claim if succeeds {
     @pens == (old @pens).with_item_at(position, pen) and @clips == old @clips
   }
@@ -179,6 +197,7 @@ pub fn Plan.remove_pen(edit self, position: Size) {
   require position < @pens.size and @pens.size > 1
   spec kept = (old @clips).filter(clip => clip.pen != position)
   claim @pens == (old @pens).without(position) and @clips.size == kept.size
+  claim @hours == old @hours
 
   // Each of the other clips still sends the same feed, at the same time, to the same pen.
   claim every i, clip in @clips {

@@ -4,7 +4,7 @@ import ./clip { Clip }
 import ./currents { Currents, Reading }
 import ./day { minutes_in_day }
 import ./pen { Pen }
-import ./plan { Plan }
+import ./plan { Hours, Plan }
 import ./readings as reader
 
 const depths = [1, 4, 8, 12, 18]
@@ -45,6 +45,7 @@ fn speed(minute: F64, depth: F64) -> F64 {
 
 pub fn plan() -> Plan {
   var farm = Plan(Pen { name: "Inner", pipe_length: 180 })
+  farm.set_hours(Hours { opens: 6 * 60, closes: 20 * 60 })
   others = [
     Pen { name: "Middle", pipe_length: 320 },
     Pen { name: "Outer", pipe_length: 540, width: 38, net_depth: 18, ration: 600 },

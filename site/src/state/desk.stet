@@ -5,7 +5,7 @@ import extra/undo
 import ../rules/clip { Clip }
 import ../rules/currents { Currents, Interval }
 import ../rules/forecast { Forecast }
-import ../rules/plan { Plan }
+import ../rules/plan { Hours, Plan }
 import ../rules/readings { Unit }
 import ../rules/sample
 import ../rules/schedule { Source }
@@ -78,6 +78,12 @@ fn save(take work: Work, run: (Int, Control)? = none) {
 }
 
 pub fn set_plan(take plan: Plan) { save(Work { plan, log: @log }) }
+
+pub fn set_hours(hours: Hours) {
+  var plan = @farm
+  plan.set_hours(hours)
+  set_plan(plan)
+}
 
 pub fn set_log(take pasted: Log) { save(Work { plan: @farm, log: pasted }) }
 

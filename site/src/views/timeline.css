@@ -69,6 +69,9 @@ path { fill: var(--tone) }
   writing-mode: vertical-rl;
 }
 
+.closed, .shade { background: light-dark(#1c2b3a30, #00000080) }
+.closed { position: absolute; inset-block: 0; pointer-events: none }
+
 .scrubber { height: 80px }
 
 @media (width < 700px) {

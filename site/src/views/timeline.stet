@@ -64,6 +64,8 @@ pub view Timeline() {
           <CurrentChart/>
           <Lanes/>
           <UnknownPeriods/>
+          <Closed from={0} to={desk.farm.hours.opens}/>
+          <Closed from={desk.farm.hours.closes} to={day.minutes_in_day}/>
           <Playhead/>
         </div>
       </div>
@@ -85,6 +87,7 @@ view Legend() {
     <li><i class="swatch eaten"></i>"clip, with % lost"</li>
     <li><i class="swatch risk"></i>"would drift out"</li>
     <li><i class="swatch unknown"></i>"unknown"</li>
+    <li><i class="swatch shade"></i>"closed"</li>
   </ul>
 }
 
@@ -151,6 +154,18 @@ view UnknownPeriods() {
     >
       <span>"unknown"</span>
     </div>
+  }
+}
+
+view Closed(from: Int, to: Int) {
+  if from < to {
+    <div
+      class="closed"
+      role="img"
+      aria-label="Outside feeding hours, {words.minutes(from, to)}"
+      style.left="{across(from * 60)}%"
+      style.width="{across((to - from) * 60)}%"
+    ></div>
   }
 }
 

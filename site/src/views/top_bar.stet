@@ -2,13 +2,16 @@
 import icons { Icon }
 import ../state/desk
 import ../state/pens
+import ../words
 import ./help { Help }
+import ./hours_dialog { HoursDialog }
 import ./pen_dialog { PenDialog }
 import ./readings_dialog { ReadingsDialog }
 
 pub view TopBar() {
   var is_pasting = false
   var wants_help = false
+  var is_setting_hours = false
 
   <header class="top">
     <h1><Icon name={icons.fish}/>"Salmon Feed Pulse Planner"</h1>
@@ -41,6 +44,10 @@ pub view TopBar() {
       >
         <Icon name={icons.info}/>
       </button>
+      <button class="ghost" data-tip="Feeding hours" on.click={@is_setting_hours = true}>
+        <Icon name={icons.clock}/>
+        "Hours {words.minutes(desk.farm.hours.opens, desk.farm.hours.closes)}"
+      </button>
       <button class="ghost" aria-label="Add a pen" on.click={pens.open_new()}>
         <Icon name={icons.plus}/>"Pen"
       </button>
@@ -51,5 +58,6 @@ pub view TopBar() {
   </header>
   if pens.opened is some(opened) { <PenDialog opened={opened}/> }
   if @wants_help { <Help on.close={@wants_help = false}/> }
+  if @is_setting_hours { <HoursDialog on.close={@is_setting_hours = false}/> }
   if @is_pasting { <ReadingsDialog on.close={@is_pasting = false}/> }
 }
