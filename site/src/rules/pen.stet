@@ -1,5 +1,6 @@
 // A pen, with its pipe, its fish and its pellets.
 import json { Json }
+import ./clip { PauseSeconds, PulseSeconds, Rate }
 
 pub type Name = Text where not it.is_blank() and it.char_count() <= 24, "Use 1 to 24 characters."
 pub type PipeLength = Int where 10 <= it <= 2000, "Give a whole number from 10 to 2,000."
@@ -11,6 +12,20 @@ pub type SinkSpeed = Int where 3 <= it <= 30, "Give a whole number from 3 to 30.
 pub type CatchRate = Int where 1 <= it <= 100, "Give a whole number from 1 to 100."
 pub type Appetite = Int where 1 <= it <= 5000, "Give a whole number from 1 to 5,000."
 pub type Ration = Int where 1 <= it <= 50_000, "Give a whole number from 1 to 50,000."
+pub type MealCount = Int where 1 <= it <= 12
+pub type RestMinutes = Int where 0 <= it <= 720
+
+// How the operator wants a pen fed. The last three are the settings for planned meals.
+pub data Meals {
+  count: MealCount = 2,
+  // From the end of one clip's last pulse to the next clip's start.
+  rest_minutes: RestMinutes = 180,
+  rate: Rate = 400,
+  pulse_seconds: PulseSeconds = 10,
+  pause_seconds: PauseSeconds = 25,
+}
+
+pub Meals is Json
 
 // Lengths and depths are in meters.
 pub data Pen {
@@ -33,6 +48,8 @@ pub data Pen {
   appetite: Appetite = 120,
   // The kilograms that they're meant to eat in the day.
   ration: Ration = 500,
+  // This default is for a pen that was saved before there were rests. A new one gets `Meals {}`.
+  meals: Meals = Meals { rest_minutes: 0 },
 } where feeding_top < feeding_bottom <= net_depth
 
 pub Pen is Json

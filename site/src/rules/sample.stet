@@ -3,7 +3,7 @@ import math { tau }
 import ./clip { Clip }
 import ./currents { Currents, Reading }
 import ./day { minutes_in_day }
-import ./pen { Pen }
+import ./pen { Meals, Pen }
 import ./plan { Hours, Plan }
 import ./readings as reader
 
@@ -44,11 +44,11 @@ fn speed(minute: F64, depth: F64) -> F64 {
 }
 
 pub fn plan() -> Plan {
-  var farm = Plan(Pen { name: "Inner", pipe_length: 180 })
+  var farm = Plan(Pen { name: "Inner", pipe_length: 180, meals: Meals {} })
   farm.set_hours(Hours { opens: 6 * 60, closes: 20 * 60 })
   others = [
-    Pen { name: "Middle", pipe_length: 320 },
-    Pen { name: "Outer", pipe_length: 540, width: 38, net_depth: 18, ration: 600 },
+    Pen { name: "Middle", pipe_length: 320, meals: Meals {} },
+    Pen { name: "Outer", pipe_length: 540, width: 38, net_depth: 18, ration: 600, meals: Meals {} },
   ]
   for pen in others {
     farm.add_pen(pen) catch _ { panic("the sample's pens have their own names") }

@@ -1,5 +1,5 @@
 // Adding, changing and removing pens.
-import ../rules/pen { Pen }
+import ../rules/pen { Meals, Pen }
 import ./desk
 
 // A pen as it was when its form opened. A new one has no position.
@@ -25,12 +25,12 @@ pub fn open(position: Size) {
   @last_opened = Opened { position, pen: desk.farm.pens[position] }
 }
 
-// A farm's pens are much alike, so a new one starts as a copy of the last.
+// A farm's pens are much alike, so a new one starts as a copy of the last, but for its meals.
 pub fn open_new() {
   count = desk.farm.pens.size
   @last_opened = Opened {
     position: none,
-    pen: Pen { ..desk.farm.pens[count - 1], name: desk.farm.unused_name() },
+    pen: Pen { ..desk.farm.pens[count - 1], name: desk.farm.unused_name(), meals: Meals {} },
   }
 }
 

@@ -1,10 +1,12 @@
 // The form for adding a pen, or changing one.
 import widgets/dialog { AlertDialog }
 import ../rules/pen {
-  Appetite, CatchRate, Meters, Name, Pen, PipeLength, PipeSpeed, Ration, SinkSpeed, Spread, Width,
+  Appetite, CatchRate, Meals, Meters, Name, Pen, PipeLength, PipeSpeed, Ration, SinkSpeed, Spread,
+  Width,
 }
 import ../state/desk
 import ../state/pens { Opened }
+import ../typed
 import ../words
 
 pub view PenDialog(opened: Opened) {
@@ -20,11 +22,33 @@ pub view PenDialog(opened: Opened) {
   var catch_rate: CatchRate = opened.pen.catch_rate
   var appetite: Appetite = opened.pen.appetite
   var ration: Ration = opened.pen.ration
+
+  // These are kept as text, so that a refusal can give its reason.
+  var count = "{opened.pen.meals.count}"
+  var rest_minutes = "{opened.pen.meals.rest_minutes}"
+  var rate = "{opened.pen.meals.rate}"
+  var pulse_seconds = "{opened.pen.meals.pulse_seconds}"
+  var pause_seconds = "{opened.pen.meals.pause_seconds}"
   var problem: Text? = none
+
+  fn read_meals() -> Meals {
+    Meals {
+      count: typed.meals(@count),
+      rest_minutes: typed.rest(@rest_minutes),
+      rate: typed.rate(@rate),
+      pulse_seconds: typed.pulse(@pulse_seconds),
+      pause_seconds: typed.pause(@pause_seconds),
+    }
+  }
 
   fn save() {
     if not (@feeding_top < @feeding_bottom <= @net_depth) {
       @problem = "The feeding depths have to run downward, and end inside the net."
+      return
+    }
+
+    meals = read_meals() catch mistake {
+      @problem = mistake.reason
       return
     }
 
@@ -41,6 +65,7 @@ pub view PenDialog(opened: Opened) {
       catch_rate: @catch_rate,
       appetite: @appetite,
       ration: @ration,
+      meals,
     }
 
     pens.save(filled_in) catch refusal {
@@ -89,6 +114,24 @@ pub view PenDialog(opened: Opened) {
       <small class="muted">
         "Catch is the share of passing pellets that they take in each meter. Appetite is how fast "
         "they can keep swallowing. The ration is your target for the day."
+      </small>
+      <fieldset>
+        <legend>"The meals"</legend>
+        <label>"Meals a day" <input required inputmode="numeric" value={edit @count}/></label>
+        <label>
+          "Rest (minutes)" <input required inputmode="numeric" value={edit @rest_minutes}/>
+        </label>
+        <label>"Meal rate (g/s)" <input required inputmode="numeric" value={edit @rate}/></label>
+        <label>
+          "Meal pulse (s)" <input required inputmode="numeric" value={edit @pulse_seconds}/>
+        </label>
+        <label>
+          "Meal pause (s)" <input required inputmode="numeric" value={edit @pause_seconds}/>
+        </label>
+      </fieldset>
+      <small class="muted">
+        "The rest runs from the end of one clip's last pulse to the next one's start. The rate, "
+        "pulse and pause are for the meals that the page plans."
       </small>
       if @problem is some(text) { <p class="alert danger" role="alert">{text}</p> }
       <footer>

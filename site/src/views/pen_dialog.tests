@@ -39,14 +39,31 @@ test "a new pen keeps each of its fields" {
     "Catch (%)",
     "Appetite (g/s)",
     "Ration (kg)",
+    "Rest (minutes)",
+    "Meal rate (g/s)",
+    "Meal pulse (s)",
+    "Meal pause (s)",
   ]
   tab = open_farm()
   tab.click("Add a pen")
   for i, label in labels { tab.type(label, "{10 + i}") }
+  tab.type("Meals a day", "7")
   tab.click("Save")
   tab.reload()
   tab.click("Settings for 10")
   for i, label in labels { expect tab.value(label) == "{10 + i}" }
+  expect tab.value("Meals a day") == "7"
+}
+
+test "a new pen's meals begin as the sample's do, whatever the last pen's are" {
+  labels = ["Meals a day", "Rest (minutes)", "Meal rate (g/s)", "Meal pulse (s)", "Meal pause (s)"]
+  tab = open_tab("/")
+  tab.click("Settings for Outer")
+  expect labels.map(label => tab.value(label)) == ["2", "180", "400", "10", "25"]
+  for label in labels { tab.type(label, "12") }
+  tab.click("Save")
+  tab.click("Add a pen")
+  expect labels.map(label => tab.value(label)) == ["2", "180", "400", "10", "25"]
 }
 
 test "a form with a mistake stays open, and saves nothing" {
@@ -58,6 +75,27 @@ test "a form with a mistake stays open, and saves nothing" {
   tab.click("Save")
   tab.click("Cancel")
   expect tab.is_disabled("Undo")
+}
+
+test "meals, a rest or a rhythm that's past its limits is refused, with the reason" {
+  tab = open_farm()
+  tab.click("Settings for Small")
+  for (label, refused, accepted, what, limits) in [
+    ("Meals a day", "13", "12", "number of meals", "1 to 12"),
+    ("Meals a day", "0", "1", "number of meals", "1 to 12"),
+    ("Rest (minutes)", "721", "720", "rest", "0 to 720 minutes"),
+    ("Meal rate (g/s)", "1001", "1000", "rate", "10 to 1000 g/s"),
+    ("Meal pulse (s)", "1", "2", "pulse", "2 to 60 seconds"),
+    ("Meal pause (s)", "181", "180", "pause", "0 to 180 seconds"),
+  ] {
+    tab.type(label, refused)
+    tab.click("Save")
+    expect tab.texts(role(:alert)) == ["The {what} has to be a whole number from {limits}."]
+    tab.type(label, accepted)
+  }
+
+  tab.click("Save")
+  expect tab.count(css("dialog")) == 0 and tab.is_visible("Small at 10:00")
 }
 
 test "a pipe that wouldn't clear before the next clip is refused" {
