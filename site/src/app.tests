@@ -1,4 +1,5 @@
-import test_tabs { css, open_blank_tab, open_tab, role }
+import json
+import test_tabs { BrowserTab, css, open_blank_tab, open_tab, role }
 import ./rules/sample
 import ./testing { open_farm, small_log }
 
@@ -75,6 +76,51 @@ test "work that was saved before there was an interval opens with it blank" {
   expect tab.is_visible(role(:img, "Current unknown, 06:40–24:00"))
   tab.click("Paste currents")
   expect tab.value("Logger's interval (minutes)") == ""
+}
+
+// The sample farm, as the page saved it before there were rules.
+fn open_old_sample() -> BrowserTab {
+  pens = [
+    `{"name":"Inner","pipe_length":180}`,
+    `{"name":"Middle","pipe_length":320}`,
+    `{"name":"Outer","pipe_length":540,"width":38,"net_depth":18,"ration":600}`,
+  ]
+  clips = [
+    `{"id":1,"pen":0,"minute":400,"pulses":66},{"id":2,"pen":1,"minute":490,"pulses":66}`,
+    `{"id":3,"pen":2,"minute":565,"pulses":78},{"id":4,"pen":0,"minute":805,"pulses":64}`,
+    `{"id":5,"pen":1,"minute":1005,"pulses":64},{"id":6,"pen":2,"minute":1150,"pulses":76}`,
+  ]
+  plan = "\{\"pens\":[{pens.join(",")}],\"clips\":[{clips.join(",")}]}"
+  log = json.fill(`{"text":?,"unit":"centimeters"}`, sample.readings)
+  tab = open_blank_tab()
+  tab.store(:local, "feed-plan", "\{\"plan\":{plan},\"log\":{log}}")
+  tab.visit("/")
+  tab
+}
+
+// These figures were taken from the page as it was then.
+test "work that was saved before there were rules has none, and shows what it did" {
+  set_time_limit(120s)
+  tab = open_old_sample()
+  expect tab.is_visible("Hours 00:00–24:00")
+  expect tab.texts(css(".timeline h2")) == ["The day loses up to 361.9 kg of 1,656.0 kg (22%)"]
+  for (start, offers) in [
+    ("06:40", ""),
+    ("08:10", "07:20 saves 46.5 kg 07:50 saves 24.6 kg"),
+    ("09:25", "11:25 saves 71.3 kg 10:55 saves 42.3 kg 10:25 saves 12.3 kg"),
+    ("13:25", "11:40 sample"),
+    ("16:45", "18:10 saves 68.6 kg 17:40 saves 55.7 kg 17:10 saves 23.7 kg"),
+    ("19:10", ""),
+  ] {
+    tab.click("Show the clip at {start}")
+    expect tab.texts(css(".choice b, .choice em")).join(" ").replace("Move to ", "") == offers
+    expect tab.attribute("Pin clip", "aria-pressed") == "false"
+  }
+
+  tab.click("Move all to slacker water")
+  expect tab.texts(css("tbody button")) == ["06:40", "07:20", "10:50", "11:40", "18:10", "19:10"]
+  tab.click("Settings for Inner")
+  expect (tab.value("Rest (minutes)"), tab.value("Meals a day")) == ("0", "2")
 }
 
 test "saved currents that can't be read leave the day unknown, until they're mended" {

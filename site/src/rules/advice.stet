@@ -162,20 +162,23 @@ fn better_starts(currents: Currents, plan: Plan, clip: Clip) -> List<Suggestion>
   found
 }
 
-// Moves each clip to its best suggestion. The one that loses the most chooses first.
+// Moves each unpinned clip to its best suggestion. The one that loses the most chooses first.
 pub fn improve(currents: Currents, plan: Plan) -> Plan {
   claim has_only_good_moves(currents, plan, result)
   claim saves_enough(currents, plan, result)
+  claim every i, clip in plan.clips { not clip.is_pinned or result.clips[i] == clip }
 
   var improved = plan
   queue = worst_first(currents, plan)
   for at, worst in queue {
     invariant has_only_good_moves(currents, plan, improved)
     invariant saves_enough(currents, plan, improved)
+    invariant every i, clip in plan.clips { not clip.is_pinned or improved.clips[i] == clip }
 
     // A clip that's still to choose is in the plan as it was, which `suggest` needs.
     invariant every i in at..queue.size { improved.clips.has(queue[i]) }
 
+    if worst.is_pinned { continue }
     best = suggest(currents, improved, worst).first() else continue
     spec was = improved
     improved.put(best.clip) catch _ { panic("there's room for a suggestion") }

@@ -106,7 +106,7 @@ test "Move all leaves an empty plan alone, and one that has no readings" {
 type FewClips = List<Clip> where it.size <= 6
 
 // The claims would allow a search that finds nothing, or that panics.
-test "if any clip has a better time, Move all saves feed" (
+test "if any unpinned clip has a better time, Move all saves feed" (
   pens: (Pen, Pen),
   clips: FewClips,
   seed: Int,
@@ -146,7 +146,7 @@ fn day_gain(tide: Currents, plan: Plan, moved: Clip) -> Int {
 
 fn check_move_all(tide: Currents, plan: Plan) {
   saving = whole_day(tide, plan).lost() - whole_day(tide, improve(tide, plan)).lost()
-  expect if plan.clips.any(clip => has_better_time(tide, plan, clip)) {
+  expect if plan.clips.any(clip => not clip.is_pinned and has_better_time(tide, plan, clip)) {
     saving > 0
   } else {
     saving == 0

@@ -17,6 +17,8 @@ pub data Clip {
   pulses: PulseCount = 60,
   pulse_seconds: PulseSeconds = 10,
   pause_seconds: PauseSeconds = 25,
+  // Only the operator changes a pinned clip.
+  is_pinned: Bool = false,
 }
 
 pub Clip is Json

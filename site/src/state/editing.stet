@@ -50,6 +50,11 @@ pub fn set_start(text: Str) {
   adjust(Clip { ..clip, minute }, none)
 }
 
+pub fn toggle_pin() {
+  clip = desk.selected?.clip else return
+  adjust(Clip { ..clip, is_pinned: not clip.is_pinned }, none)
+}
+
 pub fn shift(id: Int, minutes: Int) {
   clip = desk.farm.clip(id) else return
   desk.select(id)
@@ -62,11 +67,12 @@ pub fn drag_to(pen: Size, minute: Int) {
   desk.hold(desk.farm.place_near(Clip { ..clip, pen }, minute))
 }
 
-// The new clip has the selected one's settings, and starts as near to `minute` as the blower
-// allows.
+// The new clip has the selected one's settings but not its pin, and starts as near to `minute` as
+// the blower allows.
 pub fn add(pen: Size, minute: Int) {
   model = desk.selected?.clip else Clip { id: 0, pen, minute: 0 }
-  placed = desk.farm.place_near(Clip { ..model, id: desk.farm.unused_id(), pen }, minute)
+  fresh = Clip { ..model, id: desk.farm.unused_id(), pen, is_pinned: false }
+  placed = desk.farm.place_near(fresh, minute)
     else return toasts.show(
       "The blower isn't free for that long anywhere in the day.",
       kind: :warning,
@@ -90,7 +96,8 @@ pub fn improve_all() {
   improved = advice.improve(desk.water, desk.farm)
   moved = desk.farm.clips.filter(clip => not improved.clips.has(clip))
   if moved.is_empty() {
-    return toasts.show("No clip has a better time within two hours.")
+    kind = if desk.farm.clips.any(clip => clip.is_pinned) { "unpinned clip" } else { "clip" }
+    return toasts.show("No {kind} has a better time within two hours.")
   }
 
   from_gaps = moved.count(clip => advice.water_speed(desk.water, desk.farm, clip) is none)

@@ -18,12 +18,13 @@
 
 .placement {
   display: grid;
-  grid-template-columns: minmax(0, 1fr) auto 4.4rem auto auto;
+  grid-template-columns: minmax(0, 1fr) auto 4.4rem auto auto auto;
   align-items: center;
   gap: 5px;
 }
 
 .placement :is(select, input) { width: 100%; font-weight: 650 }
+.placement [aria-pressed="true"] :global(svg) { fill: currentColor }
 
 .rhythm label {
   grid-template-columns: 3.2rem minmax(0, 1fr) 3.9rem;

@@ -47,6 +47,15 @@ view Placement(chosen: Forecast) {
     />
     <button
       class="ghost icon"
+      aria-label="Pin clip"
+      aria-pressed={chosen.clip.is_pinned}
+      data-tip={if chosen.clip.is_pinned { "Unpin" } else { "Pin, so that only you change it" }}
+      on.click={editing.toggle_pin()}
+    >
+      <Icon name={icons.pin}/>
+    </button>
+    <button
+      class="ghost icon"
       aria-label="Duplicate clip"
       data-tip="Duplicate"
       on.click={editing.duplicate()}

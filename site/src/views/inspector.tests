@@ -135,3 +135,24 @@ test "the plan can still be changed when it can't be saved" {
   tab.type("Rate", "100")
   expect tab.is_visible("Sends 2.0 kg")
 }
+
+fn is_pinned(tab: BrowserTab) -> Bool { tab.attribute("Pin clip", "aria-pressed") == "true" }
+
+test "a pin is saved and undone" {
+  tab = open_farm()
+  tab.click("Pin clip")
+  tab.click("Undo")
+  expect not is_pinned(tab)
+  tab.click("Redo")
+  tab.reload()
+  expect is_pinned(tab)
+  tab.click("Pin clip")
+  expect not is_pinned(tab)
+}
+
+test "a new clip or a copy isn't pinned" {
+  tab = open_farm(clips: [Clip { ..small_clip, is_pinned: true }])
+  expect is_pinned(tab)
+  tab.click(each("Duplicate clip", "Add a clip for Far"))
+  expect tab.value("Start time") == "10:02" and not is_pinned(tab)
+}

@@ -79,3 +79,13 @@ test "a time isn't suggested if it takes more from the pen's next clip than it s
   tab.click("Move all to slacker water")
   expect tab.is_visible("Small at 11:00")
 }
+
+test "a pinned clip is still offered a time, but Move all leaves it" {
+  tab = open_farm()
+  tab.click("Pin clip")
+  tab.click("Move all to slacker water")
+  expect tab.is_visible("No unpinned clip has a better time within two hours.")
+  expect tab.value("Start time") == "10:00"
+  tab.click(css(".choice"))
+  expect tab.value("Start time") == "11:00" and tab.attribute("Pin clip", "aria-pressed") == "true"
+}
