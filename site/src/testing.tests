@@ -35,6 +35,9 @@ pub fn steady_log(speed: Int) -> Text {
   "time,2 m\n{List.filled_by(145, i => "{day.minute_text(i * 10)},{speed}").join("\n")}"
 }
 
+// The water runs at 40 cm/s all day, but is still at 09:30 and 09:40.
+pub const tide_log: Text = steady_log(40).replace("09:30,40\n09:40,40", "09:30,0\n09:40,0")
+
 // The second pen is like the first, except that its pipe takes a minute.
 const small_pens: List<Pen> = [small_pen, Pen { ..small_pen, name: "Far", pipe_length: 600 }]
 

@@ -1,18 +1,18 @@
 // Finds nearby times with slacker water.
 import ./clip { Clip }
-import ./currents { Currents, Period, is_measured }
+import ./currents { Currents }
 import ./day { Minute }
 import ./forecast { Forecast, Rest, feed_in, full_rest, rest_before, rest_between }
 import ./ledger { Ledger }
 import ./plan { Plan }
+import ./starts { is_all_measured, is_allowed, keeps_rules, span }
 
 part proofs/advice
 
 import ./pen { Pen }
 
-// These three are in minutes.
+// These two are in minutes.
 pub const reach = 120
-const step = 5
 const least_spacing = 30
 
 const most_suggestions = 3
@@ -20,11 +20,6 @@ const most_suggestions = 3
 // A clip at one start, with how fast the water runs while it feeds, and what comes of it. `cost`
 // is what it adds to the day's loss there, and `saving` is what the whole day saves by the move.
 pub data Suggestion { clip: Clip, speed: Int, outcome: Ledger, cost: Int, saving: Int }
-
-// From the clip's first pulse until its last pellet could have reached the bottom of the net.
-fn span(pen: Pen, clip: Clip) -> Period {
-  Period { from: clip.minute, to: forecast.wet_period(pen, clip.start(), clip.end()).to }
-}
 
 // The mean current down to the deepest fish, in as much of the clip's time as is known.
 fn known_speed(currents: Currents, pen: Pen, clip: Clip) -> Int? {
@@ -61,14 +56,6 @@ fn cost_to_others(currents: Currents, pens: [Pen], others: [Clip], clip: Clip) -
   cost
 }
 
-// Every second that any of the clip's feed could be on its way has been measured.
-spec fn is_all_measured(currents: Currents, pen: Pen, clip: Clip) -> Bool {
-  every second in clip.start()
-      ..clip.end() + pen.pipe_seconds() + pen.sink_seconds(pen.net_depth * 100) {
-    is_measured(currents.readings, currents.bridge, second / 60)
-  }
-}
-
 // The new time's water is slower than what the clip is known to meet. It may be just as fast only
 // if the move gets the clip out of a gap.
 spec fn is_slacker(currents: Currents, pen: Pen, clip: Clip, moved: Clip) -> Bool {
@@ -101,6 +88,7 @@ spec fn Suggestion.is_sound(self, currents: Currents, plan: Plan, clip: Clip) ->
   at = plan.clips.find(clip) else return false
   after = plan.clips.with_item_at(at, @clip)
   plan.has_room_for(@clip)
+    and keeps_rules(plan, @clip)
     and is_good_move(currents, plan.pens[@clip.pen], clip, @clip)
     and @outcome == outcome_of(currents, plan.pens[@clip.pen], @clip, rest_before(after, @clip))
     and water_speed(currents, plan, @clip) == @speed
@@ -125,8 +113,8 @@ pub fn suggest(currents: Currents, plan: Plan, clip: Clip) -> List<Suggestion> {
   chosen
 }
 
-// The free starts within reach that have slacker water, and save the day at least 1% of the clip's
-// feed.
+// The allowed starts within reach that have slacker water, and save the day at least 1% of the
+// clip's feed.
 fn better_starts(currents: Currents, plan: Plan, clip: Clip) -> List<Suggestion> {
   claim every it in result { it.is_sound(currents, plan, clip) }
 
@@ -142,7 +130,7 @@ fn better_starts(currents: Currents, plan: Plan, clip: Clip) -> List<Suggestion>
   for shift in -reach..=reach {
     minute = Minute.of(clip.minute + shift) else continue
     moved = Clip { ..clip, minute }
-    if minute % step != 0 or not plan.has_room_for(moved) { continue }
+    if not is_allowed(plan, moved) { continue }
     speed = water_speed(currents, plan, moved) else continue
     if speed_now is some(now) and (speed > now or (speed == now and is_all_known)) { continue }
     outcome = outcome_of(currents, pen, moved, rest_before(others, moved))
@@ -166,14 +154,14 @@ fn better_starts(currents: Currents, plan: Plan, clip: Clip) -> List<Suggestion>
 pub fn improve(currents: Currents, plan: Plan) -> Plan {
   claim has_only_good_moves(currents, plan, result)
   claim saves_enough(currents, plan, result)
-  claim every i, clip in plan.clips { not clip.is_pinned or result.clips[i] == clip }
+  claim moves_by_the_rules(plan, result)
 
   var improved = plan
   queue = worst_first(currents, plan)
   for at, worst in queue {
     invariant has_only_good_moves(currents, plan, improved)
     invariant saves_enough(currents, plan, improved)
-    invariant every i, clip in plan.clips { not clip.is_pinned or improved.clips[i] == clip }
+    invariant moves_by_the_rules(plan, improved)
 
     // A clip that's still to choose is in the plan as it was, which `suggest` needs.
     invariant every i in at..queue.size { improved.clips.has(queue[i]) }
@@ -204,6 +192,16 @@ spec fn has_only_good_moves(currents: Currents, before: Plan, after: Plan) -> Bo
     and after.clips.size == before.clips.size
     and every i, clip in before.clips {
       after.clips[i] == clip or is_good_move(currents, before.pens[clip.pen], clip, after.clips[i])
+    }
+}
+
+// No pinned clip changes. Once all have moved, each that did is within the hours and keeps its
+// rest.
+spec fn moves_by_the_rules(before: Plan, after: Plan) -> Bool {
+  after.hours == before.hours
+    and after.clips.size == before.clips.size
+    and every i, clip in before.clips {
+      after.clips[i] == clip or (not clip.is_pinned and keeps_rules(after, after.clips[i]))
     }
 }
 

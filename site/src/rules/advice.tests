@@ -1,7 +1,11 @@
 import random
 import ./currents { Reading, Speed }
-import ./fixtures { alone, crowded_plan, plan_with, small_clip, small_pen, water }
+import ./fixtures {
+  alone, crowded_plan, is_by_the_rules, plan_with, slow_eaters, small_clip, small_pen, water,
+}
 import ./ledger { gram }
+import ./pen { Meals }
+import ./plan { Hours }
 
 // The water is still between these minutes, and otherwise runs at 40 cm/s.
 fn slack(from: Int, to: Int) -> Currents {
@@ -137,6 +141,29 @@ test "among clips that follow one another, advice goes by what the whole day sav
   check_move_all(tide, plan)
 }
 
+test "advice keeps to the hours, the rests and the pins, and misses nothing that they allow" (
+  seed: Int,
+) {
+  var rng = random.new(seed)
+  tide = water(_ => rng.between(-600, 600))
+  var plan = crowded_plan(edit rng)
+  plan.set_hours(Hours { opens: rng.between(540, 605), closes: rng.between(606, 700) })
+  plan.replace_pen(0, Pen { ..slow_eaters, meals: Meals { rest_minutes: rng.below(40) } })
+  for clip in copy plan.clips { plan.put(Clip { ..clip, is_pinned: rng.chance(0.3) }) }
+
+  found = suggest(tide, plan, plan.clips[0])
+  expect found.is_empty() == not has_better_time(tide, plan, plan.clips[0])
+  expect found.all(it => is_by_the_rules(plan, it.clip))
+
+  improved = improve(tide, plan)
+  for i, clip in plan.clips {
+    moved = improved.clips[i]
+    expect moved == clip or (not clip.is_pinned and is_by_the_rules(improved, moved))
+  }
+
+  check_move_all(tide, plan)
+}
+
 // Makes the move, and replays the whole day.
 fn day_gain(tide: Currents, plan: Plan, moved: Clip) -> Int {
   var after = plan
@@ -160,7 +187,7 @@ fn has_better_time(tide: Currents, plan: Plan, clip: Clip) -> Bool {
     else Int.max_value()
   for minute in 0..1440 by 5 {
     moved = Clip { ..clip, minute }
-    if (minute - clip.minute).abs() > 120 or not plan.has_room_for(moved) { continue }
+    if (minute - clip.minute).abs() > 120 or not is_by_the_rules(plan, moved) { continue }
     speed = water_speed(tide, plan, moved) else continue
     if speed < too_fast and day_gain(tide, plan, moved) >= clip.grams() * gram / 100 { return true }
   }

@@ -4,8 +4,8 @@ import ./clip { Clip }
 import ./currents { Currents, Reading, Speed }
 import ./day { Minute }
 import ./forecast { Forecast }
-import ./pen { Pen }
-import ./plan { Plan }
+import ./pen { Meals, Pen }
+import ./plan { Hours, Plan }
 
 // The pipe takes 10 s, and so does each meter of sinking. The net is 10 m from the middle, and the
 // spots are a meter apart, from -4.5 m to 4.5 m. The fish catch half of what passes in each of two
@@ -48,6 +48,39 @@ pub const slow_eaters = Pen {
 // One pulse of 25 kg, which ends 10 s before the next minute.
 pub fn big_pulse(minute: Minute) -> Clip {
   Clip { id: minute, pen: 0, minute, rate: 500, pulses: 1, pulse_seconds: 50, pause_seconds: 10 }
+}
+
+// The pen of the cases for planning. In still water, its fish eat the whole of a 4 kg pulse, and at
+// 40 cm/s they eat 2.8 kg. The pipe takes 5 s.
+pub const keen_eaters = Pen {
+  name: "Keen",
+  pipe_length: 60,
+  catch_rate: 100,
+  ration: 80,
+  meals: Meals {},
+}
+
+// Pulses of 4 kg, 35 s apart. Ten of them last 5 minutes and 25 seconds.
+pub fn meal_at(hour: Int, minute: Int, pulses: Int = 10) -> Clip {
+  Clip { id: hour * 60 + minute, pen: 0, minute: hour * 60 + minute, pulses }
+}
+
+pub fn hours(opens: Str, closes: Str) -> Hours {
+  (some(from), some(to)) = (day.parse_minute(opens), day.parse_minute(closes))
+    else panic("those aren't times")
+  Hours { opens: from, closes: to }
+}
+
+// The operator's rules, as the ticket words them. The tests' models share this, and the code doesn't.
+pub fn is_by_the_rules(plan: Plan, clip: Clip, least_gap: Int = 0) -> Bool {
+  pen = plan.pens[clip.pen]
+  own = plan.clips.filter(it => it.pen == clip.pen and it.id != clip.id)
+  gaps = own.map(it => max(it.start(), clip.start()) - min(it.end(), clip.end()))
+  clip.minute % 5 == 0
+    and plan.has_room_for(clip)
+    and clip.minute >= plan.hours.opens
+    and (clip.end() + pen.pipe_seconds()).ceil_div(60) <= plan.hours.closes
+    and gaps.all(gap => gap / 60 >= pen.meals.rest_minutes and gap >= least_gap)
 }
 
 pub fn plan_with(clips: [Clip]) -> Plan {

@@ -31,8 +31,8 @@ view Choices(clip: Clip, outcome: Ledger) {
   for it in @found key it.clip.minute { <Choice offered={it} outcome={outcome}/> }
   if @found.is_empty() {
     <p>
-      "There's nothing better within two hours, among the times that have readings and "
-      "have the blower free."
+      "There's nothing better within two hours, among the times that have readings, have "
+      "the blower free, and keep your hours and this pen's rest."
     </p>
   }
 }

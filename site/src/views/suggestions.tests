@@ -1,6 +1,6 @@
-import test_tabs { css, open_tab }
-import ../rules/fixtures { big_pulse, slow_eaters, small_clip }
-import ../testing { open_farm }
+import test_tabs { BrowserTab, css, open_tab }
+import ../rules/fixtures { big_pulse, keen_eaters, meal_at, slow_eaters, small_clip }
+import ../testing { open_farm, set_hours, tide_log }
 
 with test_tabs
 
@@ -88,4 +88,30 @@ test "a pinned clip is still offered a time, but Move all leaves it" {
   expect tab.value("Start time") == "10:00"
   tab.click(css(".choice"))
   expect tab.value("Start time") == "11:00" and tab.attribute("Pin clip", "aria-pressed") == "true"
+}
+
+fn offers(tab: BrowserTab) -> List<Text> { tab.texts(css(".choice b, .choice em")) }
+
+test "no time before opening is offered, and a pin only stops Move all" {
+  tab = open_farm(clips: [meal_at(11, 0)], readings: tide_log, pens: [keen_eaters])
+  expect offers(tab) == ["Move to 09:40", "saves 12.0 kg"]
+  tab.click("Pin clip")
+  tab.click("Move all to slacker water")
+  expect tab.is_visible("Keen at 11:00") and offers(tab) == ["Move to 09:40", "saves 12.0 kg"]
+  set_hours(tab, "09:45", "24:00")
+  expect offers(tab) == ["Move to 09:45", "saves 5.6 kg"]
+  set_hours(tab, "09:46", "24:00")
+  expect offers(tab).is_empty()
+}
+
+test "no time is offered that cuts the pen's rest, on either side" {
+  (other, offered) = each(
+    (meal_at(6, 30), "09:40"),
+    (meal_at(6, 35), "09:45"),
+    (meal_at(12, 46), "09:40"),
+    (meal_at(12, 45), "09:35"),
+  )
+  tab = open_farm(clips: [meal_at(11, 0), other], readings: tide_log, pens: [keen_eaters])
+  tab.click("Show the clip at 11:00")
+  expect tab.texts(css(".choice b")) == ["Move to {offered}"]
 }
