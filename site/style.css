@@ -62,6 +62,12 @@ h2 { margin: 0; font-size: 0.95rem }
   background: var(--tone);
 }
 
+/* A mark says that a clip is pinned, or breaks one of the operator's rules. */
+.mark { display: grid; place-items: center; width: 14px; height: 14px; border-radius: 50% }
+.mark svg { width: 10px; height: 10px; stroke-width: 2.6 }
+.mark.pinned { background: var(--foreground); color: var(--card) }
+.mark.rule-broken { background: #ffc53d; color: #3b2500 }
+
 /* A scrubber is an unseen slider over a chart, and the playhead after it shows where it's set. */
 .scrubber {
   position: absolute;

@@ -4,6 +4,7 @@ import fields
 import ./day
 import ./forecast { Forecast }
 import ./ledger
+import ./starts { Note }
 
 pub type Kilograms = Decimal(1)
 
@@ -23,6 +24,7 @@ pub data Row {
   eaten: Kilograms,
   lost: Kilograms,
   current: Text,
+  notes: Text,
 }
 
 pub Row is fields.Fields
@@ -40,9 +42,10 @@ pub const columns: List<(Text, Text)> = [
   ("eaten", "Eaten (kg)"),
   ("lost", "Lost (kg)"),
   ("current", "Current"),
+  ("notes", "Notes"),
 ]
 
-pub fn row(planned: Forecast, source: Source) -> Row {
+pub fn row(planned: Forecast, source: Source, notes: [Note]) -> Row {
   claim result.eaten.units + result.lost.units == result.sent.units
   claim result.sent.units == (planned.clip.grams() + 50) / 100
   claim if source == :sample { result.current != "measured" }
@@ -63,6 +66,7 @@ pub fn row(planned: Forecast, source: Source) -> Row {
     eaten: Kilograms.units(tenths.eaten),
     lost: Kilograms.units(tenths.lost()),
     current: if outcome.unknown > 0 { "unknown" } else { source.name },
+    notes: starts.notes_text(notes),
   }
 }
 
@@ -82,6 +86,7 @@ pub fn to_csv(rows: [Row]) -> Text {
       "{it.eaten}",
       "{it.lost}",
       it.current,
+      it.notes,
     ])
   }
 

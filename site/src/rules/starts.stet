@@ -73,3 +73,35 @@ fn is_within(other: Clip, clip: Clip, seconds: Int) -> Bool {
 }
 
 fn rest_seconds(plan: Plan, clip: Clip) -> Int { plan.pens[clip.pen].meals.rest_minutes * 60 }
+
+// What the timeline and the schedule point out about a clip.
+pub table Note  | label: Str {
+  outside_hours | "outside hours"
+  short_rest    | "short rest"
+  pinned        | "pinned"
+}
+
+// Of two clips that are too close, it's the later that has the short rest.
+pub fn notes(plan: Plan, clip: Clip) -> List<Note> {
+  require clip.pen < plan.pens.size
+  claim result.has(:outside_hours) == not keeps_hours(plan, clip)
+  claim result.has(:pinned) == clip.is_pinned
+  claim result.has(:short_rest) == any other in plan.clips {
+    other.pen == clip.pen
+      and other.id != clip.id
+      and other.minute < clip.minute
+      and clip.start() - other.end() < plan.pens[clip.pen].meals.rest_minutes * 60
+  }
+
+  rest = rest_seconds(plan, clip)
+  var found = List<Note>()
+  if not is_in_hours(plan, clip) { found.push(:outside_hours) }
+  if plan.clips.any(other => other.minute < clip.minute and is_within(other, clip, rest)) {
+    found.push(:short_rest)
+  }
+
+  if clip.is_pinned { found.push(:pinned) }
+  found
+}
+
+pub fn notes_text(all: [Note]) -> Text { all.map(note => note.label).join(", ") }

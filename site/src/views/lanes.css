@@ -12,7 +12,6 @@ path { fill: var(--tone) }
   min-width: 6px;
   min-height: 0;
   padding: 0;
-  overflow: hidden;
   border-radius: 4px;
   background: var(--eaten);
   color: #04261f;
@@ -20,7 +19,7 @@ path { fill: var(--tone) }
   container-type: inline-size;
 }
 
-.clip svg { position: absolute; inset: 0; width: 100%; height: 100% }
+.clip > svg { position: absolute; inset: 0; width: 100%; height: 100%; border-radius: inherit }
 
 .clip span {
   position: absolute;
@@ -31,6 +30,16 @@ path { fill: var(--tone) }
 }
 
 @container (width < 23px) { .clip span { opacity: 0 } }
+
+/* A mark may be wider than its clip. Two sit side by side if there's room, and else one on top. */
+.clip .mark { position: absolute; bottom: -3px; left: calc(50% - 7px); pointer-events: none }
+.clip:has(.rule-broken) .pinned { translate: -7px }
+.clip .pinned + .rule-broken { translate: 7px }
+
+@container (width < 23px) {
+  .clip:has(.rule-broken) .pinned { translate: 0 -15px }
+  .clip .pinned + .rule-broken { translate: none }
+}
 
 .clip[aria-pressed="true"] { z-index: 2; box-shadow: 0 0 0 2px var(--foreground) }
 .dragging, .dragging .clip { cursor: grabbing }

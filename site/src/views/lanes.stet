@@ -1,10 +1,12 @@
 // A lane of clips for each pen. A clip can be dragged along its lane or into another.
+import icons { Icon }
 import page
 import extra/sortable/dragging
 import ../drawing/charts { across }
 import ../rules/day { minutes_in_day }
 import ../rules/forecast { Forecast }
 import ../rules/pen { Pen }
+import ../rules/starts
 import ../state/desk
 import ../state/editing
 import ../state/replay
@@ -94,11 +96,13 @@ view ClipBlock(shown: Forecast, ...button) {
   live clip = shown.clip
   live pulses = shown.pulse_outcomes()
   live outcome = shown.outcome()
+  live notes = starts.notes(desk.farm, @clip)
 
   <button
     class="plain clip"
     aria-label="{shown.pen.name} at {day.minute_text(@clip.minute)}"
     aria-pressed={desk.selected?.clip.id == @clip.id}
+    data-tip={if @notes.is_empty() { none } else { starts.notes_text(@notes) }}
     on.click={replay.watch(@clip.id)}
     on.keydown={nudge(@clip.id, event)}
     style.top="{F64(@clip.pen) * 100.0 / F64(desk.farm.pens.size)}%"
@@ -113,5 +117,9 @@ view ClipBlock(shown: Forecast, ...button) {
     <span>
       if @outcome.unknown > 0 { "?" } else { {words.percent_lost(@outcome)} }
     </span>
+    if @notes.has(:pinned) { <i class="mark pinned"><Icon name={icons.pin}/></i> }
+    if @notes.any(note => note != :pinned) {
+      <i class="mark rule-broken"><Icon name={icons.triangle_alert}/></i>
+    }
   </button>
 }

@@ -3,6 +3,7 @@ import browser
 import icons { Icon }
 import extra/data_table
 import ../rules/schedule
+import ../rules/starts
 import ../state/desk
 import ../state/replay
 
@@ -12,7 +13,8 @@ fn show_clip(id: Int) {
 }
 
 pub view ScheduleTable() {
-  live rows = desk.forecasts.map(it => schedule.row(it, desk.source))
+  live rows =
+    desk.forecasts.map(it => schedule.row(it, desk.source, starts.notes(desk.farm, it.clip)))
   live columns = schedule.columns.map(((field, heading)) => data_table.column(field, heading))
   live table = data_table.table(@rows, row => "{row.id}", @columns, default_sort: "start")
 

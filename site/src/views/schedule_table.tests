@@ -1,8 +1,8 @@
 import test_tabs { BrowserTab, css, open_tab }
 import ../rules/clip { Clip }
-import ../rules/fixtures { big_pulse, slow_eaters, small_clip }
+import ../rules/fixtures { big_pulse, hours, keen_eaters, meal_at, slow_eaters, small_clip }
 import ../rules/pen { Pen }
-import ../testing { open_farm, steady_log }
+import ../testing { open_farm, set_hours, steady_log }
 
 with test_tabs
 
@@ -22,8 +22,8 @@ test "the download has the same figures" {
   tab = open_farm()
   tab.click("Download CSV")
   lines = [
-    "\u{feff}Start,Pen,Rate (g/s),Pulses,Pulse (s),Pause (s),Pipe clear,Sent (kg),Eaten (kg),Lost (kg),Current",
-    "10:00,Small,400,2,10,50,10:01:20,8.0,3.4,4.6,measured",
+    "\u{feff}Start,Pen,Rate (g/s),Pulses,Pulse (s),Pause (s),Pipe clear,Sent (kg),Eaten (kg),Lost (kg),Current,Notes",
+    "10:00,Small,400,2,10,50,10:01:20,8.0,3.4,4.6,measured,",
   ]
   expect tab.downloads()[0].body == "{lines.join("\r\n")}\r\n".bytes
 }
@@ -69,14 +69,14 @@ test "the fish are rested again once the clip before is further off, in another 
   expect eaten(tab) == ["11.0"]
 }
 
-// The last column, in the table and then in a new download.
+// The column of currents, in the table and then in a new download.
 fn sources(tab: BrowserTab) -> List<Text> {
   tab.click("Download CSV")
   files = tab.downloads()
   lines = files[files.size - 1].body.utf8_lossy().lines()
   [
-    tab.texts(css("tbody tr:has(button) > :last-child")).join(" "),
-    lines[1..].map(line => line.cut_last(',').1 else "").join(" "),
+    tab.texts(css("tbody tr:has(button) > :nth-child(11)")).join(" "),
+    lines[1..].map(line => line.split(',').list()[10]).join(" "),
   ]
 }
 
@@ -96,4 +96,34 @@ test "the schedule and its file say when the currents are the sample's" {
   tab.click("Use these readings")
   expect sources(tab)
     == List.filled(2, Text("measured measured measured measured measured measured"))
+}
+
+// The last column, in the table and then in a new download.
+fn notes(tab: BrowserTab) -> List<Text> {
+  tab.click("Download CSV")
+  files = tab.downloads()
+  lines = files[files.size - 1].text().lines()
+  [
+    tab.texts(css("tbody tr:has(button) > :last-child")).join("|"),
+    lines[1..].map(line => line.cut_text("measured,").1 else "").join("|"),
+  ]
+}
+
+test "the schedule and its file note a clip that's outside the hours, short of rest or pinned" {
+  tab = open_farm(
+    clips: [meal_at(8, 0), meal_at(11, 5)],
+    readings: steady_log(0),
+    pens: [keen_eaters],
+    hours: hours("08:00", "11:10"),
+  )
+  expect notes(tab) == ["|outside hours, short rest", `|"outside hours, short rest"`]
+
+  tab.click("Show the clip at 11:05")
+  tab.type("Start time", "11:06")
+  set_hours(tab, "08:00", "11:12")
+  expect notes(tab) == ["|", "|"]
+
+  tab.click("Pin clip")
+  set_hours(tab, "08:01", "11:12")
+  expect notes(tab) == ["outside hours|pinned", "outside hours|pinned"]
 }

@@ -36,6 +36,7 @@ svg { display: block; width: 100%; shape-rendering: crispEdges }
   line-height: 1.2;
 }
 
+.legend { justify-content: end; margin-top: 8px }
 .scale { display: flex; overflow: hidden; border-radius: 3px }
 .scale i { width: 8px; height: 11px; background: var(--tone) }
 path { fill: var(--tone) }

@@ -35,7 +35,6 @@ pub view Timeline() {
   <section class="panel timeline" aria-label="Timeline">
     <header>
       <DayTotal/>
-      <Legend/>
       <div class="segmented" role="group" aria-label="Zoom">
         for hours in zoom_choices {
           <button
@@ -70,6 +69,7 @@ pub view Timeline() {
         </div>
       </div>
     </div>
+    <Legend/>
   </section>
 }
 
@@ -88,6 +88,8 @@ view Legend() {
     <li><i class="swatch risk"></i>"would drift out"</li>
     <li><i class="swatch unknown"></i>"unknown"</li>
     <li><i class="swatch shade"></i>"closed"</li>
+    <li><i class="mark pinned"><Icon name={icons.pin}/></i>"pinned"</li>
+    <li><i class="mark rule-broken"><Icon name={icons.triangle_alert}/></i>"breaks your rules"</li>
   </ul>
 }
 

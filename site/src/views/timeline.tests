@@ -1,6 +1,6 @@
 import test_tabs { css, role }
 import ../rules/clip { Clip }
-import ../rules/fixtures { small_clip }
+import ../rules/fixtures { hours, keen_eaters, meal_at, small_clip }
 import ../testing { go_to, open_farm, path_of, sheared_log }
 
 with test_tabs
@@ -72,4 +72,24 @@ test "zooming widens the clips, and keeps the playhead in view" {
   expect tab.bounding_box(css(".clip")).overlaps(tab.bounding_box(css("#scroller")))
   go_to(tab, 2, 0)
   expect tab.bounding_box(css("#tracks .playhead")).overlaps(tab.bounding_box(css("#scroller")))
+}
+
+test "a clip is marked if it's pinned, or breaks the hours or a rest" {
+  clips = [
+    meal_at(5, 0),
+    Clip { ..meal_at(9, 0), is_pinned: true },
+    Clip { ..meal_at(11, 0), is_pinned: true },
+    meal_at(15, 0),
+  ]
+  tab = open_farm(clips: clips, pens: [keen_eaters], hours: hours("06:00", "20:00"))
+  (start, pins, warnings, tip) = each(
+    ("05:00", 0, 1, some("outside hours")),
+    ("09:00", 1, 0, some("pinned")),
+    ("11:00", 1, 1, some("short rest, pinned")),
+    ("15:00", 0, 0, none),
+  )
+  block = `[aria-label="Keen at ` + start + `"]`
+  expect tab.count(css("{block} .pinned")) == pins
+  expect tab.count(css("{block} .rule-broken")) == warnings
+  expect tab.attribute(css(block), "data-tip") == tip
 }
