@@ -106,6 +106,12 @@ fn pulse_fall(currents: Currents, pen: Pen, pulse: Pulse) -> Fall {
   Fall(pen, amount, room_for(pen, pulse) / pulse.seconds, drift)
 }
 
+// The milligrams that are eaten of one pulse, if the clip finds the fish rested. It doesn't depend
+// on how many pulses follow.
+pub fn eaten_of_pulse(currents: Currents, pen: Pen, clip: Clip, index: Int) -> Int {
+  pulse_fall(currents, pen, pulse_of(clip, full_rest, index)).eaten() * clip.pulse_seconds
+}
+
 // The milligrams of a pulse that the fish can swallow.
 fn room_for(pen: Pen, pulse: Pulse) -> Int { pen.appetite * gram * (pulse.seconds + pulse.rest) }
 

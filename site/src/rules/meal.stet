@@ -1,0 +1,52 @@
+// How much a planned meal has to give, and how many pulses that takes.
+import ./clip { Clip }
+import ./currents { Currents }
+import ./forecast { Forecast, Rest, full_rest, rest_before }
+import ./ledger { gram, kilogram }
+import ./pen { Pen }
+import ./plan { Plan }
+import ./starts { is_all_measured, span }
+
+const most_pulses = 120
+
+// `lost` is in milligrams.
+pub data Meal { clip: Clip, lost: Int }
+
+// The milligrams that are eaten of a clip, after this much rest.
+pub fn eaten(currents: Currents, pen: Pen, clip: Clip, rest: Rest) -> Int {
+  Forecast(currents, pen, clip, rest).outcome().eaten
+}
+
+// The milligrams of a pen's ration that the plan's clips don't give it.
+pub fn ration_left(currents: Currents, plan: Plan, position: Size) -> Int {
+  pen = plan.pens[position]
+  own = plan.clips.filter(clip => clip.pen == position)
+  pen.ration * kilogram - own.sum(clip => eaten(currents, pen, clip, rest_before(own, clip)))
+}
+
+pub fn meals_left(plan: Plan, position: Size) -> Int {
+  plan.pens[position].meals.count - plan.clips.count(clip => clip.pen == position)
+}
+
+// The milligrams that each of a pen's remaining meals has to give, or none if it gets no more.
+pub fn share(currents: Currents, plan: Plan, position: Size) -> Int? {
+  (feed, meals) = (ration_left(currents, plan, position), meals_left(plan, position))
+  if feed <= 0 or meals <= 0 { return none }
+  feed.ceil_div(meals)
+}
+
+// The clip with the fewest pulses from which rested fish eat this much. It's none if 120 aren't
+// enough, or if they'd meet unknown water.
+pub fn sized(currents: Currents, pen: Pen, clip: Clip, wanted: Int) -> Meal? {
+  var so_far = 0
+  for index in 0..most_pulses {
+    so_far += forecast.eaten_of_pulse(currents, pen, clip, index)
+    if so_far >= wanted {
+      enough = Clip { ..clip, pulses: index + 1 }
+      if not currents.covers(span(pen, enough)) { return none }
+      return Meal { clip: enough, lost: enough.grams() * gram - so_far }
+    }
+  }
+
+  none
+}
