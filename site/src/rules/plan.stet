@@ -104,6 +104,13 @@ pub fn Plan.remove(edit self, id: Int) {
   @clips.retain(clip => clip.id != id)
 }
 
+pub fn Plan.without_unpinned(self) -> Plan {
+  claim result.clips == @clips.filter(clip => clip.is_pinned)
+  claim result.pens == @pens and result.hours == @hours
+
+  Plan { ..self, clips: @clips.filter(clip => clip.is_pinned) }
+}
+
 pub fn Plan.set_hours(edit self, hours: Hours) {
   claim @hours == hours and @pens == old @pens and @clips == old @clips
 
