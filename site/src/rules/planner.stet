@@ -11,8 +11,12 @@ pub fn plan_day(currents: Currents, plan: Plan) -> Plan? {
   pinned = plan.without_unpinned()
   shares = List.filled_by(pinned.pens.size, pen => meal.share(currents, pinned, pen))
   menus = List.filled_by(pinned.pens.size, pen => menu(currents, pinned, pen, shares[pen]))
+  thriftiest_first = menus.map(meals => meals.sorted_by(it => it.lost))
+
+  // Feeding comes first, so meals only move once no more can be added. A move may make room for
+  // another. This ends, since a meal only ever moves up its list.
   var day = pinned
-  while add_round(edit day, menus) {}
+  while add_round(edit day, menus) or move_round(edit day, thriftiest_first) {}
   if day.clips.size == pinned.clips.size and shares.any(it => it is not none) { return none }
   day
 }
@@ -52,6 +56,21 @@ fn add_round(edit day: Plan, menus: [List<Meal>]) -> Bool {
   }
 
   has_added
+}
+
+// Swaps each new meal for the first of its pen's that fits. Returns whether any moved.
+fn move_round(edit day: Plan, menus: [List<Meal>]) -> Bool {
+  var has_moved = false
+  for at in 0..day.clips.size {
+    clip = day.clips[at]
+    if clip.is_pinned { continue }
+    best = first_that_fits(day, menus[clip.pen], clip.id) else panic("a meal fits where it is")
+    if best == clip { continue }
+    day.put(best) catch _ { panic("there's room for a meal that fits") }
+    has_moved = true
+  }
+
+  has_moved
 }
 
 // The meal gets this id, and would take the place of any clip that has it.
