@@ -1,7 +1,8 @@
 // How the page writes its figures.
 import ./rules/day
 import ./rules/fall { Fate }
-import ./rules/ledger { Ledger, gram }
+import ./rules/ledger { Ledger, gram, kilogram }
+import ./rules/pen { Pen }
 import ./rules/plan { Plan, Refusal }
 
 const tenth_of_kilogram = 100 * gram
@@ -49,6 +50,15 @@ pub fn moves(to_slacker: Int, from_gaps: Int) -> Text {
   "Moved {parts.join(", and ")}."
 }
 
+// It's none if the pen's fish eat their ration. Feed in unknown water may have been eaten too.
+pub fn shortfall(pen: Pen, outcome: Ledger) -> Text? {
+  missing = pen.ration * kilogram - outcome.eaten
+  if missing <= 0 { return none }
+  tenths = pen.ration * 10 - in_tenths(outcome).eaten
+  if tenths == 0 { return "{pen.name} is less than 0.1 kg short." }
+  "{pen.name} is {if outcome.unknown > 0 { "up to " } else { "" }}{kilograms(tenths)} short."
+}
+
 pub fn refusal(plan: Plan, why: Refusal) -> Text {
   match why {
     :blower_busy(other) =>
@@ -63,3 +73,13 @@ pub fn refusal(plan: Plan, why: Refusal) -> Text {
 expect kilograms(12_345) == "1,234.5 kg"
 expect tenths_saved(Ledger { eaten: 40 * gram, drifted: 960 * gram }, 120 * gram) == 2
 expect speed(-255) == "26 cm/s"
+
+test "a pen that's short at all is named" {
+  (outcome, expected) = each<(Ledger, Text?)>(
+    (Ledger { eaten: 80 * kilogram }, none),
+    (Ledger { eaten: 80 * kilogram - 1 }, some("A is less than 0.1 kg short.")),
+    (Ledger { eaten: 39_940 * gram, drifted: kilogram }, some("A is 40.1 kg short.")),
+    (Ledger { unknown: kilogram }, some("A is up to 80.0 kg short.")),
+  )
+  expect shortfall(Pen { name: "A", ration: 80 }, outcome) == expected
+}

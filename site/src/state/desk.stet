@@ -29,6 +29,7 @@ var held: Clip? = none
 pub live is_holding = @held is not none
 
 pub live is_unreadable = @saved.is_unreadable
+pub live saved_work = @saved.value
 pub live log = @saved.value.log
 pub live farm = with_held(@saved.value.plan, @held)
 

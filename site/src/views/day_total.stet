@@ -1,7 +1,8 @@
-// What the whole day loses, and a button that takes the best suggestion for every clip.
+// What the whole day loses, and the buttons that move or plan all of its clips.
 import icons { Icon }
 import ../state/desk
 import ../state/editing
+import ../state/planning
 import ../words
 
 pub view DayTotal() {
@@ -21,5 +22,8 @@ pub view DayTotal() {
         <Icon name={icons.sparkles}/>"Move all to slacker water"
       </button>
     }
+    <button class="small" on.click={planning.plan_day()}>
+      <Icon name={icons.calendar_check}/>"Plan the day"
+    </button>
   </div>
 }

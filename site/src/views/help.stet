@@ -19,6 +19,10 @@ pub view Help(on.close) {
         <li>
           "Tune its rate and pauses, press Play, and take a suggestion if there's a better time."
         </li>
+        <li>
+          "Or set your hours and each pen's meals and rest, and press “Plan the day”. It keeps the "
+          "clips that you've pinned, and replaces the rest with meals that give each pen its ration."
+        </li>
       </ol>
       <h2>"How the estimate is made"</h2>
       <ul>

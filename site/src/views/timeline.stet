@@ -12,6 +12,7 @@ import ../state/replay
 import ../words
 import ./day_total { DayTotal }
 import ./lanes { Lanes }
+import ./plan_notice { PlanNotice }
 
 const zoom_choices = [24, 8, 3]
 
@@ -47,6 +48,7 @@ pub view Timeline() {
         }
       </div>
     </header>
+    <PlanNotice/>
     <div class="frame">
       <div class="names">
         <div class="ruler"></div>
