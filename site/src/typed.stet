@@ -1,5 +1,5 @@
 // Reads the numbers that the operator types, and says why if one is refused.
-import ./rules/clip { PauseSeconds, PulseSeconds, Rate }
+import ./rules/clip { PauseSeconds, PulseCount, PulseSeconds, Rate }
 import ./rules/pen { MealCount, RestMinutes }
 
 pub data Mistake { reason: Text }
@@ -14,6 +14,8 @@ pub fn rate(text: Str) -> Rate { whole_number(text, "rate", 10, 1000, unit: " g/
 pub fn pulse(text: Str) -> PulseSeconds { whole_number(text, "pulse", 2, 60, unit: " seconds") }
 
 pub fn pause(text: Str) -> PauseSeconds { whole_number(text, "pause", 0, 180, unit: " seconds") }
+
+pub fn repeat(text: Str) -> PulseCount { whole_number(text, "repeat", 1, 120, unit: " pulses") }
 
 pub fn meals(text: Str) -> MealCount { whole_number(text, "number of meals", 1, 12) }
 

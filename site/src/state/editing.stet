@@ -4,6 +4,7 @@ import ../rules/advice
 import ../rules/clip { Clip }
 import ../rules/day
 import ../rules/plan { Plan }
+import ../typed
 import ../words
 import ./desk { Control }
 import ./replay
@@ -48,6 +49,20 @@ pub fn set_start(text: Str) {
   minute = day.parse_minute(text.trim())
     else return refuse(clip, "Write the start as a time, such as 06:30.")
   adjust(Clip { ..clip, minute }, none)
+}
+
+pub fn set_rate(text: Str) { retype(clip => Clip { ..clip, rate: typed.rate(text) }) }
+
+pub fn set_pulse(text: Str) { retype(clip => Clip { ..clip, pulse_seconds: typed.pulse(text) }) }
+
+pub fn set_pause(text: Str) { retype(clip => Clip { ..clip, pause_seconds: typed.pause(text) }) }
+
+pub fn set_repeat(text: Str) { retype(clip => Clip { ..clip, pulses: typed.repeat(text) }) }
+
+fn retype(change: fn(Clip) -> Clip fails typed.Mistake) {
+  clip = desk.selected?.clip else return
+  changed = change(clip) catch mistake { return refuse(clip, mistake.reason) }
+  adjust(changed, none)
 }
 
 pub fn toggle_pin() {

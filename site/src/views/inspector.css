@@ -1,5 +1,5 @@
 /* Its height is steady, so that the timeline doesn't jump under a clip that's being dragged. */
-.inspector { display: flex; flex-direction: column; gap: 10px; min-height: 29.7rem }
+.inspector { display: flex; flex-direction: column; gap: 10px; min-height: 30.1rem }
 .empty { margin-block: auto; border: 0 }
 
 .note {
@@ -26,16 +26,18 @@
 .placement :is(select, input) { width: 100%; font-weight: 650 }
 .placement [aria-pressed="true"] :global(svg) { fill: currentColor }
 
-.rhythm label {
-  grid-template-columns: 3.2rem minmax(0, 1fr) 3.9rem;
+.rhythm { display: grid; gap: 2px }
+
+.setting {
+  display: grid;
+  grid-template-columns: 3.2rem minmax(0, 1fr) 3.2rem 1.2rem;
   align-items: center;
   gap: 6px;
   font-size: 0.85rem;
 }
 
-.rhythm label > * { grid-column: auto }
 .rhythm input { width: 100%; height: 26px; min-height: 0; margin: 0 }
-.rhythm b { text-align: right }
+.rhythm .amount { padding: 0 6px; font-weight: 650; text-align: right }
 
 .outcome { padding-top: 10px; border-top: 1px solid var(--border) }
 .outcome header { display: flex; align-items: baseline; justify-content: space-between }

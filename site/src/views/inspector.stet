@@ -77,28 +77,31 @@ view Rhythm(clip: Clip) {
   <div class="rhythm">
     <Slider
       label="Rate"
-      unit=" g/s"
+      unit="g/s"
       min="10"
       max="1000"
       step="10"
       amount={clip.rate}
       on.slide={editing.adjust(Clip { ..clip, rate: value }, :rate)}
+      on.enter={editing.set_rate(value)}
     />
     <Slider
       label="Pulse"
-      unit=" s"
+      unit="s"
       min="2"
       max="60"
       amount={clip.pulse_seconds}
       on.slide={editing.adjust(Clip { ..clip, pulse_seconds: value }, :pulse)}
+      on.enter={editing.set_pulse(value)}
     />
     <Slider
       label="Pause"
-      unit=" s"
+      unit="s"
       min="0"
       max="180"
       amount={clip.pause_seconds}
       on.slide={editing.adjust(Clip { ..clip, pause_seconds: value }, :pause)}
+      on.enter={editing.set_pause(value)}
     />
     <Slider
       label="Repeat"
@@ -107,16 +110,25 @@ view Rhythm(clip: Clip) {
       max="120"
       amount={clip.pulses}
       on.slide={editing.adjust(Clip { ..clip, pulses: value }, :repeat)}
+      on.enter={editing.set_repeat(value)}
     />
   </div>
 }
 
-view Slider(label: Str, unit: Str, amount: Int, on.slide: Int, ...input) {
-  <label>
-    {label}
+// The amount can be typed too.
+view Slider(label: Str, unit: Str, amount: Int, on.slide: Int, on.enter: Text, ...input) {
+  <div class="setting">
+    <span>{label}</span>
     <input type="range" aria-label={label} value={amount} on.input={on.slide(value)} .../>
-    <b>"{amount}{unit}"</b>
-  </label>
+    <input
+      class="amount"
+      inputmode="numeric"
+      aria-label="{label} in figures"
+      value="{amount}"
+      on.change={on.enter(value)}
+    />
+    <small class="muted">{unit}</small>
+  </div>
 }
 
 // Shows why the rate and the pause matter, even in still water.

@@ -12,6 +12,12 @@ fn set_start(tab: BrowserTab, text: Str) {
   tab.press("enter")
 }
 
+// The figures beside the sliders, with their units.
+fn rhythm(tab: BrowserTab) -> List<Text> {
+  (labels, units) = (["Rate", "Pulse", "Pause", "Repeat"], tab.texts(css(".rhythm small")))
+  List.filled_by(4, i => "{tab.value("{labels[i]} in figures")} {units[i]}")
+}
+
 test "the outcome follows each setting" {
   tab = open_farm()
   expect tab.texts(css(".outcome li")) == ["3.4 kg eaten", "4.0 kg drifts out", "0.6 kg sinks past"]
@@ -22,7 +28,7 @@ test "the outcome follows each setting" {
   tab.type("Pulse", "20")
   tab.type("Pause", "30")
   tab.type("Repeat", "4")
-  expect tab.texts(css(".rhythm b")) == ["500 g/s", "20 s", "30 s", "4×"]
+  expect rhythm(tab) == ["500 g/s", "20 s", "30 s", "4 ×"]
   expect tab.is_visible("Sends 40.0 kg") and tab.is_visible("pipe clear at 10:03:00")
   expect tab.texts(css(".outcome li b")) == ["17.0 kg", "20.0 kg", "3.0 kg"]
 }
@@ -56,9 +62,9 @@ test "the room for a first pulse follows the pen's last clip" {
 
 test "every slider can go to both of its ends" {
   tab = open_farm()
-  (key, shown) = each(("home", "10 g/s,2 s,0 s,1×"), ("end", "1000 g/s,60 s,180 s,120×"))
+  (key, shown) = each(("home", "10 g/s,2 s,0 s,1 ×"), ("end", "1000 g/s,60 s,180 s,120 ×"))
   for label in ["Rate", "Pulse", "Pause", "Repeat"] { tab.press_in(label, key) }
-  expect tab.texts(css(".rhythm b")).join(",") == shown
+  expect rhythm(tab).join(",") == shown
 }
 
 test "the playhead rides on a clip that's moved, and comes back with Undo" {
@@ -73,8 +79,12 @@ test "the playhead rides on a clip that's moved, and comes back with Undo" {
 
 test "no setting can run a clip into the next one" {
   tab = open_farm(clips: [small_clip, next_clip])
-  (field, wanted, kept) =
-    each(("Start time", "10:01", "10:00"), ("Repeat", "3", "2"), ("Pen to feed", "Far", "0"))
+  (field, wanted, kept) = each(
+    ("Start time", "10:01", "10:00"),
+    ("Repeat", "3", "2"),
+    ("Repeat in figures", "3", "2"),
+    ("Pen to feed", "Far", "0"),
+  )
   tab.type(field, wanted)
   tab.focus("Play")
   expect tab.texts(role(:alert))
@@ -155,4 +165,41 @@ test "a new clip or a copy isn't pinned" {
   expect is_pinned(tab)
   tab.click(each("Duplicate clip", "Add a clip for Far"))
   expect tab.value("Start time") == "10:02" and not is_pinned(tab)
+}
+
+test "the rate, pulse, pause and repeat can be typed, and each is a step to undo" {
+  tab = open_farm()
+  for (label, text) in [("Rate", "505"), ("Pulse", "20"), ("Pause", "30"), ("Repeat", "4")] {
+    tab.type("{label} in figures", text)
+    tab.press("enter")
+  }
+
+  expect tab.is_visible("Sends 40.4 kg") and tab.is_visible("pipe clear at 10:03:00")
+  expect rhythm(tab) == ["505 g/s", "20 s", "30 s", "4 ×"] and tab.value("Pause") == "30"
+  tab.click("Undo")
+  expect rhythm(tab) == ["505 g/s", "20 s", "30 s", "2 ×"]
+}
+
+test "a typed setting that's past its limits is refused, with the reason" {
+  tab = open_farm()
+  for (label, text, reason) in [
+    ("Rate", "1001", "The rate has to be a whole number from 10 to 1000 g/s."),
+    ("Pulse", "2.5", "The pulse has to be a whole number from 2 to 60 seconds."),
+    ("Pause", "", "The pause has to be a whole number from 0 to 180 seconds."),
+    ("Repeat", "121", "The repeat has to be a whole number from 1 to 120 pulses."),
+  ] {
+    tab.type("{label} in figures", text)
+    tab.press("enter")
+    expect tab.texts(role(:alert)) == [reason]
+    expect rhythm(tab) == ["400 g/s", "10 s", "50 s", "2 ×"] and tab.is_disabled("Undo")
+  }
+}
+
+test "a rate that's typed and left goes to its own clip, and not to the next one chosen" {
+  tab = open_farm(clips: [small_clip, Clip { ..next_clip, minute: 900 }])
+  tab.type("Rate in figures", "250")
+  tab.click("Far at 15:00")
+  expect tab.value("Rate in figures") == "100"
+  tab.click("Small at 10:00")
+  expect tab.value("Rate in figures") == "250"
 }
