@@ -21,15 +21,28 @@ path { fill: var(--tone) }
 
 .clip > svg { position: absolute; inset: 0; width: 100%; height: 100%; border-radius: inherit }
 
-.clip span {
+.label {
   position: absolute;
   inset: 1px 0 auto;
   font-size: 0.64rem;
-  font-weight: 700;
   text-align: center;
+  pointer-events: none;
 }
 
-@container (width < 23px) { .clip span { opacity: 0 } }
+.label b { font-weight: 700 }
+
+/* Declaring this makes its cqw a share of the whole day's width, and not of the clip's. */
+@property --room { syntax: "<length>"; inherits: true; initial-value: 0 }
+
+/* A narrow clip's label moves into the room beside it, and shows only if that's wide enough. */
+@container (width < 23px) {
+  .label { color: var(--foreground); container: room / inline-size }
+  .label b { margin-inline: 3px }
+  .before { inset-inline: auto 100%; width: var(--room); text-align: right }
+  .after { inset-inline: 100% auto; width: calc(var(--room) - 100%); text-align: left }
+}
+
+@container room (width < 32px) { .label b { visibility: hidden } }
 
 /* A mark may be wider than its clip. Two sit side by side if there's room, and else one on top. */
 .clip .mark { position: absolute; bottom: -3px; left: calc(50% - 7px); pointer-events: none }

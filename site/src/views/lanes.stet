@@ -3,6 +3,7 @@ import icons { Icon }
 import page
 import extra/sortable/dragging
 import ../drawing/charts { across }
+import ../drawing/labels
 import ../rules/day { minutes_in_day }
 import ../rules/forecast { Forecast }
 import ../rules/pen { Pen }
@@ -96,6 +97,7 @@ view ClipBlock(shown: Forecast, ...button) {
   live clip = shown.clip
   live pulses = shown.pulse_outcomes()
   live outcome = shown.outcome()
+  live room = labels.room_beside(desk.farm, @clip)
   live notes = starts.notes(desk.farm, @clip)
 
   <button
@@ -108,14 +110,17 @@ view ClipBlock(shown: Forecast, ...button) {
     style.top="{F64(@clip.pen) * 100.0 / F64(desk.farm.pens.size)}%"
     style.left="{across(@clip.start())}%"
     style.width="{across(shown.cleared_at() - @clip.start())}%"
+    style.--room="{across(@room.seconds)}cqw"
     ...
   >
     <svg viewBox="0 0 {@clip.pulses} 100" preserveAspectRatio="none" aria-hidden="true">
       <path class="lost" d={charts.bars(@pulses.map(it => it.share(it.lost() - it.unknown)))}/>
       <path class="unknown" d={charts.bars(@pulses.map(it => it.share(it.unknown)))}/>
     </svg>
-    <span>
-      if @outcome.unknown > 0 { "?" } else { {words.percent_lost(@outcome)} }
+    <span class="label {@room.side.name}">
+      <b>
+        if @outcome.unknown > 0 { "?" } else { {words.percent_lost(@outcome)} }
+      </b>
     </span>
     if @notes.has(:pinned) { <i class="mark pinned"><Icon name={icons.pin}/></i> }
     if @notes.any(note => note != :pinned) {

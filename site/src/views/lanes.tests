@@ -150,3 +150,33 @@ test "the arrow keys move a clip, and it keeps the focus as it passes another" {
   tab.press("left")
   expect tab.is_focused("Small at 10:14")
 }
+
+// Where the percentage of the clip with this name is, or "nowhere".
+fn label_of(tab: BrowserTab, name: Str) -> Text {
+  figure = css("[aria-label='{name}'] b")
+  if not tab.is_visible(figure) { return "nowhere" }
+  (label, block) = (tab.bounding_box(figure), tab.bounding_box(name))
+  gap_before = block.x - label.x - label.width
+  gap_after = label.x - block.x - block.width
+  if 0.0 <= gap_before < 5.0 {
+    "before"
+  } else if 0.0 <= gap_after < 5.0 {
+    "after"
+  } else {
+    "on it"
+  }
+}
+
+test "a narrow clip's percentage is beside it, where there's room" {
+  starts = [0, 20, 480, 500, 520, 560, 1430]
+  tab = open_wide(
+    starts.map(minute => Clip { ..small_clip, id: minute, minute })
+      + [Clip { ..long_clip, pen: 1, minute: 525 }]
+  )
+  expect starts.map(minute => label_of(tab, "Small at {day.minute_text(minute)}"))
+    == ["nowhere", "after", "before", "nowhere", "after", "after", "before"]
+  expect label_of(tab, "Far at 08:45") == "on it"
+
+  tab.click("3 h")
+  expect label_of(tab, "Small at 08:20") == "after"
+}

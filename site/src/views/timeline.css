@@ -1,6 +1,14 @@
 .frame { --lane-height: 40px; display: grid; grid-template-columns: 9.5rem minmax(0, 1fr) }
 .scroller { overflow-x: auto; scrollbar-width: thin }
-.tracks { position: relative; width: calc(100% * var(--zoom)); overflow: hidden; user-select: none }
+
+.tracks {
+  position: relative;
+  width: calc(100% * var(--zoom));
+  overflow: hidden;
+  user-select: none;
+  container-type: inline-size;
+}
+
 svg { display: block; width: 100%; shape-rendering: crispEdges }
 
 .ruler { position: relative; height: 20px }
