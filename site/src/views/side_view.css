@@ -11,7 +11,15 @@ text {
 }
 
 .speed { fill: #e3f2f7 }
-.caption { text-anchor: middle }
+
+.caption {
+  display: block;
+  padding: 1px 14px 3px;
+  background: #071e31;
+  box-shadow: 0 -1px #071e31;
+  color: #a9cad8;
+  text-align: center;
+}
 
 .arrow {
   fill: none;
@@ -39,7 +47,8 @@ p {
 
 .fog {
   position: absolute;
-  inset: 20.6% 0 0;
+  inset: 0;
+  margin-top: 8%;
   display: grid;
   place-items: center;
   background: var(--hatching);

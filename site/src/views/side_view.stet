@@ -34,11 +34,12 @@ pub view SideView() {
       <Barge is_blowing={@blower is :blowing(_)}/>
       <Pellets position={@position}/>
       <Arrows pen={@pen} minute={replay.second / 60}/>
-      <text class="caption" x={scene.middle} y={scene.height - 10.0}>
-        "{@pen.pipe_length} m pipe · {@pen.width} m across · "
-        "fish feed at {@pen.feeding_top}–{@pen.feeding_bottom} m"
-      </text>
     </svg>
+    // This is outside the picture, since lost pellets sink to the bottom of that.
+    <small class="caption">
+      "{@pen.pipe_length} m pipe · {@pen.width} m across · "
+      "fish feed at {@pen.feeding_top}–{@pen.feeding_bottom} m"
+    </small>
     <p class="doing"><b>{@pen.name}</b>" · {@status}"</p>
     if not desk.water.is_known(replay.second / 60) {
       <div class="fog"><p>"Current unknown: readings are missing"</p></div>

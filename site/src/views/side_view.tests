@@ -81,3 +81,13 @@ test "the view says that the current is unknown from a gap's first second to its
     expect tab.count(css(".fog")) == fogs
   }
 }
+
+test "the caption is clear of the picture, where pellets sink past the net" {
+  tab = open_farm(clips: [Clip { ..small_clip, minute: 660 }])
+  tab.resize(each(390, 1280), 900)
+  go_to(tab, 11, 1)
+  expect drawn(tab, "uneaten").any(((_, y)) => y > scene.height - 20.0)
+  expect tab.texts(css(".caption")) == ["100 m pipe · 20 m across · fish feed at 1–3 m"]
+  picture = tab.bounding_box(css(".side-view > svg"))
+  expect tab.bounding_box(css(".caption")).y > picture.y + picture.height - 0.5
+}
