@@ -37,9 +37,8 @@ path { fill: var(--tone) }
 /* A narrow clip's label moves into the room beside it, and shows only if that's wide enough. */
 @container (width < 23px) {
   .label { color: var(--foreground); container: room / inline-size }
-  .label b { margin-inline: 3px }
-  .before { inset-inline: auto 100%; width: var(--room); text-align: right }
-  .after { inset-inline: 100% auto; width: calc(var(--room) - 100%); text-align: left }
+  .before { inset-inline: auto calc(100% + 3px); width: var(--room); text-align: right }
+  .after { inset-inline: calc(100% + 3px) auto; width: calc(var(--room) - 100%); text-align: left }
 }
 
 @container room (width < 32px) { .label b { visibility: hidden } }

@@ -79,6 +79,7 @@ path { fill: var(--tone) }
 }
 
 .closed, .shade { background: light-dark(#1c2b3a30, #00000080) }
+.shade { outline: 1px solid var(--input) }
 .closed { position: absolute; inset-block: 0; pointer-events: none }
 
 .scrubber { height: 80px }
