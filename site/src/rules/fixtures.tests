@@ -66,12 +66,13 @@ pub fn meal_at(hour: Int, minute: Int, pulses: Int = 10) -> Clip {
 }
 
 pub fn hours(opens: Str, closes: Str) -> Hours {
-  (some(from), some(to)) = (day.parse_minute(opens), day.parse_minute(closes))
-    else panic("those aren't times")
+  (some(from), some(to)) =
+    (day.parse_minute(opens), day.parse_minute(closes)) else panic("those aren't times")
   Hours { opens: from, closes: to }
 }
 
-// The operator's rules, as the ticket words them. The tests' models share this, and the code doesn't.
+// The operator's rules, as the ticket words them. The tests' models share this, and the code
+// doesn't.
 pub fn is_by_the_rules(plan: Plan, clip: Clip, least_gap: Int = 0) -> Bool {
   pen = plan.pens[clip.pen]
   own = plan.clips.filter(it => it.pen == clip.pen and it.id != clip.id)

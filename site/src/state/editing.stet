@@ -53,9 +53,13 @@ pub fn set_start(text: Str) {
 
 pub fn set_rate(text: Str) { retype(clip => Clip { ..clip, rate: typed.rate(text) }) }
 
-pub fn set_pulse(text: Str) { retype(clip => Clip { ..clip, pulse_seconds: typed.pulse(text) }) }
+pub fn set_pulse(text: Str) {
+  retype(clip => Clip { ..clip, pulse_seconds: typed.pulse(text) })
+}
 
-pub fn set_pause(text: Str) { retype(clip => Clip { ..clip, pause_seconds: typed.pause(text) }) }
+pub fn set_pause(text: Str) {
+  retype(clip => Clip { ..clip, pause_seconds: typed.pause(text) })
+}
 
 pub fn set_repeat(text: Str) { retype(clip => Clip { ..clip, pulses: typed.repeat(text) }) }
 
@@ -87,11 +91,10 @@ pub fn drag_to(pen: Size, minute: Int) {
 pub fn add(pen: Size, minute: Int) {
   model = desk.selected?.clip else Clip { id: 0, pen, minute: 0 }
   fresh = Clip { ..model, id: desk.farm.unused_id(), pen, is_pinned: false }
-  placed = desk.farm.place_near(fresh, minute)
-    else return toasts.show(
-      "The blower isn't free for that long anywhere in the day.",
-      kind: :warning,
-    )
+  placed = desk.farm.place_near(fresh, minute) else return toasts.show(
+    "The blower isn't free for that long anywhere in the day.",
+    kind: :warning,
+  )
   adjust(placed, none)
 }
 

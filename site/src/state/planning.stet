@@ -10,8 +10,11 @@ data Reported { work: Work, report: Report }
 
 var reported: Reported? = none
 
-pub live report: Report? =
-  if @reported is some(it) and it.work == desk.saved_work { it.report } else { none }
+pub live report: Report? = if @reported is some(it) and it.work == desk.saved_work {
+  it.report
+} else {
+  none
+}
 
 task forget_stale_report {
   run while @reported is not none and @report is none
@@ -31,4 +34,6 @@ pub fn plan_day() {
   }
 }
 
-fn announce(outcome: Report) { @reported = Reported { work: desk.saved_work, report: outcome } }
+fn announce(outcome: Report) {
+  @reported = Reported { work: desk.saved_work, report: outcome }
+}
