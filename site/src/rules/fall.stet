@@ -78,7 +78,15 @@ pub spec fn Fall.ends_in(self, pen: Pen) -> Bool {
 
 pub fn Fall.is_known(self) -> Bool { @portions.all(portion => portion.fate != :unknown) }
 
-pub fn Fall.eaten(self) -> Int { @portions.sum(it => if it.fate == :eaten { it.amount } else { 0 }) }
+pub fn Fall.eaten(self) -> Int {
+  claim result == eaten_among(@portions)
+
+  @portions.sum(it => if it.fate == :eaten { it.amount } else { 0 })
+}
+
+pub spec fn eaten_among(portions: [Portion]) -> Int {
+  portions.sum(it => if it.fate == :eaten { it.amount } else { 0 })
+}
 
 fn share(amount: Size, index: Int) -> Int {
   amount * (index + 1) / spot_count - amount * index / spot_count

@@ -1,7 +1,7 @@
 // Replays the currents through a clip, a pulse at a time.
 import ./clip { Clip, PulseSeconds, Rate }
 import ./currents { Currents, Period }
-import ./fall { Fall }
+import ./fall { Fall, eaten_among }
 import ./ledger { Ledger, gram }
 import ./pen { Pen }
 import ./plan { Plan }
@@ -109,7 +109,49 @@ fn pulse_fall(currents: Currents, pen: Pen, pulse: Pulse) -> Fall {
 // The milligrams that are eaten of one pulse, if the clip finds the fish rested. It doesn't depend
 // on how many pulses follow.
 pub fn eaten_of_pulse(currents: Currents, pen: Pen, clip: Clip, index: Int) -> Int {
+  require 0 <= index < 120
+  claim result == eaten_in(currents, pen, timing_of(clip), index)
+
   pulse_fall(currents, pen, pulse_of(clip, full_rest, index)).eaten() * clip.pulse_seconds
+}
+
+spec fn eaten_in(currents: Currents, pen: Pen, clip: Clip, index: Int) -> Int {
+  opaque
+  if index < 0 or index >= 120 { return 0 }
+  pulse = pulse_of(clip, full_rest, index)
+  if not (pulse_fall(currents, pen, pulse) returns _) { return 0 }
+  eaten_among(pulse_fall(currents, pen, pulse).portions) * clip.pulse_seconds
+}
+
+// Just the clip's start, rate, pulse and pause.
+spec fn timing_of(clip: Clip) -> Clip {
+  Clip { ..clip, id: 0, pen: 0, pulses: 1, is_pinned: false }
+}
+
+// The milligrams that rested fish eat of the first few pulses at a clip's start and rhythm.
+pub spec fn eaten_of_first(currents: Currents, pen: Pen, clip: Clip, pulses: Int) -> Int {
+  range_list(0, pulses).sum(index => eaten_in(currents, pen, timing_of(clip), index))
+}
+
+// Adding up the pulses one by one gives the figure that the page shows for the clip.
+pub proof fn the_pulses_add_up(currents: Currents, shown: Forecast) {
+  require shown.follows(currents) and shown.rest == full_rest
+  claim shown.outcome().eaten == eaten_of_first(currents, shown.pen, shown.clip, shown.clip.pulses)
+
+  sum_same(
+    range_list(0, shown.clip.pulses),
+    index => shown.eaten_in_pulse(index),
+    index => eaten_in(currents, shown.pen, timing_of(shown.clip), index),
+  )
+}
+
+spec fn Forecast.eaten_in_pulse(self, index: Int) -> Int {
+  it = @falls.get(index) else return 0
+  eaten_among(it.portions) * @clip.pulse_seconds
+}
+
+spec fn Forecast.eaten_in_all(self) -> Int {
+  range_list(0, @falls.size).sum(index => @eaten_in_pulse(index))
 }
 
 // The milligrams of a pulse that the fish can swallow.
@@ -142,6 +184,7 @@ pub fn Forecast.pulse_ledger(self, index: Int, time: Int) -> Ledger {
   claim result.has_no_debts()
   claim if not @holds_blower(time) { result.in_pipe == 0 }
   claim if time >= @settled_at() { result.sinking == 0 }
+  claim if time >= @settled_at() { result.eaten == @eaten_in_pulse(index) }
 
   // The pipe holds all that was sent too lately to have reached its end.
   claim result.in_pipe
@@ -155,6 +198,9 @@ pub fn Forecast.pulse_ledger(self, index: Int, time: Int) -> Ledger {
   var account = Ledger { in_pipe: (sent - landed) * @falls[index].amount }
   for at, portion in portions {
     invariant account.accounted() == account.in_pipe + landed * portions[..at].sum(it => it.amount)
+    invariant if time >= @settled_at() {
+      account.eaten == eaten_among(portions[..at]) * @clip.pulse_seconds
+    }
 
     settled = @clip.seconds_sent(index, time - delay - @pen.sink_seconds(portion.depth))
     account.sinking += (landed - settled) * portion.amount
@@ -170,6 +216,7 @@ pub fn Forecast.ledger_at(self, time: Int) -> Ledger {
   claim result.has_no_debts()
   claim if not @holds_blower(time) { result.in_pipe == 0 }
   claim if time >= @settled_at() { result.sinking == 0 }
+  claim if time >= @settled_at() { result.eaten == @eaten_in_all() }
 
   ledger.sum(List.filled_by(@falls.size, index => @pulse_ledger(index, time)))
 }
@@ -177,6 +224,7 @@ pub fn Forecast.ledger_at(self, time: Int) -> Ledger {
 pub fn Forecast.outcome(self) -> Ledger {
   // In the end, all of the clip's feed is eaten or lost.
   claim result.accounted() == feed_in(@clip) and result.is_settled() and result.has_no_debts()
+  claim result.eaten == @eaten_in_all()
 
   @ledger_at(@settled_at())
 }
@@ -245,7 +293,8 @@ pub spec fn Forecast.holds_blower(self, time: Int) -> Bool {
 
 pub spec fn Forecast.follows(self, currents: Currents) -> Bool {
   every index, it in @falls {
-    it == pulse_fall(currents, @pen, pulse_of(@clip, @rest, index))
+    pulse_fall(currents, @pen, pulse_of(@clip, @rest, index)) returns _
+      and it == pulse_fall(currents, @pen, pulse_of(@clip, @rest, index))
   }
 }
 

@@ -1,7 +1,7 @@
 // How much a planned meal has to give, and how many pulses that takes.
 import ./clip { Clip }
 import ./currents { Currents }
-import ./forecast { Forecast, Rest, full_rest, rest_before }
+import ./forecast { Forecast, Rest, eaten_of_first, full_rest, rest_before }
 import ./ledger { gram, kilogram }
 import ./pen { Pen }
 import ./plan { Plan }
@@ -30,6 +30,11 @@ pub fn meals_left(plan: Plan, position: Size) -> Int {
 
 // The milligrams that each of a pen's remaining meals has to give, or none if it gets no more.
 pub fn share(currents: Currents, plan: Plan, position: Size) -> Int? {
+  spec left = ration_left(currents, plan, position)
+  spec count = meals_left(plan, position)
+  claim (result is none) == (left <= 0 or count <= 0)
+  claim if result is some(each) { (each - 1) * count < left <= each * count }
+
   (feed, meals) = (ration_left(currents, plan, position), meals_left(plan, position))
   if feed <= 0 or meals <= 0 { return none }
   feed.ceil_div(meals)
@@ -38,8 +43,17 @@ pub fn share(currents: Currents, plan: Plan, position: Size) -> Int? {
 // The clip with the fewest pulses from which rested fish eat this much. It's none if 120 aren't
 // enough, or if they'd meet unknown water.
 pub fn sized(currents: Currents, pen: Pen, clip: Clip, wanted: Int) -> Meal? {
+  claim if result is some(it) {
+    it.clip == Clip { ..clip, pulses: it.clip.pulses }
+      and is_just_enough(currents, pen, clip, it.clip.pulses, wanted)
+      and is_all_measured(currents, pen, it.clip)
+  }
+
   var so_far = 0
   for index in 0..most_pulses {
+    invariant so_far == eaten_of_first(currents, pen, clip, index)
+    invariant every fewer in 1..=index { eaten_of_first(currents, pen, clip, fewer) < wanted }
+
     so_far += forecast.eaten_of_pulse(currents, pen, clip, index)
     if so_far >= wanted {
       enough = Clip { ..clip, pulses: index + 1 }
@@ -49,4 +63,16 @@ pub fn sized(currents: Currents, pen: Pen, clip: Clip, wanted: Int) -> Meal? {
   }
 
   none
+}
+
+// At the clip's start and rhythm, this many pulses give what's wanted, and no fewer do.
+pub spec fn is_just_enough(
+  currents: Currents,
+  pen: Pen,
+  clip: Clip,
+  pulses: Int,
+  wanted: Int,
+) -> Bool {
+  eaten_of_first(currents, pen, clip, pulses) >= wanted
+    and every fewer in 1..pulses { eaten_of_first(currents, pen, clip, fewer) < wanted }
 }
