@@ -5,7 +5,7 @@ import ./forecast { Forecast, Rest, eaten_of_first, full_rest, rest_before }
 import ./ledger { gram, kilogram }
 import ./pen { Pen }
 import ./plan { Plan }
-import ./starts { is_all_measured, span }
+import ./starts { is_all_measured, is_in_known_water }
 
 const most_pulses = 120
 
@@ -47,6 +47,14 @@ pub fn sized(currents: Currents, pen: Pen, clip: Clip, wanted: Int) -> Meal? {
     it.clip == Clip { ..clip, pulses: it.clip.pulses }
       and is_just_enough(currents, pen, clip, it.clip.pulses, wanted)
       and is_all_measured(currents, pen, it.clip)
+      and it.lost == loss_of(currents, pen, it.clip)
+  }
+
+  claim every pulses in 1..=120 {
+    if is_just_enough(currents, pen, clip, pulses, wanted)
+        and is_all_measured(currents, pen, Clip { ..clip, pulses }) {
+      result is some(it) and it.clip.pulses == pulses
+    }
   }
 
   var so_far = 0
@@ -57,7 +65,7 @@ pub fn sized(currents: Currents, pen: Pen, clip: Clip, wanted: Int) -> Meal? {
     so_far += forecast.eaten_of_pulse(currents, pen, clip, index)
     if so_far >= wanted {
       enough = Clip { ..clip, pulses: index + 1 }
-      if not currents.covers(span(pen, enough)) { return none }
+      if not is_in_known_water(currents, pen, enough) { return none }
       return Meal { clip: enough, lost: enough.grams() * gram - so_far }
     }
   }
@@ -75,4 +83,9 @@ pub spec fn is_just_enough(
 ) -> Bool {
   eaten_of_first(currents, pen, clip, pulses) >= wanted
     and every fewer in 1..pulses { eaten_of_first(currents, pen, clip, fewer) < wanted }
+}
+
+// The milligrams of a clip that rested fish don't eat.
+pub spec fn loss_of(currents: Currents, pen: Pen, clip: Clip) -> Int {
+  forecast.feed_in(clip) - eaten_of_first(currents, pen, clip, clip.pulses)
 }

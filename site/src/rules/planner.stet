@@ -2,7 +2,7 @@
 import ./clip { Clip }
 import ./currents { Currents }
 import ./forecast { Forecast, full_rest }
-import ./meal { Meal, is_just_enough, meals_left, ration_left }
+import ./meal { Meal, is_just_enough, loss_of, meals_left, ration_left }
 import ./pen { Pen }
 import ./plan { Plan }
 import ./starts { is_all_measured, is_allowed, is_apart, keeps_gap, keeps_rules }
@@ -19,6 +19,12 @@ pub fn plan_day(currents: Currents, plan: Plan) -> Plan? {
     }
   }
 
+  claim if result is some(day) {
+    is_full(currents, kept, day) and is_thrifty(currents, kept, day)
+  }
+
+  claim if result is none { is_full(currents, kept, kept) }
+
   pinned = plan.without_unpinned()
   var menus = List<List<Meal>>(), is_wanted = false
   for position in 0..pinned.pens.size {
@@ -26,6 +32,8 @@ pub fn plan_day(currents: Currents, plan: Plan) -> Plan? {
     invariant every meals in menus {
       every it in meals { is_meal(currents, pinned, it.clip) }
     }
+
+    invariant every pen, meals in menus { is_whole_menu(currents, pinned, pen, meals) }
 
     share = meal.share(currents, pinned, position)
     is_wanted = is_wanted or share is not none
@@ -37,10 +45,12 @@ pub fn plan_day(currents: Currents, plan: Plan) -> Plan? {
   var day = pinned
   loop {
     invariant has_same_pins(plan, day) and is_laid_from(menus, day)
+    invariant day.clips.size > pinned.clips.size or identical(day, pinned)
 
     if not add_round(edit day, menus) and not move_round(edit day, menus) { break }
   }
 
+  proof nothing_is_missed(currents, pinned, menus, day)
   if is_wanted and day.clips.size == pinned.clips.size { return none }
   proof offered_clips_are_meals(currents, pinned, menus, day)
   day
@@ -73,6 +83,30 @@ spec fn is_well_placed(day: Plan, clip: Clip) -> Bool {
     and day.clips.count(it => it.pen == clip.pen) <= day.pens[clip.pen].meals.count
 }
 
+// No pen that has a meal to come could be given it anywhere.
+spec fn is_full(currents: Currents, pinned: Plan, day: Plan) -> Bool {
+  every clip: Clip {
+    if clip.id == day.unused_id() and is_meal(currents, pinned, clip) and fits(day, clip) {
+      meals_left(day, clip.pen) <= 0
+    }
+  }
+}
+
+// No new meal would lose less if it alone were moved, and sized for its new start.
+spec fn is_thrifty(currents: Currents, pinned: Plan, day: Plan) -> Bool {
+  every clip in day.clips {
+    every moved: Clip {
+      if not clip.is_pinned
+          and moved.id == clip.id
+          and moved.pen == clip.pen
+          and is_meal(currents, pinned, moved)
+          and fits(day, moved) {
+        loss_of(currents, day.pens[clip.pen], moved) >= loss_of(currents, day.pens[clip.pen], clip)
+      }
+    }
+  }
+}
+
 // The meals that a pen could be given, in order of time. A meal always finds the fish rested, so
 // its size doesn't depend on where the others are.
 fn menu(currents: Currents, pinned: Plan, position: Size, wanted: Int) -> List<Meal> {
@@ -81,9 +115,14 @@ fn menu(currents: Currents, pinned: Plan, position: Size, wanted: Int) -> List<M
     it.clip.pen == position and not it.clip.is_pinned and is_meal(currents, pinned, it.clip)
   }
 
+  claim is_whole_menu(currents, pinned, position, result)
+
   pen = pinned.pens[position]
   var meals = List<Meal>()
   for minute in pinned.hours.opens..pinned.hours.closes {
+    invariant lists_all_before(currents, pinned, position, meals, minute)
+    invariant every it in meals { it.lost == loss_of(currents, pen, it.clip) }
+
     if minute % starts.step != 0 { continue }
     clip = Clip {
       id: 0,
@@ -105,10 +144,16 @@ fn menu(currents: Currents, pinned: Plan, position: Size, wanted: Int) -> List<M
 fn add_round(edit day: Plan, menus: [List<Meal>]) -> Bool {
   proved require are_menus(menus) and is_laid_from(menus, day)
   claim has_same_pins(old day, day) and is_laid_from(menus, day)
+  claim if result { day.clips.size > old day.clips.size } else { identical(day, old day) }
+  claim if not result {
+    every pen, meals in menus { has_no_place(day, pen, meals) }
+  }
 
   var has_added = false
   for pen, meals in menus {
     invariant has_same_pins(old day, day) and is_laid_from(menus, day)
+    invariant if has_added { day.clips.size > old day.clips.size } else { identical(day, old day) }
+    invariant has_added or every done in 0..pen { has_no_place(day, done, menus[done]) }
 
     if meals_left(day, pen) <= 0 { continue }
     clip = first_that_fits(day, meals, day.unused_id()) else continue
@@ -126,10 +171,19 @@ fn add_round(edit day: Plan, menus: [List<Meal>]) -> Bool {
 fn move_round(edit day: Plan, menus: [List<Meal>]) -> Bool {
   proved require are_menus(menus) and is_laid_from(menus, day)
   claim has_same_pins(old day, day) and is_laid_from(menus, day)
+  claim day.clips.size == old day.clips.size
+  claim if every clip in old day.clips { clip.is_pinned } { not result }
+  claim if not result {
+    identical(day, old day) and every clip in day.clips { is_settled(menus, day, clip) }
+  }
 
   var has_moved = false
   for at in 0..day.clips.size {
     invariant has_same_pins(old day, day) and is_laid_from(menus, day)
+    invariant day.clips.size == old day.clips.size
+    invariant if every clip in old day.clips { clip.is_pinned } { not has_moved }
+    invariant has_moved or identical(day, old day)
+    invariant has_moved or every done in 0..at { is_settled(menus, day, day.clips[done]) }
 
     clip = day.clips[at]
     if clip.is_pinned { continue }
@@ -148,6 +202,16 @@ fn move_round(edit day: Plan, menus: [List<Meal>]) -> Bool {
 // The meal gets this id, and would take the place of any clip that has it.
 fn first_that_fits(day: Plan, meals: [Meal], id: Int) -> Clip? {
   claim if result is some(clip) { clip.id == id and is_among(meals, clip) and fits(day, clip) }
+  claim if result is none {
+    every it in meals { not fits(day, Clip { ..it.clip, id }) }
+  }
+
+  claim if result is some(clip) {
+    any at, it in meals {
+      clip == Clip { ..it.clip, id }
+        and every sooner in 0..at { not fits(day, Clip { ..meals[sooner].clip, id }) }
+    }
+  }
 
   for it in meals {
     clip = Clip { ..it.clip, id }

@@ -21,6 +21,18 @@ pub spec fn is_all_measured(currents: Currents, pen: Pen, clip: Clip) -> Bool {
   }
 }
 
+pub fn is_in_known_water(currents: Currents, pen: Pen, clip: Clip) -> Bool {
+  claim result == is_all_measured(currents, pen, clip)
+
+  prove every minute in span(pen, clip).from..span(pen, clip).to {
+    if is_all_measured(currents, pen, clip) {
+      is_measured(currents.readings, currents.bridge, (minute * 60) / 60)
+    }
+  }
+
+  currents.covers(span(pen, clip))
+}
+
 // The clip starts at or after opening, and its pipe is clear by closing.
 pub spec fn keeps_hours(plan: Plan, clip: Clip) -> Bool {
   plan.hours.opens * 60 <= clip.start()

@@ -49,3 +49,47 @@ proof fn a_share_is_rounded_up(feed: Int, meals: Int, share: Int, eaten: Int) {
   require meals > 0 and (share - 1) * meals < feed <= share * meals
   claim (eaten * meals >= feed) == (eaten >= share)
 }
+
+spec fn lists_all_before(
+  currents: Currents,
+  pinned: Plan,
+  pen: Int,
+  meals: [Meal],
+  minute: Int,
+) -> Bool {
+  every clip: Clip {
+    if clip.pen == pen
+        and clip.minute % 5 == 0
+        and pinned.hours.opens <= clip.minute < minute
+        and is_meal(currents, pinned, clip) {
+      is_among(meals, clip)
+    }
+  }
+}
+
+spec fn is_whole_menu(currents: Currents, pinned: Plan, pen: Int, meals: [Meal]) -> Bool {
+  lists_all_before(currents, pinned, pen, meals, pinned.hours.closes)
+    and every it in meals { it.lost == loss_of(currents, pinned.pens[pen], it.clip) }
+}
+
+spec fn has_no_place(day: Plan, pen: Size, meals: [Meal]) -> Bool {
+  meals_left(day, pen) <= 0
+    or every it in meals { not fits(day, Clip { ..it.clip, id: day.unused_id() }) }
+}
+
+spec fn is_settled(menus: [List<Meal>], day: Plan, clip: Clip) -> Bool {
+  clip.is_pinned or any own in menus[clip.pen] {
+    clip == Clip { ..own.clip, id: clip.id } and every it in menus[clip.pen] {
+      it.lost >= own.lost or not fits(day, Clip { ..it.clip, id: clip.id })
+    }
+  }
+}
+
+proof fn nothing_is_missed(currents: Currents, pinned: Plan, menus: [List<Meal>], day: Plan) {
+  require day.pens == pinned.pens and day.hours == pinned.hours and menus.size == day.pens.size
+  require every pen, meals in menus { is_whole_menu(currents, pinned, pen, meals) }
+  require every pen, meals in menus { has_no_place(day, pen, meals) }
+  require every clip in day.clips { is_settled(menus, day, clip) }
+  claim is_full(currents, pinned, day)
+  claim is_thrifty(currents, pinned, day)
+}
