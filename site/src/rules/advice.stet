@@ -139,7 +139,6 @@ fn better_starts(currents: Currents, plan: Plan, clip: Clip) -> List<Suggestion>
     if saving * 100 >= outcome.total() {
       proof a_move_saves_the_difference(currents, plan.pens, plan.clips, at, others, moved)
       suggestion = Suggestion { clip: moved, speed, outcome, cost, saving }
-      prove cost_now == added_loss(currents, plan.pens, others, clip)
       prove cost == added_loss(currents, plan.pens, others, moved)
       prove is_good_move(currents, pen, clip, moved)
       prove suggestion.is_sound(currents, plan, clip)

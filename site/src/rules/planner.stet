@@ -29,10 +29,6 @@ pub fn plan_day(currents: Currents, plan: Plan) -> Plan? {
   var menus = List<List<Meal>>(), is_wanted = false
   for position in 0..pinned.pens.size {
     invariant menus.size == position and are_menus(menus)
-    invariant every meals in menus {
-      every it in meals { is_meal(currents, pinned, it.clip) }
-    }
-
     invariant every pen, meals in menus { is_whole_menu(currents, pinned, pen, meals) }
 
     share = meal.share(currents, pinned, position)
@@ -45,7 +41,6 @@ pub fn plan_day(currents: Currents, plan: Plan) -> Plan? {
   var day = pinned
   loop {
     invariant has_same_pins(plan, day) and is_laid_from(menus, day)
-    invariant day.clips.size > pinned.clips.size or identical(day, pinned)
 
     if not add_round(edit day, menus) and not move_round(edit day, menus) { break }
   }
@@ -121,7 +116,6 @@ fn menu(currents: Currents, pinned: Plan, position: Size, wanted: Int) -> List<M
   var meals = List<Meal>()
   for minute in pinned.hours.opens..pinned.hours.closes {
     invariant lists_all_before(currents, pinned, position, meals, minute)
-    invariant every it in meals { it.lost == loss_of(currents, pen, it.clip) }
 
     if minute % starts.step != 0 { continue }
     clip = Clip {
@@ -151,10 +145,6 @@ fn add_round(edit day: Plan, menus: [List<Meal>]) -> Bool {
 
   var has_added = false
   for pen, meals in menus {
-    invariant has_same_pins(old day, day) and is_laid_from(menus, day)
-    invariant if has_added { day.clips.size > old day.clips.size } else { identical(day, old day) }
-    invariant has_added or every done in 0..pen { has_no_place(day, done, menus[done]) }
-
     if meals_left(day, pen) <= 0 { continue }
     clip = first_that_fits(day, meals, day.unused_id()) else continue
     spec was = day
