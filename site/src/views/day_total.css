@@ -2,4 +2,4 @@
 .row { flex: 1 1 47rem }
 h2 { white-space: nowrap }
 
-@media (width < 700px) { h2 { width: 100%; font-size: min(0.95rem, 3.5vw) } }
+@media (width < 830px) { h2 { width: 100%; font-size: min(0.95rem, 3.5vw) } }

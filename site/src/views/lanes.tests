@@ -72,6 +72,20 @@ test "the lanes stay put while a clip is picked up and dragged" {
   expect tab.texts(css(".clip")) == ["?"] and tab.bounding_box(css("#lanes")).y == lanes.y
 }
 
+test "a longer total doesn't rewrap the buttons beside it, and move the lanes" {
+  set_time_limit(120s)
+  tab = open_farm(clips: [Clip { ..long_clip, minute: 360, rate: 1000, pulse_seconds: 60 }])
+  for width in 700..=820 by 20 {
+    tab.resize(width, 1300)
+    tab.type("Start time", "06:00")
+    tab.press("enter")
+    height = tab.bounding_box(css(".timeline")).height
+    tab.type("Start time", "02:00")
+    tab.press("enter")
+    expect tab.bounding_box(css(".timeline")).height == height
+  }
+}
+
 test "Escape calls off a drag" {
   tab = open_wide([long_clip])
   pick_up_and_move(tab, 0, 480)
