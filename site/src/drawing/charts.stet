@@ -24,7 +24,8 @@ pub fn speed_bands(currents: Currents, meters: Int) -> List<Text> {
     depth = (2 * row + 1) * meters * 50 / depth_rows
     var from = 0, band = band_at(currents, 0, depth)
     for minute in 1..=minutes_in_day {
-      next = band_at(currents, minute, depth)
+      // Shifted water may run on past the end of the chart.
+      next = if minute == minutes_in_day { none } else { band_at(currents, minute, depth) }
       if next == band { continue }
       if band is some(index) { paths[index].add("M{from} {row}H{minute}v1H{from}z") }
       (from, band) = (minute, next)

@@ -13,12 +13,17 @@ pub type Depth = Int where 0 <= it <= 100_000
 // The minutes from one of the logger's readings to its next.
 pub type Interval = Int where 1 <= it <= 60
 
+// How many minutes later the water comes than the readings say.
+pub type Shift = Int where -720 <= it <= 720
+
 // There's a speed for each depth, which is none if it's missing.
 pub data Reading { minute: Minute, speeds: List<Speed?> }
 
 // The minutes from `from` up to, but not including, `to`.
 pub data Period { from: Int, to: Int }
 
+// The readings keep the times that they were written with, and the methods go by shifted times. So
+// water that's shifted past 24:00 is still there for a late clip's pellets to sink through.
 pub type Currents {
   pub readonly depths: List<Depth>,
   pub readonly readings: List<Reading>,
@@ -28,7 +33,8 @@ pub type Currents {
   pub readonly interval: Int,
   // Readings that are more minutes apart than this have one missing between them.
   pub readonly bridge: Int,
-  // The speed at each depth, for each minute of the day that's known.
+  pub readonly shift: Shift,
+  // The speed at each depth, for each written minute that's known.
   profiles: List<List<Int>?>,
 }
   claim is_table(@depths, @readings)
@@ -59,13 +65,17 @@ spec fn median_interval(readings: [Reading]) -> Int {
 
 // A minute is measured if it's between two neighboring readings that are close together, and that
 // both have a speed at every depth.
-pub spec fn is_measured(readings: [Reading], bridge: Int, minute: Int) -> Bool {
+spec fn is_measured(readings: [Reading], bridge: Int, minute: Int) -> Bool {
   any i in 1..readings.size {
     readings[i - 1].minute <= minute < readings[i].minute
       and readings[i].minute - readings[i - 1].minute <= bridge
       and (every speed in readings[i - 1].speeds { speed is not none })
       and (every speed in readings[i].speeds { speed is not none })
   }
+}
+
+pub spec fn Currents.is_measured_at(self, minute: Int) -> Bool {
+  is_measured(@readings, @bridge, minute - @shift)
 }
 
 pub fn Currents.new(
@@ -75,14 +85,31 @@ pub fn Currents.new(
 ) -> Currents {
   proved require is_table(depths, readings)
   claim result.depths == depths and result.readings == readings
-  claim result.given_interval == interval
+  claim result.given_interval == interval and result.shift == 0
 
   used: Int = interval else usual_interval(readings)
 
   // Half an interval of leeway allows for a logger whose clock wanders.
   bridge = min(used * 3 / 2, longest_bridge)
   profiles = List.filled_by(minutes_in_day, minute => profile_at(readings, bridge, minute))
-  Currents { depths, readings, given_interval: interval, interval: used, bridge, profiles }
+  Currents {
+    depths,
+    readings,
+    given_interval: interval,
+    interval: used,
+    bridge,
+    shift: 0,
+    profiles,
+  }
+}
+
+// This takes the place of any earlier shift.
+pub fn Currents.with_shift(take self, shift: Shift) -> Currents {
+  claim result.shift == shift
+  claim result.depths == old @depths and result.readings == old @readings
+  claim result.given_interval == old @given_interval
+
+  Currents { ..self, shift }
 }
 
 // The median number of minutes from one reading to the next.
@@ -121,13 +148,13 @@ fn interpolate(from: Int, to: Int, part: Int, whole: Int) -> Int {
 }
 
 pub fn Currents.is_known(self, minute: Int) -> Bool {
-  claim result == is_measured(@readings, @bridge, minute)
+  claim result == @is_measured_at(minute)
 
-  0 <= minute < minutes_in_day and @profiles[minute] is not none
+  @shift <= minute < minutes_in_day + @shift and @profiles[minute - @shift] is not none
 }
 
 pub fn Currents.covers(self, period: Period) -> Bool {
-  claim result == every minute in period.from..period.to { is_measured(@readings, @bridge, minute) }
+  claim result == every minute in period.from..period.to { @is_measured_at(minute) }
 
   for minute in period.from..period.to {
     if not @is_known(minute) { return false }
@@ -138,10 +165,10 @@ pub fn Currents.covers(self, period: Period) -> Bool {
 
 // Above the top sensor and below the bottom one, the water moves as it does at that sensor.
 pub fn Currents.speed_at(self, minute: Int, depth: Int) -> Int? {
-  claim if not is_measured(@readings, @bridge, minute) { result is none }
+  claim if not @is_measured_at(minute) { result is none }
 
-  if minute < 0 or minute >= minutes_in_day { return none }
-  some(speeds) = @profiles[minute] else return none
+  if minute < @shift or minute >= minutes_in_day + @shift { return none }
+  some(speeds) = @profiles[minute - @shift] else return none
   below = @depths.find_where(sensor => sensor >= depth) else return speeds.last()
   if below == 0 { return speeds[0] }
   above = below - 1
@@ -166,7 +193,7 @@ pub fn Currents.mean_speed(self, period: Period, meters: Int) -> Int? {
 pub fn Currents.unknown_periods(self) -> List<Period> {
   // A minute of the day is marked if it isn't measured, and only then.
   claim every minute in 0..minutes_in_day {
-    is_marked(result, minute) == not is_measured(@readings, @bridge, minute)
+    is_marked(result, minute) == not @is_measured_at(minute)
   }
 
   claim every period in result { 0 <= period.from < period.to <= minutes_in_day }
@@ -188,7 +215,7 @@ pub fn Currents.unknown_periods(self) -> List<Period> {
 }
 
 // The harm that the marks are there to stop. If a sensor's speed is missing from a reading, no
-// minute between the readings on either side of it passes for measured.
+// minute between the readings on either side of it passes for measured, wherever it's shifted to.
 pub proof fn no_hole_is_bridged(currents: Currents, row: Size, sensor: Size, minute: Int) {
   spec readings = currents.readings
 
@@ -197,14 +224,14 @@ pub proof fn no_hole_is_bridged(currents: Currents, row: Size, sensor: Size, min
   require row == 0 or readings[row - 1].minute <= minute
   require row == readings.size - 1 or minute < readings[row + 1].minute
 
-  claim not currents.is_known(minute)
+  claim not currents.is_known(minute + currents.shift)
 }
 
 // Nor does any minute in a silence of over an hour, or one before the log begins or after it ends.
 pub proof fn no_silence_is_bridged(currents: Currents, from: Int, to: Int, minute: Int) {
   require from <= minute < to and (to - from > 60 or from < 0 or to > minutes_in_day)
   require every reading in currents.readings { reading.minute <= from or to <= reading.minute }
-  claim not currents.is_known(minute)
+  claim not currents.is_known(minute + currents.shift)
 }
 
 // Once the logger's interval is given, nor does any silence that's long enough to have skipped a
@@ -213,7 +240,7 @@ pub proof fn no_skipped_reading_is_bridged(currents: Currents, from: Int, to: In
   require from <= minute < to
   require currents.given_interval is some(interval) and to - from >= 2 * interval
   require every reading in currents.readings { reading.minute <= from or to <= reading.minute }
-  claim not currents.is_known(minute)
+  claim not currents.is_known(minute + currents.shift)
 }
 
 spec fn is_marked(periods: [Period], minute: Int) -> Bool {

@@ -1,3 +1,5 @@
+import ./fixtures
+
 fn at(minute: Minute, top: Speed?, bottom: Speed?) -> Reading {
   Reading { minute, speeds: [top, bottom] }
 }
@@ -55,4 +57,25 @@ test "unknown minutes don't count toward the mean speed" {
   currents = measured([at(0, 200, 200), at(10, 200, 200)])
   expect currents.mean_speed(Period { from: 5, to: 20 }, 2) == 200
   expect currents.mean_speed(Period { from: 10, to: 20 }, 2) is none
+}
+
+test "a shift moves the speeds and the gaps, and doesn't add up" {
+  written = measured([at(360, 100, 20), at(370, 200, -60)])
+  (shift, from) = each((50, 410), (-60, 300), (7, 367), (0, 360))
+  currents = written.with_shift(25).with_shift(shift)
+  expect currents.speed_at(from, 200) == 100 and currents.speed_at(from + 5, 600) == 65
+  expect unknown(currents) == [(0, from), (from + 10, 1440)]
+}
+
+test "nothing wraps round midnight" {
+  (shift, gap) = each((50, (0, 50)), (-60, (1380, 1440)), (720, (0, 720)), (-720, (720, 1440)))
+  expect unknown(fixtures.water(_ => 0).with_shift(shift)) == [gap]
+}
+
+test "a reading that's shifted out of the day is still blended with its neighbor" {
+  early = measured([at(0, 100, 0), at(10, 200, 0)]).with_shift(-4)
+  expect early.speed_at(0, 200) == 140 and unknown(early) == [(6, 1440)]
+
+  late = measured([at(1430, 100, 0), at(1440, 200, 0)]).with_shift(4)
+  expect late.speed_at(1439, 200) == 150 and unknown(late) == [(0, 1434)]
 }

@@ -1,7 +1,8 @@
 import random
 import sim
 import ./clip { PauseSeconds }
-import ./currents { Speed }
+import ./currents { Shift, Speed }
+import ./day { Minute }
 import ./fixtures { alone, crowded_plan, small_clip, small_pen, water }
 
 const ten_o_clock = 36_000
@@ -153,4 +154,32 @@ test "the day's account is the same however its pulses are divided into clips" (
   time = ten_o_clock + rng.below(1200)
   expect day_outcome(as_many) == day_outcome(as_one)
   expect day_ledger(as_many, time) == day_ledger(as_one, time)
+}
+
+test "with a shift, a clip fares as it would with none if it started that much earlier" (
+  pen: Pen,
+  clip: Clip,
+  shift: Shift,
+  seed: Int,
+) {
+  var rng = random.new(seed)
+  tide = water(_ => if rng.chance(0.1) { none } else { rng.between(-300, 300) })
+  shifted = alone(tide.with_shift(shift), pen, clip)
+  if Minute.of(clip.minute - shift) is some(minute) {
+    expect shifted.falls == alone(tide, pen, Clip { ..clip, minute }).falls
+  } else {
+    // It would have started on another day, so only pulses that land after 00:00 can be known.
+    for index, it in shifted.falls {
+      lands = clip.pulse_start(index) + pen.pipe_seconds() - shift * 60
+      expect 0 <= lands < day.seconds_in_day or not it.is_known()
+    }
+  }
+}
+
+test "pellets that are still sinking at midnight meet the water that was shifted past it" {
+  deep = Pen { ..small_pen, net_depth: 40 }
+  late = Clip { ..small_clip, minute: 1438 }
+  expect alone(water(_ => 0), deep, late).outcome().unknown == 8000 * gram
+  expect alone(water(_ => 0).with_shift(50), deep, late).outcome().in_units(gram)
+    == Ledger { eaten: 6000, uneaten: 2000 }
 }

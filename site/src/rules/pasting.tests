@@ -3,7 +3,7 @@
 import random { Rng }
 import ./advice
 import ./clip { Clip }
-import ./currents { Depth, Interval, Reading, Speed }
+import ./currents { Depth, Interval, Reading, Shift, Speed }
 import ./fixtures { plan_with, small_clip }
 import ./readings { Unit, parse }
 
@@ -134,19 +134,26 @@ test "every cell arrives at its own time and depth, and a missing one stays miss
   }
 }
 
-test "what a pasted log lacks is marked unknown, and never suggested" (seed: Int, given: Interval) {
+test "what a pasted log lacks is marked unknown, and never suggested" (
+  seed: Int,
+  given: Interval,
+  moved: Shift,
+) {
   interval = each(none, some(given))
+  shift = each(0, moved)
   var rng = random.new(seed)
   measured = make_up_log(edit rng)
   style = make_up_style(edit rng)
-  water = parse(write(measured, style, edit rng), style.unit, interval: interval)
+  water = parse(write(measured, style, edit rng), style.unit, interval: interval).with_shift(shift)
   log = without_lookalikes(measured, style.unit)
-  known = known_minutes(log, interval: interval)
+  as_written = known_minutes(log, interval: interval)
+  known = List.filled_by(1440, minute => as_written.get(minute - shift) == true)
   marks = water.unknown_periods()
   expect List.filled_by(1440, minute => not marks.any(it => it.from <= minute < it.to)) == known
 
   // The small clip's feed is on its way for two minutes, and no plan has it start after 23:58.
-  clip = Clip { ..small_clip, minute: min(log.rows[rng.below(log.rows.size)].minute, 1438) }
+  start = log.rows[rng.below(log.rows.size)].minute + shift
+  clip = Clip { ..small_clip, minute: start.clamp(0, 1438) }
   for it in advice.suggest(water, plan_with([clip]), clip) {
     expect known[it.clip.minute] and known[it.clip.minute + 1]
   }

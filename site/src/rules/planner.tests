@@ -165,6 +165,7 @@ test "a planned day is all that the ticket asks" (seed: Int) {
   set_time_limit(120s)
   var rng = random.new(seed)
   currents = water(_ => if rng.chance(0.05) { none } else { rng.between(-700, 700) })
+    .with_shift(if seed % 2 == 0 { 0 } else { rng.between(-720, 720) })
   plan = small_farm(edit rng)
   var pinned = plan
   for clip in plan.clips {

@@ -1,6 +1,6 @@
 // When the page may start a clip, going by the operator's hours and rests.
 import ./clip { Clip }
-import ./currents { Currents, Period, is_measured }
+import ./currents { Currents, Period }
 import ./forecast
 import ./pen { Pen }
 import ./plan { Plan }
@@ -17,7 +17,7 @@ pub fn span(pen: Pen, clip: Clip) -> Period {
 pub spec fn is_all_measured(currents: Currents, pen: Pen, clip: Clip) -> Bool {
   every second in clip.start()
       ..clip.end() + pen.pipe_seconds() + pen.sink_seconds(pen.net_depth * 100) {
-    is_measured(currents.readings, currents.bridge, second / 60)
+    currents.is_measured_at(second / 60)
   }
 }
 
@@ -26,7 +26,7 @@ pub fn is_in_known_water(currents: Currents, pen: Pen, clip: Clip) -> Bool {
 
   prove every minute in span(pen, clip).from..span(pen, clip).to {
     if is_all_measured(currents, pen, clip) {
-      is_measured(currents.readings, currents.bridge, (minute * 60) / 60)
+      currents.is_measured_at((minute * 60) / 60)
     }
   }
 
