@@ -66,7 +66,7 @@ test "saved work that can't be read isn't passed over in silence" {
   expect tab.has_text(role(:alert), "Your saved plan couldn't be read")
 }
 
-test "work that was saved before there was an interval opens with it blank" {
+test "work that was saved before there was an interval or a shift opens with them blank" {
   plan = `{"pens":[{"name":"Old"}],"clips":[{"id":1,"pen":0,"minute":360,"pulses":2}]}`
   log = `{"text":"time,2 m\n06:00,10\n06:40,10","unit":"centimeters"}`
   tab = open_blank_tab()
@@ -75,7 +75,7 @@ test "work that was saved before there was an interval opens with it blank" {
   expect tab.count(css("main > .alert")) == 0 and tab.is_visible("Old at 06:00")
   expect tab.is_visible(role(:img, "Current unknown, 06:40–24:00"))
   tab.click("Paste currents")
-  expect tab.value("Logger's interval (minutes)") == ""
+  expect tab.value("Logger's interval (minutes)") == "" and tab.value("Shift (minutes)") == ""
 }
 
 // The sample farm, as the page saved it before there were rules.
@@ -121,6 +121,28 @@ test "work that was saved before there were rules has none, and shows what it di
   expect tab.texts(css("tbody button")) == ["06:40", "07:20", "10:50", "11:40", "18:10", "19:10"]
   tab.click("Settings for Inner")
   expect (tab.value("Rest (minutes)"), tab.value("Meals a day")) == ("0", "2")
+}
+
+// These figures were taken from the page as it was then.
+test "work that was saved before there was a shift shows what it did" {
+  pen = `{"name":"Keen","pipe_length":60,"catch_rate":100,"ration":80,"meals":{"rest_minutes":30}}`
+  clips = [
+    `{"id":1,"pen":0,"minute":585,"pulses":10,"is_pinned":false}`,
+    `{"id":2,"pen":0,"minute":1080,"pulses":10,"is_pinned":true}`,
+  ]
+  hours = `{"opens":480,"closes":1200}`
+  plan = "\{\"pens\":[{pen}],\"clips\":[{clips.join(",")}],\"hours\":{hours}}"
+  log = json.fill(`{"text":?,"unit":"centimeters","interval":10}`, testing.tide_log)
+  tab = open_blank_tab()
+  tab.store(:local, "feed-plan", "\{\"plan\":{plan},\"log\":{log}}")
+  tab.visit("/")
+  expect tab.count(css("main > .alert, .top .badge, .gap")) == 0
+  expect tab.texts(css("tbody tr:has(button)")) == [
+    "09:45 Keen 400 10 10 25 09:50:30 40.0 33.6 6.4 measured",
+    "18:00 Keen 400 10 10 25 18:05:30 40.0 28.0 12.0 measured pinned",
+  ]
+  tab.click("Show the clip at 09:45")
+  expect tab.texts(css(".choice b, .choice em")) == ["Move to 09:40", "saves 6.4 kg"]
 }
 
 test "saved currents that can't be read leave the day unknown, until they're mended" {

@@ -38,6 +38,9 @@ pub fn steady_log(speed: Int) -> Text {
 // The water runs at 40 cm/s all day, but is still at 09:30 and 09:40.
 pub const tide_log: Text = steady_log(40).replace("09:30,40\n09:40,40", "09:30,0\n09:40,0")
 
+// The same, but only from 06:00 to 18:00.
+pub const daytime_log: Text = "time,2 m\n{tide_log.lines()[37..=109].join("\n")}"
+
 // The second pen is like the first, except that its pipe takes a minute.
 const small_pens: List<Pen> = [small_pen, Pen { ..small_pen, name: "Far", pipe_length: 600 }]
 
@@ -75,4 +78,10 @@ pub fn set_hours(tab: BrowserTab, opening: Str, closing: Str) {
   tab.type("Opening", opening)
   tab.type("Closing", closing)
   tab.click("Save")
+}
+
+pub fn set_shift(tab: BrowserTab, minutes: Str) {
+  tab.click("Paste currents")
+  tab.type("Shift (minutes)", minutes)
+  tab.click("Use these readings")
 }

@@ -25,9 +25,7 @@ pub fn is_in_known_water(currents: Currents, pen: Pen, clip: Clip) -> Bool {
   claim result == is_all_measured(currents, pen, clip)
 
   prove every minute in span(pen, clip).from..span(pen, clip).to {
-    if is_all_measured(currents, pen, clip) {
-      currents.is_measured_at((minute * 60) / 60)
-    }
+    if is_all_measured(currents, pen, clip) { currents.is_measured_at((minute * 60) / 60) }
   }
 
   currents.covers(span(pen, clip))

@@ -3,7 +3,7 @@ import json { Json }
 import storage
 import extra/undo
 import ../rules/clip { Clip }
-import ../rules/currents { Currents, Interval }
+import ../rules/currents { Currents, Interval, Shift }
 import ../rules/forecast { Forecast }
 import ../rules/plan { Hours, Plan }
 import ../rules/readings { Unit }
@@ -11,7 +11,7 @@ import ../rules/sample
 import ../rules/schedule { Source }
 
 // The readings are kept as they were pasted, so that they can be corrected.
-pub data Log { text: Text, unit: Unit, interval: Interval? = none }
+pub data Log { text: Text, unit: Unit, interval: Interval? = none, shift: Shift = 0 }
 
 pub data Work { plan: Plan, log: Log }
 pub Work is Json
@@ -33,9 +33,11 @@ pub live saved_work = @saved.value
 pub live log = @saved.value.log
 pub live farm = with_held(@saved.value.plan, @held)
 
-pub live water = readings.parse(@log.text, @log.unit, interval: @log.interval) catch _ {
+live as_written = readings.parse(@log.text, @log.unit, interval: @log.interval) catch _ {
   Currents([], [])
 }
+
+pub live water = @as_written.with_shift(@log.shift)
 
 pub live is_sample = sample.is_source_of(@water)
 pub live source: Source = if @is_sample { :sample } else { :measured }

@@ -9,7 +9,8 @@ pub view Help(on.close) {
       <h2 tabindex="-1" autofocus>"Planning a day"</h2>
       <ol>
         <li>
-          "Paste your currents with the logger's interval, and click each pen's name to describe it."
+          "Paste your currents with the logger's interval, and click each pen's name to describe it. "
+          "If they're yesterday's, shift them by about 50 minutes for today's tide."
         </li>
         <li>
           "Add a clip with + or a double click on a lane. Drag it, or use the arrow keys. On a "

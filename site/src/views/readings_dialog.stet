@@ -1,7 +1,7 @@
 // Where the day's current readings are pasted. It says what it makes of them before they're used.
 import extra/code_view { CodeField, Mark }
 import widgets/dialog { AlertDialog }
-import ../rules/currents { Currents, Interval }
+import ../rules/currents { Currents, Interval, Shift }
 import ../rules/readings { Unit, Unreadable }
 import ../state/desk { Log }
 import ../words
@@ -18,16 +18,22 @@ const example = """
   06:20, 3.0, -1.4, -3.3
   """
 
-type Check = blank | read(Currents) | refused(Unreadable) | bad_interval
+type Check = blank | read(Currents) | refused(Unreadable) | bad_interval | bad_shift
 
-fn check(text: Str, unit: Unit, typed_interval: Str) -> Check {
+fn check(text: Str, unit: Unit, typed_interval: Str, typed_shift: Str) -> Check {
   interval = read_interval(typed_interval)
   if interval is none and not typed_interval.is_blank() { return :bad_interval }
+  shift = read_shift(typed_shift) else return :bad_shift
   if text.is_blank() { return :blank }
-  :read(readings.parse(text, unit, interval: interval) catch problem { return :refused(problem) })
+  water = readings.parse(text, unit, interval: interval) catch problem { return :refused(problem) }
+  :read(water.with_shift(shift))
 }
 
 fn read_interval(typed: Str) -> Interval? { Interval.of(try typed.trim().to_int()) }
+
+fn read_shift(typed: Str) -> Shift? {
+  if typed.is_blank() { 0 } else { Shift.of(try typed.trim().to_int()) }
+}
 
 fn mark_mistake(text: Str, checked: Check) -> List<Mark> {
   :refused(problem) = checked else return []
@@ -39,14 +45,21 @@ pub view ReadingsDialog(on.close) {
   var text = if desk.is_sample { "" } else { desk.log.text }
   var unit = desk.log.unit
 
-  // This is kept as text, so that a mistake can't be taken for a blank.
+  // These are kept as text, so that a mistake can't be taken for a blank.
   var typed_interval = desk.log.interval.map(minutes => "{minutes}") else ""
-  live checked = check(@text, @unit, @typed_interval)
+  var typed_shift = if desk.log.shift == 0 { "" } else { "{desk.log.shift}" }
+  live checked = check(@text, @unit, @typed_interval, @typed_shift)
   live marks = mark_mistake(@text, @checked)
 
   fn accept() {
     :read(water) = @checked else return
-    desk.set_log(Log { text: @text, unit: @unit, interval: water.given_interval })
+    desk.set_log(Log {
+      text: @text,
+      unit: @unit,
+      interval: water.given_interval,
+      shift: water.shift,
+    })
+
     on.close()
   }
 
@@ -55,7 +68,8 @@ pub view ReadingsDialog(on.close) {
       <h2>"Paste a day of currents"</h2>
       <p class="muted">
         "Copy them from a spreadsheet or a CSV file: a column of times, then a column of speeds "
-        "for each depth. Use a minus sign for the ebb, and leave a missing reading blank."
+        "for each depth. Use a minus sign for the ebb, and leave a missing reading blank. "
+        "A shift of 50 makes every reading 50 minutes later, and -60 an hour earlier."
       </p>
       // Escape would otherwise close the dialog, and the keys could never leave the field.
       <div on.keydown.escape={event.prevent_default()}>
@@ -80,6 +94,8 @@ pub view ReadingsDialog(on.close) {
           "Logger's interval (minutes)"
           <input inputmode="numeric" value={edit @typed_interval}/>
         </label>
+        // A phone's keypad for numbers may have no minus sign.
+        <label>"Shift (minutes)" <input value={edit @typed_shift}/></label>
         <button
           type="button"
           class="ghost end"
@@ -95,6 +111,9 @@ pub view ReadingsDialog(on.close) {
           :refused(problem) => <p class="alert danger">"Line {problem.line}: {problem.reason}"</p>
           :bad_interval => <p class="alert danger">
             "The interval has to be a whole number of minutes from 1 to 60, or left blank."
+          </p>
+          :bad_shift => <p class="alert danger">
+            "The shift has to be a whole number of minutes from -720 to 720, or left blank."
           </p>
           :read(water) => <Summary water={water}/>
         }
