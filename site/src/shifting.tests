@@ -1,4 +1,5 @@
 // Shifts the currents on the page, and reads back all that follows from them.
+import csv
 import json
 import test_tabs { BrowserTab, css, open_tab, role }
 import ./rules/clip { Clip }
@@ -37,13 +38,42 @@ test "a shift moves the slack water, and leaves the clip where it was" {
   expect losses(tab) == "{later} loses {before}"
 }
 
+test "the top of the page, the schedule and its file say what the shift is" {
+  (shift, said) = each(("50", "+50 min"), ("-60", "-60 min"))
+  tab = open_farm(clips: [meal_at(3, 0), meal_at(9, 30)], readings: daytime_log)
+  set_shift(tab, shift)
+  expect tab.texts(css(".top .badge")) == ["Currents {said}"]
+  expect column(tab, 11) == "unknown, measured {said}"
+  tab.click("Download CSV")
+  file = tab.downloads()[0].text()
+  var reader = csv.reader(file, ','), cells = List<Text>()
+  while reader.next() { cells.push(reader.row[10]) }
+  expect cells == ["Current", "unknown", "measured {said}"]
+
+  set_shift(tab, "")
+  expect tab.count(css(".top .badge")) == 0 and column(tab, 11) == "unknown, measured"
+  tab.click("Undo")
+  expect tab.texts(css(".top .badge")) == ["Currents {said}"]
+}
+
+test "the sample's readings aren't called measured once they're shifted" {
+  set_time_limit(120s)
+  tab = open_tab("/")
+  tab.click("Paste currents")
+  tab.click("Fill in the sample")
+  tab.type("Shift (minutes)", "50")
+  tab.click("Use these readings")
+  expect tab.texts(css(".top .badge")) == ["Sample currents", "Currents +50 min"]
+  expect column(tab, 11) == "sample, sample, sample, unknown, sample, sample"
+}
+
 test "the suggestions and Move all go by the shifted times" {
   (shift, hour, offered) = each(("+50", 11, "10:30"), ("-60", 10, "08:40"))
   tab = open_with(meal_at(hour, 0))
   set_shift(tab, shift)
   expect tab.texts(css(".choice b, .choice em")) == ["Move to {offered}", "saves 12.0 kg"]
   tab.click("Move all to slacker water")
-  expect losses(tab) == "{offered} loses 0.0"
+  expect losses(tab) == "{offered} loses 0.0" and column(tab, 11) == "measured {shift} min"
 }
 
 test "planning goes by the shifted times, and the hours stay" {

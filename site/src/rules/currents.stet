@@ -16,6 +16,8 @@ pub type Interval = Int where 1 <= it <= 60
 // How many minutes later the water comes than the readings say.
 pub type Shift = Int where -720 <= it <= 720
 
+pub fn shift_text(shift: Shift) -> Text { "{if shift > 0 { "+" } else { "" }}{shift} min" }
+
 // There's a speed for each depth, which is none if it's missing.
 pub data Reading { minute: Minute, speeds: List<Speed?> }
 

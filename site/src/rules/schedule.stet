@@ -1,6 +1,7 @@
 // The plan as a list for whoever runs the blower.
 import csv
 import fields
+import ./currents { Shift, shift_text }
 import ./day
 import ./forecast { Forecast }
 import ./ledger
@@ -45,10 +46,10 @@ pub const columns: List<(Text, Text)> = [
   ("notes", "Notes"),
 ]
 
-pub fn row(planned: Forecast, source: Source, notes: [Note]) -> Row {
+pub fn row(planned: Forecast, source: Source, shift: Shift, notes: [Note]) -> Row {
   claim result.eaten.units + result.lost.units == result.sent.units
   claim result.sent.units == (planned.clip.grams() + 50) / 100
-  claim if source == :sample { result.current != "measured" }
+  claim if source == :sample { result.current == "sample" or result.current == "unknown" }
 
   clip = planned.clip
   outcome = planned.outcome()
@@ -65,9 +66,13 @@ pub fn row(planned: Forecast, source: Source, notes: [Note]) -> Row {
     sent: Kilograms.units(tenths.total()),
     eaten: Kilograms.units(tenths.eaten),
     lost: Kilograms.units(tenths.lost()),
-    current: if outcome.unknown > 0 { "unknown" } else { source.name },
+    current: if outcome.unknown > 0 { "unknown" } else { source_text(source, shift) },
     notes: starts.notes_text(notes),
   }
+}
+
+fn source_text(source: Source, shift: Shift) -> Text {
+  if source == :measured and shift != 0 { "measured {shift_text(shift)}" } else { source.name }
 }
 
 pub fn to_csv(rows: [Row]) -> Text {

@@ -13,8 +13,9 @@ fn show_clip(id: Int) {
 }
 
 pub view ScheduleTable() {
-  live rows =
-    desk.forecasts.map(it => schedule.row(it, desk.source, starts.notes(desk.farm, it.clip)))
+  live rows = desk.forecasts.map(
+    it => schedule.row(it, desk.source, desk.log.shift, starts.notes(desk.farm, it.clip))
+  )
   live columns = schedule.columns.map(((field, heading)) => data_table.column(field, heading))
   live table = data_table.table(@rows, row => "{row.id}", @columns, default_sort: "start")
 

@@ -1,5 +1,6 @@
 // The page's title and its main buttons.
 import icons { Icon }
+import ../rules/currents { shift_text }
 import ../state/desk
 import ../state/pens
 import ../words
@@ -17,6 +18,7 @@ pub view TopBar() {
     <h1><Icon name={icons.fish}/>"Salmon Feed Pulse Planner"</h1>
     <p class="muted">"Drag a feeding clip along the day, and see which pulses drift out."</p>
     if desk.is_sample { <span class="badge warning">"Sample currents"</span> }
+    if desk.log.shift != 0 { <span class="badge primary">"Currents {shift_text(desk.log.shift)}"</span> }
     <div class="row">
       <button
         class="ghost icon"
