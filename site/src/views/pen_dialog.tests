@@ -1,7 +1,8 @@
 import test_tabs { css, open_tab, role }
-import ../rules/fixtures { small_clip }
-import ../testing { open_farm }
+import ../rules/fixtures { keen_eaters, meal_at, small_clip }
+import ../testing { daytime_log, open_farm }
 import ../rules/clip { Clip }
+import ../rules/pen { Pen }
 
 with test_tabs
 
@@ -13,6 +14,19 @@ test "each pen shows what its fish eat against their ration" {
   expect tab.count(css(".pen .warning")) == 0
   tab.type("Rate", "1000")
   expect tab.texts(css(".pen .warning")) == ["eats 15 of 12 kg"]
+}
+
+test "a pen's figure is amber only when what it shows is more than 5% over the ration" {
+  // Eight pulses give 22.4 kg, which is over 5% more than 21 kg, but is shown as 22.
+  (pulses, ration, figure, ambers) = each(
+    (30, 80, "eats 84 of 80 kg", 0),
+    (31, 80, "eats 87 of 80 kg", 1),
+    (3, 7, "eats 8 of 7 kg", 1),
+    (8, 21, "eats 22 of 21 kg", 0),
+  )
+  pen = Pen { ..keen_eaters, ration }
+  tab = open_farm(clips: [meal_at(14, 0, pulses: pulses)], readings: daytime_log, pens: [pen])
+  expect tab.texts(css(".pen small")) == [figure] and tab.count(css(".pen .warning")) == ambers
 }
 
 test "a wider pen keeps more of its pellets" {

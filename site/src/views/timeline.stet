@@ -99,6 +99,9 @@ view PenName(position: Size, pen: Pen) {
   live own = desk.forecasts.filter(it => it.clip.pen == position).map(it => it.outcome())
   live eaten = ledger.sum(@own).in_units(kilogram).eaten
 
+  // Meals are whole pulses, so a little over the ration is to be expected.
+  live is_overfed = @eaten * 100 > pen.ration * 105
+
   <div class="pen">
     <button
       class="plain"
@@ -107,7 +110,7 @@ view PenName(position: Size, pen: Pen) {
       on.click={pens.open(position)}
     >
       <b>{pen.name}<Icon name={icons.settings_2}/></b>
-      <small class={if @eaten > pen.ration { "warning" } else { "muted" }}>
+      <small class={if @is_overfed { "warning" } else { "muted" }}>
         "eats {@eaten.with_commas()} of {pen.ration.with_commas()} kg"
       </small>
     </button>
