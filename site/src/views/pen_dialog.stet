@@ -1,29 +1,25 @@
 // The form for adding a pen, or changing one.
 import widgets/dialog { AlertDialog }
-import ../rules/pen {
-  Appetite, CatchRate, Meals, Meters, Name, Pen, PipeLength, PipeSpeed, Ration, SinkSpeed, Spread,
-  Width,
-}
+import ../rules/pen { Meals, Pen }
 import ../state/desk
 import ../state/pens { Opened }
-import ../typed
+import ../typed { Mistake }
 import ../words
 
 pub view PenDialog(opened: Opened) {
-  var name: Name = opened.pen.name
-  var width: Width = opened.pen.width
-  var net_depth: Meters = opened.pen.net_depth
-  var pipe_length: PipeLength = opened.pen.pipe_length
-  var pipe_speed: PipeSpeed = opened.pen.pipe_speed
-  var spread: Spread = opened.pen.spread
-  var sink_speed: SinkSpeed = opened.pen.sink_speed
-  var feeding_top: Meters = opened.pen.feeding_top
-  var feeding_bottom: Meters = opened.pen.feeding_bottom
-  var catch_rate: CatchRate = opened.pen.catch_rate
-  var appetite: Appetite = opened.pen.appetite
-  var ration: Ration = opened.pen.ration
-
-  // These are kept as text, so that a refusal can give its reason.
+  // These are kept as text, so that a refusal can give the field's limits.
+  var name: Text = opened.pen.name
+  var width = "{opened.pen.width}"
+  var net_depth = "{opened.pen.net_depth}"
+  var pipe_length = "{opened.pen.pipe_length}"
+  var pipe_speed = "{opened.pen.pipe_speed}"
+  var spread = "{opened.pen.spread}"
+  var sink_speed = "{opened.pen.sink_speed}"
+  var feeding_top = "{opened.pen.feeding_top}"
+  var feeding_bottom = "{opened.pen.feeding_bottom}"
+  var catch_rate = "{opened.pen.catch_rate}"
+  var appetite = "{opened.pen.appetite}"
+  var ration = "{opened.pen.ration}"
   var count = "{opened.pen.meals.count}"
   var rest_minutes = "{opened.pen.meals.rest_minutes}"
   var rate = "{opened.pen.meals.rate}"
@@ -41,31 +37,35 @@ pub view PenDialog(opened: Opened) {
     }
   }
 
-  fn save() {
-    if not (@feeding_top < @feeding_bottom <= @net_depth) {
-      @problem = "The feeding depths have to run downward, and end inside the net."
-      return
+  fn read_pen() -> Pen {
+    net = typed.depth(@net_depth, "net's depth")
+    top = typed.depth(@feeding_top, "depth that the fish feed from")
+    bottom = typed.depth(@feeding_bottom, "depth that the fish feed down to")
+    if not (top < bottom <= net) {
+      fail Mistake { reason: "The feeding depths have to run downward, and end inside the net." }
     }
 
-    meals = read_meals() catch mistake {
+    Pen {
+      name: typed.name(@name),
+      width: typed.width(@width),
+      net_depth: net,
+      pipe_length: typed.pipe_length(@pipe_length),
+      pipe_speed: typed.pipe_speed(@pipe_speed),
+      spread: typed.spread(@spread),
+      sink_speed: typed.sinking(@sink_speed),
+      feeding_top: top,
+      feeding_bottom: bottom,
+      catch_rate: typed.catch_rate(@catch_rate),
+      appetite: typed.appetite(@appetite),
+      ration: typed.ration(@ration),
+      meals: read_meals(),
+    }
+  }
+
+  fn save() {
+    filled_in = read_pen() catch mistake {
       @problem = mistake.reason
       return
-    }
-
-    filled_in = Pen {
-      name: @name,
-      width: @width,
-      net_depth: @net_depth,
-      pipe_length: @pipe_length,
-      pipe_speed: @pipe_speed,
-      spread: @spread,
-      sink_speed: @sink_speed,
-      feeding_top: @feeding_top,
-      feeding_bottom: @feeding_bottom,
-      catch_rate: @catch_rate,
-      appetite: @appetite,
-      ration: @ration,
-      meals,
     }
 
     pens.save(filled_in) catch refusal {
@@ -80,36 +80,36 @@ pub view PenDialog(opened: Opened) {
       </h2>
       <fieldset>
         <legend>"The net"</legend>
-        <label>"Name" <input required value={edit @name}/></label>
-        <label>"Width (m)" <input required inputmode="numeric" value={edit @width}/></label>
-        <label>"Depth (m)" <input required inputmode="numeric" value={edit @net_depth}/></label>
+        <label>"Name" <input value={edit @name}/></label>
+        <label>"Width (m)" <input inputmode="numeric" value={edit @width}/></label>
+        <label>"Depth (m)" <input inputmode="numeric" value={edit @net_depth}/></label>
       </fieldset>
       <fieldset>
         <legend>"The pellets"</legend>
         <label>
-          "Pipe length (m)" <input required inputmode="numeric" value={edit @pipe_length}/>
+          "Pipe length (m)" <input inputmode="numeric" value={edit @pipe_length}/>
         </label>
         <label>
-          "Pipe speed (m/s)" <input required inputmode="numeric" value={edit @pipe_speed}/>
+          "Pipe speed (m/s)" <input inputmode="numeric" value={edit @pipe_speed}/>
         </label>
         <label>
-          "Spread (% of width)" <input required inputmode="numeric" value={edit @spread}/>
+          "Spread (% of width)" <input inputmode="numeric" value={edit @spread}/>
         </label>
         <label>
-          "Sinking (cm/s)" <input required inputmode="numeric" value={edit @sink_speed}/>
+          "Sinking (cm/s)" <input inputmode="numeric" value={edit @sink_speed}/>
         </label>
       </fieldset>
       <fieldset>
         <legend>"The fish"</legend>
         <label>
-          "Feed from (m)" <input required inputmode="numeric" value={edit @feeding_top}/>
+          "Feed from (m)" <input inputmode="numeric" value={edit @feeding_top}/>
         </label>
         <label>
-          "Down to (m)" <input required inputmode="numeric" value={edit @feeding_bottom}/>
+          "Down to (m)" <input inputmode="numeric" value={edit @feeding_bottom}/>
         </label>
-        <label>"Catch (%)" <input required inputmode="numeric" value={edit @catch_rate}/></label>
-        <label>"Appetite (g/s)" <input required inputmode="numeric" value={edit @appetite}/></label>
-        <label>"Ration (kg)" <input required inputmode="numeric" value={edit @ration}/></label>
+        <label>"Catch (%)" <input inputmode="numeric" value={edit @catch_rate}/></label>
+        <label>"Appetite (g/s)" <input inputmode="numeric" value={edit @appetite}/></label>
+        <label>"Ration (kg)" <input inputmode="numeric" value={edit @ration}/></label>
       </fieldset>
       <small class="muted">
         "Catch is the share of passing pellets that they take in each meter. Appetite is how fast "
@@ -117,16 +117,16 @@ pub view PenDialog(opened: Opened) {
       </small>
       <fieldset>
         <legend>"The meals"</legend>
-        <label>"Meals a day" <input required inputmode="numeric" value={edit @count}/></label>
+        <label>"Meals a day" <input inputmode="numeric" value={edit @count}/></label>
         <label>
-          "Rest (minutes)" <input required inputmode="numeric" value={edit @rest_minutes}/>
+          "Rest (minutes)" <input inputmode="numeric" value={edit @rest_minutes}/>
         </label>
-        <label>"Meal rate (g/s)" <input required inputmode="numeric" value={edit @rate}/></label>
+        <label>"Meal rate (g/s)" <input inputmode="numeric" value={edit @rate}/></label>
         <label>
-          "Meal pulse (s)" <input required inputmode="numeric" value={edit @pulse_seconds}/>
+          "Meal pulse (s)" <input inputmode="numeric" value={edit @pulse_seconds}/>
         </label>
         <label>
-          "Meal pause (s)" <input required inputmode="numeric" value={edit @pause_seconds}/>
+          "Meal pause (s)" <input inputmode="numeric" value={edit @pause_seconds}/>
         </label>
       </fieldset>
       <small class="muted">

@@ -1,4 +1,4 @@
-import test_tabs { css, open_tab, role }
+import test_tabs { BrowserTab, css, open_tab, role }
 import ../rules/fixtures { keen_eaters, meal_at, small_clip }
 import ../testing { daytime_log, open_farm }
 import ../rules/clip { Clip }
@@ -110,6 +110,60 @@ test "meals, a rest or a rhythm that's past its limits is refused, with the reas
 
   tab.click("Save")
   expect tab.count(css("dialog")) == 0 and tab.is_visible("Small at 10:00")
+}
+
+test "each of the pen's own numbers is refused with its limits, and accepted at them" {
+  set_time_limit(120s)
+  (label, what, least, most, unit) = each(
+    ("Width (m)", "width", 5, 100, " m"),
+    ("Pipe length (m)", "pipe length", 10, 2000, " m"),
+    ("Pipe speed (m/s)", "pipe speed", 2, 40, " m/s"),
+    ("Spread (% of width)", "spread", 0, 90, "%"),
+    ("Sinking (cm/s)", "sinking speed", 3, 30, " cm/s"),
+    ("Catch (%)", "catch", 1, 100, "%"),
+    ("Appetite (g/s)", "appetite", 1, 5000, " g/s"),
+    ("Ration (kg)", "ration", 1, 50_000, " kg"),
+  )
+  tab = open_farm()
+  tab.click("Settings for Small")
+  for refused in ["{least - 1}", "{most + 1}", "7.5", ""] {
+    expect refusal(tab, label, refused)
+      == "The {what} has to be a whole number from {least} to {most}{unit}."
+  }
+
+  for accepted in [least, most] {
+    expect refusal(tab, label, accepted.with_commas()) == ""
+    tab.click("Settings for Small")
+    expect tab.value(label) == "{accepted}"
+  }
+}
+
+test "the depths, the name and a blank field are refused with their limits too" {
+  meters = "has to be a whole number from 0 to 50 m."
+  tab = open_farm()
+  tab.click("Settings for Small")
+  for (label, refused, reason, accepted) in [
+    ("Depth (m)", "51", "The net's depth {meters}", "50"),
+    ("Feed from (m)", "-1", "The depth that the fish feed from {meters}", "0"),
+    ("Down to (m)", "", "The depth that the fish feed down to {meters}", "50"),
+    ("Depth (m)", "49", "The feeding depths have to run downward, and end inside the net.", "50"),
+    ("Name", "", "The name has to have 1 to 24 characters.", "A"),
+    ("Name", "ø".repeat(25), "The name has to have 1 to 24 characters.", "ø".repeat(24)),
+    ("Meals a day", "", "The number of meals has to be a whole number from 1 to 12.", "2"),
+  ] {
+    expect refusal(tab, label, refused) == reason
+    tab.type(label, accepted)
+  }
+
+  tab.click("Save")
+  expect tab.count(css("dialog")) == 0
+}
+
+// Types in one field and saves. It's blank if the form makes no complaint.
+fn refusal(tab: BrowserTab, label: Str, text: Str) -> Text {
+  tab.type(label, text)
+  tab.click("Save")
+  tab.texts(role(:alert)).join("")
 }
 
 test "a pipe that wouldn't clear before the next clip is refused" {

@@ -18,7 +18,9 @@ pub view TopBar() {
     <h1><Icon name={icons.fish}/>"Salmon Feed Pulse Planner"</h1>
     <p class="muted">"Drag a feeding clip along the day, and see which pulses drift out."</p>
     if desk.is_sample { <span class="badge warning">"Sample currents"</span> }
-    if desk.log.shift != 0 { <span class="badge primary">"Currents {shift_text(desk.log.shift)}"</span> }
+    if desk.log.shift != 0 {
+      <span class="badge primary">"Currents {shift_text(desk.log.shift)}"</span>
+    }
     <div class="row">
       <button
         class="ghost icon"
