@@ -216,33 +216,42 @@ pub fn Currents.unknown_periods(self) -> List<Period> {
   periods
 }
 
+// With a shift, each minute has the water that was written for that many minutes before.
+pub proof fn a_shift_delays_the_water(written: Currents, shift: Shift, minute: Minute, depth: Int) {
+  require written.shift == 0
+  claim written.with_shift(shift).speed_at(minute, depth) == written.speed_at(minute - shift, depth)
+}
+
 // The harm that the marks are there to stop. If a sensor's speed is missing from a reading, no
 // minute between the readings on either side of it passes for measured, wherever it's shifted to.
 pub proof fn no_hole_is_bridged(currents: Currents, row: Size, sensor: Size, minute: Int) {
   spec readings = currents.readings
+  spec written = minute - currents.shift
 
   require row < readings.size and sensor < currents.depths.size
   require readings[row].speeds.get(sensor) is not some(some(_))
-  require row == 0 or readings[row - 1].minute <= minute
-  require row == readings.size - 1 or minute < readings[row + 1].minute
+  require row == 0 or readings[row - 1].minute <= written
+  require row == readings.size - 1 or written < readings[row + 1].minute
 
-  claim not currents.is_known(minute + currents.shift)
+  claim not currents.is_known(minute)
 }
 
 // Nor does any minute in a silence of over an hour, or one before the log begins or after it ends.
+// Here and below, `from` and `to` are times as they're written.
 pub proof fn no_silence_is_bridged(currents: Currents, from: Int, to: Int, minute: Int) {
-  require from <= minute < to and (to - from > 60 or from < 0 or to > minutes_in_day)
+  require from <= minute - currents.shift < to
+    and (to - from > 60 or from < 0 or to > minutes_in_day)
   require every reading in currents.readings { reading.minute <= from or to <= reading.minute }
-  claim not currents.is_known(minute + currents.shift)
+  claim not currents.is_known(minute)
 }
 
 // Once the logger's interval is given, nor does any silence that's long enough to have skipped a
 // reading, whatever the other rows look like.
 pub proof fn no_skipped_reading_is_bridged(currents: Currents, from: Int, to: Int, minute: Int) {
-  require from <= minute < to
+  require from <= minute - currents.shift < to
   require currents.given_interval is some(interval) and to - from >= 2 * interval
   require every reading in currents.readings { reading.minute <= from or to <= reading.minute }
-  claim not currents.is_known(minute + currents.shift)
+  claim not currents.is_known(minute)
 }
 
 spec fn is_marked(periods: [Period], minute: Int) -> Bool {

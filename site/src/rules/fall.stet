@@ -27,15 +27,28 @@ pub type Fall {
 // The drift of a pellet that lands at this second, or none if it meets unknown water.
 pub fn drift_from(currents: Currents, pen: Pen, landed: Int) -> List<Int>? {
   claim if result is some(found) { found.first() == 0 }
+  claim if result is some(found) { is_drift(currents, pen, landed, found) }
 
   var drift: List<Int> = [0]
   for meter in 0..pen.net_depth {
-    depth = meter * 100 + 50
-    speed = try currents.speed_at((landed + pen.sink_seconds(depth)) / 60, depth)
+    speed = try speed_met(currents, pen, landed, meter)
     drift.push(drift[meter] + speed * 100 / pen.sink_speed)
   }
 
   drift
+}
+
+// Through each meter, a pellet moves with the water that it meets halfway down.
+pub spec fn is_drift(currents: Currents, pen: Pen, landed: Int, drift: [Int]) -> Bool {
+  drift.size == pen.net_depth + 1 and drift[0] == 0 and every meter in 0..pen.net_depth {
+    speed_met(currents, pen, landed, meter) is some(speed)
+      and drift[meter + 1] == drift[meter] + speed * 100 / pen.sink_speed
+  }
+}
+
+pub fn speed_met(currents: Currents, pen: Pen, landed: Int, meter: Int) -> Int? {
+  depth = meter * 100 + 50
+  currents.speed_at((landed + pen.sink_seconds(depth)) / 60, depth)
 }
 
 // The fish can't swallow more of the amount than `room`.

@@ -1,6 +1,6 @@
 // Replays the currents through a clip, a pulse at a time.
 import ./clip { Clip, PulseSeconds, Rate }
-import ./currents { Currents, Period }
+import ./currents { Currents, Period, Shift }
 import ./fall { Fall, eaten_among }
 import ./ledger { Ledger, gram }
 import ./pen { Pen }
@@ -308,6 +308,34 @@ pub proof fn no_feed_is_stranded(plan: Plan, running: Forecast, other: Forecast,
   require running.is_from(plan) and other.is_from(plan) and running.clip != other.clip
   require running.clip.start() <= time <= running.clip.end()
   claim other.ledger_at(time).in_pipe == 0
+}
+
+// With a shift, a clip's feed is eaten and lost just as it would be with none, if the clip started
+// that many minutes earlier.
+pub proof fn a_shift_is_an_earlier_start(
+  written: Currents,
+  shift: Shift,
+  shown: Forecast,
+  earlier: Forecast,
+) {
+  require written.shift == 0 and earlier.follows(written)
+  require shown.follows(written.with_shift(shift))
+  require shown.pen == earlier.pen and shown.rest == earlier.rest
+  require earlier.clip == Clip { ..shown.clip, minute: earlier.clip.minute }
+  require earlier.clip.minute == shown.clip.minute - shift
+  claim shown.falls == earlier.falls
+  claim shown.outcome().eaten == earlier.outcome().eaten
+  claim shown.outcome().written_off() == earlier.outcome().written_off()
+
+  prove every index in 0..shown.clip.pulses { shown.falls[index] == earlier.falls[index] } by {
+    a_pulse_falls_alike(
+      written,
+      shift,
+      shown.pen,
+      pulse_of(shown.clip, shown.rest, index),
+      pulse_of(earlier.clip, earlier.rest, index),
+    )
+  }
 }
 
 spec fn pulse_end(clip: Clip, index: Int) -> Int { clip.pulse_start(index) + clip.pulse_seconds }
