@@ -1,4 +1,4 @@
-// The steps from a clip's rest to each pulse's pause.
+// The steps from a clip's rest to each pulse's pause, and from a shift to each pulse's fall.
 part of forecast
 
 // Up to a minute, a pulse's pause is the time since the pen's last pulse ended.
@@ -51,6 +51,7 @@ proof fn no_pulse_ends_in_a_pause(plan: Plan, clip: Clip, index: Size, other: Cl
   prove other == clip or other.end() <= clip.start() or clip.end() <= other.start()
 }
 
+// The limits on seconds, here and below, are past any clip's end, and only rule out overflow.
 proof fn a_pulse_falls_alike(
   written: Currents,
   shift: Shift,
@@ -69,6 +70,8 @@ proof fn a_pulse_falls_alike(
 
   spec wet = wet_period(pen, pulse.start, pulse.start + pulse.seconds)
   spec wet_earlier = wet_period(pen, earlier.start, earlier.start + earlier.seconds)
+
+  // A shift is whole minutes, so the two are wet for the same written minutes.
   prove wet_earlier.from == wet.from - shift and wet_earlier.to == wet.to - shift
   prove shifted.covers(wet) == written.covers(wet_earlier)
   if shifted.covers(wet) {
