@@ -159,6 +159,16 @@ test "the depths, the name and a blank field are refused with their limits too" 
   expect tab.count(css("dialog")) == 0
 }
 
+test "on a phone, a refusal is in sight from the top of the form" {
+  tab = open_farm()
+  tab.resize(360, 640)
+  tab.click("Settings for Small")
+  tab.type("Width (m)", "101")
+  tab.press("enter")
+  reason = tab.bounding_box(role(:alert))
+  expect reason.y >= 0.0 and reason.y + reason.height <= 640.0
+}
+
 // Types in one field and saves. It's blank if the form makes no complaint.
 fn refusal(tab: BrowserTab, label: Str, text: Str) -> Text {
   tab.type(label, text)
