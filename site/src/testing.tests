@@ -1,6 +1,6 @@
 // Opens the page on the small farm of rules/fixtures, whose figures can be worked out by hand.
 import json
-import test_tabs { BrowserTab, css, open_blank_tab, role }
+import test_tabs { BrowserTab, css, open_blank_tab, role, wait }
 import ./rules/clip { Clip }
 import ./rules/day
 import ./rules/fixtures { small_clip, small_pen }
@@ -60,6 +60,57 @@ pub fn open_farm(
   tab.store(:local, "feed-plan", json.encode(work))
   tab.visit("/")
   tab
+}
+
+// A first visit, which shows the sample farm.
+pub fn open_sample(width: Int = 1440, height: Int = 900, has_touch: Bool = false) -> BrowserTab {
+  tab = open_blank_tab()
+  if has_touch { tab.add_touch_screen() }
+  tab.resize(width, height)
+  tab.visit("/")
+  tab
+}
+
+// Each row of the schedule, as its start, pen, rate and pulses.
+pub fn rows(tab: BrowserTab) -> List<Text> {
+  cells = tab.texts(css("tbody tr:has(button) > :nth-child(-n + 4)"))
+  cells.chunks(4).map(row => row.join(" "))
+}
+
+pub const sample_rows: List<Text> = [
+  "06:40 Inner 400 66",
+  "08:10 Middle 400 66",
+  "09:25 Outer 400 78",
+  "13:25 Inner 400 64",
+  "16:45 Middle 400 64",
+  "19:10 Outer 400 76",
+]
+
+// The sample's rows, with one of them changed.
+pub fn sample_rows_with(position: Size, row: Str) -> List<Text> {
+  var changed = sample_rows
+  changed[position] = row
+  changed
+}
+
+// Drags the target straight sideways in the window, whatever the page does under the mouse.
+pub fn drag_by(tab: BrowserTab, target: Str, pixels: F64) {
+  tab.hover(target)
+  box = tab.bounding_box(target)
+  tab.pointer_down()
+  wait(100ms)
+  page = tab.bounding_box(css("html"))
+  (x, y) = (box.x + box.width / 2.0 + pixels, box.y + box.height / 2.0)
+  tab.point_at(css("html"), x - page.x, y - page.y)
+  wait(100ms)
+  tab.pointer_up()
+}
+
+// Rests a finger on a clip until it lifts, and lets go.
+pub fn hold(tab: BrowserTab, clip: Str) {
+  tab.finger_down(clip, 3.0, 15.0)
+  wait(1s)
+  tab.finger_up()
 }
 
 // The `d` of the one path that matches.
