@@ -71,6 +71,11 @@ pub fn open_sample(width: Int = 1440, height: Int = 900, has_touch: Bool = false
   tab
 }
 
+// The clips that a reload would show, in the order that they were added.
+pub fn saved_clips(tab: BrowserTab) -> List<Clip> {
+  json.decode<Work>(tab.stored(:local, "feed-plan") else panic("nothing is saved")).plan.clips
+}
+
 // Each row of the schedule, as its start, pen, rate and pulses.
 pub fn rows(tab: BrowserTab) -> List<Text> {
   cells = tab.texts(css("tbody tr:has(button) > :nth-child(-n + 4)"))

@@ -1,6 +1,10 @@
 // A setting that's typed, and then left without Enter.
-import test_tabs { css }
-import ./testing { drag_by, hold, open_sample, rows, sample_rows, sample_rows_with }
+import test_tabs { BrowserTab, css, wait }
+import ./rules/clip { Clip }
+import ./rules/fixtures { hours, small_clip }
+import ./testing {
+  drag_by, hold, open_farm, open_sample, saved_clips, rows, sample_rows, sample_rows_with,
+}
 
 with test_tabs
 
@@ -41,4 +45,100 @@ test "a rate that's refused as another clip is clicked still gets its limits" {
   tab.click("Inner at 06:40")
   expect rows(tab) == sample_rows and tab.value("Start time") == "06:40"
   expect tab.has_text(css("body"), "The rate has to be a whole number from 10 to 1000 g/s.")
+}
+
+const typed_for = Clip { ..small_clip, pulses: 20 }
+const neighbor = Clip { ..typed_for, id: 2, pen: 1, minute: 660 }
+
+// Each is a field, a good text for it, and the clip that this gives.
+const settings: List<(Text, Text, Clip)> = [
+  ("Start time", "15:00", Clip { ..typed_for, minute: 900 }),
+  ("Rate in figures", "350", Clip { ..typed_for, rate: 350 }),
+  ("Pulse in figures", "5", Clip { ..typed_for, pulse_seconds: 5 }),
+  ("Pause in figures", "5", Clip { ..typed_for, pause_seconds: 5 }),
+  ("Repeat in figures", "7", Clip { ..typed_for, pulses: 7 }),
+]
+
+// Here a change moves the lanes, since it takes the notice away, and a new start scrolls them.
+fn open_unsteady() -> BrowserTab {
+  tab = open_farm(clips: [typed_for, neighbor], hours: hours("00:00", "00:01"))
+  tab.resize(1280, 1100)
+  tab.click("3 h")
+  tab.click("Small at 10:00")
+  tab.click("Plan the day")
+  expect tab.count(css(".notice")) == 1
+  tab
+}
+
+type Gesture = click | drag | tap | hold
+
+// Returns the clip as the gesture should leave it. A drag is ten minutes long.
+fn make(tab: BrowserTab, gesture: Gesture, name: Str, clip: Clip) -> Clip {
+  match gesture {
+    :click => drag_by(tab, name, 0.0)
+    :drag => drag_by(tab, name, tab.bounding_box(css("#lanes")).width / 144.0)
+    :tap => tab.tap(name)
+    :hold => hold(tab, name)
+  }
+
+  if gesture == :drag { Clip { ..clip, minute: clip.minute + 10 } } else { clip }
+}
+
+test "whatever is typed goes to its own clip, and the next one moves only as the pointer does" {
+  set_time_limit(120s)
+  (field, text, changed) = settings[each(0..settings.size)]
+  tab = open_unsteady()
+  tab.type(field, text)
+  moved = make(tab, Gesture.all[each(0..Gesture.all.size)], "Far at 11:00", neighbor)
+  expect saved_clips(tab) == [changed, moved]
+}
+
+test "a clip takes what was typed for it, and then moves as far as it's dragged" {
+  set_time_limit(120s)
+  (field, text, changed) = settings[each(0..settings.size)]
+  tab = open_unsteady()
+  tab.type(field, text)
+  moved = make(tab, each(Gesture.drag, Gesture.hold), "Small at 10:00", changed)
+  expect saved_clips(tab) == [moved, neighbor]
+}
+
+const mistakes: List<(Text, Text, Text)> = [
+  ("Start time", "soon", "Write the start as a time"),
+  ("Start time", "11:00", "Far has the blower from 11:00"),
+  ("Repeat in figures", "121", "from 1 to 120 pulses"),
+]
+
+test "whatever is refused changes nothing, and its reason outlasts the gesture that left it" {
+  set_time_limit(120s)
+  (field, text, reason) = mistakes[each(0..mistakes.size)]
+  tab = open_unsteady()
+  tab.type(field, text)
+  moved = make(tab, Gesture.all[each(0..Gesture.all.size)], "Far at 11:00", neighbor)
+  wait(1m)
+  expect saved_clips(tab) == [typed_for, moved] and tab.has_text(css("body"), reason)
+}
+
+test "a refusal also outlasts a press that changes the plan" {
+  set_time_limit(120s)
+  tab = open_unsteady()
+  tab.type("Rate in figures", "1001")
+  match each("Pin clip", "Duplicate clip", "Add a clip for Far", "Pause", "lane") {
+    "lane" => {
+      tab.point_at("What would drift out of Far", 630.0, 50.0)
+      tab.double_click("What would drift out of Far")
+    }
+    control => tab.click(control)
+  }
+
+  expect tab.is_enabled("Undo") and tab.has_text(css("body"), "from 10 to 1000 g/s")
+}
+
+test "a refusal that she has gone on from isn't kept" {
+  tab = open_farm(clips: [typed_for, neighbor])
+  tab.click("Small at 10:00")
+  tab.type("Rate in figures", "1001")
+  tab.press(each("enter", "tab"))
+  expect tab.has_text(css("body"), "from 10 to 1000 g/s")
+  if each(true, false) { tab.click("Far at 11:00") } else { tab.press_in("Pin clip", ".") }
+  expect not tab.has_text(css("body"), "from 10 to 1000 g/s")
 }
