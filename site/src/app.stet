@@ -1,6 +1,7 @@
 import widgets/toasts { ToastList }
 import widgets/tooltips { Tooltips }
 import ./state/desk
+import ./state/editing
 import ./state/keys
 import ./state/replay
 import ./views/account { Account }
@@ -13,7 +14,11 @@ import ./views/top_bar { TopBar }
 import ./views/transport { Transport }
 
 view Page() {
-  <main on.keydown={keys.press(event)}>
+  <main
+    on.keydown={keys.press(event)}
+    on.keyup={editing.mark_refusal_read()}
+    on.mousedown={if event.click_count == 1 { editing.mark_refusal_read() }}
+  >
     <TopBar/>
     if desk.is_unreadable {
       <p class="alert warning" role="alert">

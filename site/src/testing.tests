@@ -111,10 +111,10 @@ pub fn drag_by(tab: BrowserTab, target: Str, pixels: F64) {
   tab.pointer_up()
 }
 
-// Rests a finger on a clip until it lifts, and lets go.
-pub fn hold(tab: BrowserTab, clip: Str) {
+// Rests a finger on a clip, which lifts well within a second, and lets go.
+pub fn touch(tab: BrowserTab, clip: Str, time: Duration) {
   tab.finger_down(clip, 3.0, 15.0)
-  wait(1s)
+  wait(time)
   tab.finger_up()
 }
 

@@ -1,5 +1,6 @@
 // Reads what the operator types, and gives the limits if it's refused.
 import ./rules/clip { PauseSeconds, PulseCount, PulseSeconds, Rate }
+import ./rules/day { Minute }
 import ./rules/pen {
   Appetite, CatchRate, MealCount, Meters, Name, PipeLength, PipeSpeed, Ration, RestMinutes,
   SinkSpeed, Spread, Width,
@@ -17,6 +18,10 @@ fn read_number(text: Str) -> Int? {
 fn whole_number(text: Str, what: Str, least: Int, most: Int, unit: Str = "") -> Int {
   if read_number(text.trim()) is some(number) and least <= number <= most { return number }
   fail Mistake { reason: "The {what} has to be a whole number from {least} to {most}{unit}." }
+}
+
+pub fn start(text: Str) -> Minute {
+  day.parse_minute(text.trim()) else fail Mistake { reason: "Write the start as a time, such as 06:30." }
 }
 
 pub fn rate(text: Str) -> Rate { whole_number(text, "rate", 10, 1000, unit: " g/s") }

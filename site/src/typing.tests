@@ -1,9 +1,9 @@
 // A setting that's typed, and then left without Enter.
-import test_tabs { BrowserTab, css, wait }
+import test_tabs { BrowserTab, css, role, wait }
 import ./rules/clip { Clip }
 import ./rules/fixtures { hours, small_clip }
 import ./testing {
-  drag_by, hold, open_farm, open_sample, saved_clips, rows, sample_rows, sample_rows_with,
+  drag_by, touch, open_farm, open_sample, saved_clips, rows, sample_rows, sample_rows_with,
 }
 
 with test_tabs
@@ -34,7 +34,7 @@ test "a typed repeat doesn't go to the clip that a finger holds next" {
   tab.tap("Pin clip")
   tab.tap("Middle at 08:10")
   tab.type("Repeat in figures", "7")
-  hold(tab, "Inner at 06:40")
+  touch(tab, "Inner at 06:40", 1s)
   tab.tap(css("h1"))
   expect rows(tab) == sample_rows_with(1, "08:10 Middle 400 7")
 }
@@ -77,8 +77,8 @@ fn make(tab: BrowserTab, gesture: Gesture, name: Str, clip: Clip) -> Clip {
   match gesture {
     :click => drag_by(tab, name, 0.0)
     :drag => drag_by(tab, name, tab.bounding_box(css("#lanes")).width / 144.0)
-    :tap => tab.tap(name)
-    :hold => hold(tab, name)
+    :tap => touch(tab, name, 50ms)
+    :hold => touch(tab, name, 1s)
   }
 
   if gesture == :drag { Clip { ..clip, minute: clip.minute + 10 } } else { clip }
@@ -100,6 +100,17 @@ test "a clip takes what was typed for it, and then moves as far as it's dragged"
   tab.type(field, text)
   moved = make(tab, each(Gesture.drag, Gesture.hold), "Small at 10:00", changed)
   expect saved_clips(tab) == [moved, neighbor]
+}
+
+// Some browsers don't move the focus to a button that's tapped.
+test "what's typed never goes to another clip, even one that's chosen with the field in focus" {
+  (field, text, _) = settings[each(0..settings.size)]
+  tab = open_farm(clips: [typed_for, neighbor])
+  tab.click("Small at 10:00")
+  tab.type(field, text)
+  tab.fire_event("Far at 11:00", "click")
+  tab.focus("Play")
+  expect tab.value("Start time") == "11:00" and saved_clips(tab)[1] == neighbor
 }
 
 const mistakes: List<(Text, Text, Text)> = [
@@ -124,8 +135,9 @@ test "a refusal also outlasts a press that changes the plan" {
   tab.type("Rate in figures", "1001")
   match each("Pin clip", "Duplicate clip", "Add a clip for Far", "Pause", "lane") {
     "lane" => {
-      tab.point_at("What would drift out of Far", 630.0, 50.0)
-      tab.double_click("What would drift out of Far")
+      lane = role(:img, "What would drift out of Far")
+      tab.point_at(lane, 630.0, 50.0)
+      tab.double_click(lane)
     }
     control => tab.click(control)
   }

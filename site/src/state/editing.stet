@@ -28,6 +28,17 @@ task forget_stale_refusal {
   @refused = none
 }
 
+// The press that leaves a field may also put its refusal out of date, before it can be read.
+var unread: Text? = none
+
+pub fn mark_refusal_read() { @unread = none }
+
+task keep_unread_refusal {
+  run while @unread is not none and @complaint is none
+
+  toasts.show(@unread.take() else return, kind: :warning, duration: 0s)
+}
+
 fn refuse(clip: Clip, reason: Str) { @refused = Refused { plan: desk.farm, id: clip.id, reason } }
 
 pub fn adjust(changed: Clip, control: Control?) {
@@ -44,12 +55,7 @@ pub fn set_pen(pen: Size) {
   adjust(Clip { ..clip, pen }, none)
 }
 
-pub fn set_start(text: Str) {
-  clip = desk.selected?.clip else return
-  minute = day.parse_minute(text.trim())
-    else return refuse(clip, "Write the start as a time, such as 06:30.")
-  adjust(Clip { ..clip, minute }, none)
-}
+pub fn set_start(text: Str) { retype(clip => Clip { ..clip, minute: typed.start(text) }) }
 
 pub fn set_rate(text: Str) { retype(clip => Clip { ..clip, rate: typed.rate(text) }) }
 
@@ -65,8 +71,9 @@ pub fn set_repeat(text: Str) { retype(clip => Clip { ..clip, pulses: typed.repea
 
 fn retype(change: fn(Clip) -> Clip fails typed.Mistake) {
   clip = desk.selected?.clip else return
-  changed = change(clip) catch mistake { return refuse(clip, mistake.reason) }
-  adjust(changed, none)
+  adjust(change(clip), none) catch mistake { refuse(clip, mistake.reason) }
+  name = "{desk.farm.pens[clip.pen].name} at {day.minute_text(clip.minute)}"
+  @unread = @complaint.map(reason => "What you typed for {name} wasn't used. {reason}")
 }
 
 pub fn toggle_pin() {
@@ -80,10 +87,11 @@ pub fn shift(id: Int, minutes: Int) {
   adjust(Clip { ..clip, minute: day.Minute.of(clip.minute + minutes) else return }, :arrow_keys)
 }
 
-// Holds the selected clip as near to this place as the blower allows.
-pub fn drag_to(pen: Size, minute: Int) {
-  clip = desk.selected?.clip else return
-  desk.hold(desk.farm.place_near(Clip { ..clip, pen }, minute))
+// Holds the clip this far from where it's saved, or as near to that as the blower allows.
+pub fn drag_by(id: Int, lanes: Int, minutes: Int) {
+  clip = desk.saved_work.plan.clip(id) else return
+  pen = (clip.pen + lanes).clamp(0, desk.farm.pens.size - 1)
+  desk.hold(desk.farm.place_near(Clip { ..clip, pen }, clip.minute + minutes))
 }
 
 // The new clip has the selected one's settings but not its pin, and starts as near to `minute` as

@@ -76,6 +76,7 @@ view Placement(chosen: Forecast) {
 view Rhythm(clip: Clip) {
   <div class="rhythm">
     <Slider
+      clip_id={clip.id}
       label="Rate"
       unit="g/s"
       min="10"
@@ -86,6 +87,7 @@ view Rhythm(clip: Clip) {
       on.enter={editing.set_rate(value)}
     />
     <Slider
+      clip_id={clip.id}
       label="Pulse"
       unit="s"
       min="2"
@@ -95,6 +97,7 @@ view Rhythm(clip: Clip) {
       on.enter={editing.set_pulse(value)}
     />
     <Slider
+      clip_id={clip.id}
       label="Pause"
       unit="s"
       min="0"
@@ -104,6 +107,7 @@ view Rhythm(clip: Clip) {
       on.enter={editing.set_pause(value)}
     />
     <Slider
+      clip_id={clip.id}
       label="Repeat"
       unit="×"
       min="1"
@@ -115,12 +119,21 @@ view Rhythm(clip: Clip) {
   </div>
 }
 
-// The amount can be typed too.
-view Slider(label: Str, unit: Str, amount: Int, on.slide: Int, on.enter: Text, ...input) {
+// The amount can be typed too. Each clip gets a new field, so that no text passes to the next.
+view Slider(
+  clip_id: Int,
+  label: Str,
+  unit: Str,
+  amount: Int,
+  on.slide: Int,
+  on.enter: Text,
+  ...input,
+) {
   <div class="setting">
     <span>{label}</span>
     <input type="range" aria-label={label} value={amount} on.input={on.slide(value)} .../>
     <input
+      key={clip_id}
       class="amount"
       inputmode="numeric"
       aria-label="{label} in figures"

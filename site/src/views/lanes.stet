@@ -1,6 +1,7 @@
 // A lane of clips for each pen. A clip can be dragged along its lane or into another.
+import browser
 import icons { Icon }
-import page
+import page { Rect }
 import extra/sortable/dragging
 import ../drawing/charts { across }
 import ../drawing/labels
@@ -13,17 +14,23 @@ import ../state/editing
 import ../state/replay
 import ../words
 
-// The pen and the minute that are at a point in the window.
-fn place_at(x: F64, y: F64) -> (Size, Int) {
-  box = page.rect("#lanes") else panic("the lanes are drawn")
-  lanes = desk.farm.pens.size
-  pen = ((y - box.y) / box.height * F64(lanes)).to_int_clamped(0, lanes - 1)
-  (pen, ((x - box.x) / box.width * F64(minutes_in_day)).round().to_int_clamped(0, minutes_in_day))
+fn lanes_box() -> Rect { page.rect("#lanes") else panic("the lanes are drawn") }
+
+// The lane and the minute that are at a point in the window, which may be outside the box.
+fn place_in(box: Rect, x: F64, y: F64) -> (Int, Int) {
+  lane = ((y - box.y) / box.height * F64(desk.farm.pens.size)).floor()
+  minute = ((x - box.x) / box.width * F64(minutes_in_day)).round()
+  (
+    lane.to_int() else panic("the lanes have a height"),
+    minute.to_int() else panic("the lanes have a width"),
+  )
 }
 
+// A clip that's been pressed, with where the lanes were then, and the place in them.
+data Grip { id: Int, box: Rect, lane: Int, minute: Int }
+
 pub view Lanes() {
-  // How many minutes into the clip it was taken hold of.
-  var grip = 0
+  var grip: Grip? = none
   live drag = dragging.drag<Int>(
     on.lift: lift(value),
     on.follow: follow(),
@@ -31,18 +38,29 @@ pub view Lanes() {
     on.cancel: desk.hold(none),
   )
 
-  fn take_hold(id: Int, start: Int, event: PointerEvent) {
-    if @drag.begin(id, event.handle) { @grip = place_at(event.client_x, event.client_y).1 - start }
+  fn take_hold(id: Int, event: PointerEvent) {
+    if not @drag.begin(id, event.handle) { return }
+    box = lanes_box()
+    (lane, minute) = place_in(box, event.client_x, event.client_y)
+    @grip = Grip { id, box, lane, minute }
   }
 
-  fn lift(id: Int) {
+  action lift(id: Int) {
+    restart if running
+
+    // A finger's hold doesn't take the focus, so a typed setting may be waiting in its field. That
+    // has to be entered while its own clip is still the selected one.
+    document.query_selector("input:focus")?.blur()
+    await next_draw()
     replay.watch(id)
     follow()
   }
 
+  // The lanes may have moved since the press, and only the pointer's own travel counts.
   fn follow() {
-    (pen, minute) = place_at(@drag.pointer.x, @drag.pointer.y)
-    editing.drag_to(pen, minute - @grip)
+    from = @grip else return
+    (lane, minute) = place_in(from.box, @drag.pointer.x, @drag.pointer.y)
+    editing.drag_by(from.id, lane - from.lane, minute - from.minute)
   }
 
   task call_off_at_escape {
@@ -55,17 +73,18 @@ pub view Lanes() {
 
   <div
     id="lanes"
+    class.pressed={@drag.is_pressed}
     class.dragging={@drag.is_lifted}
     on.touchmove={if @drag.is_lifted { event.prevent_default() }}
   >
-    for position, pen in desk.farm.pens key position { <Lane pen={pen}/> }
+    for position, pen in desk.farm.pens key position { <Lane position={position} pen={pen}/> }
     for it in desk.forecasts key it.clip.id {
-      <ClipBlock shown={it} on.pointerdown={take_hold(it.clip.id, it.clip.minute, event)}/>
+      <ClipBlock shown={it} on.pointerdown={take_hold(it.clip.id, event)}/>
     }
   </div>
 }
 
-view Lane(pen: Pen) {
+view Lane(position: Size, pen: Pen) {
   live risk = charts.drift_risk(desk.water, pen)
 
   <svg
@@ -74,10 +93,7 @@ view Lane(pen: Pen) {
     preserveAspectRatio="none"
     role="img"
     aria-label="What would drift out of {pen.name}"
-    on.dblclick={
-      (position, minute) = place_at(event.client_x, event.client_y)
-      editing.add(position, minute)
-    }
+    on.dblclick={editing.add(position, place_in(lanes_box(), event.client_x, event.client_y).1)}
   >
     <path class="risk" d={@risk.drifting}/>
     <path class="unknown" d={@risk.unknown}/>

@@ -22,8 +22,8 @@ var hours_in_view = if Window.size().0 < 700 { 8 } else { 24 }
 task keep_playhead_in_view {
   restart on @hours_in_view, replay.second / 60
 
-  // Scrolling under a pointer that's moving the playhead would move it further still.
-  if desk.is_holding or page.exists("#tracks .scrubber:active") { return }
+  // Scrolling would pull a clip from under the pointer, or move the playhead further still.
+  if page.exists("#lanes.pressed, #tracks .scrubber:active") { return }
   await next_draw()
   frame = page.rect("#scroller") else return
   tracks = page.rect("#tracks") else return
