@@ -1,0 +1,41 @@
+// A finger that begins on a slider may be sliding it, or only scrolling the page.
+import test_tabs { BrowserTab }
+import ./testing { open_sample, rows, sample_rows, sample_rows_with }
+
+with test_tabs
+
+fn open_phone() -> BrowserTab { open_sample(width: 390, height: 844, has_touch: true) }
+
+// Moves a finger in a straight line, from this many pixels into the target.
+fn swipe(tab: BrowserTab, target: Str, from: F64, right: F64, down: F64) {
+  tab.finger_down(target, from, 13.0)
+  tab.finger_move(target, from + right, 13.0 + down)
+  tab.finger_up()
+}
+
+test "a swipe up from a slider's track only scrolls the page" {
+  tab = open_phone()
+  tab.tap("Pin clip")
+  track = tab.bounding_box("Repeat")
+  swipe(tab, "Repeat", track.width / 2.0 - 50.0, 0.0, -200.0)
+  expect tab.bounding_box("Repeat").y < track.y - 100.0
+  expect rows(tab) == sample_rows and tab.value("Repeat") == "78"
+  tab.tap("Undo")
+  expect tab.attribute("Pin clip", "aria-pressed") == "false" and tab.is_disabled("Undo")
+}
+
+test "a finger still slides a slider sideways, as one step, and a tap still sets it" {
+  tab = open_phone()
+  width = tab.bounding_box("Repeat").width
+  (thumb, left) = (width * 0.64, width / 2.0 - 50.0)
+  if each(true, false) {
+    swipe(tab, "Repeat", thumb, left - thumb, 5.0)
+  } else {
+    tab.finger_down("Repeat", left, 13.0)
+    tab.finger_up()
+  }
+
+  expect rows(tab) == sample_rows_with(2, "09:25 Outer 400 30") and tab.value("Repeat") == "30"
+  tab.tap("Undo")
+  expect rows(tab) == sample_rows and tab.is_disabled("Undo")
+}
