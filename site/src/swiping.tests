@@ -1,5 +1,5 @@
 // A finger that begins on a slider may be sliding it, or only scrolling the page.
-import test_tabs { BrowserTab }
+import test_tabs { BrowserTab, css }
 import ./testing { open_sample, rows, sample_rows, sample_rows_with }
 
 with test_tabs
@@ -38,4 +38,36 @@ test "a finger still slides a slider sideways, as one step, and a tap still sets
   expect rows(tab) == sample_rows_with(2, "09:25 Outer 400 30") and tab.value("Repeat") == "30"
   tab.tap("Undo")
   expect rows(tab) == sample_rows and tab.is_disabled("Undo")
+}
+
+const sliders: List<Text> = [
+  "Rate",
+  "Pulse",
+  "Pause",
+  "Repeat",
+  "Time of day",
+  "Seconds into the clip",
+]
+
+// The screen's text has every field's value, the playhead's time, and whether there's an Undo.
+test "a swipe up or down changes nothing, wherever it begins and however it slants" {
+  set_time_limit(120s)
+  tab = open_phone()
+  expect tab.count(css("[type=range]")) == sliders.size
+  (right, down) = each((0.0, -120.0), (0.0, 120.0), (60.0, -100.0))
+  before = tab.screen()
+  others: List<Text> = [
+    "Pen to feed",
+    "Rate in figures",
+    "Delete clip",
+    "Middle at 08:10",
+    "Add a clip for Inner",
+  ]
+  for target in sliders + others {
+    // These find the thumbs of Pulse and Pause, Rate, and Repeat.
+    for share in [0.15, 0.4, 0.64] {
+      swipe(tab, target, tab.bounding_box(target).width * share, right, down)
+      expect tab.screen() == before
+    }
+  }
 }
