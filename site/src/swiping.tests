@@ -54,7 +54,8 @@ test "a swipe up or down changes nothing, wherever it begins and however it slan
   set_time_limit(120s)
   tab = open_phone()
   expect tab.count(css("[type=range]")) == sliders.size
-  (right, down) = each((0.0, -120.0), (0.0, 120.0), (60.0, -100.0))
+  (right, down) = each((0.0, -120.0), (0.0, 120.0), (-30.0, -50.0))
+  tab.tap("24 h")
   before = tab.screen()
   others: List<Text> = [
     "Pen to feed",
@@ -66,8 +67,26 @@ test "a swipe up or down changes nothing, wherever it begins and however it slan
   for target in sliders + others {
     // These find the thumbs of Pulse and Pause, Rate, and Repeat.
     for share in [0.15, 0.4, 0.64] {
-      swipe(tab, target, tab.bounding_box(target).width * share, right, down)
+      tab.hover(target)
+      box = tab.bounding_box(target)
+      tab.scroll_by(target, 0.0, box.y - 400.0)
+      swipe(tab, target, box.width * share, right, down)
       expect tab.screen() == before
     }
   }
+}
+
+// The tests' browser doesn't glide on after a swipe, so here the first finger stays down.
+test "a finger that lands on a slider while the page is scrolling doesn't set it" {
+  tab = open_phone()
+  tab.finger_down(css(".note"), 20.0, 13.0)
+  tab.finger_move(css(".note"), 20.0, -47.0)
+  tab.finger_down("Repeat", 50.0, 13.0, finger: 2)
+  tab.finger_up(finger: 2)
+  tab.finger_up()
+  expect rows(tab) == sample_rows
+
+  tab.finger_down("Repeat", 50.0, 13.0)
+  tab.finger_up()
+  expect rows(tab) != sample_rows
 }

@@ -36,7 +36,7 @@
   font-size: 0.85rem;
 }
 
-.rhythm input { width: 100%; height: 26px; min-height: 0; margin: 0 }
+.track, .rhythm .amount { width: 100%; height: 26px; min-height: 0; margin: 0 }
 .rhythm .amount { padding: 0 6px; font-weight: 650; text-align: right }
 
 .outcome { padding-top: 10px; border-top: 1px solid var(--border) }

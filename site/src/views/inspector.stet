@@ -8,6 +8,7 @@ import ../rules/ledger { Ledger, gram }
 import ../state/desk
 import ../state/editing
 import ../words
+import ./range { Range }
 import ./suggestions { Suggestions }
 
 pub view Inspector() {
@@ -131,7 +132,7 @@ view Slider(
 ) {
   <div class="setting">
     <span>{label}</span>
-    <input type="range" aria-label={label} value={amount} on.input={on.slide(value)} .../>
+    <Range class="track" aria-label={label} amount={amount} on.slide={on.slide(value)} .../>
     <input
       key={clip_id}
       class="amount"

@@ -4,6 +4,7 @@ import ../rules/fall { Fate }
 import ../rules/forecast { Forecast }
 import ../state/replay
 import ../words
+import ./range { Range }
 
 pub view PulseStrip(shown: Forecast) {
   live start = shown.clip.start()
@@ -31,14 +32,13 @@ pub view PulseStrip(shown: Forecast) {
           <path class={fate.name} d={charts.pulse_bars(shown.clip, @outcomes, fate)}/>
         }
       </svg>
-      <input
-        type="range"
+      <Range
         class="scrubber"
         aria-label="Seconds into the clip"
         min="0"
         max={@length}
-        value={(replay.second - @start).clamp(0, @length)}
-        on.input={replay.seek(F64(@start + value))}
+        amount={(replay.second - @start).clamp(0, @length)}
+        on.slide={replay.seek(F64(@start + value))}
       />
       if 0 <= replay.second - @start <= @length {
         <div

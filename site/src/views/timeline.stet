@@ -13,6 +13,7 @@ import ../words
 import ./day_total { DayTotal }
 import ./lanes { Lanes }
 import ./plan_notice { PlanNotice }
+import ./range { Range }
 
 const zoom_choices = [24, 8, 3]
 
@@ -178,15 +179,14 @@ view Closed(from: Int, to: Int) {
 
 // An unseen slider lies over the ruler and the currents, for the pointer and the keys alike.
 view Playhead() {
-  <input
-    type="range"
+  <Range
     class="scrubber"
     aria-label="Time of day"
     aria-valuetext={day.second_text(replay.second)}
     min="0"
     max={seconds_in_day}
-    value={replay.second}
-    on.input={replay.seek(F64(value))}
+    amount={replay.second}
+    on.slide={replay.seek(F64(value))}
   />
   <div class="playhead" style.left="{across(replay.second)}%"></div>
 }
