@@ -1,0 +1,57 @@
+import test_tabs { BrowserTab, css }
+import ../testing { open_sample, rows, sample_rows, sample_rows_with }
+
+with test_tabs
+
+test "an arrow key moves the clip that a key has just selected" {
+  tab = open_sample()
+  tab.click("Inner at 06:40")
+  tab.click("Pin clip")
+  tab.click("Inner at 06:40")
+  tab.press(".")
+  tab.press("shift+right")
+  expect rows(tab) == sample_rows_with(1, "08:25 Middle 400 66")
+}
+
+test "an arrow key moves a new copy, and not its original" {
+  tab = open_sample()
+  tab.click("Inner at 06:40")
+  tab.press("d")
+  expect tab.value("Start time") == "07:19"
+  tab.press("right")
+  expect rows(tab)[..2] == ["06:40 Inner 400 66", "07:20 Inner 400 66"]
+}
+
+test "Delete removes the clip that Tab has reached" {
+  tab = open_sample()
+  tab.click("Inner at 06:40")
+  tab.press("tab")
+  tab.press("tab")
+  expect tab.is_focused("Outer at 09:25") and tab.value("Start time") == "09:25"
+  tab.press("delete")
+  expect rows(tab) == sample_rows.filter(row => not row.starts_with("09:25"))
+}
+
+fn press_until(tab: BrowserTab, key: Str, target: Str) {
+  for _ in 0..60 {
+    if tab.is_focused(target) { return }
+    tab.press(key)
+  }
+
+  panic("{key} never reaches {target}")
+}
+
+test "keys alone reach any clip's settings, from the timeline or the schedule" {
+  set_time_limit(120s)
+  tab = open_sample()
+  for name in ["Inner at 06:40", "Inner at 13:25", "Outer at 19:10"] {
+    press_until(tab, "tab", name)
+    tab.press("enter")
+    press_until(tab, "shift+tab", "Repeat in figures")
+    expect name.ends_with(tab.value("Start time"))
+  }
+
+  tab.press_in("Show the clip at 08:10", "enter")
+  press_until(tab, "shift+tab", "Repeat in figures")
+  expect tab.value("Start time") == "08:10" and rows(tab) == sample_rows
+}
