@@ -1,5 +1,11 @@
+import random
 import test_tabs { BrowserTab, css }
-import ../testing { open_sample, rows, sample_rows, sample_rows_with }
+import ../rules/clip { Clip }
+import ../rules/day
+import ../rules/fixtures { small_clip }
+import ../testing {
+  open_farm, open_sample, saved_clips, touch, rows, sample_rows, sample_rows_with,
+}
 
 with test_tabs
 
@@ -54,4 +60,46 @@ test "keys alone reach any clip's settings, from the timeline or the schedule" {
   tab.press_in("Show the clip at 08:10", "enter")
   press_until(tab, "shift+tab", "Repeat in figures")
   expect tab.value("Start time") == "08:10" and rows(tab) == sample_rows
+}
+
+const steps: List<Text> = [
+  "click", "hold", "tab", "tab", "shift+tab", ",", ".", "d", "delete", "left", "right", "ctrl+z",
+]
+
+fn name_of(clip: Clip) -> Text {
+  "{if clip.pen == 0 { "Small" } else { "Far" }} at {day.minute_text(clip.minute)}"
+}
+
+test "whatever came before, a key changes only the clip that's shown, and no other has the focus" {
+  set_time_limit(120s)
+  var rng = random.new(each(1, 2, 3))
+  tab = open_farm(clips: List.filled_by(6, i => Clip {
+    ..small_clip,
+    id: i,
+    pen: i % 2,
+    minute: 400 + i * 100,
+    pulses: 20,
+  }))
+
+  tab.click("Small at 06:40")
+  for _ in 0..60 {
+    before = saved_clips(tab)
+    if before.is_empty() { return }
+    shown = if tab.is_visible("Start time") { tab.value("Start time") } else { "" }
+    others = before.filter(clip => day.minute_text(clip.minute) != shown)
+    is_on_clip = tab.count(css(".clip:focus")) == 1
+    step = steps[rng.below(steps.size)]
+    match step {
+      "click" => tab.click(name_of(before[rng.below(before.size)]))
+      "hold" => touch(tab, name_of(before[rng.below(before.size)]), 1s)
+      key => tab.press(key)
+    }
+
+    after = saved_clips(tab)
+    expect tab.count(css(".clip:focus[aria-pressed=false]")) == 0
+    expect step == "ctrl+z" or others.all(clip => after.has(clip))
+    if step is "click" | "hold" | "tab" | "shift+tab" | "," | "." { expect after == before }
+    if is_on_clip and step == "delete" { expect after == others }
+    if is_on_clip and step is "," | "." | "d" { expect tab.count(css(".clip:focus")) == 1 }
+  }
 }
