@@ -17,7 +17,6 @@ view Page() {
   <main
     on.keydown={keys.press(event)}
     on.keyup={editing.mark_refusal_read()}
-    on.mousedown={if event.click_count == 1 { editing.mark_refusal_read() }}
   >
     <TopBar/>
     if desk.is_unreadable {

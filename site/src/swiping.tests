@@ -29,12 +29,14 @@ test "a finger still slides a slider sideways, as one step, and a tap still sets
   width = tab.bounding_box("Repeat").width
   (thumb, left) = (width * 0.64, width / 2.0 - 50.0)
   if each(true, false) {
-    swipe(tab, "Repeat", thumb, left - thumb, 5.0)
+    tab.finger_down("Repeat", thumb, 13.0)
+    tab.finger_move("Repeat", left, 18.0)
+    expect tab.value("Repeat in figures") == "30"
   } else {
     tab.finger_down("Repeat", left, 13.0)
-    tab.finger_up()
   }
 
+  tab.finger_up()
   expect rows(tab) == sample_rows_with(2, "09:25 Outer 400 30") and tab.value("Repeat") == "30"
   tab.tap("Undo")
   expect rows(tab) == sample_rows and tab.is_disabled("Undo")
@@ -89,4 +91,11 @@ test "a finger that lands on a slider while the page is scrolling doesn't set it
   tab.finger_down("Repeat", 50.0, 13.0)
   tab.finger_up()
   expect rows(tab) != sample_rows
+}
+
+test "a swipe doesn't enter a setting that's half typed" {
+  tab = open_phone()
+  tab.type("Rate in figures", "35")
+  swipe(tab, each("Repeat", "Middle at 08:10"), 10.0, 0.0, -60.0)
+  expect rows(tab) == sample_rows and tab.value("Rate in figures") == "35"
 }

@@ -21,7 +21,8 @@ fn whole_number(text: Str, what: Str, least: Int, most: Int, unit: Str = "") -> 
 }
 
 pub fn start(text: Str) -> Minute {
-  day.parse_minute(text.trim()) else fail Mistake { reason: "Write the start as a time, such as 06:30." }
+  day.parse_minute(text.trim())
+    else fail Mistake { reason: "Write the start as a time, such as 06:30." }
 }
 
 pub fn rate(text: Str) -> Rate { whole_number(text, "rate", 10, 1000, unit: " g/s") }

@@ -90,7 +90,7 @@ test "whatever is typed goes to its own clip, and the next one moves only as the
   tab = open_unsteady()
   tab.type(field, text)
   moved = make(tab, Gesture.all[each(0..Gesture.all.size)], "Far at 11:00", neighbor)
-  expect saved_clips(tab) == [changed, moved]
+  expect saved_clips(tab) == [changed, moved] and tab.value("Pen to feed") == "1"
 }
 
 test "a clip takes what was typed for it, and then moves as far as it's dragged" {
@@ -149,8 +149,15 @@ test "a refusal that she has gone on from isn't kept" {
   tab = open_farm(clips: [typed_for, neighbor])
   tab.click("Small at 10:00")
   tab.type("Rate in figures", "1001")
-  tab.press(each("enter", "tab"))
+  match each("enter", "tab", "click") {
+    "click" => {
+      tab.click(css("h1"))
+      wait(1s)
+    }
+    key => tab.press(key)
+  }
+
   expect tab.has_text(css("body"), "from 10 to 1000 g/s")
-  if each(true, false) { tab.click("Far at 11:00") } else { tab.press_in("Pin clip", ".") }
+  tab.click(each("Far at 11:00", "Pin clip"))
   expect not tab.has_text(css("body"), "from 10 to 1000 g/s")
 }

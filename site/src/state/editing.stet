@@ -33,6 +33,16 @@ var unread: Text? = none
 
 pub fn mark_refusal_read() { @unread = none }
 
+// A later press counts as reading it, but the rest of a double click doesn't.
+task await_next_press {
+  run while @unread is not none
+  restart on @unread
+
+  await sleep(500ms)
+  _ = await Window.wait_for_input(false)
+  mark_refusal_read()
+}
+
 task keep_unread_refusal {
   run while @unread is not none and @complaint is none
 
@@ -81,9 +91,8 @@ pub fn toggle_pin() {
   adjust(Clip { ..clip, is_pinned: not clip.is_pinned }, none)
 }
 
-pub fn shift(id: Int, minutes: Int) {
-  clip = desk.farm.clip(id) else return
-  desk.select(id)
+pub fn shift(minutes: Int) {
+  clip = desk.selected?.clip else return
   adjust(Clip { ..clip, minute: day.Minute.of(clip.minute + minutes) else return }, :arrow_keys)
 }
 

@@ -46,6 +46,10 @@ pub view Help(on.close) {
         </li>
       </ul>
       <h2>"Keys"</h2>
+      <p>
+        "The keys act on the selected clip. Tab selects each clip in turn, and Shift+Tab leads back "
+        "to the selected one's settings."
+      </p>
       <shortcuts.Sheet commands={keys.commands}/>
       <button on.click={on.close()}>"Close"</button>
     </div>
