@@ -1,5 +1,5 @@
 // The first click of a double click may put something else under the second.
-import test_tabs { BrowserTab, css, role }
+import test_tabs { BrowserTab, css, role, wait }
 import ./testing { open_sample, rows, sample_rows }
 
 with test_tabs
@@ -40,4 +40,66 @@ test "a double click on the sample's lane still adds a clip there" {
   tab = open_sample()
   tab.double_click(role(:img, "What would drift out of Middle"))
   expect rows(tab).size == 7 and tab.is_visible("Middle at 12:00")
+}
+
+fn double_tap(tab: BrowserTab, target: Str) {
+  (box, page) = (tab.bounding_box(target), tab.bounding_box(css("html")))
+  for _ in 0..2 {
+    tab.finger_down(
+      css("html"),
+      box.x + box.width / 2.0 - page.x,
+      box.y + box.height / 2.0 - page.y,
+    )
+    tab.finger_up()
+    wait(150ms)
+  }
+}
+
+test "a double click or tap that closes a form changes nothing, whatever is behind it" {
+  set_time_limit(120s)
+  has_touch = each(false, true)
+  tab = open_sample(width: 900, height: 600, has_touch: has_touch)
+  (before, hours) = (tab.screen(), css("button", showing: "Hours "))
+  tab.click(hours)
+  button = tab.bounding_box("Cancel")
+  tab.press("escape")
+  for box in tab.bounding_boxes(css(".lane, [type=range], .choice")) {
+    wanted = box.y + box.height / 2.0 - button.y - button.height / 2.0
+    top = tab.bounding_box(css("html")).y
+    tab.point_at(css("html"), 5.0, 5.0 - top)
+    tab.scroll_by(css("html"), 0.0, wanted + top)
+    tab.fire_event(hours, "click")
+    if has_touch { double_tap(tab, "Cancel") } else { tab.double_click("Cancel") }
+    expect tab.screen() == before
+    wait(1s)
+  }
+}
+
+test "an earlier click on a lane isn't the first of a double click that ends there" {
+  tab = open_sample(width: 1920, height: 1080)
+  tab.scroll_by(css("h1"), 0.0, 100.0)
+  tab.click(role(:img, "What would drift out of Outer"))
+  tab.press_in("Settings for Inner", "enter")
+  tab.double_click("Cancel")
+  expect rows(tab) == sample_rows
+}
+
+// The first click enters the setting, which takes the notice away or scrolls to the new start.
+test "a double click adds nothing if the lanes move between its clicks" {
+  set_time_limit(120s)
+  tab = open_sample(height: 1100)
+  tab.click("3 h")
+  (field, text) = each(("Start time", "15:00"), ("Rate in figures", "350"))
+  if field == "Rate in figures" { tab.click("Plan the day") }
+  tab.type(field, text)
+  (frame, lanes) = (tab.bounding_box(css("#scroller")), tab.bounding_box(css("#lanes")))
+  tab.point_at(css("#scroller"), 300.0, lanes.y + 60.0 - frame.y)
+  tab.double_click(css("#scroller"))
+  expect tab.value(field) == text and rows(tab).size == 6
+}
+
+test "a double click or tap on a slider still sets it" {
+  tab = open_sample(width: 1024, height: 1366, has_touch: true)
+  if each(true, false) { tab.double_click("Repeat") } else { double_tap(tab, "Repeat") }
+  expect tab.value("Repeat in figures") == "61"
 }
