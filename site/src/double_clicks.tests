@@ -44,15 +44,11 @@ test "a double click on the sample's lane still adds a clip there" {
 
 fn double_tap(tab: BrowserTab, target: Str) {
   (box, page) = (tab.bounding_box(target), tab.bounding_box(css("html")))
-  for _ in 0..2 {
-    tab.finger_down(
-      css("html"),
-      box.x + box.width / 2.0 - page.x,
-      box.y + box.height / 2.0 - page.y,
-    )
-    tab.finger_up()
-    wait(150ms)
-  }
+  tab.finger_down(target, box.width / 2.0, box.height / 2.0)
+  tab.finger_up()
+  wait(150ms)
+  tab.finger_down(css("html"), box.x + box.width / 2.0 - page.x, box.y + box.height / 2.0 - page.y)
+  tab.finger_up()
 }
 
 test "a double click or tap that closes a form changes nothing, whatever is behind it" {
@@ -102,4 +98,21 @@ test "a double click or tap on a slider still sets it" {
   tab = open_sample(width: 1024, height: 1366, has_touch: true)
   if each(true, false) { tab.double_click("Repeat") } else { double_tap(tab, "Repeat") }
   expect tab.value("Repeat in figures") == "61"
+}
+
+test "a second click that slips doesn't drag a clip that has come under it" {
+  tab = open_sample(width: 1920, height: 1080)
+  tab.click("Outer at 09:25")
+  tab.type("Start time", "15:05")
+  tab.press("enter")
+  tab.scroll_by(css("h1"), 0.0, 100.0)
+  tab.click("Settings for Inner")
+  button = tab.bounding_box("Save")
+  expect button.overlaps(tab.bounding_box("Outer at 15:05"))
+  tab.click("Save")
+  tab.pointer_down()
+  tab.point_at(css("html"), button.x + button.width, button.y + button.height / 2.0 + 100.0)
+  wait(100ms)
+  tab.pointer_up()
+  expect tab.is_visible("Outer at 15:05")
 }

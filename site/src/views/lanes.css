@@ -4,6 +4,9 @@ path { fill: var(--tone) }
 .lane { width: 100%; height: var(--lane-height); border-bottom: 1px solid var(--border) }
 .lane .unknown { opacity: 0.35 }
 
+/* Two presses on one lane or clip then have the same target. */
+.lane *, .clip * { pointer-events: none }
+
 .clip {
   position: absolute;
   height: calc(var(--lane-height) - 9px);
@@ -26,7 +29,6 @@ path { fill: var(--tone) }
   inset: 1px 0 auto;
   font-size: 0.64rem;
   text-align: center;
-  pointer-events: none;
 }
 
 .label b { font-weight: 700 }
@@ -44,7 +46,7 @@ path { fill: var(--tone) }
 @container room (width < 32px) { .label b { visibility: hidden } }
 
 /* A mark may be wider than its clip. Two sit side by side if there's room, and else one on top. */
-.clip .mark { position: absolute; bottom: -3px; left: calc(50% - 7px); pointer-events: none }
+.clip .mark { position: absolute; bottom: -3px; left: calc(50% - 7px) }
 .clip:has(.rule-broken) .pinned { translate: -7px }
 .clip .pinned + .rule-broken { translate: 7px }
 

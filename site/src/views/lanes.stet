@@ -11,6 +11,7 @@ import ../rules/pen { Pen }
 import ../rules/starts
 import ../state/desk
 import ../state/editing
+import ../state/presses
 import ../state/replay
 import ../words
 
@@ -48,7 +49,7 @@ pub view Lanes() {
   )
 
   fn take_hold(id: Int, event: PointerEvent) {
-    if not @drag.begin(id, event.handle) { return }
+    if presses.is_stray(event) or not @drag.begin(id, event.handle) { return }
     box = lanes_box()
     (lane, minute) = place_in(box, event.client_x, event.client_y)
     @grip = Grip { id, box, lane, minute }
@@ -110,6 +111,14 @@ pub view Lanes() {
 
 view Lane(position: Size, pen: Pen) {
   live risk = charts.drift_risk(desk.water, pen)
+  var box_at_first_click: Rect? = none
+
+  // Both clicks have to be on this lane, and the same part of it.
+  fn add_clip(event: PointerEvent) {
+    box = lanes_box()
+    if not presses.have_same_target() or @box_at_first_click != box { return }
+    editing.add(position, place_in(box, event.client_x, event.client_y).1)
+  }
 
   <svg
     class="lane"
@@ -117,7 +126,8 @@ view Lane(position: Size, pen: Pen) {
     preserveAspectRatio="none"
     role="img"
     aria-label="What would drift out of {pen.name}"
-    on.dblclick={editing.add(position, place_in(lanes_box(), event.client_x, event.client_y).1)}
+    on.mousedown={if event.click_count == 1 { @box_at_first_click = lanes_box() }}
+    on.dblclick={add_clip(event)}
   >
     <path class="risk" d={@risk.drifting}/>
     <path class="unknown" d={@risk.unknown}/>

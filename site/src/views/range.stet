@@ -1,10 +1,12 @@
-// The browser's slider, which here ignores a finger that's only scrolling the page.
+// The browser's slider, which here ignores a finger that's only scrolling the page, and the rest of a
+// double click on something else.
+import ../state/presses
 
 // By the time a finger has gone this many pixels, the browser has decided whether it's scrolling.
 const deciding_distance = 16.0
 
 // The browser sets a slider as soon as a finger lands. That's `wanted` until it's a slide or a tap.
-data Undecided { x: F64, y: F64, wanted: Int? = none }
+data Undecided { x: F64, y: F64, is_stray: Bool, wanted: Int? = none }
 
 // The page glides on after a swipe, and a finger that lands to stop it isn't choosing a value.
 var is_scrolling = false
@@ -25,8 +27,8 @@ pub view Range(amount: Int, on.slide: Int, ...input) {
   var undecided: Undecided? = none
 
   fn press(event: PointerEvent) {
-    is_direct = event.touch or event.pen
-    @undecided = if is_direct { Undecided { x: event.client_x, y: event.client_y } } else { none }
+    begun = Undecided { x: event.client_x, y: event.client_y, is_stray: presses.is_stray(event) }
+    @undecided = if event.touch or event.pen or begun.is_stray { begun } else { none }
   }
 
   fn set(wanted: Int) {
@@ -51,7 +53,7 @@ pub view Range(amount: Int, on.slide: Int, ...input) {
     on.pointerdown={press(event)}
     on.input={set(value)}
     on.pointermove={follow(event)}
-    on.pointerup={accept()}
+    on.pointerup={if @undecided?.is_stray == true { @undecided = none } else { accept() }}
     on.touchend={@undecided = none}
     on.touchcancel={@undecided = none}
     ...
