@@ -2,6 +2,7 @@ import test_tabs { BrowserTab, css, open_tab, role }
 import ../rules/clip { Clip }
 import ../rules/fixtures { small_clip }
 import ../testing { open_farm, small_log }
+import ../rules/day
 
 with test_tabs
 
@@ -132,4 +133,42 @@ test "an interval that isn't a whole number from 1 to 60 is refused, with the re
     tab.press("enter")
     expect tab.is_disabled("Use these readings")
   }
+}
+
+// All day, one column runs at 5 cm/s and the other at 40.
+fn two_columns(headings: Str) -> Text {
+  "time,{headings}\n{List.filled_by(49, i => "{day.minute_text(i * 30)},5,40").join("\n")}"
+}
+
+test "a height above the seabed is refused by name, and nothing changes" {
+  set_time_limit(120s)
+  tab = open_tab("/")
+  tab.click("Paste currents")
+  for heading in ["Speed 5 m above seabed", "Height 5 m", "Speed 5 m from BOTTOM"] {
+    tab.click("Clear")
+    tab.paste("Readings", two_columns("{heading},Speed 35 m above seabed"))
+    expect tab.texts(css("dialog .alert"))
+      == ["Line 1: “{heading}” may be a height. Give depths below the surface."]
+    expect tab.is_disabled("Use these readings")
+  }
+
+  tab.click("Cancel")
+  expect tab.is_visible("Sample currents") and tab.is_disabled("Undo")
+}
+
+test "the same water, given by depth, is accepted" {
+  tab = open_tab("/")
+  tab.click("Paste currents")
+  tab.paste("Readings", two_columns(each("35 m,5 m", "35 m,Speed 5 m below surface")))
+  tab.click("Use these readings")
+  expect tab.texts(css(".timeline h2")) == ["The day loses 952.1 kg of 1,656.0 kg (57%)"]
+}
+
+test "saved readings with heights are kept to be mended, but not used" {
+  pasted = two_columns("Speed 5 m above seabed,Speed 35 m above seabed")
+  tab = open_farm(readings: pasted)
+  expect tab.has_text(role(:alert), "Your saved currents couldn't be read")
+  expect tab.is_visible(role(:img, "Current unknown, 00:00–24:00"))
+  tab.click("Paste currents")
+  expect tab.value("Readings") == pasted and tab.count(css(".clip")) == 1
 }
