@@ -101,27 +101,42 @@ const frames: List<(Text, Text)> = [
 ]
 
 // The same depth is beside it, on one side or the other, as in a logger's own file.
-fn is_refused_by_name(heading: Str) -> Bool {
+fn is_refused_by_name(heading: Str, why: Str = "isn't a column of speeds. Remove it.") -> Bool {
   ["t\t{heading}", "t\t{heading}\t5 m", "t\t5 m\t{heading}"].all(header => {
     _ = parse("{header}\n0:00\t1\n0:10\t1", :centimeters) catch problem {
-      return problem.line == 1
-        and problem.reason == "“{heading}” isn't a column of speeds. Remove it."
+      return problem.line == 1 and problem.reason == "“{heading}” {why}"
     }
 
     false
   })
 }
 
+// Each bit makes one letter a capital.
+fn with_capitals(word: Str, capitals: u16) -> Text {
+  var written = ""
+  for i in 0..word.size {
+    letter = word[i..=i]
+    written.add(if (capitals >> i) & 1 == 1 { letter.upper_ascii() } else { letter })
+  }
+
+  written
+}
+
 test "a heading that names another measure is refused, in any capitals" (capitals: u16) {
   for word in other_measures.words() {
-    var written = ""
-    for i in 0..word.size {
-      letter = word[i..=i]
-      written.add(if (capitals >> i) & 1 == 1 { letter.upper_ascii() } else { letter })
-    }
-
     (before, after) = frames[capitals % frames.size]
-    expect is_refused_by_name("{before}{written}{after}")
+    expect is_refused_by_name("{before}{with_capitals(word, capitals)}{after}")
+  }
+}
+
+const heights = "above height seabed bottom"
+
+test "a heading that speaks of a height is refused, in any capitals and any place" (capitals: u16) {
+  for word in heights.words() {
+    for (before, after) in frames {
+      heading = "{before}{with_capitals(word, capitals)}{after}"
+      expect is_refused_by_name(heading, why: "may be a height. Give depths below the surface.")
+    }
   }
 }
 
@@ -132,7 +147,7 @@ test "a heading with degrees or a percentage is refused" {
 }
 
 test "those words don't count inside a longer one, or over the times" {
-  for word in other_measures.words() {
+  for word in "{other_measures} {heights}".words() {
     for header in [
       "t\t{word}x 5 m",
       "t\tx{word} 5 m",
