@@ -12,19 +12,26 @@ const measure_words: List<Text> = [
   "salinity", "pressure",
 ]
 
+// An instrument on the seabed may count upward, and the page can't know how deep the site is.
+const height_words: List<Text> = ["above", "height", "seabed", "bottom"]
+
 // The units of speed that a heading names, and the words that are left.
 data Words { units: List<Text> = [], others: List<Text> = [] }
 
 // Each is written as the menu has it, such as cm/s.
 pub fn speed_units(heading: Str) -> List<Text> { read_words(heading).units }
 
-// Anything but a letter ends a word here, even a dash that's outside ASCII.
 pub fn names_other_measure(heading: Str) -> Bool {
-  heading.contains("°")
-    or heading.has('%')
-    or unicode
-      .split_where(heading, c => not unicode.is_letter(c))
-      .any(word => measure_words.has(word.lower_ascii()))
+  heading.contains("°") or heading.has('%') or has_any_word(heading, measure_words)
+}
+
+pub fn names_height(heading: Str) -> Bool { has_any_word(heading, height_words) }
+
+// Anything but a letter ends a word here, even a dash that's outside ASCII.
+fn has_any_word(heading: Str, words: [Text]) -> Bool {
+  unicode
+    .split_where(heading, c => not unicode.is_letter(c))
+    .any(word => words.has(word.lower_ascii()))
 }
 
 // Whether the number between these two texts is a depth in meters. Unless meters come right after

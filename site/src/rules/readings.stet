@@ -139,6 +139,10 @@ fn read_header(row: Row) -> List<Column> {
       fail row.problem("“{heading}” isn't a column of speeds. Remove it.")
     }
 
+    if headings.names_height(heading) {
+      fail row.problem("“{heading}” may be a height. Give depths below the surface.")
+    }
+
     depth = read_depth(heading) else fail row.problem("“{heading}” isn't a depth in meters.")
     if columns.any(column => column.depth == depth) {
       fail row.problem("“{heading}” repeats a depth. Keep one column of speeds for each.")
