@@ -1,5 +1,5 @@
 import test_tabs { BrowserTab, css, open_tab, role }
-import ../rules/fixtures { keen_eaters, meal_at, small_clip }
+import ../rules/fixtures { keen_eaters, meal_at, small_clip, small_pen }
 import ../testing { daytime_log, open_farm }
 import ../rules/clip { Clip }
 import ../rules/pen { Pen }
@@ -157,6 +157,21 @@ test "the depths, the name and a blank field are refused with their limits too" 
 
   tab.click("Save")
   expect tab.count(css("dialog")) == 0
+}
+
+test "a net's depth is refused with the limits of 1 and 50, and accepted at them" {
+  tab = open_farm(pens: [Pen { ..small_pen, feeding_top: 0, feeding_bottom: 1 }])
+  tab.click("Settings for Small")
+  for refused in ["0", "51"] {
+    expect refusal(tab, "Depth (m)", refused)
+      == "The net's depth has to be a whole number from 1 to 50 m."
+  }
+
+  for accepted in ["1", "50"] {
+    expect refusal(tab, "Depth (m)", accepted) == ""
+    tab.click("Settings for Small")
+    expect tab.value("Depth (m)") == accepted
+  }
 }
 
 test "on a phone, a refusal is in sight from the top of the form" {
