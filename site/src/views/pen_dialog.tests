@@ -174,6 +174,24 @@ test "a net's depth is refused with the limits of 1 and 50, and accepted at them
   }
 }
 
+// The limits are read from the refusal. The other two depths are given as much room as can be.
+test "the limits that a depth's refusal gives are just those that are accepted" {
+  set_time_limit(120s)
+  (label, bottom) = each(("Depth (m)", 1), ("Feed from (m)", 50), ("Down to (m)", 50))
+  tab = open_farm(pens: [
+    Pen { ..small_pen, net_depth: 50, feeding_top: 0, feeding_bottom: bottom },
+  ])
+  tab.click("Settings for Small")
+  reason = refusal(tab, label, "")
+  [least, most] =
+    reason.words().list().filter_map(word => word.to_int()) else panic("it gives no limits")
+  for refused in [least - 1, most + 1] { expect refusal(tab, label, "{refused}") == reason }
+  for accepted in [least, most] {
+    expect refusal(tab, label, "{accepted}") == ""
+    tab.click("Settings for Small")
+  }
+}
+
 test "on a phone, a refusal is in sight from the top of the form" {
   tab = open_farm()
   tab.resize(360, 640)
