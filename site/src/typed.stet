@@ -43,7 +43,16 @@ pub fn name(text: Str) -> Name {
 
 pub fn width(text: Str) -> Width { whole_number(text, "width", 5, 100, unit: " m") }
 
-pub fn depth(text: Str, what: Str) -> Meters { whole_number(text, what, 0, 50, unit: " m") }
+// The fish need at least a meter to feed in, so none of these can be at both ends of `Meters`.
+pub fn net_depth(text: Str) -> Meters { whole_number(text, "net's depth", 1, 50, unit: " m") }
+
+pub fn feeding_top(text: Str) -> Meters {
+  whole_number(text, "depth that the fish feed from", 0, 49, unit: " m")
+}
+
+pub fn feeding_bottom(text: Str) -> Meters {
+  whole_number(text, "depth that the fish feed down to", 1, 50, unit: " m")
+}
 
 pub fn pipe_length(text: Str) -> PipeLength {
   whole_number(text, "pipe length", 10, 2000, unit: " m")

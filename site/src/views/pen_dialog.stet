@@ -38,9 +38,9 @@ pub view PenDialog(opened: Opened) {
   }
 
   fn read_pen() -> Pen {
-    net = typed.depth(@net_depth, "net's depth")
-    top = typed.depth(@feeding_top, "depth that the fish feed from")
-    bottom = typed.depth(@feeding_bottom, "depth that the fish feed down to")
+    net = typed.net_depth(@net_depth)
+    top = typed.feeding_top(@feeding_top)
+    bottom = typed.feeding_bottom(@feeding_bottom)
     if not (top < bottom <= net) {
       fail Mistake { reason: "The feeding depths have to run downward, and end inside the net." }
     }

@@ -139,13 +139,13 @@ test "each of the pen's own numbers is refused with its limits, and accepted at 
 }
 
 test "the depths, the name and a blank field are refused with their limits too" {
-  meters = "has to be a whole number from 0 to 50 m."
+  whole = "has to be a whole number from"
   tab = open_farm()
   tab.click("Settings for Small")
   for (label, refused, reason, accepted) in [
-    ("Depth (m)", "51", "The net's depth {meters}", "50"),
-    ("Feed from (m)", "-1", "The depth that the fish feed from {meters}", "0"),
-    ("Down to (m)", "", "The depth that the fish feed down to {meters}", "50"),
+    ("Depth (m)", "51", "The net's depth {whole} 1 to 50 m.", "50"),
+    ("Feed from (m)", "-1", "The depth that the fish feed from {whole} 0 to 49 m.", "0"),
+    ("Down to (m)", "", "The depth that the fish feed down to {whole} 1 to 50 m.", "50"),
     ("Depth (m)", "49", "The feeding depths have to run downward, and end inside the net.", "50"),
     ("Name", "", "The name has to have 1 to 24 characters.", "A"),
     ("Name", "ø".repeat(25), "The name has to have 1 to 24 characters.", "ø".repeat(24)),
