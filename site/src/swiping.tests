@@ -99,3 +99,11 @@ test "a swipe doesn't enter a setting that's half typed" {
   swipe(tab, each("Repeat", "Middle at 08:10"), 10.0, 0.0, -60.0)
   expect rows(tab) == sample_rows and tab.value("Rate in figures") == "35"
 }
+
+test "a swipe that only scrolls the timeline doesn't hold up a slider later" {
+  tab = open_phone()
+  swipe(tab, "Outer at 09:25", 5.0, -60.0, 0.0)
+  tab.finger_down("Repeat", 50.0, 13.0)
+  tab.finger_up()
+  expect rows(tab) == sample_rows_with(2, "09:25 Outer 400 27")
+}

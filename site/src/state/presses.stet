@@ -17,6 +17,8 @@ task note_presses {
     capture: true,
   )
 
+  // A swipe isn't a click.
+  document.on_pointercancel(_ => await_second.stop(), capture: true)
   await sleep(forever)
 }
 

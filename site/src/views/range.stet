@@ -1,5 +1,6 @@
-// The browser's slider, which here ignores a finger that's only scrolling the page, and the rest of a
-// double click on something else.
+// The browser's slider, which here ignores a finger that's only scrolling the page, and the rest of
+// a double click on something else.
+import page
 import ../state/presses
 
 // By the time a finger has gone this many pixels, the browser has decided whether it's scrolling.
@@ -14,7 +15,9 @@ var is_scrolling = false
 task watch_swipes {
   loop {
     await Window.wait_for(["pointercancel"])
-    await Window.wait_for(["scroll"])
+    top = page.rect("html")?.y
+    await Window.wait_for(["scroll", "touchend", "touchcancel"])
+    if page.rect("html")?.y == top { continue }
     @is_scrolling = true
 
     // An older browser has no scrollend.
