@@ -14,10 +14,7 @@ import ./views/top_bar { TopBar }
 import ./views/transport { Transport }
 
 view Page() {
-  <main
-    on.keydown={keys.press(event)}
-    on.keyup={editing.mark_refusal_read()}
-  >
+  <main on.keydown={keys.press(event)} on.keyup={editing.mark_refusal_read()}>
     <TopBar/>
     if desk.is_unreadable {
       <p class="alert warning" role="alert">

@@ -8,14 +8,17 @@ var latest: Press? = none
 var previous: Press? = none
 
 task note_presses {
-  document.on_pointerdown(
-    event => {
-      @previous = @latest
-      @latest = Press { target: event.target, x: event.client_x, y: event.client_y, is_quick: await_second.running }
-      await_second()
-    },
-    capture: true,
-  )
+  document.on_pointerdown(event => {
+    @previous = @latest
+    @latest = Press {
+      target: event.target,
+      x: event.client_x,
+      y: event.client_y,
+      is_quick: await_second.running,
+    }
+
+    await_second()
+  }, capture: true)
 
   // A swipe isn't a click.
   document.on_pointercancel(_ => await_second.stop(), capture: true)
@@ -34,5 +37,8 @@ pub fn have_same_target() -> Bool { @previous?.target == @latest?.target }
 pub fn is_stray(event: PointerEvent) -> Bool {
   (some(first), some(second)) = (@previous, @latest) else return false
   (x, y) = (event.x + first.x - second.x, event.y + first.y - second.y)
-  second.is_quick and not have_same_target() and 0.0 <= x <= event.width and 0.0 <= y <= event.height
+  second.is_quick
+    and not have_same_target()
+    and 0.0 <= x <= event.width
+    and 0.0 <= y <= event.height
 }
