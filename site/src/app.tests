@@ -66,6 +66,24 @@ test "saved work that can't be read isn't passed over in silence" {
   expect tab.has_text(role(:alert), "Your saved plan couldn't be read")
 }
 
+test "a saved pen opens at its limits, and not past them" {
+  (width, depth, meals, is_read) =
+    each((100, 50, 12, true), (101, 50, 12, false), (100, 51, 12, false), (100, 50, 13, false))
+  pen = json.fill(`{"name":"Big","width":?,"net_depth":?,"meals":{"count":?}}`, width, depth, meals)
+  plan = "\{\"pens\":[{pen}],\"clips\":[]}"
+  log = json.fill(`{"text":?,"unit":"centimeters"}`, small_log)
+  tab = open_blank_tab()
+  tab.store(:local, "feed-plan", "\{\"plan\":{plan},\"log\":{log}}")
+  tab.visit("/")
+  expect tab.is_visible("Settings for Big") == is_read
+  expect tab.texts(css("main > .alert")).join("")
+    == if is_read {
+      ""
+    } else {
+      "Your saved plan couldn't be read, so this is the sample farm."
+    }
+}
+
 test "work that was saved before there was an interval or a shift opens with them blank" {
   plan = `{"pens":[{"name":"Old"}],"clips":[{"id":1,"pen":0,"minute":360,"pulses":2}]}`
   log = `{"text":"time,2 m\n06:00,10\n06:40,10","unit":"centimeters"}`

@@ -98,14 +98,14 @@ pub fn sample_rows_with(position: Size, row: Str) -> List<Text> {
   changed
 }
 
-// Drags the target straight sideways in the window, whatever the page does under the mouse.
-pub fn drag_by(tab: BrowserTab, target: Str, pixels: F64) {
+// Drags the target this many pixels through the window, whatever the page does under the mouse.
+pub fn drag_by(tab: BrowserTab, target: Str, right: F64, down: F64 = 0.0) {
   tab.hover(target)
   box = tab.bounding_box(target)
   tab.pointer_down()
   wait(100ms)
   page = tab.bounding_box(css("html"))
-  (x, y) = (box.x + box.width / 2.0 + pixels, box.y + box.height / 2.0)
+  (x, y) = (box.x + box.width / 2.0 + right, box.y + box.height / 2.0 + down)
   tab.point_at(css("html"), x - page.x, y - page.y)
   wait(100ms)
   tab.pointer_up()

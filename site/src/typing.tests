@@ -39,12 +39,20 @@ test "a typed repeat doesn't go to the clip that a finger holds next" {
   expect rows(tab) == sample_rows_with(1, "08:10 Middle 400 7")
 }
 
-test "a rate that's refused as another clip is clicked still gets its limits" {
+test "a rate that's refused as another clip is clicked gets a toast, until that's dismissed" {
   tab = open_sample()
   tab.type("Rate in figures", "1001")
-  tab.click("Inner at 06:40")
-  expect rows(tab) == sample_rows and tab.value("Start time") == "06:40"
-  expect tab.has_text(css("body"), "The rate has to be a whole number from 10 to 1000 g/s.")
+  said = "What you typed for Outer at 09:25 wasn't used."
+    + " The rate has to be a whole number from 10 to 1000 g/s."
+  for name in ["Inner at 06:40", "Middle at 08:10"] {
+    tab.click(name)
+    expect rows(tab) == sample_rows and name.ends_with(tab.value("Start time"))
+    expect tab.has_text(css(".toast"), said) and tab.count(css(".inspector .alert")) == 0
+  }
+
+  tab.click(css(".toast button"))
+  wait(1s)
+  expect tab.count(css(".toast")) == 0 and tab.is_disabled("Undo")
 }
 
 const typed_for = Clip { ..small_clip, pulses: 20 }

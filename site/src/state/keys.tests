@@ -1,5 +1,5 @@
 import random
-import test_tabs { BrowserTab, css }
+import test_tabs { BrowserTab, css, role }
 import ../rules/clip { Clip }
 import ../rules/day
 import ../rules/fixtures { small_clip }
@@ -26,6 +26,40 @@ test "an arrow key moves a new copy, and not its original" {
   expect tab.value("Start time") == "07:19"
   tab.press("right")
   expect rows(tab)[..2] == ["06:40 Inner 400 66", "07:20 Inner 400 66"]
+}
+
+test "a run of arrow keys stops at another clip, with the reason, and is one step to undo" {
+  tab = open_sample()
+  tab.click("Inner at 06:40")
+  tab.click("Pin clip")
+  tab.click("Inner at 06:40")
+  for start in ["06:55", "07:10", "07:25", "07:25"] {
+    tab.press("shift+right")
+    expect rows(tab) == sample_rows_with(0, "{start} Inner 400 66")
+  }
+
+  expect tab.texts(role(:alert))
+    == ["Middle has the blower from 08:10 until its pipe clears at 08:48:32."]
+  tab.click("Undo")
+  expect rows(tab) == sample_rows and tab.attribute("Pin clip", "aria-pressed") == "true"
+}
+
+test "the selection goes round midnight, but an arrow key doesn't take a clip past it" {
+  tab = open_sample()
+  tab.click("Inner at 06:40")
+  for (key, name) in [(",", "Outer at 19:10"), (".", "Inner at 06:40")] {
+    tab.press(key)
+    expect tab.is_focused(name) and tab.attribute(name, "aria-pressed") == "true"
+  }
+
+  expect tab.is_disabled("Undo")
+  tab.type("Start time", "00:05")
+  tab.press("enter")
+  tab.click("Inner at 00:05")
+  tab.press("shift+left")
+  expect tab.value("Start time") == "00:05" and tab.count(css(".alert, .toast")) == 0
+  tab.press("left")
+  expect tab.value("Start time") == "00:04"
 }
 
 test "Delete removes the clip that Tab has reached" {

@@ -1,7 +1,7 @@
 import test_tabs { BrowserTab, css, open_tab, role }
 import ../rules/clip { Clip }
 import ../rules/fixtures { big_pulse, slow_eaters, small_clip }
-import ../testing { clock, open_farm }
+import ../testing { clock, open_farm, open_sample }
 
 with test_tabs
 
@@ -192,6 +192,23 @@ test "a typed setting that's past its limits is refused, with the reason" {
     tab.press("enter")
     expect tab.texts(role(:alert)) == [reason]
     expect rhythm(tab) == ["400 g/s", "10 s", "50 s", "2 ×"] and tab.is_disabled("Undo")
+  }
+}
+
+test "a typed number may have a plus sign, a leading zero or a comma for thousands" {
+  tab = open_sample()
+  limits = "The rate has to be a whole number from 10 to 1000 g/s."
+  for (text, rate, reason) in [
+    ("+350", "350", ""),
+    ("0360", "360", ""),
+    ("1,000", "1000", ""),
+    ("1 000", "1000", limits),
+    ("350.0", "1000", limits),
+    ("1,00", "1000", limits),
+  ] {
+    tab.type("Rate in figures", text)
+    tab.press("enter")
+    expect tab.value("Rate in figures") == rate and tab.texts(role(:alert)).join("") == reason
   }
 }
 

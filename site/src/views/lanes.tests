@@ -1,7 +1,7 @@
 import test_tabs { BrowserTab, css, open_tab, role, wait }
 import ../rules/clip { Clip }
 import ../rules/fixtures { small_clip }
-import ../testing { open_farm }
+import ../testing { drag_by, open_farm, open_sample, rows, sample_rows, sample_rows_with }
 
 with test_tabs
 
@@ -39,6 +39,20 @@ test "a clip is dragged to another time and pen, as one step, and shows its loss
     .overlaps(tab.bounding_box(role(:img, "What would drift out of Far")))
   tab.click("Undo")
   expect tab.is_visible("Small at 10:00") and tab.is_disabled("Undo")
+}
+
+test "a clip that's dragged past the top or the bottom lane goes to that lane" {
+  tab = open_sample()
+  drag_by(tab, "Middle at 08:10", 0.0, down: -200.0)
+  expect rows(tab) == sample_rows_with(1, "08:10 Inner 400 66")
+
+  // The tests' mouse can't leave the window.
+  tab.scroll_by("Inner at 08:10", 0.0, 100.0)
+  drag_by(tab, "Inner at 08:10", 0.0, down: 150.0)
+  expect rows(tab) == sample_rows_with(1, "08:10 Outer 400 66")
+  tab.click("Undo")
+  tab.click("Undo")
+  expect rows(tab) == sample_rows
 }
 
 test "a clip that's put back where it was leaves nothing to undo" {

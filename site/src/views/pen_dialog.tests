@@ -1,6 +1,6 @@
 import test_tabs { BrowserTab, css, open_tab, role }
 import ../rules/fixtures { keen_eaters, meal_at, small_clip, small_pen }
-import ../testing { daytime_log, open_farm }
+import ../testing { daytime_log, open_farm, open_sample }
 import ../rules/clip { Clip }
 import ../rules/pen { Pen }
 
@@ -190,6 +190,27 @@ test "the limits that a depth's refusal gives are just those that are accepted" 
     expect refusal(tab, label, "{accepted}") == ""
     tab.click("Settings for Small")
   }
+}
+
+test "a form with several mistakes gives one reason at a time" {
+  tab = open_sample()
+  tab.click("Settings for Inner")
+  tab.type("Name", "")
+  tab.type("Width (m)", "4")
+  tab.type("Meals a day", "13")
+  for (label, text, reason) in [
+    ("Depth (m)", "51", "The net's depth has to be a whole number from 1 to 50 m."),
+    ("Depth (m)", "10", "The feeding depths have to run downward, and end inside the net."),
+    ("Depth (m)", "15", "The name has to have 1 to 24 characters."),
+    ("Name", "outer", "The width has to be a whole number from 5 to 100 m."),
+    ("Width (m)", "30", "The number of meals has to be a whole number from 1 to 12."),
+    ("Meals a day", "2", "That doesn't fit the plan. Another pen has that name."),
+    ("Name", "Inner", ""),
+  ] {
+    expect refusal(tab, label, text) == reason
+  }
+
+  expect tab.count(css("dialog")) == 0 and tab.is_disabled("Undo")
 }
 
 test "on a phone, a refusal is in sight from the top of the form" {

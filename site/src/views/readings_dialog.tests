@@ -1,7 +1,7 @@
 import test_tabs { BrowserTab, css, open_tab, role }
 import ../rules/clip { Clip }
 import ../rules/fixtures { small_clip }
-import ../testing { open_farm, small_log }
+import ../testing { open_farm, open_sample, small_log }
 import ../rules/day
 
 with test_tabs
@@ -133,6 +133,37 @@ test "an interval that isn't a whole number from 1 to 60 is refused, with the re
     tab.press("enter")
     expect tab.is_disabled("Use these readings")
   }
+}
+
+test "the interval and the shift may have a plus sign or a leading zero, but no decimal point" {
+  tab = open_sample()
+  tab.click("Paste currents")
+  tab.click("Fill in the sample")
+  tab.type("Logger's interval (minutes)", "+10")
+  tab.type("Shift (minutes)", "050")
+  expect tab.has_text(
+    css("dialog .alert"),
+    "Using your interval of 10 minutes. Unknown: 00:00–00:50, 13:10–14:30, 22:10–22:50.",
+  )
+  tab.type("Logger's interval (minutes)", "10.0")
+  expect tab.texts(css("dialog .alert"))
+    == ["The interval has to be a whole number of minutes from 1 to 60, or left blank."]
+}
+
+test "the form refuses the interval first, then the shift, and then the readings" {
+  tab = open_sample()
+  tab.click("Paste currents")
+  tab.type("Logger's interval (minutes)", "0")
+  tab.type("Shift (minutes)", "721")
+  tab.paste("Readings", "time,Temp 5 m above seabed\n06:00,1\n06:10,1")
+  expect tab.texts(css("dialog .alert"))
+    == ["The interval has to be a whole number of minutes from 1 to 60, or left blank."]
+  tab.type("Logger's interval (minutes)", "")
+  expect tab.texts(css("dialog .alert"))
+    == ["The shift has to be a whole number of minutes from -720 to 720, or left blank."]
+  tab.type("Shift (minutes)", "")
+  expect tab.texts(css("dialog .alert"))
+    == ["Line 1: “Temp 5 m above seabed” isn't a column of speeds. Remove it."]
 }
 
 // All day, one column runs at 5 cm/s and the other at 40.
