@@ -169,3 +169,18 @@ test "a refusal that she has gone on from isn't kept" {
   tab.click(each("Far at 11:00", "Pin clip"))
   expect not tab.has_text(css("body"), "from 10 to 1000 g/s")
 }
+
+test "a refusal that a slider's has covered still gets its toast" {
+  tab = open_farm(clips: [typed_for, neighbor])
+  tab.resize(1280, 1100)
+  tab.click("Small at 10:00")
+  tab.type("Rate in figures", "1001")
+  width = tab.bounding_box("Repeat").width
+  tab.point_at("Repeat", width - 2.0, 13.0)
+  tab.pointer_down()
+  expect tab.has_text(css(".inspector .alert"), "Far has the blower")
+  expect tab.count(css(".toast")) == 0
+  tab.point_at("Repeat", 2.0, 13.0)
+  tab.pointer_up()
+  expect tab.has_text(css(".toast"), "from 10 to 1000 g/s")
+}

@@ -1,4 +1,4 @@
-import test_tabs { css, role }
+import test_tabs { css, role, wait }
 import ../rules/clip { Clip }
 import ../rules/fixtures { hours, keen_eaters, meal_at, small_clip }
 import ../testing { go_to, open_farm, path_of, sheared_log }
@@ -72,6 +72,33 @@ test "zooming widens the clips, and keeps the playhead in view" {
   expect tab.bounding_box(css(".clip")).overlaps(tab.bounding_box(css("#scroller")))
   go_to(tab, 2, 0)
   expect tab.bounding_box(css("#tracks .playhead")).overlaps(tab.bounding_box(css("#scroller")))
+}
+
+test "the timeline holds still for a drag and its end, but goes to a clip that's clicked" {
+  tab = open_farm(clips: [Clip { ..small_clip, pulses: 60 }])
+  tab.resize(1280, 1100)
+  tab.click("3 h")
+
+  // This leaves the start of the clip in view, and not the playhead, which is halfway through it.
+  (frame, clip) = (tab.bounding_box(css("#scroller")), tab.bounding_box(css(".clip")))
+  tab.scroll_by(css("#scroller"), clip.x + 80.0 - frame.x - frame.width, 0.0)
+  (left, y) = (tab.bounding_box(css("#tracks")).x, clip.y + 15.0 - frame.y)
+  tab.point_at(css("#scroller"), frame.width - 20.0, y)
+  tab.pointer_down()
+  tab.point_at(css("#scroller"), frame.width - 60.0, y)
+  wait(100ms)
+  expect tab.value("Start time") == "09:53"
+  if each(true, false) { tab.press("escape") }
+  tab.pointer_up()
+  wait(1s)
+  expect tab.bounding_box(css("#tracks")).x == left
+
+  go_to(tab, 9, 0)
+  expect tab.bounding_box(css("#tracks")).x == left
+  tab.point_at(css("#scroller"), frame.width - 20.0, y)
+  tab.pointer_down()
+  tab.pointer_up()
+  expect tab.bounding_box(css("#tracks")).x < left
 }
 
 test "a clip is marked if it's pinned, or breaks the hours or a rest" {
