@@ -7,6 +7,7 @@ import ../rules/plan { Plan }
 import ../typed
 import ../words
 import ./desk { Control }
+import ./double_click
 import ./replay
 
 // Why the last change was refused. It's out of date once the plan or the selection has changed.
@@ -38,7 +39,7 @@ task await_next_press {
   run while @unread is not none
   restart on @unread
 
-  await sleep(500ms)
+  await sleep(double_click.longest_gap)
   _ = await Window.wait_for_input(false)
   mark_refusal_read()
 }

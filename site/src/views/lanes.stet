@@ -10,8 +10,8 @@ import ../rules/forecast { Forecast }
 import ../rules/pen { Pen }
 import ../rules/starts
 import ../state/desk
+import ../state/double_click
 import ../state/editing
-import ../state/presses
 import ../state/replay
 import ../words
 
@@ -49,7 +49,7 @@ pub view Lanes() {
   )
 
   fn take_hold(id: Int, event: PointerEvent) {
-    if presses.is_stray(event) or not @drag.begin(id, event.handle) { return }
+    if double_click.is_stray(event) or not @drag.begin(id, event.handle) { return }
     box = lanes_box()
     (lane, minute) = place_in(box, event.client_x, event.client_y)
     @grip = Grip { id, box, lane, minute }
@@ -111,13 +111,10 @@ pub view Lanes() {
 
 view Lane(position: Size, pen: Pen) {
   live risk = charts.drift_risk(desk.water, pen)
-  var box_at_first_click: Rect? = none
 
-  // Both clicks have to be on this lane, and the same part of it.
   fn add_clip(event: PointerEvent) {
-    box = lanes_box()
-    if not presses.have_same_target() or @box_at_first_click != box { return }
-    editing.add(position, place_in(box, event.client_x, event.client_y).1)
+    if not double_click.is_on_one_spot() { return }
+    editing.add(position, place_in(lanes_box(), event.client_x, event.client_y).1)
   }
 
   <svg
@@ -126,7 +123,6 @@ view Lane(position: Size, pen: Pen) {
     preserveAspectRatio="none"
     role="img"
     aria-label="What would drift out of {pen.name}"
-    on.mousedown={if event.click_count == 1 { @box_at_first_click = lanes_box() }}
     on.dblclick={add_clip(event)}
   >
     <path class="risk" d={@risk.drifting}/>

@@ -1,7 +1,7 @@
 // The browser's slider, which here ignores a finger that's only scrolling the page, and the rest of
 // a double click on something else.
 import page
-import ../state/presses
+import ../state/double_click
 
 // By the time a finger has gone this many pixels, the browser has decided whether it's scrolling.
 const deciding_distance = 16.0
@@ -30,8 +30,9 @@ pub view Range(amount: Int, on.slide: Int, ...input) {
   var undecided: Undecided? = none
 
   fn press(event: PointerEvent) {
-    begun = Undecided { x: event.client_x, y: event.client_y, is_stray: presses.is_stray(event) }
-    @undecided = if event.touch or event.pen or begun.is_stray { begun } else { none }
+    is_stray = double_click.is_stray(event)
+    begun = Undecided { x: event.client_x, y: event.client_y, is_stray }
+    @undecided = if event.touch or event.pen or is_stray { begun } else { none }
   }
 
   fn set(wanted: Int) {
