@@ -1,7 +1,6 @@
 import widgets/toasts { ToastList }
 import widgets/tooltips { Tooltips }
 import ./state/desk
-import ./state/editing
 import ./state/keys
 import ./state/replay
 import ./views/account { Account }
@@ -14,7 +13,7 @@ import ./views/top_bar { TopBar }
 import ./views/transport { Transport }
 
 view Page() {
-  <main on.keydown={keys.press(event)} on.keyup={editing.mark_refusal_read()}>
+  <main on.keydown={keys.press(event)}>
     <TopBar/>
     if desk.is_unreadable {
       <p class="alert warning" role="alert">

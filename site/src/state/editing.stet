@@ -3,62 +3,20 @@ import widgets/toasts
 import ../rules/advice
 import ../rules/clip { Clip }
 import ../rules/day
-import ../rules/plan { Plan }
-import ../typed
+import ../typed { Mistake }
 import ../words
 import ./desk { Control }
-import ./double_click
+import ./refusal
 import ./replay
 
-// Why the last change was refused. It's out of date once the plan or the selection has changed.
-data Refused { plan: Plan, id: Int, reason: Text }
-
-var refused: Refused? = none
-
-pub live complaint: Text? = if @refused is some(it)
-    and it.plan == desk.farm
-    and it.id == desk.selected?.clip.id {
-  it.reason
-} else {
-  none
+fn apply(changed: Clip, control: Control?) {
+  desk.put(changed, control) catch why { fail Mistake { reason: words.refusal(desk.farm, why) } }
+  refusal.withdraw()
+  replay.watch(changed.id)
 }
-
-task forget_stale_refusal {
-  run while @refused is not none and @complaint is none
-
-  @refused = none
-}
-
-// The press that leaves a field may also put its refusal out of date, before it can be read.
-var unread: Text? = none
-
-pub fn mark_refusal_read() { @unread = none }
-
-// A later press counts as reading it, but the rest of a double click doesn't.
-task await_next_press {
-  run while @unread is not none
-  restart on @unread
-
-  await sleep(double_click.longest_gap)
-  _ = await Window.wait_for_input(false)
-  mark_refusal_read()
-}
-
-task keep_unread_refusal {
-  run while @unread is not none and @complaint is none
-
-  toasts.show(@unread.take() else return, kind: :warning, duration: 0s)
-}
-
-fn refuse(clip: Clip, reason: Str) { @refused = Refused { plan: desk.farm, id: clip.id, reason } }
 
 pub fn adjust(changed: Clip, control: Control?) {
-  desk.put(changed, control) catch refusal {
-    return refuse(changed, words.refusal(desk.farm, refusal))
-  }
-
-  @refused = none
-  replay.watch(changed.id)
+  apply(changed, control) catch mistake { refusal.show(changed, mistake.reason) }
 }
 
 pub fn set_pen(pen: Size) {
@@ -80,11 +38,10 @@ pub fn set_pause(text: Str) {
 
 pub fn set_repeat(text: Str) { retype(clip => Clip { ..clip, pulses: typed.repeat(text) }) }
 
-fn retype(change: fn(Clip) -> Clip fails typed.Mistake) {
+fn retype(change: fn(Clip) -> Clip fails Mistake) {
   clip = desk.selected?.clip else return
-  adjust(change(clip), none) catch mistake { refuse(clip, mistake.reason) }
-  name = "{desk.farm.pens[clip.pen].name} at {day.minute_text(clip.minute)}"
-  @unread = @complaint.map(reason => "What you typed for {name} wasn't used. {reason}")
+  refusal.mark_read()
+  apply(change(clip), none) catch mistake { refusal.show_for_typing(clip, mistake.reason) }
 }
 
 pub fn toggle_pin() {

@@ -7,6 +7,7 @@ import ../rules/forecast { Forecast }
 import ../rules/ledger { Ledger, gram }
 import ../state/desk
 import ../state/editing
+import ../state/refusal
 import ../words
 import ./range { Range }
 import ./suggestions { Suggestions }
@@ -16,7 +17,7 @@ pub view Inspector() {
     if desk.selected is some(chosen) {
       <Placement key={chosen.clip.id} chosen={chosen}/>
       <Rhythm clip={chosen.clip}/>
-      if editing.complaint is some(text) {
+      if refusal.reason is some(text) {
         <p class="note alert warning" role="alert">{text}</p>
       } else {
         <Appetite chosen={chosen}/>
