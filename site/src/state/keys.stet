@@ -1,4 +1,4 @@
-// The keyboard shortcuts.
+// What the keys do. Where Tab goes is in focus.stet.
 import widgets/shortcuts { Command }
 import ./desk
 import ./editing
@@ -35,4 +35,13 @@ pub fn press(event: KeyEvent) {
     :undo => desk.step_back()
     :redo => desk.step_forward()
   }
+}
+
+// The arrow keys move a clip only while it has the focus.
+pub fn press_on_clip(event: KeyEvent) {
+  if desk.is_holding { return }
+  if event.alt or event.meta or event.key is not "ArrowLeft" | "ArrowRight" { return }
+  event.prevent_default()
+  minutes = if event.shift { 15 } else { 1 }
+  editing.shift(if event.key == "ArrowLeft" { -minutes } else { minutes })
 }

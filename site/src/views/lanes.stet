@@ -1,5 +1,4 @@
 // A lane of clips for each pen. A clip can be dragged along its lane or into another.
-import browser
 import icons { Icon }
 import page { Rect }
 import extra/sortable/dragging
@@ -12,7 +11,8 @@ import ../rules/starts
 import ../state/desk
 import ../state/double_click
 import ../state/editing
-import ../state/replay
+import ../state/focus
+import ../state/keys
 import ../words
 
 fn lanes_box() -> Rect { page.rect("#lanes") else panic("the lanes are drawn") }
@@ -27,20 +27,11 @@ fn place_in(box: Rect, x: F64, y: F64) -> (Int, Int) {
   )
 }
 
-// Taking the focus enters any setting that's been typed, while its own clip is still selected. A
-// mere press doesn't take it, since the page could then move before the click or the drag.
-fn choose(id: Int) {
-  document.query_selector("#clip-{id}")?.focus(prevent_scroll: true, focus_visible: false)
-  await next_draw()
-  replay.watch(id)
-}
-
 // A clip that's been pressed, with where the lanes were then, and the place in them.
 data Grip { id: Int, box: Rect, lane: Int, minute: Int }
 
 pub view Lanes() {
   var grip: Grip? = none
-  var has_focus = false
   live drag = dragging.drag<Int>(
     on.lift: lift(value),
     on.follow: follow(),
@@ -58,7 +49,7 @@ pub view Lanes() {
   action lift(id: Int) {
     restart if running
 
-    await choose(id)
+    await focus.choose(id)
     follow()
   }
 
@@ -67,19 +58,6 @@ pub view Lanes() {
     from = @grip else return
     (lane, minute) = place_in(from.box, @drag.pointer.x, @drag.pointer.y)
     editing.drag_by(from.id, lane - from.lane, minute - from.minute)
-  }
-
-  task focus_selected {
-    restart on desk.selected?.clip.id
-
-    if page.exists(".clip:focus") { Window.focus_match(".clip[aria-pressed=true]", 0) }
-  }
-
-  // Tab selects each clip in turn. But Shift+Tab stops only at the selected one, since the way back
-  // to its settings is through the clips before it.
-  fn is_tab_stop(minute: Int) -> Bool {
-    selected = desk.selected?.clip.minute else return true
-    if @has_focus { minute >= selected } else { minute <= selected }
   }
 
   task call_off_at_escape {
@@ -94,15 +72,15 @@ pub view Lanes() {
     id="lanes"
     class.pressed={@drag.is_pressed}
     class.dragging={@drag.is_lifted}
-    on.focusin={@has_focus = true}
-    on.focusout={@has_focus = false}
+    on.focusin={focus.set_in_lanes(true)}
+    on.focusout={focus.set_in_lanes(false)}
     on.touchmove={if @drag.is_lifted { event.prevent_default() }}
   >
     for position, pen in desk.farm.pens key position { <Lane position={position} pen={pen}/> }
     for it in desk.forecasts key it.clip.id {
       <ClipBlock
         shown={it}
-        tabindex={if is_tab_stop(it.clip.minute) { 0 } else { -1 }}
+        tabindex={if focus.is_tab_stop(it.clip.minute) { 0 } else { -1 }}
         on.pointerdown={take_hold(it.clip.id, event)}
       />
     }
@@ -130,14 +108,6 @@ view Lane(position: Size, pen: Pen) {
   </svg>
 }
 
-fn nudge(event: KeyEvent) {
-  if desk.is_holding { return }
-  if event.alt or event.meta or event.key is not "ArrowLeft" | "ArrowRight" { return }
-  event.prevent_default()
-  minutes = if event.shift { 15 } else { 1 }
-  editing.shift(if event.key == "ArrowLeft" { -minutes } else { minutes })
-}
-
 // The block lasts until the pipe has cleared, and has a bar for what each pulse loses.
 view ClipBlock(shown: Forecast, ...button) {
   live clip = shown.clip
@@ -153,9 +123,9 @@ view ClipBlock(shown: Forecast, ...button) {
     aria-pressed={desk.selected?.clip.id == @clip.id}
     data-tip={if @notes.is_empty() { none } else { starts.notes_text(@notes) }}
     on.mousedown={event.prevent_default()}
-    on.click={await choose(@clip.id)}
-    on.focus={if desk.selected?.clip.id != @clip.id { replay.watch(@clip.id) }}
-    on.keydown={nudge(event)}
+    on.click={await focus.choose(@clip.id)}
+    on.focus={focus.arrive_at(@clip.id)}
+    on.keydown={keys.press_on_clip(event)}
     style.top="{F64(@clip.pen) * 100.0 / F64(desk.farm.pens.size)}%"
     style.left="{across(@clip.start())}%"
     style.width="{across(shown.cleared_at() - @clip.start())}%"
