@@ -1,7 +1,5 @@
 // A lane of clips for each pen. A clip can be dragged along its lane or into another.
 import icons { Icon }
-import page { Rect }
-import extra/sortable/dragging
 import ../drawing/charts { across }
 import ../drawing/labels
 import ../rules/day { minutes_in_day }
@@ -10,78 +8,27 @@ import ../rules/pen { Pen }
 import ../rules/starts
 import ../state/desk
 import ../state/double_click
+import ../state/drag
 import ../state/editing
 import ../state/focus
 import ../state/keys
+import ../state/places
 import ../words
 
-fn lanes_box() -> Rect { page.rect("#lanes") else panic("the lanes are drawn") }
-
-// The lane and the minute that are at a point in the window, which may be outside the box.
-fn place_in(box: Rect, x: F64, y: F64) -> (Int, Int) {
-  lane = ((y - box.y) / box.height * F64(desk.farm.pens.size)).floor()
-  minute = ((x - box.x) / box.width * F64(minutes_in_day)).round()
-  (
-    lane.to_int() else panic("the lanes have a height"),
-    minute.to_int() else panic("the lanes have a width"),
-  )
-}
-
-// A clip that's been pressed, with where the lanes were then, and the place in them.
-data Grip { id: Int, box: Rect, lane: Int, minute: Int }
-
 pub view Lanes() {
-  var grip: Grip? = none
-  live drag = dragging.drag<Int>(
-    on.lift: lift(value),
-    on.follow: follow(),
-    on.drop: desk.put_down(),
-    on.cancel: desk.hold(none),
-  )
-
-  fn take_hold(id: Int, event: PointerEvent) {
-    if double_click.is_stray(event) or not @drag.begin(id, event.handle) { return }
-    box = lanes_box()
-    (lane, minute) = place_in(box, event.client_x, event.client_y)
-    @grip = Grip { id, box, lane, minute }
-  }
-
-  action lift(id: Int) {
-    restart if running
-
-    await focus.choose(id)
-    follow()
-  }
-
-  // The lanes may have moved since the press, and only the pointer's own travel counts.
-  fn follow() {
-    from = @grip else return
-    (lane, minute) = place_in(from.box, @drag.pointer.x, @drag.pointer.y)
-    editing.drag_by(from.id, lane - from.lane, minute - from.minute)
-  }
-
-  task call_off_at_escape {
-    run while @drag.is_lifted
-
-    await Window.wait_for_key("Escape")
-    desk.hold(none)
-    @drag.stop()
-  }
-
   <div
     id="lanes"
-    class.pressed={@drag.is_pressed}
-    class.dragging={@drag.is_lifted}
+    class.dragging={drag.is_lifted}
     on.focusin={focus.set_in_lanes(true)}
     on.focusout={focus.set_in_lanes(false)}
-    on.touchmove={if @drag.is_lifted { event.prevent_default() }}
+    on.touchmove={if drag.is_lifted { event.prevent_default() }}
   >
     for position, pen in desk.farm.pens key position { <Lane position={position} pen={pen}/> }
     for it in desk.forecasts key it.clip.id {
       <ClipBlock
         shown={it}
         tabindex={if focus.is_tab_stop(it.clip.minute) { 0 } else { -1 }}
-        on.pointerdown={take_hold(it.clip.id, event)}
+        on.pointerdown={drag.press(it.clip.id, event)}
       />
     }
   </div>
@@ -91,8 +38,7 @@ view Lane(position: Size, pen: Pen) {
   live risk = charts.drift_risk(desk.water, pen)
 
   fn add_clip(event: PointerEvent) {
-    if not double_click.is_on_one_spot() { return }
-    editing.add(position, place_in(lanes_box(), event.client_x, event.client_y).1)
+    if double_click.is_on_one_spot() { editing.add(position, places.of_pointer(event).minute) }
   }
 
   <svg

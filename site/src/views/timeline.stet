@@ -6,6 +6,7 @@ import ../rules/day { seconds_in_day }
 import ../rules/ledger { kilogram }
 import ../rules/pen { Pen }
 import ../state/desk
+import ../state/drag
 import ../state/editing
 import ../state/pens
 import ../state/replay
@@ -24,7 +25,7 @@ task keep_playhead_in_view {
   restart on @hours_in_view, replay.second / 60
 
   // Scrolling would pull a clip from under the pointer, or move the playhead further still.
-  if page.exists("#lanes.pressed, #tracks .scrubber:active") { return }
+  if drag.is_under_way or page.exists("#tracks .scrubber:active") { return }
   await next_draw()
   frame = page.rect("#scroller") else return
   tracks = page.rect("#tracks") else return
