@@ -1,13 +1,14 @@
 // How much a planned meal has to give, and how many pulses that takes.
-import ./clip { Clip }
+import ./clip { Clip, PulseCount }
 import ./currents { Currents }
 import ./forecast { Forecast, Rest, eaten_of_first, full_rest, rest_before }
 import ./ledger { gram, kilogram }
+import ./limits { limits_of }
 import ./pen { Pen }
 import ./plan { Plan }
 import ./starts { is_all_measured, is_in_known_water }
 
-const most_pulses = 120
+pub const most_pulses = limits_of<PulseCount>.most
 
 // `lost` is in milligrams.
 pub data Meal { clip: Clip, lost: Int }

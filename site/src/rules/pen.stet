@@ -2,18 +2,26 @@
 import json { Json }
 import ./clip { PauseSeconds, PulseSeconds, Rate }
 
-pub type Name = Text where not it.is_blank() and it.char_count() <= 24, "Use 1 to 24 characters."
-pub type PipeLength = Int where 10 <= it <= 2000, "Give a whole number from 10 to 2,000."
-pub type PipeSpeed = Int where 2 <= it <= 40, "Give a whole number from 2 to 40."
-pub type Width = Int where 5 <= it <= 100, "Give a whole number from 5 to 100."
-pub type Meters = Int where 0 <= it <= 50, "Give a whole number from 0 to 50."
-pub type Spread = Int where 0 <= it <= 90, "Give a whole number from 0 to 90."
-pub type SinkSpeed = Int where 3 <= it <= 30, "Give a whole number from 3 to 30."
-pub type CatchRate = Int where 1 <= it <= 100, "Give a whole number from 1 to 100."
-pub type Appetite = Int where 1 <= it <= 5000, "Give a whole number from 1 to 5,000."
-pub type Ration = Int where 1 <= it <= 50_000, "Give a whole number from 1 to 50,000."
+pub const longest_name = 24
+const deepest = 50
+
+pub type Name = Text where not it.is_blank() and it.char_count() <= longest_name
+pub type PipeLength = Int where 10 <= it <= 2000
+pub type PipeSpeed = Int where 2 <= it <= 40
+pub type Width = Int where 5 <= it <= 100
+pub type Spread = Int where 0 <= it <= 90
+pub type SinkSpeed = Int where 3 <= it <= 30
+pub type CatchRate = Int where 1 <= it <= 100
+pub type Appetite = Int where 1 <= it <= 5000
+pub type Ration = Int where 1 <= it <= 50_000
 pub type MealCount = Int where 1 <= it <= 12
 pub type RestMinutes = Int where 0 <= it <= 720
+
+// A pen's three depths are saved as Meters. The fish need at least a meter to feed in, which leaves
+// Top for where they begin, and Bottom for where they or the net end.
+pub type Meters = Int where 0 <= it <= deepest
+pub type Top = Int where 0 <= it <= deepest - 1
+pub type Bottom = Int where 1 <= it <= deepest
 
 // How the operator wants a pen fed. The last three are the settings for planned meals.
 pub data Meals {

@@ -1,10 +1,11 @@
 // The selected clip's settings, and what comes of them.
 import icons { Icon }
-import ../rules/clip { Clip }
+import ../rules/clip { Clip, PauseSeconds, PulseCount, PulseSeconds, Rate }
 import ../rules/day
 import ../rules/fall { Fate }
 import ../rules/forecast { Forecast }
 import ../rules/ledger { Ledger, gram }
+import ../rules/limits { Limits, limits_of }
 import ../state/desk
 import ../state/editing
 import ../state/refusal
@@ -81,8 +82,7 @@ view Rhythm(clip: Clip) {
       clip_id={clip.id}
       label="Rate"
       unit="g/s"
-      min="10"
-      max="1000"
+      limits={limits_of<Rate>}
       step="10"
       amount={clip.rate}
       on.slide={editing.adjust(Clip { ..clip, rate: value }, :rate)}
@@ -92,8 +92,7 @@ view Rhythm(clip: Clip) {
       clip_id={clip.id}
       label="Pulse"
       unit="s"
-      min="2"
-      max="60"
+      limits={limits_of<PulseSeconds>}
       amount={clip.pulse_seconds}
       on.slide={editing.adjust(Clip { ..clip, pulse_seconds: value }, :pulse)}
       on.enter={editing.set_pulse(value)}
@@ -102,8 +101,7 @@ view Rhythm(clip: Clip) {
       clip_id={clip.id}
       label="Pause"
       unit="s"
-      min="0"
-      max="180"
+      limits={limits_of<PauseSeconds>}
       amount={clip.pause_seconds}
       on.slide={editing.adjust(Clip { ..clip, pause_seconds: value }, :pause)}
       on.enter={editing.set_pause(value)}
@@ -112,8 +110,7 @@ view Rhythm(clip: Clip) {
       clip_id={clip.id}
       label="Repeat"
       unit="×"
-      min="1"
-      max="120"
+      limits={limits_of<PulseCount>}
       amount={clip.pulses}
       on.slide={editing.adjust(Clip { ..clip, pulses: value }, :repeat)}
       on.enter={editing.set_repeat(value)}
@@ -126,6 +123,7 @@ view Slider(
   clip_id: Int,
   label: Str,
   unit: Str,
+  limits: Limits,
   amount: Int,
   on.slide: Int,
   on.enter: Text,
@@ -133,7 +131,15 @@ view Slider(
 ) {
   <div class="setting">
     <span>{label}</span>
-    <Range class="track" aria-label={label} amount={amount} on.slide={on.slide(value)} .../>
+    <Range
+      class="track"
+      aria-label={label}
+      min={limits.least}
+      max={limits.most}
+      amount={amount}
+      on.slide={on.slide(value)}
+      ...
+    />
     <input
       key={clip_id}
       class="amount"

@@ -1,6 +1,7 @@
 // What came of "Plan the day".
 import icons { Icon }
 import ../rules/forecast
+import ../rules/meal
 import ../state/desk
 import ../state/planning { Report }
 import ../words
@@ -35,7 +36,7 @@ view Notice(report: Report) {
         :no_room => {
           <b>"No meal can be placed, so nothing has changed."</b>
           " A meal needs known water and a free blower, within your hours and the pen's rest, and "
-          "at most 120 pulses."
+          "at most {meal.most_pulses} pulses."
         }
       }
       if @short.is_empty() { " Every pen gets its ration." } else { " {@short.join(" ")}" }
