@@ -1,8 +1,8 @@
 // The form for the farm's feeding hours.
 import widgets/dialog { AlertDialog }
 import ../rules/day
-import ../rules/plan { Hours }
 import ../state/desk
+import ../typed
 
 pub view HoursDialog(on.close) {
   // These are text, since the browser's field for a time can't hold 24:00.
@@ -11,20 +11,12 @@ pub view HoursDialog(on.close) {
   var problem: Text? = none
 
   fn save() {
-    (some(opens), some(closes)) = (
-      day.parse_minute(@opening.trim()),
-      day.parse_minute(@closing.trim()),
-    ) else {
-      @problem = "Write each as a time from 00:00 to 24:00, such as 06:30."
+    hours = typed.hours(@opening, @closing) catch mistake {
+      @problem = mistake.reason
       return
     }
 
-    if opens >= closes {
-      @problem = "Opening has to be before closing."
-      return
-    }
-
-    desk.set_hours(Hours { opens, closes })
+    desk.set_hours(hours)
     on.close()
   }
 

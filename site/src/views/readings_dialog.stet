@@ -1,9 +1,10 @@
 // Where the day's current readings are pasted. It says what it makes of them before they're used.
 import extra/code_view { CodeField, Mark }
 import widgets/dialog { AlertDialog }
-import ../rules/currents { Currents, Interval, Shift }
+import ../rules/currents { Currents }
 import ../rules/readings { Unit, Unreadable }
 import ../state/desk { Log }
+import ../typed { Mistake }
 import ../words
 
 // A whole day that's slower than this many millimeters a second is probably in another unit.
@@ -18,21 +19,14 @@ const example = """
   06:20, 3.0, -1.4, -3.3
   """
 
-type Check = blank | read(Currents) | refused(Unreadable) | bad_interval | bad_shift
+type Check = blank | read(Currents) | refused(Unreadable) | mistyped(Mistake)
 
 fn check(text: Str, unit: Unit, typed_interval: Str, typed_shift: Str) -> Check {
-  interval = read_interval(typed_interval)
-  if interval is none and not typed_interval.is_blank() { return :bad_interval }
-  shift = read_shift(typed_shift) else return :bad_shift
+  interval = typed.interval(typed_interval) catch mistake { return :mistyped(mistake) }
+  shift = typed.shift(typed_shift) catch mistake { return :mistyped(mistake) }
   if text.is_blank() { return :blank }
   water = readings.parse(text, unit, interval: interval) catch problem { return :refused(problem) }
   :read(water.with_shift(shift))
-}
-
-fn read_interval(typed: Str) -> Interval? { Interval.of(try typed.trim().to_int()) }
-
-fn read_shift(typed: Str) -> Shift? {
-  if typed.is_blank() { 0 } else { Shift.of(try typed.trim().to_int()) }
 }
 
 fn mark_mistake(text: Str, checked: Check) -> List<Mark> {
@@ -109,12 +103,7 @@ pub view ReadingsDialog(on.close) {
         match @checked {
           :blank => <p class="alert">"Nothing that you paste leaves this browser."</p>
           :refused(problem) => <p class="alert danger">"Line {problem.line}: {problem.reason}"</p>
-          :bad_interval => <p class="alert danger">
-            "The interval has to be a whole number of minutes from 1 to 60, or left blank."
-          </p>
-          :bad_shift => <p class="alert danger">
-            "The shift has to be a whole number of minutes from -720 to 720, or left blank."
-          </p>
+          :mistyped(mistake) => <p class="alert danger">{mistake.reason}</p>
           :read(water) => <Summary water={water}/>
         }
       </div>
