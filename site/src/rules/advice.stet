@@ -2,7 +2,7 @@
 import ./clip { Clip }
 import ./currents { Currents }
 import ./day { Minute }
-import ./forecast { Forecast, Rest, feed_in, full_rest, rest_before, rest_between }
+import ./forecast { Forecast, Pause, feed_in, full_pause, pause_before, pause_between }
 import ./ledger { Ledger }
 import ./plan { Plan }
 import ./starts { is_all_measured, is_allowed, keeps_rules, span }
@@ -33,12 +33,12 @@ pub fn water_speed(currents: Currents, plan: Plan, clip: Clip) -> Int? {
   known_speed(currents, pen, clip)
 }
 
-fn outcome_of(currents: Currents, pen: Pen, clip: Clip, rest: Rest) -> Ledger {
-  Forecast(currents, pen, clip, rest).outcome()
+fn outcome_of(currents: Currents, pen: Pen, clip: Clip, pause: Pause) -> Ledger {
+  Forecast(currents, pen, clip, pause).outcome()
 }
 
-// How much more the other clips lose because this one cuts their rest short. Few do, so this is far
-// quicker than replaying the day.
+// How much more the other clips lose because this one cuts their first pause short. Few do, so this
+// is far quicker than replaying the day.
 fn cost_to_others(currents: Currents, pens: [Pen], others: [Clip], clip: Clip) -> Int {
   claim result == others.sum(other => extra_loss(currents, pens, others, clip, other))
 
@@ -46,11 +46,11 @@ fn cost_to_others(currents: Currents, pens: [Pen], others: [Clip], clip: Clip) -
   for at, other in others {
     invariant cost == others[..at].sum(it => extra_loss(currents, pens, others, clip, it))
 
-    cut_short = rest_between(clip, other)
-    if cut_short == full_rest { continue }
-    rest = rest_before(others, other)
-    cost += outcome_of(currents, pens[other.pen], other, min(rest, cut_short)).lost()
-      - outcome_of(currents, pens[other.pen], other, rest).lost()
+    cut_short = pause_between(clip, other)
+    if cut_short == full_pause { continue }
+    pause = pause_before(others, other)
+    cost += outcome_of(currents, pens[other.pen], other, min(pause, cut_short)).lost()
+      - outcome_of(currents, pens[other.pen], other, pause).lost()
   }
 
   cost
@@ -73,15 +73,15 @@ spec fn is_good_move(currents: Currents, pen: Pen, clip: Clip, moved: Clip) -> B
     and (moved.minute - clip.minute).abs() <= 120
 }
 
-spec fn loss_in(currents: Currents, pens: [Pen], clip: Clip, rest: Rest) -> Int {
+spec fn loss_in(currents: Currents, pens: [Pen], clip: Clip, pause: Pause) -> Int {
   pen = pens.get(clip.pen) else return 0
-  outcome_of(currents, pen, clip, rest).written_off()
+  outcome_of(currents, pen, clip, pause).written_off()
 }
 
 // What a day of these clips loses.
 spec fn day_loss(currents: Currents, pens: [Pen], clips: [Clip]) -> Int {
   opaque
-  clips.sum(clip => loss_in(currents, pens, clip, rest_before(clips, clip)))
+  clips.sum(clip => loss_in(currents, pens, clip, pause_before(clips, clip)))
 }
 
 spec fn Suggestion.is_sound(self, currents: Currents, plan: Plan, clip: Clip) -> Bool {
@@ -90,7 +90,7 @@ spec fn Suggestion.is_sound(self, currents: Currents, plan: Plan, clip: Clip) ->
   plan.has_room_for(@clip)
     and keeps_rules(plan, @clip)
     and is_good_move(currents, plan.pens[@clip.pen], clip, @clip)
-    and @outcome == outcome_of(currents, plan.pens[@clip.pen], @clip, rest_before(after, @clip))
+    and @outcome == outcome_of(currents, plan.pens[@clip.pen], @clip, pause_before(after, @clip))
     and water_speed(currents, plan, @clip) == @speed
     and @saving == day_loss(currents, plan.pens, plan.clips) - day_loss(currents, plan.pens, after)
     and @saving * 100 >= feed_in(clip)
@@ -124,16 +124,16 @@ fn better_starts(currents: Currents, plan: Plan, clip: Clip) -> List<Suggestion>
   at = plan.clips.find(clip) else panic("the clip is in the plan")
   var others = plan.clips
   _ = others.remove(at)
-  cost_now = outcome_of(currents, pen, clip, rest_before(others, clip)).lost()
+  cost_now = outcome_of(currents, pen, clip, pause_before(others, clip)).lost()
     + cost_to_others(currents, plan.pens, others, clip)
   var found = List<Suggestion>()
-  for shift in -reach..=reach {
-    minute = Minute.of(clip.minute + shift) else continue
+  for offset in -reach..=reach {
+    minute = Minute.of(clip.minute + offset) else continue
     moved = Clip { ..clip, minute }
     if not is_allowed(plan, moved) { continue }
     speed = water_speed(currents, plan, moved) else continue
     if speed_now is some(now) and (speed > now or (speed == now and is_all_known)) { continue }
-    outcome = outcome_of(currents, pen, moved, rest_before(others, moved))
+    outcome = outcome_of(currents, pen, moved, pause_before(others, moved))
     cost = outcome.lost() + cost_to_others(currents, plan.pens, others, moved)
     saving = cost_now - cost
     if saving * 100 >= outcome.total() {
@@ -261,6 +261,6 @@ fn whole_day(currents: Currents, plan: Plan) -> Ledger {
 // None of the plan's forecasts panics.
 spec fn can_be_replayed(currents: Currents, plan: Plan) -> Bool {
   whole_day(currents, plan) returns _ and every clip in plan.clips {
-    outcome_of(currents, plan.pens[clip.pen], clip, rest_before(plan.clips, clip)) returns _
+    outcome_of(currents, plan.pens[clip.pen], clip, pause_before(plan.clips, clip)) returns _
   }
 }

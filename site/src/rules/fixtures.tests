@@ -35,8 +35,8 @@ pub const small_clip = Clip {
   pause_seconds: 50,
 }
 
-// These fish are limited only by their appetite. They take 11 kg of a big pulse when they're
-// rested, and 6 kg after a pause of 10 s. At 40 cm/s, they get seven tenths of that.
+// These fish are limited only by their appetite. They take 11 kg of a big pulse after a full
+// pause, and 6 kg after one of 10 s. At 40 cm/s, they get seven tenths of that.
 pub const slow_eaters = Pen {
   ..small_pen,
   pipe_length: 60,
@@ -115,7 +115,7 @@ pub fn crowded_plan(edit rng: Rng) -> Plan {
 
 // The forecast for a pen's only clip.
 pub fn alone(currents: Currents, pen: Pen, clip: Clip) -> Forecast {
-  Forecast(currents, pen, clip, forecast.full_rest)
+  Forecast(currents, pen, clip, forecast.full_pause)
 }
 
 // A reading every ten minutes, at one depth.

@@ -10,37 +10,38 @@ part proofs/forecast
 
 // After a pause of this many seconds, the fish have swallowed the last pulse. A longer one adds
 // nothing to what they can take from the next.
-pub const full_rest = 60
+pub const full_pause = 60
 
-// As much of a pause as counts.
-pub type Rest = Int where 0 <= it <= full_rest
+// The seconds since the pen's last pulse ended, as far as they count. That may be a clip's own
+// pause, or the time between two clips. The operator's rest between meals is in starts.stet.
+pub type Pause = Int where 0 <= it <= full_pause
 
 pub type Blower = idle | blowing(pulse: Int) | pausing(after_pulse: Int) | clearing(seconds: Int)
 
-// Its start is in seconds from midnight, and `rest` is the pause before it.
-data Pulse { start: Int, seconds: PulseSeconds, rate: Rate, rest: Rest }
+// Its start is in seconds from midnight, and `pause` comes before it.
+data Pulse { start: Int, seconds: PulseSeconds, rate: Rate, pause: Pause }
 
-// `rest` comes before the first pulse. `falls` has one for each pulse, which every second of that
-// pulse follows.
+// `first_pause` comes before the first pulse. `falls` has one for each pulse, which every second of
+// that pulse follows.
 pub type Forecast {
   pub readonly clip: Clip,
   pub readonly pen: Pen,
-  pub readonly rest: Rest,
+  pub readonly first_pause: Pause,
   pub readonly falls: List<Fall>,
 }
   claim @falls.size == @clip.pulses
   claim every it in @falls { it.amount == @clip.rate * gram and it.ends_in(@pen) }
 
-pub fn Forecast.new(currents: Currents, pen: Pen, clip: Clip, rest: Rest) -> Forecast {
-  claim result.clip == clip and result.pen == pen and result.rest == rest
+pub fn Forecast.new(currents: Currents, pen: Pen, clip: Clip, first_pause: Pause) -> Forecast {
+  claim result.clip == clip and result.pen == pen and result.first_pause == first_pause
   claim result.follows(currents)
 
   var falls = List<Fall>()
   for index in 0..clip.pulses {
-    falls.push(pulse_fall(currents, pen, pulse_of(clip, rest, index)))
+    falls.push(pulse_fall(currents, pen, pulse_of(clip, first_pause, index)))
   }
 
-  Forecast { clip, pen, rest, falls }
+  Forecast { clip, pen, first_pause, falls }
 }
 
 // A forecast for each of the plan's clips, in the order that they run.
@@ -49,32 +50,32 @@ pub fn of_plan(currents: Currents, plan: Plan) -> List<Forecast> {
   claim every i in 1..result.size { result[i - 1].clip.minute <= result[i].clip.minute }
   claim every it in result { it.is_from(plan) }
   claim every it in result {
-    it.rest == rest_before(plan.clips, it.clip) and it.follows(currents)
+    it.first_pause == pause_before(plan.clips, it.clip) and it.follows(currents)
   }
 
   claim every it in result {
-    identical(it, Forecast(currents, it.pen, it.clip, rest_before(plan.clips, it.clip)))
+    identical(it, Forecast(currents, it.pen, it.clip, pause_before(plan.clips, it.clip)))
   }
 
   plan.clips
     .sorted_by(clip => clip.minute)
-    .map(clip => Forecast(currents, plan.pens[clip.pen], clip, rest_before(plan.clips, clip)))
+    .map(clip => Forecast(currents, plan.pens[clip.pen], clip, pause_before(plan.clips, clip)))
 }
 
-// The rest that these clips leave the fish before the clip's first pulse.
-pub fn rest_before(clips: [Clip], clip: Clip) -> Rest {
-  claim every other in clips { result <= rest_between(other, clip) }
-  claim result == full_rest or any other in clips { result == rest_between(other, clip) }
+// The pause that these clips leave the fish before the clip's first pulse.
+pub fn pause_before(clips: [Clip], clip: Clip) -> Pause {
+  claim every other in clips { result <= pause_between(other, clip) }
+  claim result == full_pause or any other in clips { result == pause_between(other, clip) }
 
-  var rest: Rest = full_rest
-  for other in clips { rest = min(rest, rest_between(other, clip)) }
-  rest
+  var pause: Pause = full_pause
+  for other in clips { pause = min(pause, pause_between(other, clip)) }
+  pause
 }
 
-// Only an earlier clip for the same pen can cut the rest short.
-pub fn rest_between(other: Clip, clip: Clip) -> Rest {
-  if other.pen != clip.pen or other.end() > clip.start() { return full_rest }
-  min(clip.start() - other.end(), full_rest)
+// Only an earlier clip for the same pen can cut the pause short.
+pub fn pause_between(other: Clip, clip: Clip) -> Pause {
+  if other.pen != clip.pen or other.end() > clip.start() { return full_pause }
+  min(clip.start() - other.end(), full_pause)
 }
 
 // The minutes in which feed that's sent between these two seconds may be in the water.
@@ -83,13 +84,12 @@ pub fn wet_period(pen: Pen, from: Int, to: Int) -> Period {
   Period { from: (from + pen.pipe_seconds()) / 60, to: last.ceil_div(60) }
 }
 
-// `rest` comes before the clip's first pulse.
-fn pulse_of(clip: Clip, rest: Rest, index: Int) -> Pulse {
+fn pulse_of(clip: Clip, first_pause: Pause, index: Int) -> Pulse {
   Pulse {
     start: clip.pulse_start(index),
     seconds: clip.pulse_seconds,
     rate: clip.rate,
-    rest: if index == 0 { rest } else { min(clip.pause_seconds, full_rest) },
+    pause: if index == 0 { first_pause } else { min(clip.pause_seconds, full_pause) },
   }
 }
 
@@ -106,19 +106,19 @@ fn pulse_fall(currents: Currents, pen: Pen, pulse: Pulse) -> Fall {
   Fall(pen, amount, room_for(pen, pulse) / pulse.seconds, drift)
 }
 
-// The milligrams that are eaten of one pulse, if the clip finds the fish rested. It doesn't depend
+// The milligrams that are eaten of one pulse, if the clip follows a full pause. It doesn't depend
 // on how many pulses follow.
 pub fn eaten_of_pulse(currents: Currents, pen: Pen, clip: Clip, index: Int) -> Int {
   require 0 <= index < 120
   claim result == eaten_in(currents, pen, timing_of(clip), index)
 
-  pulse_fall(currents, pen, pulse_of(clip, full_rest, index)).eaten() * clip.pulse_seconds
+  pulse_fall(currents, pen, pulse_of(clip, full_pause, index)).eaten() * clip.pulse_seconds
 }
 
 spec fn eaten_in(currents: Currents, pen: Pen, clip: Clip, index: Int) -> Int {
   opaque
   if index < 0 or index >= 120 { return 0 }
-  pulse = pulse_of(clip, full_rest, index)
+  pulse = pulse_of(clip, full_pause, index)
   if not (pulse_fall(currents, pen, pulse) returns _) { return 0 }
   eaten_among(pulse_fall(currents, pen, pulse).portions) * clip.pulse_seconds
 }
@@ -128,14 +128,14 @@ spec fn timing_of(clip: Clip) -> Clip {
   Clip { ..clip, id: 0, pen: 0, pulses: 1, is_pinned: false }
 }
 
-// The milligrams that rested fish eat of the first few pulses at a clip's start and rhythm.
+// The milligrams that are eaten of the first few pulses at a clip's start and rhythm.
 pub spec fn eaten_of_first(currents: Currents, pen: Pen, clip: Clip, pulses: Int) -> Int {
   range_list(0, pulses).sum(index => eaten_in(currents, pen, timing_of(clip), index))
 }
 
 // Adding up the pulses one by one gives the figure that the page shows for the clip.
 pub proof fn the_pulses_add_up(currents: Currents, shown: Forecast) {
-  require shown.follows(currents) and shown.rest == full_rest
+  require shown.follows(currents) and shown.first_pause == full_pause
   claim shown.outcome().eaten == eaten_of_first(currents, shown.pen, shown.clip, shown.clip.pulses)
 
   sum_same(
@@ -155,10 +155,10 @@ spec fn Forecast.eaten_in_all(self) -> Int {
 }
 
 // The milligrams of a pulse that the fish can swallow.
-fn room_for(pen: Pen, pulse: Pulse) -> Int { pen.appetite * gram * (pulse.seconds + pulse.rest) }
+fn room_for(pen: Pen, pulse: Pulse) -> Int { pen.appetite * gram * (pulse.seconds + pulse.pause) }
 
 pub fn Forecast.room_for_pulse(self, index: Int) -> Int {
-  room_for(@pen, pulse_of(@clip, @rest, index))
+  room_for(@pen, pulse_of(@clip, @first_pause, index))
 }
 
 pub fn Forecast.cleared_at(self) -> Int { @clip.end() + @pen.pipe_seconds() }
@@ -293,8 +293,8 @@ pub spec fn Forecast.holds_blower(self, time: Int) -> Bool {
 
 pub spec fn Forecast.follows(self, currents: Currents) -> Bool {
   every index, it in @falls {
-    pulse_fall(currents, @pen, pulse_of(@clip, @rest, index)) returns _
-      and it == pulse_fall(currents, @pen, pulse_of(@clip, @rest, index))
+    pulse_fall(currents, @pen, pulse_of(@clip, @first_pause, index)) returns _
+      and it == pulse_fall(currents, @pen, pulse_of(@clip, @first_pause, index))
   }
 }
 
@@ -320,7 +320,7 @@ pub proof fn a_shift_is_an_earlier_start(
 ) {
   require written.shift == 0 and earlier.follows(written)
   require shown.follows(written.with_shift(shift))
-  require shown.pen == earlier.pen and shown.rest == earlier.rest
+  require shown.pen == earlier.pen and shown.first_pause == earlier.first_pause
   require earlier.clip == Clip { ..shown.clip, minute: earlier.clip.minute }
   require earlier.clip.minute == shown.clip.minute - shift
   claim shown.falls == earlier.falls
@@ -332,8 +332,8 @@ pub proof fn a_shift_is_an_earlier_start(
       written,
       shift,
       shown.pen,
-      pulse_of(shown.clip, shown.rest, index),
-      pulse_of(earlier.clip, earlier.rest, index),
+      pulse_of(shown.clip, shown.first_pause, index),
+      pulse_of(earlier.clip, earlier.first_pause, index),
     )
   }
 }
@@ -369,6 +369,7 @@ pub proof fn only_the_pulses_matter(
 
   the_pause_is_since_the_last_pulse(one, a.clip, i)
   the_pause_is_since_the_last_pulse(other, b.clip, j)
-  prove a.rest == rest_before(one.clips, a.clip) and b.rest == rest_before(other.clips, b.clip)
-  prove pulse_of(a.clip, a.rest, i) == pulse_of(b.clip, b.rest, j)
+  prove a.first_pause == pause_before(one.clips, a.clip)
+    and b.first_pause == pause_before(other.clips, b.clip)
+  prove pulse_of(a.clip, a.first_pause, i) == pulse_of(b.clip, b.first_pause, j)
 }

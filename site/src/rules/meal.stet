@@ -1,7 +1,7 @@
 // How much a planned meal has to give, and how many pulses that takes.
 import ./clip { Clip, PulseCount }
 import ./currents { Currents }
-import ./forecast { Forecast, Rest, eaten_of_first, full_rest, rest_before }
+import ./forecast { Forecast, Pause, eaten_of_first, full_pause, pause_before }
 import ./ledger { gram, kilogram }
 import ./limits { limits_of }
 import ./pen { Pen }
@@ -13,16 +13,16 @@ pub const most_pulses = limits_of<PulseCount>.most
 // `lost` is in milligrams.
 pub data Meal { clip: Clip, lost: Int }
 
-// The milligrams that are eaten of a clip, after this much rest.
-pub fn eaten(currents: Currents, pen: Pen, clip: Clip, rest: Rest) -> Int {
-  Forecast(currents, pen, clip, rest).outcome().eaten
+// The milligrams that are eaten of a clip, after this pause.
+pub fn eaten(currents: Currents, pen: Pen, clip: Clip, pause: Pause) -> Int {
+  Forecast(currents, pen, clip, pause).outcome().eaten
 }
 
 // The milligrams of a pen's ration that the plan's clips don't give it.
 pub fn ration_left(currents: Currents, plan: Plan, position: Size) -> Int {
   pen = plan.pens[position]
   own = plan.clips.filter(clip => clip.pen == position)
-  pen.ration * kilogram - own.sum(clip => eaten(currents, pen, clip, rest_before(own, clip)))
+  pen.ration * kilogram - own.sum(clip => eaten(currents, pen, clip, pause_before(own, clip)))
 }
 
 pub fn meals_left(plan: Plan, position: Size) -> Int {
@@ -41,7 +41,7 @@ pub fn share(currents: Currents, plan: Plan, position: Size) -> Int? {
   feed.ceil_div(meals)
 }
 
-// The clip with the fewest pulses from which rested fish eat this much. It's none if 120 aren't
+// The clip with the fewest pulses that give this much, after a full pause. It's none if 120 aren't
 // enough, or if they'd meet unknown water.
 pub fn sized(currents: Currents, pen: Pen, clip: Clip, wanted: Int) -> Meal? {
   claim if result is some(it) {
@@ -86,7 +86,7 @@ pub spec fn is_just_enough(
     and every fewer in 1..pulses { eaten_of_first(currents, pen, clip, fewer) < wanted }
 }
 
-// The milligrams of a clip that rested fish don't eat.
+// The milligrams of a clip that aren't eaten, after a full pause.
 pub spec fn loss_of(currents: Currents, pen: Pen, clip: Clip) -> Int {
   forecast.feed_in(clip) - eaten_of_first(currents, pen, clip, clip.pulses)
 }

@@ -1,7 +1,7 @@
 // Plans the day's meals around the pinned clips.
 import ./clip { Clip }
 import ./currents { Currents }
-import ./forecast { Forecast, full_rest }
+import ./forecast { Forecast, full_pause }
 import ./meal { Meal, is_just_enough, loss_of, meals_left, ration_left }
 import ./pen { Pen }
 import ./plan { Plan }
@@ -102,7 +102,7 @@ spec fn is_thrifty(currents: Currents, pinned: Plan, day: Plan) -> Bool {
   }
 }
 
-// The meals that a pen could be given, in order of time. A meal always finds the fish rested, so
+// The meals that a pen could be given, in order of time. A meal always follows a full pause, so
 // its size doesn't depend on where the others are.
 fn menu(currents: Currents, pinned: Plan, position: Size, wanted: Int) -> List<Meal> {
   proved require position < pinned.pens.size and meal.share(currents, pinned, position) == wanted
@@ -205,7 +205,9 @@ fn first_that_fits(day: Plan, meals: [Meal], id: Int) -> Clip? {
 
   for it in meals {
     clip = Clip { ..it.clip, id }
-    if is_allowed(day, clip) and is_apart(day, clip, full_rest) { return clip }
+
+    // Even a pen that has no rest needs a full pause, since its meals were sized for one.
+    if is_allowed(day, clip) and is_apart(day, clip, full_pause) { return clip }
   }
 
   none
@@ -226,7 +228,7 @@ pub proof fn a_meal_gives_just_its_share(
 ) {
   require plan_day(currents, plan) returns _ and plan_day(currents, plan) == day
   require forecast.of_plan(currents, day).has(shown) and not shown.clip.is_pinned
-  require cut.follows(currents) and cut.pen == shown.pen and cut.rest == shown.rest
+  require cut.follows(currents) and cut.pen == shown.pen and cut.first_pause == shown.first_pause
   require cut.clip == Clip { ..shown.clip, pulses: cut.clip.pulses }
   require shown.outcome() returns _ and cut.outcome() returns _
   require ration_left(currents, plan.without_unpinned(), shown.clip.pen) returns _
@@ -237,7 +239,7 @@ pub proof fn a_meal_gives_just_its_share(
   claim if cut.clip.pulses < shown.clip.pulses { cut.outcome().eaten * meals < feed }
 
   prove day.clips.has(shown.clip) and is_meal(currents, plan.without_unpinned(), shown.clip)
-  prove shown.rest == full_rest
+  prove shown.first_pause == full_pause
   forecast.the_pulses_add_up(currents, shown)
   forecast.the_pulses_add_up(currents, cut)
   wanted = meal.share(currents, plan.without_unpinned(), shown.clip.pen) else 0

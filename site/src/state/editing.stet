@@ -49,7 +49,7 @@ pub fn toggle_pin() {
   adjust(Clip { ..clip, is_pinned: not clip.is_pinned }, none)
 }
 
-pub fn shift(minutes: Int) {
+pub fn nudge(minutes: Int) {
   clip = desk.selected?.clip else return
   adjust(Clip { ..clip, minute: day.Minute.of(clip.minute + minutes) else return }, :arrow_keys)
 }

@@ -43,5 +43,5 @@ pub fn press_on_clip(event: KeyEvent) {
   if event.alt or event.meta or event.key is not "ArrowLeft" | "ArrowRight" { return }
   event.prevent_default()
   minutes = if event.shift { 15 } else { 1 }
-  editing.shift(if event.key == "ArrowLeft" { -minutes } else { minutes })
+  editing.nudge(if event.key == "ArrowLeft" { -minutes } else { minutes })
 }

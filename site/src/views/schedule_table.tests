@@ -53,7 +53,7 @@ test "ten pulses are eaten alike, as one clip or as ten" {
   expect tab.texts(css(".timeline h2")) == ["The day loses 185.0 kg of 250.0 kg (74%)"]
 }
 
-test "the fish are rested again once the clip before is further off, in another pen or gone" {
+test "the pause is full again once the clip before is further off, in another pen or gone" {
   tab = open_in_still_water([big_pulse(480), big_pulse(481)])
   tab.click("Show the clip at 08:01")
   for (field, typed) in [("Start time", "08:02"), ("Pen to feed", "Twin")] {

@@ -59,7 +59,7 @@ test "a move out of unknown water isn't reported as a move to slacker water" {
   expect tab.is_visible(report)
 }
 
-test "a suggestion's saving includes the rest that it gives the pen's next clip" {
+test "a suggestion's saving includes the pause that it gives the pen's next clip" {
   tab = open_farm(clips: [big_pulse(600), big_pulse(601)], pens: [slow_eaters])
   tab.click("Show the clip at 10:00")
 

@@ -12,28 +12,28 @@ proof fn the_day_is_its_clips(currents: Currents, plan: Plan) {
   prove forecast.day_outcome(forecasts) returns _
   prove every it in forecasts { identical(plan.pens[it.clip.pen], it.pen) }
   prove every it in forecasts {
-    outcome_of(currents, it.pen, it.clip, rest_before(plan.clips, it.clip)) returns _
+    outcome_of(currents, it.pen, it.clip, pause_before(plan.clips, it.clip)) returns _
   }
 
   prove every it in forecasts {
-    outcome_of(currents, it.pen, it.clip, rest_before(plan.clips, it.clip)) == it.outcome()
+    outcome_of(currents, it.pen, it.clip, pause_before(plan.clips, it.clip)) == it.outcome()
   }
 
   prove every it in forecasts {
     it.outcome().written_off()
-      == loss_in(currents, plan.pens, it.clip, rest_before(plan.clips, it.clip))
+      == loss_in(currents, plan.pens, it.clip, pause_before(plan.clips, it.clip))
   }
 
   sum_same(
     forecasts,
     it => it.outcome().written_off(),
-    it => loss_in(currents, plan.pens, it.clip, rest_before(plan.clips, it.clip)),
+    it => loss_in(currents, plan.pens, it.clip, pause_before(plan.clips, it.clip)),
   )
   permutation_sum(forecasts.map(it => it.clip), plan.clips, feed_in)
   permutation_sum(
     forecasts.map(it => it.clip),
     plan.clips,
-    clip => loss_in(currents, plan.pens, clip, rest_before(plan.clips, clip)),
+    clip => loss_in(currents, plan.pens, clip, pause_before(plan.clips, clip)),
   )
 }
 
@@ -53,14 +53,14 @@ spec fn extra_loss(
   clip: Clip,
   other: Clip,
 ) -> Int {
-  rest = rest_before(others, other)
-  cut_short = rest_between(clip, other)
-  if rest <= cut_short { return 0 }
-  loss_in(currents, pens, other, cut_short) - loss_in(currents, pens, other, rest)
+  pause = pause_before(others, other)
+  cut_short = pause_between(clip, other)
+  if pause <= cut_short { return 0 }
+  loss_in(currents, pens, other, cut_short) - loss_in(currents, pens, other, pause)
 }
 
 spec fn added_loss(currents: Currents, pens: [Pen], others: [Clip], clip: Clip) -> Int {
-  loss_in(currents, pens, clip, rest_before(others, clip))
+  loss_in(currents, pens, clip, pause_before(others, clip))
     + others.sum(other => extra_loss(currents, pens, others, clip, other))
 }
 
@@ -72,7 +72,7 @@ proof fn a_clip_adds_to_the_day(
   others: [Clip],
 ) {
   require at < clips.size and others == clips.without(at)
-  claim rest_before(clips, clips[at]) == rest_before(others, clips[at])
+  claim pause_before(clips, clips[at]) == pause_before(others, clips[at])
   claim day_loss(currents, pens, clips)
     == day_loss(currents, pens, others) + added_loss(currents, pens, others, clips[at])
 
@@ -81,9 +81,9 @@ proof fn a_clip_adds_to_the_day(
   // Each of the others loses what it did without the clip, and its extra loss.
   sums_add(
     others,
-    it => loss_in(currents, pens, it, rest_before(others, it)),
+    it => loss_in(currents, pens, it, pause_before(others, it)),
     it => extra_loss(currents, pens, others, clip, it),
-    it => loss_in(currents, pens, it, rest_before(clips, it)),
+    it => loss_in(currents, pens, it, pause_before(clips, it)),
   )
 }
 
@@ -105,7 +105,7 @@ proof fn a_move_saves_the_difference(
   require at < clips.size and others == clips.without(at)
 
   spec after = clips.with_item_at(at, moved)
-  claim rest_before(after, moved) == rest_before(others, moved)
+  claim pause_before(after, moved) == pause_before(others, moved)
   claim day_loss(currents, pens, clips) - day_loss(currents, pens, after)
     == added_loss(currents, pens, others, clips[at]) - added_loss(currents, pens, others, moved)
 

@@ -1,4 +1,4 @@
-// The steps from a clip's rest to each pulse's pause, and from a shift to each pulse's fall.
+// The steps from a clip's first pause to each pulse's, and from a shift to each pulse's fall.
 part of forecast
 
 // Up to a minute, a pulse's pause is the time since the pen's last pulse ended.
@@ -6,7 +6,7 @@ proof fn the_pause_is_since_the_last_pulse(plan: Plan, clip: Clip, index: Size) 
   require plan.clips.has(clip) and index < clip.pulses
 
   spec start = clip.pulse_start(index)
-  spec pause = pulse_of(clip, rest_before(plan.clips, clip), index).rest
+  spec pause = pulse_of(clip, pause_before(plan.clips, clip), index).pause
   claim pause == 60 or ends_a_pulse(plan, clip.pen, start - pause)
   claim every second: Int {
     if start - pause < second <= start { not ends_a_pulse(plan, clip.pen, second) }
@@ -16,8 +16,8 @@ proof fn the_pause_is_since_the_last_pulse(plan: Plan, clip: Clip, index: Size) 
     a_pulse_ends(plan, clip, index - 1)
   } else {
     prove every other in plan.clips {
-      if rest_between(other, clip) < 60 {
-        ends_a_pulse(plan, clip.pen, start - rest_between(other, clip))
+      if pause_between(other, clip) < 60 {
+        ends_a_pulse(plan, clip.pen, start - pause_between(other, clip))
       }
     }
   }
@@ -43,7 +43,7 @@ proof fn no_pulse_ends_in_a_pause(plan: Plan, clip: Clip, index: Size, other: Cl
     and at < other.pulses
 
   spec start = clip.pulse_start(index)
-  spec pause = pulse_of(clip, rest_before(plan.clips, clip), index).rest
+  spec pause = pulse_of(clip, pause_before(plan.clips, clip), index).pause
   claim other.pen != clip.pen or not (start - pause < pulse_end(other, at) <= start)
 
   prove other.start() < pulse_end(other, at) <= other.end()
