@@ -2,14 +2,13 @@
 import ./clip { Clip }
 import ./currents { Currents }
 import ./day { Minute }
-import ./forecast { Forecast, Pause, feed_in, full_pause, pause_before, pause_between }
+import ./forecast { Pause, feed_in, full_pause, outcome_of, pause_before, pause_between }
 import ./ledger { Ledger }
+import ./pen { Pen }
 import ./plan { Plan }
 import ./starts { is_all_measured, is_allowed, keeps_rules, span }
 
 part proofs/advice
-
-import ./pen { Pen }
 
 // These two are in minutes.
 pub const reach = 120
@@ -31,10 +30,6 @@ pub fn water_speed(currents: Currents, plan: Plan, clip: Clip) -> Int? {
   pen = plan.pens[clip.pen]
   if not currents.covers(span(pen, clip)) { return none }
   known_speed(currents, pen, clip)
-}
-
-fn outcome_of(currents: Currents, pen: Pen, clip: Clip, pause: Pause) -> Ledger {
-  Forecast(currents, pen, clip, pause).outcome()
 }
 
 // How much more the other clips lose because this one cuts their first pause short. Few do, so this

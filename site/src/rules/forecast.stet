@@ -80,7 +80,7 @@ pub fn pause_between(other: Clip, clip: Clip) -> Pause {
 
 // The minutes in which feed that's sent between these two seconds may be in the water.
 pub fn wet_period(pen: Pen, from: Int, to: Int) -> Period {
-  last = to + pen.pipe_seconds() + pen.sink_seconds(pen.net_depth * 100)
+  last = to + pen.seconds_to_bottom()
   Period { from: (from + pen.pipe_seconds()) / 60, to: last.ceil_div(60) }
 }
 
@@ -164,7 +164,7 @@ pub fn Forecast.room_for_pulse(self, index: Int) -> Int {
 pub fn Forecast.cleared_at(self) -> Int { @clip.end() + @pen.pipe_seconds() }
 
 // The second by which even the clip's last pellet would have reached the bottom of the net.
-pub fn Forecast.settled_at(self) -> Int { @cleared_at() + @pen.sink_seconds(@pen.net_depth * 100) }
+pub fn Forecast.settled_at(self) -> Int { @clip.end() + @pen.seconds_to_bottom() }
 
 pub fn Forecast.blower_at(self, time: Int) -> Blower {
   if time < @clip.start() or time >= @cleared_at() { return :idle }
@@ -231,6 +231,11 @@ pub fn Forecast.outcome(self) -> Ledger {
 
 pub fn Forecast.pulse_outcomes(self) -> List<Ledger> {
   List.filled_by(@falls.size, index => @pulse_ledger(index, @settled_at()))
+}
+
+// What comes of a clip that follows this pause.
+pub fn outcome_of(currents: Currents, pen: Pen, clip: Clip, first_pause: Pause) -> Ledger {
+  Forecast(currents, pen, clip, first_pause).outcome()
 }
 
 // Where all of the day's feed is at this second.

@@ -1,7 +1,7 @@
 // How much a planned meal has to give, and how many pulses that takes.
 import ./clip { Clip, PulseCount }
 import ./currents { Currents }
-import ./forecast { Forecast, Pause, eaten_of_first, full_pause, pause_before }
+import ./forecast { eaten_of_first, outcome_of, pause_before }
 import ./ledger { gram, kilogram }
 import ./limits { limits_of }
 import ./pen { Pen }
@@ -13,16 +13,12 @@ pub const most_pulses = limits_of<PulseCount>.most
 // `lost` is in milligrams.
 pub data Meal { clip: Clip, lost: Int }
 
-// The milligrams that are eaten of a clip, after this pause.
-pub fn eaten(currents: Currents, pen: Pen, clip: Clip, pause: Pause) -> Int {
-  Forecast(currents, pen, clip, pause).outcome().eaten
-}
-
 // The milligrams of a pen's ration that the plan's clips don't give it.
 pub fn ration_left(currents: Currents, plan: Plan, position: Size) -> Int {
   pen = plan.pens[position]
   own = plan.clips.filter(clip => clip.pen == position)
-  pen.ration * kilogram - own.sum(clip => eaten(currents, pen, clip, pause_before(own, clip)))
+  eaten = own.sum(clip => outcome_of(currents, pen, clip, pause_before(own, clip)).eaten)
+  pen.ration * kilogram - eaten
 }
 
 pub fn meals_left(plan: Plan, position: Size) -> Int {

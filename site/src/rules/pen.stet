@@ -76,8 +76,12 @@ pub fn Pen.sink_seconds(self, centimeters: Int) -> Int {
   centimeters.ceil_div(@sink_speed)
 }
 
+// How long a pellet takes from the blower to the bottom of the net.
+pub fn Pen.seconds_to_bottom(self) -> Int { @pipe_seconds() + @sink_seconds(@net_depth * 100) }
+
 // In millimeters, as drift is.
 pub fn Pen.radius(self) -> Int { @width * 500 }
 
 expect Pen { name: "A", pipe_length: 101, pipe_speed: 10 }.pipe_seconds() == 11
 expect Pen { name: "A", sink_speed: 8 }.sink_seconds(300) == 38
+expect Pen { name: "A", pipe_length: 120, net_depth: 20 }.seconds_to_bottom() == 10 + 200

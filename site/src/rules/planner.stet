@@ -3,7 +3,6 @@ import ./clip { Clip }
 import ./currents { Currents }
 import ./forecast { Forecast, full_pause }
 import ./meal { Meal, is_just_enough, loss_of, meals_left, ration_left }
-import ./pen { Pen }
 import ./plan { Plan }
 import ./starts { is_all_measured, is_allowed, is_apart, keeps_gap, keeps_rules }
 
