@@ -2,10 +2,11 @@
 import ./clip { Clip }
 import ./currents { Currents }
 import ./day { Minute }
-import ./forecast { Pause, feed_in, full_pause, outcome_of, pause_before, pause_between }
+import ./forecast { feed_in, outcome_of }
 import ./ledger { Ledger }
 import ./pen { Pen }
 import ./plan { Plan }
+import ./pulses { Pause, full_pause, pause_before, pause_between }
 import ./starts { is_all_measured, is_allowed, keeps_rules, span }
 
 part proofs/advice

@@ -6,6 +6,7 @@ import ./day { Minute }
 import ./forecast { Forecast }
 import ./pen { Meals, Pen }
 import ./plan { Hours, Plan }
+import ./pulses { full_pause }
 
 // The pipe takes 10 s, and so does each meter of sinking. The net is 10 m from the middle, and the
 // spots are a meter apart, from -4.5 m to 4.5 m. The fish catch half of what passes in each of two
@@ -115,7 +116,7 @@ pub fn crowded_plan(edit rng: Rng) -> Plan {
 
 // The forecast for a pen's only clip.
 pub fn alone(currents: Currents, pen: Pen, clip: Clip) -> Forecast {
-  Forecast(currents, pen, clip, forecast.full_pause)
+  Forecast(currents, pen, clip, full_pause)
 }
 
 // A reading every ten minutes, at one depth.

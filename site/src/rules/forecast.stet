@@ -1,25 +1,17 @@
 // Replays the currents through a clip, a pulse at a time.
-import ./clip { Clip, PulseSeconds, Rate }
-import ./currents { Currents, Period, Shift }
+import ./clip { Clip }
+import ./currents { Currents, Shift }
 import ./fall { Fall, eaten_among }
 import ./ledger { Ledger, gram }
 import ./pen { Pen }
 import ./plan { Plan }
+import ./pulses {
+  Pause, Pulse, full_pause, pause_before, pause_between, pulse_fall, pulse_of, room_for, wet_period,
+}
 
 part proofs/forecast
 
-// After a pause of this many seconds, the fish have swallowed the last pulse. A longer one adds
-// nothing to what they can take from the next.
-pub const full_pause = 60
-
-// The seconds since the pen's last pulse ended, as far as they count. That may be a clip's own
-// pause, or the time between two clips. The operator's rest between meals is in starts.stet.
-pub type Pause = Int where 0 <= it <= full_pause
-
 pub type Blower = idle | blowing(pulse: Int) | pausing(after_pulse: Int) | clearing(seconds: Int)
-
-// Its start is in seconds from midnight, and `pause` comes before it.
-data Pulse { start: Int, seconds: PulseSeconds, rate: Rate, pause: Pause }
 
 // `first_pause` comes before the first pulse. `falls` has one for each pulse, which every second of
 // that pulse follows.
@@ -60,50 +52,6 @@ pub fn of_plan(currents: Currents, plan: Plan) -> List<Forecast> {
   plan.clips
     .sorted_by(clip => clip.minute)
     .map(clip => Forecast(currents, plan.pens[clip.pen], clip, pause_before(plan.clips, clip)))
-}
-
-// The pause that these clips leave the fish before the clip's first pulse.
-pub fn pause_before(clips: [Clip], clip: Clip) -> Pause {
-  claim every other in clips { result <= pause_between(other, clip) }
-  claim result == full_pause or any other in clips { result == pause_between(other, clip) }
-
-  var pause: Pause = full_pause
-  for other in clips { pause = min(pause, pause_between(other, clip)) }
-  pause
-}
-
-// Only an earlier clip for the same pen can cut the pause short.
-pub fn pause_between(other: Clip, clip: Clip) -> Pause {
-  if other.pen != clip.pen or other.end() > clip.start() { return full_pause }
-  min(clip.start() - other.end(), full_pause)
-}
-
-// The minutes in which feed that's sent between these two seconds may be in the water.
-pub fn wet_period(pen: Pen, from: Int, to: Int) -> Period {
-  last = to + pen.seconds_to_bottom()
-  Period { from: (from + pen.pipe_seconds()) / 60, to: last.ceil_div(60) }
-}
-
-fn pulse_of(clip: Clip, first_pause: Pause, index: Int) -> Pulse {
-  Pulse {
-    start: clip.pulse_start(index),
-    seconds: clip.pulse_seconds,
-    rate: clip.rate,
-    pause: if index == 0 { first_pause } else { min(clip.pause_seconds, full_pause) },
-  }
-}
-
-fn pulse_fall(currents: Currents, pen: Pen, pulse: Pulse) -> Fall {
-  claim result.amount == pulse.rate * gram and result.ends_in(pen)
-
-  amount = pulse.rate * gram
-  if not currents.covers(wet_period(pen, pulse.start, pulse.start + pulse.seconds)) {
-    return Fall.unknown(pen, amount)
-  }
-
-  middle_lands = pulse.start + pulse.seconds / 2 + pen.pipe_seconds()
-  drift = fall.drift_from(currents, pen, middle_lands) else panic("the readings cover the pulse")
-  Fall(pen, amount, room_for(pen, pulse) / pulse.seconds, drift)
 }
 
 // The milligrams that are eaten of one pulse, if the clip follows a full pause. It doesn't depend
@@ -153,9 +101,6 @@ spec fn Forecast.eaten_in_pulse(self, index: Int) -> Int {
 spec fn Forecast.eaten_in_all(self) -> Int {
   range_list(0, @falls.size).sum(index => @eaten_in_pulse(index))
 }
-
-// The milligrams of a pulse that the fish can swallow.
-fn room_for(pen: Pen, pulse: Pulse) -> Int { pen.appetite * gram * (pulse.seconds + pulse.pause) }
 
 pub fn Forecast.room_for_pulse(self, index: Int) -> Int {
   room_for(@pen, pulse_of(@clip, @first_pause, index))

@@ -1,6 +1,6 @@
 import random
 import sim
-import ./clip { PauseSeconds }
+import ./clip { PauseSeconds, Rate }
 import ./currents { Shift, Speed }
 import ./day { Minute }
 import ./fixtures { alone, crowded_plan, small_clip, small_pen, water }

@@ -1,11 +1,12 @@
 // How much a planned meal has to give, and how many pulses that takes.
 import ./clip { Clip, PulseCount }
 import ./currents { Currents }
-import ./forecast { eaten_of_first, outcome_of, pause_before }
+import ./forecast { eaten_of_first, outcome_of }
 import ./ledger { gram, kilogram }
 import ./limits { limits_of }
 import ./pen { Pen }
 import ./plan { Plan }
+import ./pulses { pause_before }
 import ./starts { is_all_measured, is_in_known_water }
 
 pub const most_pulses = limits_of<PulseCount>.most

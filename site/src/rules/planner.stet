@@ -1,9 +1,10 @@
 // Plans the day's meals around the pinned clips.
 import ./clip { Clip }
 import ./currents { Currents }
-import ./forecast { Forecast, full_pause }
+import ./forecast { Forecast }
 import ./meal { Meal, is_just_enough, loss_of, meals_left, ration_left }
 import ./plan { Plan }
+import ./pulses { full_pause }
 import ./starts { is_all_measured, is_allowed, is_apart, keeps_gap, keeps_rules }
 
 part proofs/planner

@@ -1,16 +1,16 @@
 // When the page may start a clip, going by the operator's hours and rests.
 import ./clip { Clip }
 import ./currents { Currents, Period }
-import ./forecast
 import ./pen { Pen }
 import ./plan { Plan }
+import ./pulses { wet_period }
 
 // The page chooses only starts that are on a mark, and the marks are this many minutes apart.
 pub const step = 5
 
 // From the clip's first pulse until its last pellet could have reached the bottom of the net.
 pub fn span(pen: Pen, clip: Clip) -> Period {
-  Period { from: clip.minute, to: forecast.wet_period(pen, clip.start(), clip.end()).to }
+  Period { from: clip.minute, to: wet_period(pen, clip.start(), clip.end()).to }
 }
 
 // Every second that any of the clip's feed could be on its way has been measured.
