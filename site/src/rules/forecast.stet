@@ -54,51 +54,13 @@ pub fn of_plan(currents: Currents, plan: Plan) -> List<Forecast> {
     .map(clip => Forecast(currents, plan.pens[clip.pen], clip, pause_before(plan.clips, clip)))
 }
 
-// The milligrams that are eaten of one pulse, if the clip follows a full pause. It doesn't depend
-// on how many pulses follow.
-pub fn eaten_of_pulse(currents: Currents, pen: Pen, clip: Clip, index: Int) -> Int {
-  require 0 <= index < 120
-  claim result == eaten_in(currents, pen, timing_of(clip), index)
-
-  pulse_fall(currents, pen, pulse_of(clip, full_pause, index)).eaten() * clip.pulse_seconds
-}
-
-spec fn eaten_in(currents: Currents, pen: Pen, clip: Clip, index: Int) -> Int {
-  opaque
-  if index < 0 or index >= 120 { return 0 }
-  pulse = pulse_of(clip, full_pause, index)
-  if not (pulse_fall(currents, pen, pulse) returns _) { return 0 }
-  eaten_among(pulse_fall(currents, pen, pulse).portions) * clip.pulse_seconds
-}
-
-// Just the clip's start, rate, pulse and pause.
-spec fn timing_of(clip: Clip) -> Clip {
-  Clip { ..clip, id: 0, pen: 0, pulses: 1, is_pinned: false }
-}
-
-// The milligrams that are eaten of the first few pulses at a clip's start and rhythm.
-pub spec fn eaten_of_first(currents: Currents, pen: Pen, clip: Clip, pulses: Int) -> Int {
-  range_list(0, pulses).sum(index => eaten_in(currents, pen, timing_of(clip), index))
-}
-
-// Adding up the pulses one by one gives the figure that the page shows for the clip.
-pub proof fn the_pulses_add_up(currents: Currents, shown: Forecast) {
-  require shown.follows(currents) and shown.first_pause == full_pause
-  claim shown.outcome().eaten == eaten_of_first(currents, shown.pen, shown.clip, shown.clip.pulses)
-
-  sum_same(
-    range_list(0, shown.clip.pulses),
-    index => shown.eaten_in_pulse(index),
-    index => eaten_in(currents, shown.pen, timing_of(shown.clip), index),
-  )
-}
-
-spec fn Forecast.eaten_in_pulse(self, index: Int) -> Int {
+// The milligrams that are eaten in the end, of one pulse and of them all.
+pub spec fn Forecast.eaten_in_pulse(self, index: Int) -> Int {
   it = @falls.get(index) else return 0
   eaten_among(it.portions) * @clip.pulse_seconds
 }
 
-spec fn Forecast.eaten_in_all(self) -> Int {
+spec fn Forecast.eaten_in_clip(self) -> Int {
   range_list(0, @falls.size).sum(index => @eaten_in_pulse(index))
 }
 
@@ -161,7 +123,7 @@ pub fn Forecast.ledger_at(self, time: Int) -> Ledger {
   claim result.has_no_debts()
   claim if not @holds_blower(time) { result.in_pipe == 0 }
   claim if time >= @settled_at() { result.sinking == 0 }
-  claim if time >= @settled_at() { result.eaten == @eaten_in_all() }
+  claim if time >= @settled_at() { result.eaten == @eaten_in_clip() }
 
   ledger.sum(List.filled_by(@falls.size, index => @pulse_ledger(index, time)))
 }
@@ -169,7 +131,7 @@ pub fn Forecast.ledger_at(self, time: Int) -> Ledger {
 pub fn Forecast.outcome(self) -> Ledger {
   // In the end, all of the clip's feed is eaten or lost.
   claim result.accounted() == feed_in(@clip) and result.is_settled() and result.has_no_debts()
-  claim result.eaten == @eaten_in_all()
+  claim result.eaten == @eaten_in_clip()
 
   @ledger_at(@settled_at())
 }

@@ -240,15 +240,14 @@ pub proof fn a_meal_gives_just_its_share(
 
   prove day.clips.has(shown.clip) and is_meal(currents, plan.without_unpinned(), shown.clip)
   prove shown.first_pause == full_pause
-  forecast.the_pulses_add_up(currents, shown)
-  forecast.the_pulses_add_up(currents, cut)
+  meal.the_pulses_add_up(currents, shown)
+  meal.the_pulses_add_up(currents, cut)
   wanted = meal.share(currents, plan.without_unpinned(), shown.clip.pen) else 0
   prove plan.without_unpinned().pens[shown.clip.pen] == shown.pen
   prove is_just_enough(currents, shown.pen, shown.clip, shown.clip.pulses, wanted)
   prove meals > 0 and (wanted - 1) * meals < feed <= wanted * meals
   prove shown.outcome().eaten >= wanted
-  prove cut.outcome().eaten
-    == forecast.eaten_of_first(currents, shown.pen, shown.clip, cut.clip.pulses)
+  prove cut.outcome().eaten == meal.meal_yield(currents, shown.pen, shown.clip, cut.clip.pulses)
   prove if cut.clip.pulses < shown.clip.pulses { cut.outcome().eaten <= wanted - 1 }
   a_share_is_rounded_up(feed, meals, wanted, shown.outcome().eaten)
   a_share_is_rounded_up(feed, meals, wanted, cut.outcome().eaten)
