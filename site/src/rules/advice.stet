@@ -8,6 +8,7 @@ import ./pen { Pen }
 import ./plan { Plan }
 import ./pulses { Pause, full_pause, pause_before, pause_between }
 import ./starts { is_all_measured, is_allowed, keeps_rules, span }
+import ./totals
 
 part proofs/advice
 
@@ -251,7 +252,7 @@ pub proof fn the_day_never_loses_more(currents: Currents, plan: Plan, improved: 
 }
 
 fn whole_day(currents: Currents, plan: Plan) -> Ledger {
-  forecast.day_outcome(forecast.of_plan(currents, plan))
+  totals.day_outcome(forecast.of_plan(currents, plan))
 }
 
 // None of the plan's forecasts panics.

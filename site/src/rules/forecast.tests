@@ -4,6 +4,7 @@ import ./clip { PauseSeconds, Rate }
 import ./currents { Shift, Speed }
 import ./day { Minute }
 import ./fixtures { alone, crowded_plan, small_clip, small_pen, water }
+import ./totals { day_ledger, day_outcome }
 
 const ten_o_clock = 36_000
 

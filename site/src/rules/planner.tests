@@ -1,10 +1,11 @@
 import random { Rng }
+import ./advice
 import ./day { minute_text }
 import ./fixtures { hours, is_by_the_rules, keen_eaters, meal_at, slow_eaters, water }
 import ./ledger { Ledger, gram, kilogram }
 import ./pen { Meals, Pen }
 import ./plan { Hours }
-import ./advice
+import ./totals
 
 fn still() -> Currents { water(_ => 0) }
 
@@ -90,7 +91,7 @@ test "a meal is added where a move has made room for it" {
 // with the planner but the forecast.
 
 fn outcome_for(currents: Currents, plan: Plan, is_counted: fn(Clip) -> Bool) -> Ledger {
-  forecast.day_outcome(forecast.of_plan(currents, plan).filter(it => is_counted(it.clip)))
+  totals.day_outcome(forecast.of_plan(currents, plan).filter(it => is_counted(it.clip)))
 }
 
 // A pen's remaining meals, and the milligrams that they share.

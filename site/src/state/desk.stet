@@ -9,6 +9,7 @@ import ../rules/plan { Hours, Plan }
 import ../rules/readings { Unit }
 import ../rules/sample
 import ../rules/schedule { Source }
+import ../rules/totals
 
 // The readings are kept as they were pasted, so that they can be corrected.
 pub data Log { text: Text, unit: Unit, interval: Interval? = none, shift: Shift = 0 }
@@ -43,7 +44,7 @@ pub live is_sample = sample.is_source_of(@water)
 pub live source: Source = if @is_sample { :sample } else { :measured }
 pub live is_log_unreadable = @water.readings.is_empty()
 pub live forecasts = forecast.of_plan(@water, @farm)
-pub live day_outcome = forecast.day_outcome(@forecasts)
+pub live day_outcome = totals.day_outcome(@forecasts)
 
 var selected_id: Int? = @forecasts.max_by(it => it.outcome().drifted)?.clip.id
 pub live selected: Forecast? = @forecasts.first_where(it => it.clip.id == @selected_id)

@@ -1,12 +1,12 @@
 // Where every gram that has been sent today is, at the playhead.
 import ../rules/day
-import ../rules/forecast
+import ../rules/totals
 import ../state/desk
 import ../state/replay
 import ../words
 
 pub view Account() {
-  live grams = forecast.day_grams(desk.forecasts, replay.second)
+  live grams = totals.day_grams(desk.forecasts, replay.second)
 
   <dl class="account">
     <Entry

@@ -2,6 +2,7 @@
 import icons { Icon }
 import ../rules/forecast
 import ../rules/meal
+import ../rules/totals
 import ../state/desk
 import ../state/planning { Report }
 import ../words
@@ -18,7 +19,7 @@ fn shortfalls() -> List<Text> {
   forecasts = forecast.of_plan(desk.water, plan)
   var found = List<Text>()
   for position, pen in plan.pens {
-    outcome = forecast.day_outcome(forecasts.filter(it => it.clip.pen == position))
+    outcome = totals.day_outcome(forecasts.filter(it => it.clip.pen == position))
     if words.shortfall(pen, outcome) is some(text) { found.push(text) }
   }
 

@@ -9,7 +9,7 @@ proof fn the_day_is_its_clips(currents: Currents, plan: Plan) {
   claim whole.written_off() == day_loss(currents, plan.pens, plan.clips)
 
   forecasts = forecast.of_plan(currents, plan)
-  prove forecast.day_outcome(forecasts) returns _
+  prove totals.day_outcome(forecasts) returns _
   prove every it in forecasts { identical(plan.pens[it.clip.pen], it.pen) }
   prove every it in forecasts {
     outcome_of(currents, it.pen, it.clip, pause_before(plan.clips, it.clip)) returns _
