@@ -9,7 +9,7 @@ import ./pulses {
   Pause, Pulse, full_pause, pause_before, pause_between, pulse_fall, pulse_of, room_for, wet_period,
 }
 
-part proofs/forecast
+part proofs/blower, proofs/pauses, proofs/shifts
 
 pub type Blower = idle | blowing(pulse: Int) | pausing(after_pulse: Int) | clearing(seconds: Int)
 
@@ -161,12 +161,6 @@ pub spec fn sent_by(clip: Clip, time: Int) -> Int {
   range_list(0, clip.pulses).sum(index => clip.seconds_sent(index, time) * clip.rate) * gram
 }
 
-// Once a clip has ended, its account holds all of its rate times its time, and nothing more.
-pub proof fn all_is_sent(done: Forecast, time: Int) {
-  require time >= done.clip.end()
-  claim done.ledger_at(time).accounted() == done.clip.grams() * gram
-}
-
 pub spec fn Forecast.holds_blower(self, time: Int) -> Bool {
   @clip.start() < time < @clip.end() + @pen.pipe_seconds()
 }
@@ -180,76 +174,4 @@ pub spec fn Forecast.follows(self, currents: Currents) -> Bool {
 
 pub spec fn Forecast.is_from(self, plan: Plan) -> Bool {
   plan.clips.has(@clip) and plan.pens.get(@clip.pen) == @pen
-}
-
-// The harm that the blower's rule is there to stop. From a clip's first pulse to its last, no feed
-// of any other clip is in a pipe.
-pub proof fn no_feed_is_stranded(plan: Plan, running: Forecast, other: Forecast, time: Int) {
-  require running.is_from(plan) and other.is_from(plan) and running.clip != other.clip
-  require running.clip.start() <= time <= running.clip.end()
-  claim other.ledger_at(time).in_pipe == 0
-}
-
-// With a shift, a clip's feed is eaten and lost just as it would be with none, if the clip started
-// that many minutes earlier.
-pub proof fn a_shift_is_an_earlier_start(
-  written: Currents,
-  shift: Shift,
-  shown: Forecast,
-  earlier: Forecast,
-) {
-  require written.shift == 0 and earlier.follows(written)
-  require shown.follows(written.with_shift(shift))
-  require shown.pen == earlier.pen and shown.first_pause == earlier.first_pause
-  require earlier.clip == Clip { ..shown.clip, minute: earlier.clip.minute }
-  require earlier.clip.minute == shown.clip.minute - shift
-  claim shown.falls == earlier.falls
-  claim shown.outcome().eaten == earlier.outcome().eaten
-  claim shown.outcome().written_off() == earlier.outcome().written_off()
-
-  prove every index in 0..shown.clip.pulses { shown.falls[index] == earlier.falls[index] } by {
-    a_pulse_falls_alike(
-      written,
-      shift,
-      shown.pen,
-      pulse_of(shown.clip, shown.first_pause, index),
-      pulse_of(earlier.clip, earlier.first_pause, index),
-    )
-  }
-}
-
-spec fn pulse_end(clip: Clip, index: Int) -> Int { clip.pulse_start(index) + clip.pulse_seconds }
-
-spec fn ends_a_pulse(plan: Plan, pen: Int, second: Int) -> Bool {
-  any clip in plan.clips {
-    clip.pen == pen and any index in 0..clip.pulses { pulse_end(clip, index) == second }
-  }
-}
-
-// If two plans send a pen pulses at the same seconds, a pulse that's in both is eaten and lost
-// alike, whichever clip it's in, and whatever the other pens get.
-pub proof fn only_the_pulses_matter(
-  currents: Currents,
-  one: Plan,
-  other: Plan,
-  a: Forecast,
-  b: Forecast,
-  i: Size,
-  j: Size,
-) {
-  require of_plan(currents, one).has(a) and of_plan(currents, other).has(b)
-  require a.clip.pen == b.clip.pen and a.pen == b.pen
-  require every second: Int {
-    ends_a_pulse(one, a.clip.pen, second) == ends_a_pulse(other, b.clip.pen, second)
-  }
-
-  require i < a.clip.pulses and j < b.clip.pulses and a.clip.pulse_start(i) == b.clip.pulse_start(j)
-  require a.clip.pulse_seconds == b.clip.pulse_seconds and a.clip.rate == b.clip.rate
-  claim a.falls[i] == b.falls[j]
-
-  the_pause_is_since_the_last_pulse(one, a.clip, i)
-  the_pause_is_since_the_last_pulse(other, b.clip, j)
-  prove a.first_pause == pause_before(one.clips, a.clip)
-    and b.first_pause == pause_before(other.clips, b.clip)
-  prove pulse_of(a.clip, a.first_pause, i) == pulse_of(b.clip, b.first_pause, j)
 }

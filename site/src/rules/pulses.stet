@@ -61,4 +61,6 @@ pub fn pulse_fall(currents: Currents, pen: Pen, pulse: Pulse) -> Fall {
 }
 
 // The milligrams of a pulse that the fish can swallow.
-pub fn room_for(pen: Pen, pulse: Pulse) -> Int { pen.appetite * gram * (pulse.seconds + pulse.pause) }
+pub fn room_for(pen: Pen, pulse: Pulse) -> Int {
+  pen.appetite * gram * (pulse.seconds + pulse.pause)
+}

@@ -1,54 +1,32 @@
-// The steps from a clip's first pause to each pulse's, and from a shift to each pulse's fall.
+// A shift moves the water, and nothing else.
 part of forecast
 
-// Up to a minute, a pulse's pause is the time since the pen's last pulse ended.
-proof fn the_pause_is_since_the_last_pulse(plan: Plan, clip: Clip, index: Size) {
-  require plan.clips.has(clip) and index < clip.pulses
+// With a shift, a clip's feed is eaten and lost just as it would be with none, if the clip started
+// that many minutes earlier.
+pub proof fn a_shift_is_an_earlier_start(
+  written: Currents,
+  shift: Shift,
+  shown: Forecast,
+  earlier: Forecast,
+) {
+  require written.shift == 0 and earlier.follows(written)
+  require shown.follows(written.with_shift(shift))
+  require shown.pen == earlier.pen and shown.first_pause == earlier.first_pause
+  require earlier.clip == Clip { ..shown.clip, minute: earlier.clip.minute }
+  require earlier.clip.minute == shown.clip.minute - shift
+  claim shown.falls == earlier.falls
+  claim shown.outcome().eaten == earlier.outcome().eaten
+  claim shown.outcome().written_off() == earlier.outcome().written_off()
 
-  spec start = clip.pulse_start(index)
-  spec pause = pulse_of(clip, pause_before(plan.clips, clip), index).pause
-  claim pause == 60 or ends_a_pulse(plan, clip.pen, start - pause)
-  claim every second: Int {
-    if start - pause < second <= start { not ends_a_pulse(plan, clip.pen, second) }
+  prove every index in 0..shown.clip.pulses { shown.falls[index] == earlier.falls[index] } by {
+    a_pulse_falls_alike(
+      written,
+      shift,
+      shown.pen,
+      pulse_of(shown.clip, shown.first_pause, index),
+      pulse_of(earlier.clip, earlier.first_pause, index),
+    )
   }
-
-  if index > 0 {
-    a_pulse_ends(plan, clip, index - 1)
-  } else {
-    prove every other in plan.clips {
-      if pause_between(other, clip) < 60 {
-        ends_a_pulse(plan, clip.pen, start - pause_between(other, clip))
-      }
-    }
-  }
-
-  prove every other in plan.clips {
-    every at in 0..other.pulses {
-      other.pen != clip.pen or not (start - pause < pulse_end(other, at) <= start)
-    }
-  } by {
-    no_pulse_ends_in_a_pause(plan, clip, index, other, at)
-  }
-}
-
-proof fn a_pulse_ends(plan: Plan, clip: Clip, index: Size) {
-  require plan.clips.has(clip) and index < clip.pulses
-  claim ends_a_pulse(plan, clip.pen, pulse_end(clip, index))
-}
-
-proof fn no_pulse_ends_in_a_pause(plan: Plan, clip: Clip, index: Size, other: Clip, at: Size) {
-  require plan.clips.has(clip)
-    and index < clip.pulses
-    and plan.clips.has(other)
-    and at < other.pulses
-
-  spec start = clip.pulse_start(index)
-  spec pause = pulse_of(clip, pause_before(plan.clips, clip), index).pause
-  claim other.pen != clip.pen or not (start - pause < pulse_end(other, at) <= start)
-
-  prove other.start() < pulse_end(other, at) <= other.end()
-  prove clip.start() <= start < clip.end()
-  prove other == clip or other.end() <= clip.start() or clip.end() <= other.start()
 }
 
 // The limits on seconds, here and below, are past any clip's end, and only rule out overflow.
