@@ -1,7 +1,7 @@
 import json
 import test_tabs { BrowserTab, css, open_blank_tab, open_tab, role }
 import ./rules/sample
-import ./testing { open_farm, small_log }
+import ./testing { column, open_farm, small_log }
 
 with test_tabs
 
@@ -136,7 +136,7 @@ test "work that was saved before there were rules has none, and shows what it di
   }
 
   tab.click("Move all to slacker water")
-  expect tab.texts(css("tbody button")) == ["06:40", "07:20", "10:50", "11:40", "18:10", "19:10"]
+  expect column(tab, "Start") == ["06:40", "07:20", "10:50", "11:40", "18:10", "19:10"]
   tab.click("Settings for Inner")
   expect (tab.value("Rest (minutes)"), tab.value("Meals a day")) == ("0", "2")
 }

@@ -1,13 +1,14 @@
 // Shifts the currents on the page, and reads back all that follows from them.
-import csv
 import json
 import test_tabs { BrowserTab, css, open_tab, role }
 import ./rules/clip { Clip }
+import ./rules/day
 import ./rules/fixtures { hours, keen_eaters, meal_at }
 import ./rules/pen { Meals, Pen }
 import ./state/desk { Log, Work }
-import ./testing { daytime_log, go_to, open_farm, path_of, set_shift, steady_log }
-import ./rules/day
+import ./testing {
+  column, daytime_log, file_column, go_to, open_farm, path_of, set_shift, steady_log,
+}
 
 with test_tabs
 
@@ -16,11 +17,9 @@ fn open_with(clip: Clip) -> BrowserTab {
   open_farm(clips: [clip], readings: daytime_log, pens: [keen_eaters])
 }
 
-fn column(tab: BrowserTab, number: Int) -> Text {
-  tab.texts(css("tbody tr:has(button) > :nth-child({number})")).join(", ")
+fn losses(tab: BrowserTab) -> Text {
+  "{column(tab, "Start").join(", ")} loses {column(tab, "Lost (kg)").join(", ")}"
 }
-
-fn losses(tab: BrowserTab) -> Text { "{column(tab, 1)} loses {column(tab, 10)}" }
 
 fn move_to(tab: BrowserTab, start: Str) {
   tab.type("Start time", start)
@@ -43,15 +42,11 @@ test "the top of the page, the schedule and its file say what the shift is" {
   tab = open_farm(clips: [meal_at(3, 0), meal_at(9, 30)], readings: daytime_log)
   set_shift(tab, shift)
   expect tab.texts(css(".top .badge")) == ["Currents {said}"]
-  expect column(tab, 11) == "unknown, measured {said}"
-  tab.click("Download CSV")
-  file = tab.downloads()[0].text()
-  var reader = csv.reader(file, ','), cells = List<Text>()
-  while reader.next() { cells.push(reader.row[10]) }
-  expect cells == ["Current", "unknown", "measured {said}"]
+  expect column(tab, "Current") == ["unknown", "measured {said}"]
+  expect file_column(tab, "Current") == ["unknown", "measured {said}"]
 
   set_shift(tab, "")
-  expect tab.count(css(".top .badge")) == 0 and column(tab, 11) == "unknown, measured"
+  expect tab.count(css(".top .badge")) == 0 and column(tab, "Current") == ["unknown", "measured"]
   tab.click("Undo")
   expect tab.texts(css(".top .badge")) == ["Currents {said}"]
 }
@@ -64,7 +59,7 @@ test "the sample's readings aren't called measured once they're shifted" {
   tab.type("Shift (minutes)", "50")
   tab.click("Use these readings")
   expect tab.texts(css(".top .badge")) == ["Sample currents", "Currents +50 min"]
-  expect column(tab, 11) == "sample, sample, sample, unknown, sample, sample"
+  expect column(tab, "Current") == ["sample", "sample", "sample", "unknown", "sample", "sample"]
 }
 
 test "the suggestions and Move all go by the shifted times" {
@@ -73,7 +68,7 @@ test "the suggestions and Move all go by the shifted times" {
   set_shift(tab, shift)
   expect tab.texts(css(".choice b, .choice em")) == ["Move to {offered}", "saves 12.0 kg"]
   tab.click("Move all to slacker water")
-  expect losses(tab) == "{offered} loses 0.0" and column(tab, 11) == "measured {shift} min"
+  expect losses(tab) == "{offered} loses 0.0" and column(tab, "Current") == ["measured {shift} min"]
 }
 
 test "planning goes by the shifted times, and the hours stay" {
@@ -82,7 +77,7 @@ test "planning goes by the shifted times, and the hours stay" {
   tab = open_farm(clips: [], readings: daytime_log, pens: [pen], hours: hours("08:00", "12:00"))
   set_shift(tab, shift)
   tab.click("Plan the day")
-  expect column(tab, 1) == start and column(tab, 4) == "10"
+  expect column(tab, "Start") == [start] and column(tab, "Pulses") == ["10"]
   expect tab.is_visible("Hours 08:00–12:00")
 }
 

@@ -1,4 +1,5 @@
 // Opens the page on the small farm of rules/fixtures, whose figures can be worked out by hand.
+import csv
 import json
 import test_tabs { BrowserTab, css, open_blank_tab, role, wait }
 import ./rules/clip { Clip }
@@ -76,10 +77,30 @@ pub fn saved_clips(tab: BrowserTab) -> List<Clip> {
   json.decode<Work>(tab.stored(:local, "feed-plan") else panic("nothing is saved")).plan.clips
 }
 
-// Each row of the schedule, as its start, pen, rate and pulses.
-pub fn rows(tab: BrowserTab) -> List<Text> {
-  cells = tab.texts(css("tbody tr:has(button) > :nth-child(-n + 4)"))
-  cells.chunks(4).map(row => row.join(" "))
+// The schedule's cells, on the page or in its file.
+data Table { headings: List<Text>, rows: List<List<Text>> }
+
+// Each row's cells under these headings, with spaces between them.
+fn Table.under(self, wanted: [Str]) -> List<Text> {
+  places = wanted.map(heading => @headings.find(heading) else panic("there's no such column"))
+  @rows.map(row => places.map(at => row[at]).join(" "))
+}
+
+pub fn rows(tab: BrowserTab, headings: [Str] = ["Start", "Pen", "Rate (g/s)", "Pulses"]) -> List<Text> {
+  all = tab.texts(css("thead th"))
+  cells = tab.texts(css("tbody tr:has(button) > *"))
+  Table { headings: all, rows: cells.chunks(all.size).map(row => row.list()) }.under(headings)
+}
+
+pub fn column(tab: BrowserTab, heading: Str) -> List<Text> { rows(tab, headings: [heading]) }
+
+// The same column, in a new download.
+pub fn file_column(tab: BrowserTab, heading: Str) -> List<Text> {
+  tab.click("Download CSV")
+  file = (tab.downloads().last() else panic("nothing was downloaded")).text()
+  var reader = csv.reader(file, ','), lines = List<List<Text>>()
+  while reader.next() { lines.push(reader.row.map(cell => Text(cell))) }
+  Table { headings: lines[0], rows: lines[1..].list() }.under([heading])
 }
 
 pub const sample_rows: List<Text> = [

@@ -2,7 +2,7 @@ import test_tabs { BrowserTab, css, open_tab, wait }
 import ../rules/clip { Clip }
 import ../rules/fixtures { hours, keen_eaters, meal_at }
 import ../rules/pen { Meals, Pen }
-import ../testing { open_farm, set_hours, steady_log, tide_log }
+import ../testing { column, open_farm, rows, set_hours, steady_log, tide_log }
 
 with test_tabs
 
@@ -17,27 +17,19 @@ fn open_from_eight(
   open_farm(clips: clips, readings: readings, pens: pens, hours: hours("08:00", closes))
 }
 
-fn column(tab: BrowserTab, number: Int) -> List<Text> {
-  tab.texts(css("tbody tr:has(button) > :nth-child({number})"))
-}
-
-// Each row's start, pen and pulses.
-fn schedule(tab: BrowserTab) -> Text {
-  (starts, pens, pulses) = (column(tab, 1), column(tab, 2), column(tab, 4))
-  List.filled_by(starts.size, i => "{starts[i]} {pens[i]} {pulses[i]}").join(", ")
-}
+fn meals(tab: BrowserTab) -> Text { rows(tab, headings: ["Start", "Pen", "Pulses"]).join(", ") }
 
 fn notice(tab: BrowserTab) -> Text { tab.texts(css(".notice p")).join("") }
 
 test "planning says how many meals it placed, and who is short" {
   tab = open_from_eight("11:16")
   tab.click("Plan the day")
-  expect schedule(tab) == "08:00 Keen 10, 11:10 Keen 10" and tab.value("Start time") == "08:00"
+  expect meals(tab) == "08:00 Keen 10, 11:10 Keen 10" and tab.value("Start time") == "08:00"
   expect notice(tab) == "Placed 2 meals. Every pen gets its ration."
 
   set_hours(tab, "08:00", "11:15")
   tab.click("Plan the day")
-  expect schedule(tab) == "08:00 Keen 10"
+  expect meals(tab) == "08:00 Keen 10"
   expect notice(tab) == "Placed 1 meal. Keen is 40.0 kg short."
 }
 
@@ -47,9 +39,9 @@ test "planning keeps a pinned clip, and is one step to undo" {
   pinned = Clip { ..meal_at(8, 0, pulses: pulses), is_pinned: true }
   tab = open_from_eight("11:15", clips: [pinned, meal_at(14, 0)])
   tab.click("Plan the day")
-  expect schedule(tab) == planned and notice(tab) == "Placed {placed}. Every pen gets its ration."
+  expect meals(tab) == planned and notice(tab) == "Placed {placed}. Every pen gets its ration."
   tab.click("Undo")
-  expect schedule(tab) == "08:00 Keen {pulses}, 14:00 Keen 10" and tab.is_disabled("Undo")
+  expect meals(tab) == "08:00 Keen {pulses}, 14:00 Keen 10" and tab.is_disabled("Undo")
 }
 
 test "a pen whose meals are all pinned is still named if it's short" {
@@ -76,7 +68,7 @@ test "the pen that misses its turn is the one that's named" {
   )
   tab = open_from_eight(closes, pens: [one_meal, Pen { ..one_meal, name: "Twin" }])
   tab.click("Plan the day")
-  expect schedule(tab) == planned and notice(tab) == said
+  expect meals(tab) == planned and notice(tab) == said
 }
 
 test "if no meal can be placed, nothing changes, and the page says so" {
@@ -84,7 +76,7 @@ test "if no meal can be placed, nothing changes, and the page says so" {
   pens = [Pen { ..keen_eaters, ration }]
   tab = open_from_eight("20:00", clips: [meal_at(14, 0)], pens: pens, readings: readings)
   tab.click("Plan the day")
-  expect schedule(tab) == "14:00 Keen 10" and tab.is_disabled("Undo")
+  expect meals(tab) == "14:00 Keen 10" and tab.is_disabled("Undo")
   expect notice(tab).starts_with("No meal can be placed, so nothing has changed.")
 }
 
@@ -111,13 +103,14 @@ test "the sample is planned in full, and planning it again changes nothing" {
   tab = open_tab("/")
   tab.click("Plan the day")
   expect notice(tab) == "Placed 6 meals. Every pen gets its ration."
-  expect column(tab, 1).all(start => start >= "06:00")
-  expect column(tab, 7).all(cleared => cleared <= "20:00:00")
-  expect column(tab, 11) == List.filled(6, Text("sample")) and column(tab, 12).join("") == ""
+  expect column(tab, "Start").all(start => start >= "06:00")
+  expect column(tab, "Pipe clear").all(cleared => cleared <= "20:00:00")
+  expect column(tab, "Current") == List.filled(6, Text("sample"))
+    and column(tab, "Notes").join("") == ""
 
-  (planned, saved) = (schedule(tab), tab.stored(:local, "feed-plan"))
+  (planned, saved) = (meals(tab), tab.stored(:local, "feed-plan"))
   tab.reload()
-  expect schedule(tab) == planned
+  expect meals(tab) == planned
   tab.click("Plan the day")
   expect tab.stored(:local, "feed-plan") == saved and tab.is_disabled("Undo")
 }

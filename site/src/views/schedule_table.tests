@@ -2,14 +2,18 @@ import test_tabs { BrowserTab, css, open_tab }
 import ../rules/clip { Clip }
 import ../rules/fixtures { big_pulse, hours, keen_eaters, meal_at, slow_eaters, small_clip }
 import ../rules/pen { Pen }
-import ../testing { open_farm, set_hours, steady_log }
+import ../testing { column, file_column, open_farm, set_hours, steady_log }
 
 with test_tabs
+
+const headings = "Start,Pen,Rate (g/s),Pulses,Pulse (s),Pause (s),Pipe clear,"
+  + "Sent (kg),Eaten (kg),Lost (kg),Current,Notes"
 
 const in_the_gap = Clip { ..small_clip, id: 2, pen: 1, minute: 725, rate: 100, pulses: 3 }
 
 test "the schedule lists the clips in the order that they run" {
   tab = open_farm(clips: [in_the_gap, small_clip])
+  expect tab.texts(css("thead th")).join(",") == headings
   expect tab.texts(css("tbody tr:has(button)")) == [
     "10:00 Small 400 2 10 50 10:01:20 8.0 3.4 4.6 measured",
     "12:05 Far 100 3 10 50 12:08:10 3.0 0.0 3.0 unknown",
@@ -21,11 +25,8 @@ test "the schedule lists the clips in the order that they run" {
 test "the download has the same figures" {
   tab = open_farm()
   tab.click("Download CSV")
-  lines = [
-    "\u{feff}Start,Pen,Rate (g/s),Pulses,Pulse (s),Pause (s),Pipe clear,Sent (kg),Eaten (kg),Lost (kg),Current,Notes",
-    "10:00,Small,400,2,10,50,10:01:20,8.0,3.4,4.6,measured,",
-  ]
-  expect tab.downloads()[0].body == "{lines.join("\r\n")}\r\n".bytes
+  row = "10:00,Small,400,2,10,50,10:01:20,8.0,3.4,4.6,measured,"
+  expect tab.downloads()[0].body == "\u{feff}{headings}\r\n{row}\r\n".bytes
 }
 
 test "an empty schedule says so" {
@@ -41,15 +42,13 @@ fn open_in_still_water(clips: [Clip]) -> BrowserTab {
   ])
 }
 
-fn eaten(tab: BrowserTab) -> List<Text> { tab.texts(css("tbody tr:has(button) > :nth-child(9)")) }
-
 test "ten pulses are eaten alike, as one clip or as ten" {
   (clips, rows) = each(
     ([Clip { ..big_pulse(480), pulses: 10 }].list(), "65.0"),
     (List.filled_by(10, i => big_pulse(480 + i)), "11.0{" 6.0".repeat(9)}"),
   )
   tab = open_in_still_water(clips)
-  expect eaten(tab).join(" ") == rows
+  expect column(tab, "Eaten (kg)").join(" ") == rows
   expect tab.texts(css(".timeline h2")) == ["The day loses 185.0 kg of 250.0 kg (74%)"]
 }
 
@@ -57,56 +56,40 @@ test "the pause is full again once the clip before is further off, in another pe
   tab = open_in_still_water([big_pulse(480), big_pulse(481)])
   tab.click("Show the clip at 08:01")
   for (field, typed) in [("Start time", "08:02"), ("Pen to feed", "Twin")] {
-    expect eaten(tab) == ["11.0", "6.0"]
+    expect column(tab, "Eaten (kg)") == ["11.0", "6.0"]
     tab.type(field, typed)
     tab.focus("Play")
-    expect eaten(tab) == ["11.0", "11.0"]
+    expect column(tab, "Eaten (kg)") == ["11.0", "11.0"]
     tab.click("Undo")
   }
 
   tab.click("Show the clip at 08:00")
   tab.click("Delete clip")
-  expect eaten(tab) == ["11.0"]
+  expect column(tab, "Eaten (kg)") == ["11.0"]
 }
 
-// The column of currents, in the table and then in a new download.
-fn sources(tab: BrowserTab) -> List<Text> {
-  tab.click("Download CSV")
-  files = tab.downloads()
-  lines = files[files.size - 1].body.utf8_lossy().lines()
-  [
-    tab.texts(css("tbody tr:has(button) > :nth-child(11)")).join(" "),
-    lines[1..].map(line => line.split(',').list()[10]).join(" "),
-  ]
+// A column that has to be the same in the table and in a new download.
+fn in_both(tab: BrowserTab, heading: Str) -> List<Text> {
+  cells = column(tab, heading)
+  expect file_column(tab, heading) == cells
+  cells
 }
 
 test "the schedule and its file say when the currents are the sample's" {
   set_time_limit(120s)
   tab = open_tab("/")
-  expect sources(tab) == List.filled(2, Text("sample sample sample unknown sample sample"))
+  expect in_both(tab, "Current").join(" ") == "sample sample sample unknown sample sample"
 
   tab.click("Paste currents")
   tab.click("Fill in the sample")
   tab.type("Logger's interval (minutes)", "10")
   tab.click("Use these readings")
-  expect sources(tab) == List.filled(2, Text("sample sample sample unknown sample sample"))
+  expect in_both(tab, "Current").join(" ") == "sample sample sample unknown sample sample"
 
   tab.click("Paste currents")
   tab.paste("Readings", steady_log(10))
   tab.click("Use these readings")
-  expect sources(tab)
-    == List.filled(2, Text("measured measured measured measured measured measured"))
-}
-
-// The last column, in the table and then in a new download.
-fn notes(tab: BrowserTab) -> List<Text> {
-  tab.click("Download CSV")
-  files = tab.downloads()
-  lines = files[files.size - 1].text().lines()
-  [
-    tab.texts(css("tbody tr:has(button) > :last-child")).join("|"),
-    lines[1..].map(line => line.cut_text("measured,").1 else "").join("|"),
-  ]
+  expect in_both(tab, "Current") == List.filled(6, Text("measured"))
 }
 
 test "the schedule and its file note a clip that's outside the hours, short of rest or pinned" {
@@ -116,14 +99,15 @@ test "the schedule and its file note a clip that's outside the hours, short of r
     pens: [keen_eaters],
     hours: hours("08:00", "11:10"),
   )
-  expect notes(tab) == ["|outside hours, short rest", `|"outside hours, short rest"`]
+  expect in_both(tab, "Notes") == ["", "outside hours, short rest"]
+  expect tab.downloads()[0].text().ends_with(",measured,\"outside hours, short rest\"\r\n")
 
   tab.click("Show the clip at 11:05")
   tab.type("Start time", "11:06")
   set_hours(tab, "08:00", "11:12")
-  expect notes(tab) == ["|", "|"]
+  expect in_both(tab, "Notes") == ["", ""]
 
   tab.click("Pin clip")
   set_hours(tab, "08:01", "11:12")
-  expect notes(tab) == ["outside hours|pinned", "outside hours|pinned"]
+  expect in_both(tab, "Notes") == ["outside hours", "pinned"]
 }
