@@ -1,7 +1,7 @@
 import json
 import test_tabs { BrowserTab, css, open_blank_tab, open_tab, role }
 import ./rules/sample
-import ./testing { column, open_farm, small_log }
+import ./testing { column, open_farm, open_saved, set_start, small_log }
 
 with test_tabs
 
@@ -60,21 +60,29 @@ test "a key that's pressed in a field or a dialog leaves the clips alone" {
 }
 
 test "saved work that can't be read isn't passed over in silence" {
-  tab = open_blank_tab()
-  tab.store(:local, "feed-plan", `{"plan":7}`)
-  tab.visit("/")
+  tab = open_saved(`{"plan":7}`)
   expect tab.has_text(role(:alert), "Your saved plan couldn't be read")
+}
+
+// Saved work that's written out as JSON, so that it can lack fields or break limits as a Work
+// can't.
+fn open_written(
+  pens: [Str],
+  clips: [Str],
+  readings: Str,
+  more_plan: Str = "",
+  more_log: Str = "",
+) -> BrowserTab {
+  plan = "\"pens\":[{pens.join(",")}],\"clips\":[{clips.join(",")}]{more_plan}"
+  log = "\"text\":{json.quote(readings)},\"unit\":\"centimeters\"{more_log}"
+  open_saved("\{\"plan\":\{{plan}},\"log\":\{{log}}}")
 }
 
 test "a saved pen opens at its limits, and not past them" {
   (width, depth, meals, is_read) =
     each((100, 50, 12, true), (101, 50, 12, false), (100, 51, 12, false), (100, 50, 13, false))
   pen = json.fill(`{"name":"Big","width":?,"net_depth":?,"meals":{"count":?}}`, width, depth, meals)
-  plan = "\{\"pens\":[{pen}],\"clips\":[]}"
-  log = json.fill(`{"text":?,"unit":"centimeters"}`, small_log)
-  tab = open_blank_tab()
-  tab.store(:local, "feed-plan", "\{\"plan\":{plan},\"log\":{log}}")
-  tab.visit("/")
+  tab = open_written([pen], [], small_log)
   expect tab.is_visible("Settings for Big") == is_read
   expect tab.texts(css("main > .alert")).join("")
     == if is_read {
@@ -85,11 +93,8 @@ test "a saved pen opens at its limits, and not past them" {
 }
 
 test "work that was saved before there was an interval or a shift opens with them blank" {
-  plan = `{"pens":[{"name":"Old"}],"clips":[{"id":1,"pen":0,"minute":360,"pulses":2}]}`
-  log = `{"text":"time,2 m\n06:00,10\n06:40,10","unit":"centimeters"}`
-  tab = open_blank_tab()
-  tab.store(:local, "feed-plan", "\{\"plan\":{plan},\"log\":{log}}")
-  tab.visit("/")
+  clip = `{"id":1,"pen":0,"minute":360,"pulses":2}`
+  tab = open_written([`{"name":"Old"}`], [clip], "time,2 m\n06:00,10\n06:40,10")
   expect tab.count(css("main > .alert")) == 0 and tab.is_visible("Old at 06:00")
   expect tab.is_visible(role(:img, "Current unknown, 06:40–24:00"))
   tab.click("Paste currents")
@@ -108,12 +113,7 @@ fn open_old_sample() -> BrowserTab {
     `{"id":3,"pen":2,"minute":565,"pulses":78},{"id":4,"pen":0,"minute":805,"pulses":64}`,
     `{"id":5,"pen":1,"minute":1005,"pulses":64},{"id":6,"pen":2,"minute":1150,"pulses":76}`,
   ]
-  plan = "\{\"pens\":[{pens.join(",")}],\"clips\":[{clips.join(",")}]}"
-  log = json.fill(`{"text":?,"unit":"centimeters"}`, sample.readings)
-  tab = open_blank_tab()
-  tab.store(:local, "feed-plan", "\{\"plan\":{plan},\"log\":{log}}")
-  tab.visit("/")
-  tab
+  open_written(pens, clips, sample.readings)
 }
 
 // These figures were taken from the page as it was then.
@@ -148,12 +148,8 @@ test "work that was saved before there was a shift shows what it did" {
     `{"id":1,"pen":0,"minute":585,"pulses":10,"is_pinned":false}`,
     `{"id":2,"pen":0,"minute":1080,"pulses":10,"is_pinned":true}`,
   ]
-  hours = `{"opens":480,"closes":1200}`
-  plan = "\{\"pens\":[{pen}],\"clips\":[{clips.join(",")}],\"hours\":{hours}}"
-  log = json.fill(`{"text":?,"unit":"centimeters","interval":10}`, testing.tide_log)
-  tab = open_blank_tab()
-  tab.store(:local, "feed-plan", "\{\"plan\":{plan},\"log\":{log}}")
-  tab.visit("/")
+  hours = `,"hours":{"opens":480,"closes":1200}`
+  tab = open_written([pen], clips, testing.tide_log, more_plan: hours, more_log: `,"interval":10`)
   expect tab.count(css("main > .alert, .top .badge, .gap")) == 0
   expect tab.texts(css("tbody tr:has(button)")) == [
     "09:45 Keen 400 10 10 25 09:50:30 40.0 33.6 6.4 measured",
@@ -208,8 +204,7 @@ test "whatever another tab puts out of date stays gone when that's undone" {
   other = open_tab("/")
   for leftover in ["dialog", ".inspector .alert"] {
     for button in ["Save", "Remove pen and its clips"] {
-      tab.type("Start time", "soon")
-      tab.press("enter")
+      set_start(tab, "soon")
       if leftover == "dialog" { tab.click("Settings for Small") }
       expect tab.count(css(leftover)) == 1
 

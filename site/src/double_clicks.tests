@@ -1,6 +1,6 @@
 // The first click of a double click may put something else under the second.
 import test_tabs { BrowserTab, css, role, wait }
-import ./testing { open_sample, rows, sample_rows }
+import ./testing { open_sample, rows, sample_rows, set_start }
 
 with test_tabs
 
@@ -103,8 +103,7 @@ test "a double click or tap on a slider still sets it" {
 test "a second click that slips doesn't drag a clip that has come under it" {
   tab = open_sample(width: 1920, height: 1080)
   tab.click("Outer at 09:25")
-  tab.type("Start time", "15:05")
-  tab.press("enter")
+  set_start(tab, "15:05")
   tab.scroll_by(css("h1"), 0.0, 100.0)
   tab.click("Settings for Inner")
   button = tab.bounding_box("Save")

@@ -1,5 +1,4 @@
 // Shifts the currents on the page, and reads back all that follows from them.
-import json
 import test_tabs { BrowserTab, css, open_tab, role }
 import ./rules/clip { Clip }
 import ./rules/day
@@ -7,7 +6,8 @@ import ./rules/fixtures { hours, keen_eaters, meal_at }
 import ./rules/pen { Meals, Pen }
 import ./state/desk { Log, Work }
 import ./testing {
-  column, daytime_log, file_column, go_to, open_farm, path_of, set_shift, steady_log,
+  column, daytime_log, file_column, go_to, open_farm, path_of, saved_work, set_shift, set_start,
+  steady_log,
 }
 
 with test_tabs
@@ -21,11 +21,6 @@ fn losses(tab: BrowserTab) -> Text {
   "{column(tab, "Start").join(", ")} loses {column(tab, "Lost (kg)").join(", ")}"
 }
 
-fn move_to(tab: BrowserTab, start: Str) {
-  tab.type("Start time", start)
-  tab.press("enter")
-}
-
 test "a shift moves the slack water, and leaves the clip where it was" {
   (shift, start, before, after, later) =
     each(("50", 570, "0.0", "12.0", "10:20"), ("7", 585, "6.4", "0.0", "09:52"))
@@ -33,7 +28,7 @@ test "a shift moves the slack water, and leaves the clip where it was" {
   expect losses(tab) == "{day.minute_text(start)} loses {before}"
   set_shift(tab, shift)
   expect losses(tab) == "{day.minute_text(start)} loses {after}"
-  move_to(tab, later)
+  set_start(tab, later)
   expect losses(tab) == "{later} loses {before}"
 }
 
@@ -144,10 +139,6 @@ test "no shift changes the saved text, clips or hours" {
     set_shift(tab, typed)
     expect saved_work(tab) == Work { plan: before.plan, log: Log { ..before.log, shift } }
   }
-}
-
-fn saved_work(tab: BrowserTab) -> Work {
-  json.decode<Work>(tab.stored(:local, "feed-plan") else panic("the work is saved"))
 }
 
 test "a shift that isn't a whole number from -720 to 720 is refused, with the limits" {

@@ -56,9 +56,13 @@ pub fn open_farm(
   for pen in pens[1..] { plan.add_pen(pen) }
   for clip in clips { plan.put(clip) }
 
+  open_saved(json.encode(Work { plan, log: Log { text: readings, unit: :centimeters } }))
+}
+
+// A visit that finds this text saved.
+pub fn open_saved(work: Str) -> BrowserTab {
   tab = open_blank_tab()
-  work = Work { plan, log: Log { text: readings, unit: :centimeters } }
-  tab.store(:local, "feed-plan", json.encode(work))
+  tab.store(:local, "feed-plan", work)
   tab.visit("/")
   tab
 }
@@ -72,9 +76,9 @@ pub fn open_sample(width: Int = 1440, height: Int = 900, has_touch: Bool = false
   tab
 }
 
-// The clips that a reload would show, in the order that they were added.
-pub fn saved_clips(tab: BrowserTab) -> List<Clip> {
-  json.decode<Work>(tab.stored(:local, "feed-plan") else panic("nothing is saved")).plan.clips
+// What a reload would show. Its clips are in the order that they were added.
+pub fn saved_work(tab: BrowserTab) -> Work {
+  json.decode<Work>(tab.stored(:local, "feed-plan") else panic("nothing is saved"))
 }
 
 // The schedule's cells, on the page or in its file.
@@ -148,6 +152,11 @@ pub fn clock(tab: BrowserTab) -> Text { tab.texts(role(:timer))[0] }
 
 pub fn go_to(tab: BrowserTab, hour: Int, minute: Int, second: Int = 0) {
   tab.type("Time of day", "{(hour * 60 + minute) * 60 + second}")
+}
+
+pub fn set_start(tab: BrowserTab, start: Str) {
+  tab.type("Start time", start)
+  tab.press("enter")
 }
 
 pub fn set_hours(tab: BrowserTab, opening: Str, closing: Str) {

@@ -3,7 +3,7 @@ import test_tabs { BrowserTab, css, role, wait }
 import ./rules/clip { Clip }
 import ./rules/fixtures { hours, small_clip }
 import ./testing {
-  drag_by, touch, open_farm, open_sample, saved_clips, rows, sample_rows, sample_rows_with,
+  drag_by, open_farm, open_sample, rows, sample_rows, sample_rows_with, saved_work, touch,
 }
 
 with test_tabs
@@ -98,7 +98,7 @@ test "whatever is typed goes to its own clip, and the next one moves only as the
   tab = open_unsteady()
   tab.type(field, text)
   moved = make(tab, Gesture.all[each(0..Gesture.all.size)], "Far at 11:00", neighbor)
-  expect saved_clips(tab) == [changed, moved] and tab.value("Pen to feed") == "1"
+  expect saved_work(tab).plan.clips == [changed, moved] and tab.value("Pen to feed") == "1"
 }
 
 test "a clip takes what was typed for it, and then moves as far as it's dragged" {
@@ -107,7 +107,7 @@ test "a clip takes what was typed for it, and then moves as far as it's dragged"
   tab = open_unsteady()
   tab.type(field, text)
   moved = make(tab, each(Gesture.drag, Gesture.hold), "Small at 10:00", changed)
-  expect saved_clips(tab) == [moved, neighbor]
+  expect saved_work(tab).plan.clips == [moved, neighbor]
 }
 
 // Some browsers don't move the focus to a button that's tapped.
@@ -118,7 +118,7 @@ test "what's typed never goes to another clip, even one that's chosen with the f
   tab.type(field, text)
   tab.fire_event("Far at 11:00", "click")
   tab.focus("Play")
-  expect tab.value("Start time") == "11:00" and saved_clips(tab)[1] == neighbor
+  expect tab.value("Start time") == "11:00" and saved_work(tab).plan.clips[1] == neighbor
 }
 
 const mistakes: List<(Text, Text, Text)> = [
@@ -134,7 +134,7 @@ test "whatever is refused changes nothing, and its reason outlasts the gesture t
   tab.type(field, text)
   moved = make(tab, Gesture.all[each(0..Gesture.all.size)], "Far at 11:00", neighbor)
   wait(1m)
-  expect saved_clips(tab) == [typed_for, moved] and tab.has_text(css("body"), reason)
+  expect saved_work(tab).plan.clips == [typed_for, moved] and tab.has_text(css("body"), reason)
 }
 
 test "a refusal also outlasts a press that changes the plan" {

@@ -4,7 +4,7 @@ import ../rules/clip { Clip }
 import ../rules/day
 import ../rules/fixtures { small_clip }
 import ../testing {
-  open_farm, open_sample, saved_clips, touch, rows, sample_rows, sample_rows_with,
+  open_farm, open_sample, rows, sample_rows, sample_rows_with, saved_work, set_start, touch,
 }
 
 with test_tabs
@@ -53,8 +53,7 @@ test "the selection goes round midnight, but an arrow key doesn't take a clip pa
   }
 
   expect tab.is_disabled("Undo")
-  tab.type("Start time", "00:05")
-  tab.press("enter")
+  set_start(tab, "00:05")
   tab.click("Inner at 00:05")
   tab.press("shift+left")
   expect tab.value("Start time") == "00:05" and tab.count(css(".alert, .toast")) == 0
@@ -117,7 +116,7 @@ test "whatever came before, a key changes only the clip that's shown, and no oth
 
   tab.click("Small at 06:40")
   for _ in 0..60 {
-    before = saved_clips(tab)
+    before = saved_work(tab).plan.clips
     if before.is_empty() { return }
     shown = if tab.is_visible("Start time") { tab.value("Start time") } else { "" }
     others = before.filter(clip => day.minute_text(clip.minute) != shown)
@@ -129,7 +128,7 @@ test "whatever came before, a key changes only the clip that's shown, and no oth
       key => tab.press(key)
     }
 
-    after = saved_clips(tab)
+    after = saved_work(tab).plan.clips
     expect tab.count(css(".clip:focus[aria-pressed=false]")) == 0
     expect step == "ctrl+z" or others.all(clip => after.has(clip))
     if step is "click" | "hold" | "tab" | "shift+tab" | "," | "." { expect after == before }

@@ -1,16 +1,11 @@
 import test_tabs { BrowserTab, css, open_tab, role }
 import ../rules/clip { Clip }
 import ../rules/fixtures { big_pulse, slow_eaters, small_clip }
-import ../testing { clock, open_farm, open_sample }
+import ../testing { clock, open_farm, open_sample, set_start }
 
 with test_tabs
 
 const next_clip = Clip { ..small_clip, id: 2, pen: 1, minute: 602, rate: 100 }
-
-fn set_start(tab: BrowserTab, text: Str) {
-  tab.type("Start time", text)
-  tab.press("enter")
-}
 
 // The figures beside the sliders, with their units.
 fn rhythm(tab: BrowserTab) -> List<Text> {

@@ -1,7 +1,9 @@
 import test_tabs { BrowserTab, css, open_tab, role, wait }
 import ../rules/clip { Clip }
 import ../rules/fixtures { small_clip }
-import ../testing { drag_by, open_farm, open_sample, rows, sample_rows, sample_rows_with }
+import ../testing {
+  drag_by, open_farm, open_sample, rows, sample_rows, sample_rows_with, set_start,
+}
 
 with test_tabs
 
@@ -91,11 +93,9 @@ test "a longer total doesn't rewrap the buttons beside it, and move the lanes" {
   tab = open_farm(clips: [Clip { ..long_clip, minute: 360, rate: 1000, pulse_seconds: 60 }])
   for width in 700..=820 by 20 {
     tab.resize(width, 1300)
-    tab.type("Start time", "06:00")
-    tab.press("enter")
+    set_start(tab, "06:00")
     height = tab.bounding_box(css(".timeline")).height
-    tab.type("Start time", "02:00")
-    tab.press("enter")
+    set_start(tab, "02:00")
     expect tab.bounding_box(css(".timeline")).height == height
   }
 }
