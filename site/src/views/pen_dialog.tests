@@ -1,33 +1,12 @@
 import test_tabs { BrowserTab, css, open_tab, role }
-import ../rules/fixtures { keen_eaters, meal_at, small_clip, small_pen }
-import ../testing { daytime_log, open_farm, open_sample }
 import ../rules/clip { Clip }
+import ../rules/fixtures { small_clip, small_pen }
 import ../rules/pen { Pen }
+import ../testing { open_farm, open_sample }
 
 with test_tabs
 
 const far_clip = Clip { ..small_clip, id: 2, pen: 1, minute: 602, rate: 200 }
-
-test "each pen shows what its fish eat against their ration" {
-  tab = open_farm(clips: [small_clip, far_clip, Clip { ..small_clip, id: 3, minute: 660 }])
-  expect tab.texts(css(".pen small")) == ["eats 9 of 12 kg", "eats 2 of 12 kg"]
-  expect tab.count(css(".pen .warning")) == 0
-  tab.type("Rate", "1000")
-  expect tab.texts(css(".pen .warning")) == ["eats 15 of 12 kg"]
-}
-
-test "a pen's figure is amber only when what it shows is more than 5% over the ration" {
-  // Eight pulses give 22.4 kg, which is over 5% more than 21 kg, but is shown as 22.
-  (pulses, ration, figure, ambers) = each(
-    (30, 80, "eats 84 of 80 kg", 0),
-    (31, 80, "eats 87 of 80 kg", 1),
-    (3, 7, "eats 8 of 7 kg", 1),
-    (8, 21, "eats 22 of 21 kg", 0),
-  )
-  pen = Pen { ..keen_eaters, ration }
-  tab = open_farm(clips: [meal_at(14, 0, pulses: pulses)], readings: daytime_log, pens: [pen])
-  expect tab.texts(css(".pen small")) == [figure] and tab.count(css(".pen .warning")) == ambers
-}
 
 test "a wider pen keeps more of its pellets" {
   tab = open_farm()
@@ -91,40 +70,37 @@ test "a form with a mistake stays open, and saves nothing" {
   expect tab.is_disabled("Undo")
 }
 
-test "meals, a rest or a rhythm that's past its limits is refused, with the reason" {
-  tab = open_farm()
-  tab.click("Settings for Small")
-  for (label, refused, accepted, what, limits) in [
-    ("Meals a day", "13", "12", "number of meals", "1 to 12"),
-    ("Meals a day", "0", "1", "number of meals", "1 to 12"),
-    ("Rest (minutes)", "721", "720", "rest", "0 to 720 minutes"),
-    ("Meal rate (g/s)", "1001", "1000", "rate", "10 to 1000 g/s"),
-    ("Meal pulse (s)", "1", "2", "pulse", "2 to 60 seconds"),
-    ("Meal pause (s)", "181", "180", "pause", "0 to 180 seconds"),
-  ] {
-    tab.type(label, refused)
-    tab.click("Save")
-    expect tab.texts(role(:alert)) == ["The {what} has to be a whole number from {limits}."]
-    tab.type(label, accepted)
-  }
-
+// Types in one field and saves. It's blank if the form makes no complaint.
+fn refusal(tab: BrowserTab, label: Str, text: Str) -> Text {
+  tab.type(label, text)
   tab.click("Save")
-  expect tab.count(css("dialog")) == 0 and tab.is_visible("Small at 10:00")
+  tab.texts(role(:alert)).join("")
 }
 
-test "each of the pen's own numbers is refused with its limits, and accepted at them" {
+test "each number is refused with its limits, and accepted at them" {
   set_time_limit(120s)
   (label, what, least, most, unit) = each(
     ("Width (m)", "width", 5, 100, " m"),
+    ("Depth (m)", "net's depth", 1, 50, " m"),
     ("Pipe length (m)", "pipe length", 10, 2000, " m"),
     ("Pipe speed (m/s)", "pipe speed", 2, 40, " m/s"),
     ("Spread (% of width)", "spread", 0, 90, "%"),
     ("Sinking (cm/s)", "sinking speed", 3, 30, " cm/s"),
+    ("Feed from (m)", "depth that the fish feed from", 0, 49, " m"),
+    ("Down to (m)", "depth that the fish feed down to", 1, 50, " m"),
     ("Catch (%)", "catch", 1, 100, "%"),
     ("Appetite (g/s)", "appetite", 1, 5000, " g/s"),
     ("Ration (kg)", "ration", 1, 50_000, " kg"),
+    ("Meals a day", "number of meals", 1, 12, ""),
+    ("Rest (minutes)", "rest", 0, 720, " minutes"),
+    ("Meal rate (g/s)", "rate", 10, 1000, " g/s"),
+    ("Meal pulse (s)", "pulse", 2, 60, " seconds"),
+    ("Meal pause (s)", "pause", 0, 180, " seconds"),
   )
-  tab = open_farm()
+
+  // Whichever depth is tried, the other two give it as much room as they can.
+  feeding_bottom = if label == "Depth (m)" { 1 } else { 50 }
+  tab = open_farm(pens: [Pen { ..small_pen, net_depth: 50, feeding_top: 0, feeding_bottom }])
   tab.click("Settings for Small")
   for refused in ["{least - 1}", "{most + 1}", "7.5", ""] {
     expect refusal(tab, label, refused)
@@ -132,64 +108,23 @@ test "each of the pen's own numbers is refused with its limits, and accepted at 
   }
 
   for accepted in [least, most] {
-    expect refusal(tab, label, accepted.with_commas()) == ""
+    expect refusal(tab, label, accepted.with_commas()) == "" and tab.is_visible("Small at 10:00")
     tab.click("Settings for Small")
     expect tab.value(label) == "{accepted}"
   }
 }
 
-test "the depths, the name and a blank field are refused with their limits too" {
-  whole = "has to be a whole number from"
-  tab = open_farm()
-  tab.click("Settings for Small")
-  for (label, refused, reason, accepted) in [
-    ("Depth (m)", "51", "The net's depth {whole} 1 to 50 m.", "50"),
-    ("Feed from (m)", "-1", "The depth that the fish feed from {whole} 0 to 49 m.", "0"),
-    ("Down to (m)", "", "The depth that the fish feed down to {whole} 1 to 50 m.", "50"),
-    ("Depth (m)", "49", "The feeding depths have to run downward, and end inside the net.", "50"),
+test "a name has 1 to 24 characters, and the fish feed no deeper than the net" {
+  too_deep = "The feeding depths have to run downward, and end inside the net."
+  (label, refused, reason, accepted) = each<(Text, Text, Text, Text)>(
     ("Name", "", "The name has to have 1 to 24 characters.", "A"),
     ("Name", "ø".repeat(25), "The name has to have 1 to 24 characters.", "ø".repeat(24)),
-    ("Meals a day", "", "The number of meals has to be a whole number from 1 to 12.", "2"),
-  ] {
-    expect refusal(tab, label, refused) == reason
-    tab.type(label, accepted)
-  }
-
-  tab.click("Save")
-  expect tab.count(css("dialog")) == 0
-}
-
-test "a net's depth is refused with the limits of 1 and 50, and accepted at them" {
-  tab = open_farm(pens: [Pen { ..small_pen, feeding_top: 0, feeding_bottom: 1 }])
+    ("Depth (m)", "49", too_deep, "50"),
+  )
+  tab = open_farm(pens: [Pen { ..small_pen, net_depth: 50, feeding_bottom: 50 }])
   tab.click("Settings for Small")
-  for refused in ["0", "51"] {
-    expect refusal(tab, "Depth (m)", refused)
-      == "The net's depth has to be a whole number from 1 to 50 m."
-  }
-
-  for accepted in ["1", "50"] {
-    expect refusal(tab, "Depth (m)", accepted) == ""
-    tab.click("Settings for Small")
-    expect tab.value("Depth (m)") == accepted
-  }
-}
-
-// The limits are read from the refusal. The other two depths are given as much room as can be.
-test "the limits that a depth's refusal gives are just those that are accepted" {
-  set_time_limit(120s)
-  (label, bottom) = each(("Depth (m)", 1), ("Feed from (m)", 50), ("Down to (m)", 50))
-  tab = open_farm(pens: [
-    Pen { ..small_pen, net_depth: 50, feeding_top: 0, feeding_bottom: bottom },
-  ])
-  tab.click("Settings for Small")
-  reason = refusal(tab, label, "")
-  [least, most] =
-    reason.words().list().filter_map(word => word.to_int()) else panic("it gives no limits")
-  for refused in [least - 1, most + 1] { expect refusal(tab, label, "{refused}") == reason }
-  for accepted in [least, most] {
-    expect refusal(tab, label, "{accepted}") == ""
-    tab.click("Settings for Small")
-  }
+  expect refusal(tab, label, refused) == reason
+  expect refusal(tab, label, accepted) == "" and tab.count(css("dialog")) == 0
 }
 
 test "a form with several mistakes gives one reason at a time" {
@@ -221,13 +156,6 @@ test "on a phone, a refusal is in sight from the top of the form" {
   tab.press("enter")
   reason = tab.bounding_box(role(:alert))
   expect reason.y >= 0.0 and reason.y + reason.height <= 640.0
-}
-
-// Types in one field and saves. It's blank if the form makes no complaint.
-fn refusal(tab: BrowserTab, label: Str, text: Str) -> Text {
-  tab.type(label, text)
-  tab.click("Save")
-  tab.texts(role(:alert)).join("")
 }
 
 test "a pipe that wouldn't clear before the next clip is refused" {

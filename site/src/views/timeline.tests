@@ -1,7 +1,8 @@
 import test_tabs { css, role, wait }
 import ../rules/clip { Clip }
 import ../rules/fixtures { hours, keen_eaters, meal_at, small_clip }
-import ../testing { go_to, open_farm, path_of, sheared_log }
+import ../rules/pen { Pen }
+import ../testing { daytime_log, go_to, open_farm, path_of, sheared_log }
 
 with test_tabs
 
@@ -119,4 +120,26 @@ test "a clip is marked if it's pinned, or breaks the hours or a rest" {
   expect tab.count(css("{block} .pinned")) == pins
   expect tab.count(css("{block} .rule-broken")) == warnings
   expect tab.attribute(css(block), "data-tip") == tip
+}
+
+test "each pen shows what its fish eat against their ration" {
+  far = Clip { ..small_clip, id: 2, pen: 1, minute: 602, rate: 200 }
+  tab = open_farm(clips: [small_clip, far, Clip { ..small_clip, id: 3, minute: 660 }])
+  expect tab.texts(css(".pen small")) == ["eats 9 of 12 kg", "eats 2 of 12 kg"]
+  expect tab.count(css(".pen .warning")) == 0
+  tab.type("Rate", "1000")
+  expect tab.texts(css(".pen .warning")) == ["eats 15 of 12 kg"]
+}
+
+test "a pen's figure is amber only when what it shows is more than 5% over the ration" {
+  // Eight pulses give 22.4 kg, which is over 5% more than 21 kg, but is shown as 22.
+  (pulses, ration, figure, ambers) = each(
+    (30, 80, "eats 84 of 80 kg", 0),
+    (31, 80, "eats 87 of 80 kg", 1),
+    (3, 7, "eats 8 of 7 kg", 1),
+    (8, 21, "eats 22 of 21 kg", 0),
+  )
+  pen = Pen { ..keen_eaters, ration }
+  tab = open_farm(clips: [meal_at(14, 0, pulses: pulses)], readings: daytime_log, pens: [pen])
+  expect tab.texts(css(".pen small")) == [figure] and tab.count(css(".pen .warning")) == ambers
 }
