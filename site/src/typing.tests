@@ -1,6 +1,7 @@
 // A setting that's typed, and then left without Enter.
 import test_tabs { BrowserTab, css, role, wait }
 import ./rules/clip { Clip }
+import ./rules/day
 import ./rules/fixtures { hours, small_clip }
 import ./testing {
   drag_by, open_farm, open_sample, rows, sample_rows, sample_rows_with, saved_work, touch,
@@ -94,11 +95,15 @@ fn make(tab: BrowserTab, gesture: Gesture, name: Str, clip: Clip) -> Clip {
 
 test "whatever is typed goes to its own clip, and the next one moves only as the pointer does" {
   set_time_limit(120s)
-  (field, text, changed) = settings[each(0..settings.size)]
+  at = each(0..settings.size)
+  (field, text, changed) = settings[at]
   tab = open_unsteady()
   tab.type(field, text)
   moved = make(tab, Gesture.all[each(0..Gesture.all.size)], "Far at 11:00", neighbor)
   expect saved_work(tab).plan.clips == [changed, moved] and tab.value("Pen to feed") == "1"
+  expect tab.value(field) == [day.minute_text(moved.minute), "400", "10", "50", "20"][at]
+  tab.click("Show the clip at {day.minute_text(changed.minute)}")
+  expect tab.value(field) == text
 }
 
 test "a clip takes what was typed for it, and then moves as far as it's dragged" {

@@ -98,13 +98,6 @@ test "a start that isn't a time, or is too late, is refused" {
     and tab.value("Start time") == "10:00"
 }
 
-test "a start that's typed and left goes to its own clip, and not to the next one chosen" {
-  tab = open_farm(clips: [small_clip, Clip { ..next_clip, minute: 900 }])
-  tab.type("Start time", "8:00")
-  tab.click("Far at 15:00")
-  expect tab.is_visible("Small at 08:00") and tab.value("Start time") == "15:00"
-}
-
 test "a run of changes with one slider is undone at once" {
   tab = open_farm()
   tab.type("Pause", "20")
@@ -205,13 +198,4 @@ test "a typed number may have a plus sign, a leading zero or a comma for thousan
     tab.press("enter")
     expect tab.value("Rate in figures") == rate and tab.texts(role(:alert)).join("") == reason
   }
-}
-
-test "a rate that's typed and left goes to its own clip, and not to the next one chosen" {
-  tab = open_farm(clips: [small_clip, Clip { ..next_clip, minute: 900 }])
-  tab.type("Rate in figures", "250")
-  tab.click("Far at 15:00")
-  expect tab.value("Rate in figures") == "100"
-  tab.click("Small at 10:00")
-  expect tab.value("Rate in figures") == "250"
 }
