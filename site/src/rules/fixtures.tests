@@ -72,7 +72,7 @@ pub fn hours(opens: Str, closes: Str) -> Hours {
   Hours { opens: from, closes: to }
 }
 
-// The operator's rules, as the ticket words them. The tests' models share this, and the code
+// The operator's rules, as README.md words them. The tests' models share this, and the code
 // doesn't.
 pub fn is_by_the_rules(plan: Plan, clip: Clip, least_gap: Int = 0) -> Bool {
   pen = plan.pens[clip.pen]

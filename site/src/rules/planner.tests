@@ -87,8 +87,8 @@ test "a meal is added where a move has made room for it" {
   expect day.clips.map(clip => (Int(clip.pen), Int(clip.minute))) == [(0, 490), (1, 480)]
 }
 
-// What follows is a slow model of the ticket's words. It replays whole days, and shares nothing
-// with the planner but the forecast.
+// What follows is a slow model of README.md's rules for planning. It replays whole days, and shares
+// nothing with the planner but the forecast.
 
 fn outcome_for(currents: Currents, plan: Plan, is_counted: fn(Clip) -> Bool) -> Ledger {
   totals.day_outcome(forecast.of_plan(currents, plan).filter(it => is_counted(it.clip)))
@@ -162,7 +162,7 @@ fn small_farm(edit rng: Rng) -> Plan {
   plan
 }
 
-test "a planned day is all that the ticket asks" (seed: Int) {
+test "a planned day keeps every rule for planning, by the slow model" (seed: Int) {
   set_time_limit(120s)
   var rng = random.new(seed)
   currents = water(_ => if rng.chance(0.05) { none } else { rng.between(-700, 700) })
