@@ -84,12 +84,8 @@ test "a saved pen opens at its limits, and not past them" {
   pen = json.fill(`{"name":"Big","width":?,"net_depth":?,"meals":{"count":?}}`, width, depth, meals)
   tab = open_written([pen], [], small_log)
   expect tab.is_visible("Settings for Big") == is_read
-  expect tab.texts(css("main > .alert")).join("")
-    == if is_read {
-      ""
-    } else {
-      "Your saved plan couldn't be read, so this is the sample farm."
-    }
+  warning = "Your saved plan couldn't be read, so this is the sample farm."
+  expect tab.texts(css("main > .alert")).join("") == if is_read { "" } else { warning }
 }
 
 test "work that was saved before there was an interval or a shift opens with them blank" {

@@ -90,7 +90,10 @@ fn Table.under(self, wanted: [Str]) -> List<Text> {
   @rows.map(row => places.map(at => row[at]).join(" "))
 }
 
-pub fn rows(tab: BrowserTab, headings: [Str] = ["Start", "Pen", "Rate (g/s)", "Pulses"]) -> List<Text> {
+pub fn rows(
+  tab: BrowserTab,
+  headings: [Str] = ["Start", "Pen", "Rate (g/s)", "Pulses"],
+) -> List<Text> {
   all = tab.texts(css("thead th"))
   cells = tab.texts(css("tbody tr:has(button) > *"))
   Table { headings: all, rows: cells.chunks(all.size).map(row => row.list()) }.under(headings)
